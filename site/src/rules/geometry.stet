@@ -1,0 +1,78 @@
+// Everything that decides where the ice grows is a whole number, so that no browser's rounding can
+// change it. x runs to the right and y runs down.
+
+// The size of the window pane, in millimetres.
+pub const pane_width = 960
+pub const pane_height = 540
+
+// A Vector is in micrometres, and this is how many of those make a millimetre.
+pub const mm = 1000
+
+// A place on the pane, in whole millimetres. Plans and journeys are written in these.
+pub data Spot { x: Int, y: Int } where 0 <= x <= pane_width and 0 <= y <= pane_height
+
+pub fn Spot.new(x: Int, y: Int) -> Spot { Spot { x, y } }
+
+pub fn Spot.nearest(x: Int, y: Int) -> Spot {
+  Spot { x: x.clamp(0, pane_width), y: y.clamp(0, pane_height) }
+}
+
+pub fn Spot.vector(self) -> Vector { Vector(@x * mm, @y * mm) }
+pub fn Spot.distance_to(self, other: Spot) -> Int { @vector().minus(other.vector()).length() / mm }
+
+// A position, a velocity or a heading.
+pub data Vector { x: Int, y: Int }
+
+pub fn Vector.new(x: Int, y: Int) -> Vector { Vector { x, y } }
+pub fn Vector.plus(self, other: Vector) -> Vector { Vector(@x + other.x, @y + other.y) }
+pub fn Vector.minus(self, other: Vector) -> Vector { Vector(@x - other.x, @y - other.y) }
+pub fn Vector.dot(self, other: Vector) -> Int { @x * other.x + @y * other.y }
+pub fn Vector.length(self) -> Int { @dot(self).isqrt() }
+pub fn Vector.spot(self) -> Spot { Spot.nearest((@x + mm / 2) / mm, (@y + mm / 2) / mm) }
+
+pub fn Vector.is_on_pane(self) -> Bool {
+  0 <= @x <= pane_width * mm and 0 <= @y <= pane_height * mm
+}
+
+pub fn Vector.is_within(self, distance: Int, other: Vector) -> Bool {
+  (across, down) = (@x - other.x, @y - other.y)
+  across * across + down * down <= distance * distance
+}
+
+pub fn Vector.scaled(self, numerator: Int, denominator: Int) -> Vector {
+  Vector(@x * numerator / denominator, @y * numerator / denominator)
+}
+
+// The same direction at another length. Zero has no direction, and stays zero.
+pub fn Vector.with_length(self, length: Int) -> Vector {
+  current = @length()
+  if current == 0 { self } else { @scaled(length, current) }
+}
+
+// Turns clockwise by the angle whose tangent is `slope` thousandths, so 1000 is 45 degrees.
+pub fn Vector.turned(self, slope: Int) -> Vector {
+  Vector(@x * 1000 - @y * slope, @y * 1000 + @x * slope).with_length(@length())
+}
+
+// The point of the line from `start` to `end` that is closest to this one.
+pub fn Vector.closest_on(self, start: Vector, end: Vector) -> Vector {
+  line = end.minus(start)
+  whole = line.dot(line)
+  if whole <= 0 { return start }
+  start.plus(line.scaled(@minus(start).dot(line).clamp(0, whole), whole))
+}
+
+pub fn path_length(points: [Vector]) -> Int {
+  var length = 0
+  for i in 1..points.size { length += points[i].minus(points[i - 1]).length() }
+
+  length
+}
+
+pub fn passes_within(points: [Vector], distance: Int, place: Vector) -> Bool {
+  for i in 1..points.size {
+    if place.is_within(distance, place.closest_on(points[i - 1], points[i])) { return true }
+  }
+
+  false
+}
