@@ -1,5 +1,6 @@
 // Everything that decides where the ice grows is a whole number, so that no browser's rounding can
 // change it. x runs to the right and y runs down.
+import json { Json }
 
 // The size of the window pane, in millimetres.
 pub const pane_width = 960
@@ -10,6 +11,7 @@ pub const mm = 1000
 
 // A place on the pane, in whole millimetres. Plans and journeys are written in these.
 pub data Spot { x: Int, y: Int } where 0 <= x <= pane_width and 0 <= y <= pane_height
+pub Spot is Json
 
 pub fn Spot.new(x: Int, y: Int) -> Spot { Spot { x, y } }
 
