@@ -1,0 +1,72 @@
+// A night route: its timetable, who rides it, and the state of the window.
+import ./geometry { Spot, Vector, mm }
+import ./plan { Plan }
+
+// Every bus leaves at half past midnight, and reaches its terminus this many minutes later.
+pub const night_length = 360
+pub const minutes_at_stop = 10
+
+// The doors open at `minute`.
+pub data Stop { name: Text, minute: Int }
+
+// Breath mists the glass and fattens the ice. A forehead melts it, and a heater also dries the
+// glass.
+pub type Effect = breath | forehead | heater
+
+// Who or what has an effect on a round patch of the window, from `start` until just before `end`.
+pub data Influence {
+  name: Text,
+  effect: Effect,
+  center: Spot,
+  radius: Int,
+  start: Int,
+  end: Int,
+  remark: Text = "",
+}
+
+pub fn Influence.is_on(self, minute: Int) -> Bool { @start <= minute < @end }
+
+pub fn Influence.reaches(self, place: Vector) -> Bool {
+  place.is_within(@radius * mm, @center.vector())
+}
+
+// A paper notice. Frost won't grow on it, and it soaks up the drop.
+pub data Notice { words: List<Text>, corner: Spot, width: Int, height: Int }
+
+pub fn Notice.covers(self, place: Vector) -> Bool {
+  0 <= place.x - @corner.x * mm <= @width * mm and 0 <= place.y - @corner.y * mm <= @height * mm
+}
+
+pub data Journey {
+  // How much mist is in each cell of the glass at departure.
+  mist: Size,
+
+  // Where the drop melts loose, and how far along the sill the ladybird waits.
+  bead: Spot,
+  ladybird_x: Int,
+  stops: List<Stop> = [],
+  influences: List<Influence> = [],
+  notices: List<Notice> = [],
+
+  // Grime and graffiti, which grow frost just as the engineer's marks do.
+  old_marks: Plan = Plan {},
+}
+
+// The stop at which the doors stand open, if any.
+pub fn Journey.stop_at(self, minute: Int) -> Stop? {
+  @stops.first_where(stop => stop.minute <= minute < stop.minute + minutes_at_stop)
+}
+
+pub fn Journey.is_papered(self, place: Vector) -> Bool {
+  @notices.any(notice => notice.covers(place))
+}
+
+pub fn Journey.is_warm(self, place: Vector, minute: Int) -> Bool {
+  @influences.any(it => it.effect != :breath and it.is_on(minute) and it.reaches(place))
+}
+
+// What the clock says, so many minutes after departure.
+pub fn clock(minute: Int) -> Text {
+  since_midnight = minute + 30
+  "{(since_midnight / 60).zero_pad(2)}:{(since_midnight % 60).zero_pad(2)}"
+}

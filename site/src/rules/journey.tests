@@ -1,0 +1,14 @@
+expect clock(0) == "00:30" and clock(95) == "02:05" and clock(night_length) == "06:30"
+
+test "the doors stand open for ten minutes" {
+  stop = Stop { name: "Gasworks", minute: 50 }
+  journey = Journey { mist: 0, bead: Spot(0, 0), ladybird_x: 0, stops: [stop] }
+  expect journey.stop_at(49) is none and journey.stop_at(60) is none
+  expect journey.stop_at(50) == stop and journey.stop_at(59) == stop
+}
+
+test "a notice covers just its rectangle" {
+  notice = Notice { words: [], corner: Spot(100, 200), width: 50, height: 20 }
+  expect notice.covers(Spot(100, 200).vector()) and notice.covers(Spot(150, 220).vector())
+  expect not notice.covers(Spot(151, 210).vector()) and not notice.covers(Spot(120, 221).vector())
+}
