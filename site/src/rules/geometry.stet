@@ -36,9 +36,12 @@ pub fn Vector.is_on_pane(self) -> Bool {
   0 <= @x <= pane_width * mm and 0 <= @y <= pane_height * mm
 }
 
+pub fn Vector.square_distance(self, other: Vector) -> Int {
+  (@x - other.x) * (@x - other.x) + (@y - other.y) * (@y - other.y)
+}
+
 pub fn Vector.is_within(self, distance: Int, other: Vector) -> Bool {
-  (across, down) = (@x - other.x, @y - other.y)
-  across * across + down * down <= distance * distance
+  @square_distance(other) <= distance * distance
 }
 
 pub fn Vector.scaled(self, numerator: Int, denominator: Int) -> Vector {

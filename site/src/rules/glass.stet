@@ -11,9 +11,10 @@ pub const cell_count = columns * rows
 // Only a stem, which is rooted in a scratch, can bear the drop. Each time that a crystal drinks, it
 // takes one part in `sip` of the mist near it, and it can't drink if there's less than `needs`.
 pub table Rank | sip: Int | needs: Int {
-  stem         | 28       | 4000
-  plume        | 36       | 2600
-  frond        | 44       | 2600
+  stem         | 28       | 3200
+  whorl        | 16       | 900
+  plume        | 64       | 2400
+  frond        | 72       | 1500
 }
 
 // A short needle of ice. One that has melted keeps its place, with a mass of zero.

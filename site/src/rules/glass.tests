@@ -11,7 +11,7 @@ test "a stem takes a 28th of each of the nine cells around it" {
 }
 
 test "a frond can grow where it's too dry for a stem, but not on dry glass" {
-  var glass = Glass(400), dry = Glass(0)
+  var glass = Glass(300), dry = Glass(0)
   expect not glass.freeze(here, here, :stem, none)
   expect glass.freeze(here, here, :frond, none)
   expect not dry.freeze(here, here, :frond, none)

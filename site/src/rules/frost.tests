@@ -1,0 +1,95 @@
+import ./geometry { Spot }
+import ./journey { Effect, Influence, Notice, Stop }
+import ./plan { Guide }
+
+const quiet = Journey { mist: 1000, bead: Spot(0, 0), ladybird_x: 0 }
+const level = Plan { specks: [Spot(100, 200)], guides: [Guide(Spot(100, 200), Spot(900, 200))] }
+
+fn stem_ends(frost: Frost) -> List<Spot> {
+  frost.glass.crystals.filter(it => it.rank == :stem and it.mass > 0).map(it => it.to.spot())
+}
+
+fn furthest(journey: Journey, plan: Plan = level) -> Int? {
+  stem_ends(at_sunrise(journey, plan)).map(spot => spot.x).max()
+}
+
+fn patch(effect: Effect, start: Int, end: Int) -> Influence {
+  Influence { name: "", effect, center: Spot(200, 200), radius: 50, start, end }
+}
+
+test "a stem grows 4 mm along its guide every five minutes" {
+  expect furthest(quiet) == 100 + 360 / 5 * 4
+}
+
+test "it grows four times as fast while the doors are open" {
+  expect furthest(Journey { ..quiet, stops: [Stop { name: "", minute: 50 }] }) == 100 + 390 / 5 * 4
+}
+
+test "nothing grows without dust, or without mist" {
+  expect at_sunrise(quiet, Plan { ..level, specks: [] }).glass.crystals.is_empty()
+  expect at_sunrise(Journey { ..quiet, mist: 0 }, level).glass.crystals.is_empty()
+}
+
+test "a speck that's off the guide grows only a soft fern" {
+  expect furthest(quiet, plan: Plan { ..level, specks: [Spot(100, 212)] }) == 388
+  frost = at_sunrise(quiet, Plan { ..level, specks: [Spot(100, 213)] })
+  expect stem_ends(frost).is_empty() and frost.glass.crystals.size > 100
+}
+
+test "a stem spreads to a guide that it crosses" {
+  plan = Plan { ..level, guides: level.guides + [Guide(Spot(200, 100), Spot(200, 300))] }
+  ends = stem_ends(at_sunrise(quiet, plan))
+  expect ends.has(Spot(200, 100)) and ends.has(Spot(200, 300))
+}
+
+test "stems from several specks meet without a gap or an overlap" {
+  plan = Plan { ..level, specks: [Spot(300, 200), Spot(700, 200)] }
+  expect stem_ends(at_sunrise(quiet, plan)).size == 800 / 4
+}
+
+test "a decoy starves a stem that comes after it" {
+  reach = furthest(quiet, plan: Plan { ..level, specks: [Spot(100, 200), Spot(320, 220)] })
+  expect reach is some(270..=320)
+}
+
+test "a notice stops a stem" {
+  notice = Notice { words: [], corner: Spot(250, 150), width: 20, height: 100 }
+  expect furthest(Journey { ..quiet, notices: [notice] }) == 248
+}
+
+test "on dry glass, a stem waits for a breath and goes as far as that reaches" {
+  journey = Journey { ..quiet, mist: 0, influences: [patch(:breath, 100, 360)] }
+  expect furthest(journey, plan: Plan { ..level, specks: [Spot(200, 200)] }) is some(250..=272)
+}
+
+test "a forehead's hole heals, and a heater's doesn't" {
+  for (effect, heals) in [(Effect.forehead, true), (Effect.heater, false)] {
+    var frost = Frost(Journey { ..quiet, influences: [patch(effect, 200, 250)] }, level)
+    frost.advance_to(200)
+    expect stem_ends(frost).has(Spot(200, 200))
+    frost.advance_to(250)
+    expect not stem_ends(frost).has(Spot(200, 200))
+    frost.advance_to(360)
+    expect stem_ends(frost).has(Spot(200, 200)) == heals
+  }
+}
+
+test "a plan grows the same ice in any order and with any pauses" (
+  specks: (Spot, Spot),
+  guides: (Guide, Guide),
+  pause: u8,
+) {
+  set_time_limit(120s)
+  (one, other) = guides
+  plan = Plan { specks: [specks.0, specks.1, one.middle()], guides: [one, other] }
+  redrawn = Plan {
+    specks: plan.specks.reversed(),
+    guides: [other, Guide { ..one, start: one.end, end: one.start }],
+  }
+
+  journey = Journey { ..quiet, influences: [patch(:breath, 20, 90), patch(:heater, 200, 250)] }
+  var paused = Frost(journey, redrawn)
+  paused.advance_to(pause)
+  paused.advance_to(9999)
+  expect paused == at_sunrise(journey, plan)
+}

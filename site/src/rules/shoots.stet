@@ -1,0 +1,114 @@
+// The soft parts of a fern: plumes, which sprout from stems, and the fronds that feather both.
+import ./geometry { Vector, mm }
+import ./glass { Rank }
+
+const plume_step = 4500
+const frond_step = 3800
+
+// A stem carries an arch, and a plume above it, every this many steps.
+const steps_per_arch = 22
+
+// A growing tip. Its heading is also the length of its next step.
+pub data Shoot {
+  rank: Rank,
+  at: Vector,
+  heading: Vector,
+  parent: Int?,
+  steps_left: Int,
+
+  // How much it turns, and how much it sags, at each step.
+  curl: Int = 0,
+  sag: Int = 0,
+  longest_frond: Int = 0,
+  vigor: Int = 0,
+}
+
+// Ferns look irregular, but nothing about them is random. This gives a number below `limit` that
+// depends only on the place.
+pub fn quirk(place: Vector, limit: Int) -> Int {
+  (place.x * 7919 + place.y * 6271).floor_mod(10_007) % limit
+}
+
+// Moves on to the end of the crystal that it has just grown. It curls more tightly toward its end.
+pub fn Shoot.advanced(self, crystal: Int) -> Shoot {
+  turned = @heading.turned(@curl + @curl * 6 / (@steps_left + 1))
+  Shoot {
+    ..self,
+    at: @at.plus(@heading),
+    heading: turned.plus(Vector(0, @sag)).with_length(@heading.length()),
+    parent: crystal,
+    steps_left: @steps_left - 1,
+    vigor: 0,
+  }
+}
+
+// The frond that a plume puts out where it has got to.
+pub fn Shoot.side_frond(self) -> Shoot? {
+  steps = min(@longest_frond, (@steps_left + 1) / 3)
+  if steps == 0 { return none }
+  frond(@at, @heading, @parent, side_of(@steps_left), steps)
+}
+
+// What a stem puts out when it reaches point number `step` of its track.
+pub fn of_stem(at: Vector, heading: Vector, crystal: Int, step: Int) -> List<Shoot> {
+  upward = if heading.x > 0 { -1 } else { 1 }
+  side = side_of(step)
+  steps = if side == upward { 4 + quirk(at, 4) } else { 1 }
+  var shoots: List<Shoot> = [frond(at, heading, crystal, side, steps)]
+  if step % steps_per_arch == 0 { shoots.push(crest(at, heading, crystal, upward)) }
+  if step % steps_per_arch == steps_per_arch / 2 {
+    shoots.push(half_arch(at, heading, crystal))
+    shoots.push(half_arch(at, heading.scaled(-1, 1), crystal))
+  }
+
+  shoots
+}
+
+// What a speck grows on bare glass: a thirsty whorl of plumes.
+pub fn rosette(at: Vector) -> List<Shoot> {
+  var heading = Vector(0, -plume_step).turned(quirk(at, 1700))
+  var shoots = List<Shoot>()
+  curl = 45 * side_of(quirk(at, 2))
+  for _ in 0..6 {
+    shoots.push(Shoot {
+      rank: :whorl,
+      at,
+      heading,
+      parent: none,
+      steps_left: 12,
+      curl,
+      longest_frond: 5,
+    })
+
+    heading = heading.turned(1732)  // This is 60 degrees.
+  }
+
+  shoots
+}
+
+fn side_of(step: Int) -> Int {
+  if step % 2 == 0 { 1 } else { -1 }
+}
+
+fn frond(at: Vector, along: Vector, parent: Int?, side: Int, steps_left: Int) -> Shoot {
+  heading = along.turned(1400 * side).with_length(frond_step)
+  Shoot { rank: :frond, at, heading, parent, steps_left, curl: -22 * side, vigor: quirk(at, 6) }
+}
+
+fn crest(at: Vector, along: Vector, parent: Int, upward: Int) -> Shoot {
+  Shoot {
+    rank: :plume,
+    at,
+    heading: along.turned(1100 * upward).with_length(plume_step),
+    parent,
+    steps_left: 17 + quirk(at, 10),
+    curl: (30 + quirk(at, 35)) * upward,
+    longest_frond: 5,
+  }
+}
+
+// It leaves along the stem and sags until it hangs straight down, where it meets its neighbor's.
+fn half_arch(at: Vector, along: Vector, parent: Int) -> Shoot {
+  heading = along.with_length(plume_step).plus(Vector(0, mm)).with_length(plume_step)
+  Shoot { rank: :plume, at, heading, parent, steps_left: 22, sag: 700, longest_frond: 1 }
+}
