@@ -1,0 +1,120 @@
+// The drop's way down the window at sunrise. It's given the ice, and knows nothing of the plan.
+import ./geometry { Vector, mm, pane_height, pane_width }
+import ./glass { Crystal }
+import ./journey { Journey }
+
+// How far along the sill, in millimetres, the ladybird will reach for a drink.
+pub const ladybird_reach = 32
+
+// The drop's center stays this far from a stem. At its fastest it moves 4.2 mm in a step, so it
+// can't pass through one.
+const radius = 7 * mm
+const gravity = Vector(0, 50)
+const speed_kept_per_thousand = 988
+
+// The drop is stranded if it takes this many steps to get 4 mm lower.
+const patience = 240
+
+// A hop that's shorter than this doesn't end a span, and nor does such a short touch count as one.
+const least_span = 12 * mm
+
+pub type Outcome = delivered | spilled(missed_by: Int) | stranded | blotted
+
+pub data Descent {
+  path: List<Vector>,
+  outcome: Outcome,
+
+  // The length in millimetres of each stretch that the drop rolled without leaving the ice.
+  spans: List<Int>,
+}
+
+pub fn bears_drop(crystal: Crystal) -> Bool { crystal.rank == :stem and crystal.mass > 0 }
+
+type Drop { at: Vector, velocity: Vector = Vector(0, 0), is_borne: Bool = false }
+
+pub fn descend(journey: Journey, crystals: [Crystal]) -> Descent {
+  stems = crystals.filter(bears_drop)
+  var drop = Drop { at: journey.bead.vector() }
+  var steps: List<Drop> = [drop]
+  var lowest = drop.at.y, idle = 0
+  loop {
+    drop.roll(stems)
+    steps.push(drop)
+    idle += 1
+    if drop.at.y >= lowest + 4 * mm { (lowest, idle) = (drop.at.y, 0) }
+    outcome = outcome_at(journey, drop.at, idle) else continue
+    return Descent { path: steps.map(step => step.at), outcome, spans: spans_of(steps) }
+  }
+}
+
+fn outcome_at(journey: Journey, place: Vector, idle: Int) -> Outcome? {
+  if journey.is_papered(place) { return :blotted }
+  if place.y >= pane_height * mm - radius {
+    missed_by = (place.spot().x - journey.ladybird_x).abs() - ladybird_reach
+    return if missed_by <= 0 { :delivered } else { :spilled(missed_by) }
+  }
+
+  if idle >= patience { :stranded } else { none }
+}
+
+fn Drop.roll(edit self, stems: [Crystal]) {
+  start = @at
+  @velocity = @velocity.plus(gravity).scaled(speed_kept_per_thousand, 1000)
+  @at = @at.plus(@velocity)
+  @is_borne = false
+
+  // In a corner, being pushed off one stem can push it into another, or into the frame.
+  for _ in 0..4 {
+    @keep_inside_frame()
+    contact = deepest_contact(@at, stems) else return
+    @push_off(contact)
+  }
+
+  // There's no room for it here, so it stays where it was, and doesn't squeeze through.
+  if deepest_contact(@at, stems) is some(contact) and contact.is_within(radius - mm / 2, @at) {
+    (@at, @velocity) = (start, Vector(0, 0))
+  }
+}
+
+fn Drop.keep_inside_frame(edit self) {
+  x = @at.x.clamp(radius, pane_width * mm - radius)
+  if x != @at.x { (@at.x, @velocity.x) = (x, 0) }
+}
+
+// Water doesn't bounce, so the drop loses whatever speed it had toward the ice.
+fn Drop.push_off(edit self, contact: Vector) {
+  outward = @at.minus(contact).with_length(radius)
+  @at = contact.plus(outward)
+  @velocity = @velocity.minus(outward.scaled(min(@velocity.dot(outward), 0), radius * radius))
+  @is_borne = true
+}
+
+fn deepest_contact(place: Vector, stems: [Crystal]) -> Vector? {
+  var deepest: Vector? = none
+  var least = radius * radius
+  for stem in stems {
+    if (stem.to.x - place.x).abs() > 2 * radius { continue }
+    point = place.closest_on(stem.from, stem.to)
+    if point.square_distance(place) < least {
+      (deepest, least) = (point, point.square_distance(place))
+    }
+  }
+
+  deepest
+}
+
+fn spans_of(steps: [Drop]) -> List<Int> {
+  var spans: List<Int> = [0]
+  var flown = 0
+  for i in 1..steps.size {
+    distance = steps[i].at.minus(steps[i - 1].at).length()
+    if steps[i].is_borne {
+      if flown >= least_span { spans.push(0) } else { spans[spans.size - 1] += flown + distance }
+      flown = 0
+    } else {
+      flown += distance
+    }
+  }
+
+  spans.filter(span => span >= least_span).map(span => span / mm)
+}

@@ -1,0 +1,61 @@
+import ./geometry { Spot }
+import ./journey { Notice }
+
+const bare = Journey { mist: 0, bead: Spot(100, 10), ladybird_x: 100 }
+
+// A straight stem, made of crystals about 4 mm long.
+fn stem(start: Spot, end: Spot) -> List<Crystal> {
+  count = max(start.distance_to(end) / 4, 1)
+  line = end.vector().minus(start.vector())
+  List.filled_by(count, i => Crystal {
+    from: start.vector().plus(line.scaled(i, count)),
+    to: start.vector().plus(line.scaled(i + 1, count)),
+    rank: :stem,
+    parent: none,
+    mass: 300,
+  })
+}
+
+fn ramp() -> List<Crystal> { stem(Spot(60, 50), Spot(380, 290)) }
+
+test "on bare glass it falls straight down, and the ladybird reaches 32 mm either way" {
+  expect descend(bare, []).spans.is_empty()
+  expect descend(Journey { ..bare, ladybird_x: 132 }, []).outcome == :delivered
+  expect descend(Journey { ..bare, ladybird_x: 68 }, []).outcome == :delivered
+  expect descend(Journey { ..bare, ladybird_x: 133 }, []).outcome == :spilled(1)
+  expect descend(Journey { ..bare, ladybird_x: 20 }, []).outcome == :spilled(48)
+}
+
+test "it rolls down a stem, and the span is as long as the part that it used" {
+  descent = descend(bare, ramp())
+
+  // It touches the ramp 4 mm to the left of x = 100, and (380 - 96) / 0.8 is 355.
+  expect descent.spans is [353..=359]
+  expect descent.path[descent.path.size - 1].x > 380 * mm
+}
+
+test "it falls through fronds and through melted stems" {
+  expect descend(bare, ramp().map(it => Crystal { ..it, rank: :frond })) == descend(bare, [])
+  expect descend(bare, ramp().map(it => Crystal { ..it, mass: 0 })) == descend(bare, [])
+}
+
+test "a fall onto a second stem begins a second span" {
+  expect descend(bare, ramp() + stem(Spot(600, 380), Spot(200, 480))).spans.size == 2
+}
+
+test "it's stranded on the level, in a hollow and against the frame" {
+  expect descend(bare, stem(Spot(50, 90), Spot(200, 90))).outcome == :stranded
+  expect descend(bare, ramp() + stem(Spot(380, 290), Spot(420, 100))).outcome == :stranded
+  expect descend(bare, stem(Spot(200, 50), Spot(0, 300))).outcome == :stranded
+}
+
+test "a notice soaks it up" {
+  notice = Notice { words: [], corner: Spot(90, 300), width: 20, height: 20 }
+  expect descend(Journey { ..bare, notices: [notice] }, []).outcome == :blotted
+}
+
+test "it never leaks through a closed funnel, however narrow" (left: u8, right: u8, depth: u8) {
+  bottom = Spot(400, 250 + Int(depth))
+  funnel = stem(Spot(390 - Int(left), 60), bottom) + stem(Spot(410 + Int(right), 60), bottom)
+  expect descend(Journey { ..bare, bead: Spot(400, 10) }, funnel).outcome == :stranded
+}
