@@ -1,0 +1,345 @@
+// The seven commissions, in the order that they teach the trade.
+import ./commission { Commission }
+import ./geometry { Spot }
+import ./journey { Effect, Influence, Journey, Notice, Stop }
+import ./plan { Allowance, Guide, Plan }
+
+pub const all: List<Commission> = [
+  maiden_viaduct,
+  furnace_crossing,
+  sleepers_bypass,
+  bridge_of_sighs,
+  vandals_oculus,
+  bylaw_cascade,
+  grand_union,
+]
+
+const maiden_viaduct = Commission {
+  route: "N1",
+  title: "The Maiden Viaduct",
+  terminus: "Corporation Baths",
+  patron: "Lady Septima Spott",
+  brief: "Her Ladyship has wintered on the far sill since November, and has not been offered a drink. The Board regards this as a national disgrace.",
+  advice: "Scratch one long slope, from under the bead to a little short of the ladybird. A stem grows only about 400 mm each way in a night, so dust it in two or three places.",
+  dedication: "Where there was nothing but window, Industry has placed a Drink.",
+  motto: "Gutta cavat fenestram",
+  journey: Journey {
+    mist: 1000,
+    bead: Spot(100, 12),
+    ladybird_x: 860,
+    stops: stops([
+      ("Town Hall", 30), ("Infirmary", 95), ("Gasworks", 165), ("Old Bakery", 235),
+      ("Canal Head", 300),
+    ]),
+    influences: [
+      rider(
+        "Sister Okafor",
+        :breath,
+        (400, 250, 105),
+        (105, 235),
+        "Sister Okafor comes off a double shift, and sighs for two hours.",
+      ),
+    ],
+  },
+  allowance: Allowance { specks: 3, scratch: 1000 },
+  chiefs_plan: Plan {
+    specks: [Spot(245, 170), Spot(595, 290)],
+    guides: [Guide(Spot(70, 110), Spot(770, 350))],
+  },
+}
+
+const furnace_crossing = Commission {
+  route: "N9",
+  title: "The Furnace Crossing",
+  terminus: "Foundry Gates",
+  patron: "The Dowager Duchess of Aphid",
+  brief: "The heater on this vehicle has two settings, Off and Sahara. The Duchess sits on the other side of it, and declines to move.",
+  advice: "Keep above the heater's ring, since it melts the ice and leaves the glass too dry to mend. Drag the diamond in the middle of a guide to arch it.",
+  dedication: "Flung across the burning waste, in defiance of the Driver, who was cold.",
+  motto: "Per ardua ad aquam",
+  journey: Journey {
+    mist: 1000,
+    bead: Spot(860, 12),
+    ladybird_x: 80,
+    stops: stops([
+      ("Coal Drops", 25), ("Anvil Street", 85), ("Cinder Hill", 150), ("Slag Lane", 225),
+      ("The Smelters' Arms", 295),
+    ]),
+    influences: [
+      rider(
+        "The heater",
+        :heater,
+        (400, 500, 290),
+        (165, 340),
+        "The driver can no longer feel his knees. On goes the heater.",
+      ),
+      rider(
+        "Mr Pell, with soup",
+        :breath,
+        (720, 170, 85),
+        (35, 150),
+        "Mr Pell blows on his soup, which is minestrone.",
+      ),
+    ],
+  },
+  allowance: Allowance { specks: 2, scratch: 850 },
+  chiefs_plan: Plan {
+    specks: [Spot(712, 93), Spot(357, 183)],
+    guides: [curve(Spot(890, 70), Spot(535, 130), Spot(180, 250))],
+  },
+}
+
+const sleepers_bypass = Commission {
+  route: "N14",
+  title: "The Sleepers' Bypass",
+  terminus: "Great Snoring",
+  patron: "Alderman Mrs Twospot",
+  brief: "Two season-ticket holders have ancient rights to rest their heads on this window. The Board has failed to buy them out.",
+  advice: "A forehead leaves its meltwater behind, so the ice heals if the sleeper gets off in time. See in the timetable who does.",
+  dedication: "Carried through, and around, the sleeping Public, not one of whom was consulted or woken.",
+  motto: "Dum dormiunt, aedificamus",
+  journey: Journey {
+    mist: 1000,
+    bead: Spot(110, 12),
+    ladybird_x: 850,
+    stops: stops([
+      ("University", 20), ("Eiderdown Road", 90), ("Little Snoring", 170), ("Nod End", 240),
+      ("Forty Winks", 310),
+    ]),
+    influences: [
+      rider(
+        "A student of law",
+        :forehead,
+        (270, 250, 105),
+        (100, 170),
+        "A student of law reaches page two of Trusts, and goes under.",
+      ),
+      rider(
+        "Mr Bunce",
+        :forehead,
+        (570, 215, 160),
+        (190, 360),
+        "Mr Bunce lowers his great brow to the glass. He is on until the terminus.",
+      ),
+    ],
+  },
+  allowance: Allowance { specks: 3, scratch: 820 },
+  chiefs_plan: Plan {
+    specks: [Spot(150, 278), Spot(420, 375), Spot(660, 432)],
+    guides: [curve(Spot(80, 250), Spot(420, 375), Spot(760, 450))],
+  },
+}
+
+const bridge_of_sighs = Commission {
+  route: "N22",
+  title: "The Bridge of Sighs",
+  terminus: "Cathedral Close",
+  patron: "The Very Reverend Bishy Barnabee",
+  brief: "A bone-dry night, with no mist to build from. Providence has sent a jilted tenor and two of his friends.",
+  advice: "Stems will grow only where somebody breathes. Build a steep span in each patch, with a speck apiece, and let the drop leap between them.",
+  dedication: "Wrought entirely from the breath of the disappointed. She did not come back, but the water got through.",
+  motto: "Dum spiro, gelo",
+  journey: Journey {
+    mist: 240,
+    bead: Spot(800, 12),
+    ladybird_x: 220,
+    stops: stops([
+      ("Opera House", 15), ("Her Street", 100), ("Her Street, again", 160), ("The Bandstand", 230),
+      ("Deanery", 305),
+    ]),
+    influences: [
+      rider(
+        "A jilted tenor",
+        :breath,
+        (750, 135, 90),
+        (25, 230),
+        "A jilted tenor boards, and begins to sigh in Italian.",
+      ),
+      rider(
+        "His accompanist",
+        :breath,
+        (545, 280, 85),
+        (110, 305),
+        "His accompanist has heard it all before, and yawns.",
+      ),
+      rider(
+        "A winded tuba",
+        :breath,
+        (365, 420, 85),
+        (240, 360),
+        "The tuba player has run for the bus, with the tuba.",
+      ),
+    ],
+  },
+  allowance: Allowance { specks: 3, scratch: 600 },
+  chiefs_plan: Plan {
+    specks: [Spot(750, 135), Spot(545, 280), Spot(365, 420)],
+    guides: [
+      curve(Spot(830, 85), Spot(750, 135), Spot(660, 170)),
+      Guide(Spot(630, 250), Spot(460, 310)),
+      Guide(Spot(450, 395), Spot(280, 445)),
+    ],
+  },
+}
+
+const vandals_oculus = Commission {
+  route: "N38",
+  title: "The Vandal's Oculus",
+  terminus: "Magistrates' Court",
+  patron: "Dame Harlequin Elytra",
+  brief: "One Kev has scratched a dome over the Dame with his door key. There is grime at both its feet, and by dawn it will have frozen shut.",
+  advice: "A speck on bare glass grows a thirsty decoy. Set one just clear of the dome, and Kev's stems will find nothing left to drink there. Then pour the drop through the gap.",
+  dedication: "The noblest part of this Work is the part that is not there.",
+  motto: "Kevinus hic erat",
+  journey: Journey {
+    mist: 1000,
+    bead: Spot(130, 12),
+    ladybird_x: 740,
+    stops: stops([
+      ("The Arcade", 30), ("Kebab Parade", 100), ("Skate Park", 170), ("Kev's Nan's", 235),
+      ("Police Station", 300),
+    ]),
+    influences: [
+      rider(
+        "Constable Dray",
+        :breath,
+        (340, 170, 85),
+        (110, 300),
+        "Constable Dray examines the damage, breathing heavily.",
+      ),
+    ],
+    old_marks: Plan {
+      specks: [Spot(560, 535), Spot(920, 535)],
+      guides: [curve(Spot(560, 535), Spot(740, 350), Spot(920, 535))],
+    },
+  },
+  allowance: Allowance { specks: 3, scratch: 700 },
+  chiefs_plan: Plan {
+    specks: [Spot(240, 122), Spot(520, 187), Spot(740, 375)],
+    guides: [Guide(Spot(100, 90), Spot(640, 215))],
+  },
+}
+
+const bylaw_cascade = Commission {
+  route: "N55",
+  title: "The Bylaw Cascade",
+  terminus: "Lost Property",
+  patron: "The Comptroller of Greenfly",
+  brief: "The Company has papered the window with regulations, all of them absorbent. There is no straight way down, as is usual with regulations.",
+  advice: "Go out past the end of the upper notice, let the drop fall, and bring it back underneath. Leave room below a spillway, or it will dam the span beneath it.",
+  dedication: "Built in full compliance with every notice, by going round it.",
+  motto: "Lex sicca, sed lex",
+  journey: Journey {
+    mist: 1000,
+    bead: Spot(470, 12),
+    ladybird_x: 130,
+    stops: stops([
+      ("Head Office", 25), ("Audit Row", 90), ("Triplicate Square", 160), ("Complaints", 230),
+      ("Appeals", 300),
+    ]),
+    influences: [
+      rider(
+        "Inspector Crake",
+        :breath,
+        (620, 330, 90),
+        (100, 230),
+        "Inspector Crake reads every notice aloud, with feeling.",
+      ),
+      rider(
+        "The heater",
+        :heater,
+        (860, 520, 150),
+        (240, 350),
+        "The heater is switched on, under Bylaw 41(c).",
+      ),
+    ],
+    notices: [
+      notice(
+        ["PASSENGERS MUST NOT SPEAK TO, LEAN UPON", "OR IRRIGATE THE DRIVER"],
+        (30, 150, 560, 56),
+      ),
+      notice(["NO STANDING", "WATER"], (330, 478, 170, 50)),
+    ],
+  },
+  allowance: Allowance { specks: 3, scratch: 860 },
+  chiefs_plan: Plan {
+    specks: [Spot(525, 85), Spot(600, 322), Spot(340, 387)],
+    guides: [Guide(Spot(440, 60), Spot(610, 110)), Guide(Spot(730, 290), Spot(210, 420))],
+  },
+}
+
+const grand_union = Commission {
+  route: "N99",
+  title: "The Grand Union Aqueduct",
+  terminus: "World's End",
+  patron: "Her Majesty Coccinella VII",
+  brief: "The Queen herself is thirsty. In your way are Mr Bunce, the heater, the Company and the later work of Kev. The Treasury has found four specks of dust.",
+  advice: "Pass under the notice and over Mr Bunce, and starve a hole in Kev's lean-to. The allowance won't reach all the way, so let spillways and leaps do some of the work.",
+  dedication: "Look on my Works, ye Mighty, before about ten to seven.",
+  motto: "Sic transit omnibus",
+  journey: Journey {
+    mist: 900,
+    bead: Spot(60, 12),
+    ladybird_x: 850,
+    stops: stops([
+      ("Palace Gates", 20), ("Empire Mills", 85), ("Great Snoring", 150), ("Last Lamp", 220),
+      ("The Marshes", 290),
+    ]),
+    influences: [
+      rider(
+        "The Poet Laureate",
+        :breath,
+        (150, 130, 80),
+        (30, 150),
+        "The Poet Laureate tries out rhymes for aqueduct.",
+      ),
+      rider(
+        "Mr Bunce",
+        :forehead,
+        (400, 345, 130),
+        (160, 360),
+        "Mr Bunce is back. He slept through his stop on the N14.",
+      ),
+      rider(
+        "The heater",
+        :heater,
+        (130, 520, 190),
+        (230, 350),
+        "The heater wakes, with a smell of hot dust.",
+      ),
+    ],
+    notices: [notice(["EMERGENCY EXIT", "NOT FOR USE BY LIQUIDS"], (400, 40, 290, 90))],
+    old_marks: Plan {
+      specks: [Spot(620, 535), Spot(955, 370)],
+      guides: [curve(Spot(620, 535), Spot(770, 415), Spot(955, 370))],
+    },
+  },
+  allowance: Allowance { specks: 4, scratch: 720 },
+  chiefs_plan: Plan {
+    specks: [Spot(190, 75), Spot(570, 215), Spot(850, 415)],
+    guides: [Guide(Spot(40, 45), Spot(340, 105)), Guide(Spot(380, 175), Spot(760, 255))],
+  },
+}
+
+fn stops(timetable: [(Str, Int)]) -> List<Stop> {
+  timetable.map(((name, minute)) => Stop { name, minute })
+}
+
+fn rider(
+  name: Str,
+  effect: Effect,
+  circle: (Int, Int, Int),
+  minutes: (Int, Int),
+  remark: Str,
+) -> Influence {
+  (x, y, radius) = circle
+  (start, end) = minutes
+  Influence { name, effect, center: Spot(x, y), radius, start, end, remark }
+}
+
+fn notice(take words: List<Text>, box: (Int, Int, Int, Int)) -> Notice {
+  (x, y, width, height) = box
+  Notice { words, corner: Spot(x, y), width, height }
+}
+
+fn curve(start: Spot, middle: Spot, end: Spot) -> Guide { Guide(start, end).bent_through(middle) }
