@@ -1,0 +1,63 @@
+// The parts of the blueprint that are there before the engineer starts. One unit is a millimetre.
+import ../rules/drop { ladybird_reach }
+import ../rules/geometry { pane_height, pane_width }
+import ../rules/journey { Influence, Journey, Notice }
+
+const grid_spacing = 60
+
+pub view Grid() {
+  <g class="grid">
+    for x in grid_spacing..pane_width by grid_spacing { <path d="M{x} 0V{pane_height}"/> }
+    for y in grid_spacing..pane_height by grid_spacing { <path d="M0 {y}H{pane_width}"/> }
+  </g>
+}
+
+pub view Frame() {
+  <rect class="seal" x="-7" y="-7" width={pane_width + 14} height={pane_height + 14} rx="20"/>
+  <rect class="line" width={pane_width} height={pane_height} rx="13"/>
+  <rect class="line" x="-14" y="-14" width={pane_width + 28} height={pane_height + 28} rx="27"/>
+  <rect class="sill" x="-24" y={pane_height} width={pane_width + 48} height="16"/>
+  <g class="hatching">
+    for x in -24..pane_width + 10 by 8 { <path d="M{x} {pane_height + 16}l16 -16"/> }
+  </g>
+}
+
+pub view Dimensions(journey: Journey) {
+  (source, goal) = (journey.bead.x, journey.ladybird_x)
+  run = (goal - source).abs()
+  fall = pane_height - journey.bead.y
+
+  <g class="dimensions">
+    <path d="M{source} -34v18m-4 -6l8 -8m-4 4H{goal}m0 -8v18m-4 -6l8 -8"/>
+    <text x={(source + goal) / 2} y="-31">"Total run {run} mm"</text>
+    <path d="M-34 {journey.bead.y}h18m-10 0V{pane_height}m-8 0h10"/>
+    <text transform="translate(-30 {pane_height / 2}) rotate(-90)">"Fall {fall} mm"</text>
+    <path class="plumb" d="M{source} {journey.bead.y}V{pane_height}M{goal} 0V{pane_height}"/>
+    <text x={source + (goal - source).sign() * 50} y={journey.bead.y + 8}>"The bead"</text>
+    <path class="goal" d="M{goal - ladybird_reach} {pane_height + 18}v7h{2 * ladybird_reach}v-7"/>
+    <text x={goal} y={pane_height + 40}>"Deliver here"</text>
+    <text x={pane_width / 2} y={pane_height + 40}>"Nearside window · Elevation"</text>
+  </g>
+}
+
+// The patch of glass that a passenger or the heater reaches.
+pub view Zone(influence: Influence, is_on: Bool) {
+  (x, y) = (influence.center.x, influence.center.y)
+
+  <g class="zone effect-{influence.effect.name}" class.on={is_on}>
+    <circle cx={x} cy={y} r={influence.radius}/>
+    <text x={x} y={min(y + influence.radius + 16, pane_height - 14)}>{influence.name}</text>
+  </g>
+}
+
+pub view Paper(notice: Notice) {
+  first_line = notice.height / 2 + 13 - notice.words.size * 9
+
+  <g class="notice" transform="translate({notice.corner.x} {notice.corner.y})">
+    <rect width={notice.width} height={notice.height}/>
+    <rect class="border" x="4" y="4" width={notice.width - 8} height={notice.height - 8}/>
+    for i, line in notice.words key i {
+      <text x={notice.width / 2} y={first_line + i * 18}>{line}</text>
+    }
+  </g>
+}
