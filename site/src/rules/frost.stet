@@ -84,21 +84,12 @@ pub fn Frost.advance_to(edit self, minute: Int) {
 fn Frost.runners_from(self, place: Vector, reach: Int, parent: Int?) -> List<Runner> {
   var runners = List<Runner>()
   for track, course in @courses {
-    point = nearest(course.points, place)
+    point = geometry.nearest(course.points, place)
     if not course.points[point].is_within(reach, place) { continue }
     for direction in [1, -1] { runners.push(Runner { track, point, direction, parent }) }
   }
 
   runners
-}
-
-fn nearest(points: [Vector], place: Vector) -> Int {
-  var best = 0
-  for index, point in points {
-    if point.square_distance(place) < points[best].square_distance(place) { best = index }
-  }
-
-  best
 }
 
 // A runner ends with its track, or where it meets another stem. If it can't grow yet, it waits.

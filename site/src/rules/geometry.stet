@@ -19,6 +19,7 @@ pub fn Spot.nearest(x: Int, y: Int) -> Spot {
   Spot { x: x.clamp(0, pane_width), y: y.clamp(0, pane_height) }
 }
 
+pub fn Spot.halfway_to(self, other: Spot) -> Spot { Spot((@x + other.x) / 2, (@y + other.y) / 2) }
 pub fn Spot.vector(self) -> Vector { Vector(@x * mm, @y * mm) }
 pub fn Spot.distance_to(self, other: Spot) -> Int { @vector().minus(other.vector()).length() / mm }
 
@@ -72,6 +73,16 @@ pub fn path_length(points: [Vector]) -> Int {
   for i in 1..points.size { length += points[i].minus(points[i - 1]).length() }
 
   length
+}
+
+// The index of the point that's closest to a place.
+pub fn nearest(points: [Vector], place: Vector) -> Int {
+  var best = 0
+  for index, point in points {
+    if point.square_distance(place) < points[best].square_distance(place) { best = index }
+  }
+
+  best
 }
 
 pub fn passes_within(points: [Vector], distance: Int, place: Vector) -> Bool {

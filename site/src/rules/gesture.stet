@@ -1,0 +1,173 @@
+// One press, drag and release on the drawing. It works on its own copy of the plan, so a gesture
+// that's interrupted can simply be forgotten.
+import ./geometry { Spot, mm, passes_within }
+import ./plan { Allowance, Guide, Plan, shortest_guide }
+
+pub type Tool = scratch | dust | move | erase
+pub type Refusal = no_dust_left | no_scratch_left | nothing_there | too_short
+
+// The part of the plan that follows the pointer, by its index.
+type Grip = speck(Int) | start(Int) | end(Int) | middle(Int)
+
+pub type Gesture {
+  pub readonly plan: Plan,
+  pub readonly allowance: Allowance,
+  at_press: Plan,
+  grip: Grip?,
+
+  // How close the pointer must be to a mark, in millimetres, to take hold of it or snap to it.
+  reach: Int,
+}
+  claim @plan.specks.size <= @allowance.specks and @plan.scratched() <= @allowance.scratch
+
+pub fn press(take plan: Plan, allowance: Allowance, tool: Tool, spot: Spot, reach: Int) -> Gesture {
+  claim if succeeds { result.allowance == allowance }
+
+  handle = handles(plan, tool)
+    .filter(it => it.1.distance_to(spot) <= reach)
+    .min_by(it => it.1.distance_to(spot))
+  var grip = handle.map(it => it.0)
+  match tool {
+    :erase => erase(edit plan, spot, reach)
+    _ if grip is not none => {}
+    :move => fail Refusal.nothing_there
+    :dust => {
+      grip = :speck(plan.specks.size)
+      plan.specks.push(snapped_to_guide(plan.guides, spot, reach))
+    }
+    :scratch => {
+      if allowance.scratch - plan.scratched() < shortest_guide { fail Refusal.no_scratch_left }
+      start = snapped_to_end(plan.guides, spot, reach)
+      grip = :end(plan.guides.size)
+      plan.guides.push(Guide(start, start))
+    }
+  }
+
+  if plan.specks.size > allowance.specks { fail Refusal.no_dust_left }
+  if plan.scratched() > allowance.scratch { fail Refusal.no_scratch_left }
+  Gesture { plan, allowance, at_press: plan, grip, reach }
+}
+
+// The places that a tool can take hold of.
+fn handles(plan: Plan, tool: Tool) -> List<(Grip, Spot)> {
+  var found = List<(Grip, Spot)>()
+  if tool is :dust | :move {
+    for index, speck in plan.specks { found.push((:speck(index), speck)) }
+  }
+
+  for index, guide in plan.guides {
+    if tool is :scratch | :move { found.push((:middle(index), guide.middle())) }
+    if tool is :move {
+      found.extend([(:start(index), guide.start), (:end(index), guide.end)])
+    }
+  }
+
+  found
+}
+
+// Specks lie on top of guides, so they go first.
+fn erase(edit plan: Plan, spot: Spot, reach: Int) {
+  if plan.specks.find_last_where(speck => speck.distance_to(spot) <= reach) is some(index) {
+    _ = plan.specks.remove(index)
+    return
+  }
+
+  index = plan.guides.find_last_where(guide => touches(guide, spot, reach))
+    else fail Refusal.nothing_there
+  _ = plan.guides.remove(index)
+}
+
+// Follows the pointer as far as the allowance will stretch.
+pub fn Gesture.drag_to(edit self, spot: Spot) {
+  claim @allowance == old @allowance
+
+  if @try_at(spot) { return }
+  var affordable = @cheapest_spot(), too_far = spot
+  for _ in 0..11 {
+    halfway = affordable.halfway_to(too_far)
+    if @try_at(halfway) { affordable = halfway } else { too_far = halfway }
+  }
+}
+
+// Where the held part would use the least scratch.
+fn Gesture.cheapest_spot(self) -> Spot {
+  match @grip {
+    some(:start(index)) => @at_press.guides[index].end
+    some(:end(index)) => @at_press.guides[index].start
+    some(:middle(index)) => @at_press.guides[index].start.halfway_to(@at_press.guides[index].end)
+    else => panic("only a guide can outgrow the allowance")
+  }
+}
+
+fn Gesture.try_at(edit self, spot: Spot) -> Bool {
+  grip = @grip else return true
+  proposed = moved(@at_press, grip, spot, @reach)
+  if not @allowance.covers(proposed) { return false }
+  @plan = proposed
+  true
+}
+
+pub fn Gesture.release(self) -> Plan {
+  claim if succeeds { result == @plan }
+
+  if @plan.guides.any(guide => guide.length() < shortest_guide) { fail Refusal.too_short }
+  @plan
+}
+
+fn moved(take plan: Plan, grip: Grip, spot: Spot, reach: Int) -> Plan {
+  match grip {
+    :speck(index) => plan.specks[index] = snapped_to_guide(plan.guides, spot, reach)
+    :middle(index) => {
+      bent = plan.guides[index].bent_through(spot)
+      reshape(edit plan, index, bent)
+    }
+    :start(index) | :end(index) => {
+      var guide = copy plan.guides[index]
+      tip = snapped_to_end(plan.guides, spot, reach, except: index)
+      if grip is :start(_) { guide.start = tip } else { guide.end = tip }
+      reshape(edit plan, index, guide)
+    }
+  }
+
+  plan
+}
+
+// Specks that lie on a guide move with it, or they'd be left behind as decoys.
+fn reshape(edit plan: Plan, index: Int, guide: Guide) {
+  former = replace(edit plan.guides[index], guide)
+  for edit speck in plan.specks {
+    if touches(former, speck, 2) {
+      speck = guide.points()[geometry.nearest(former.points(), speck.vector())].spot()
+    }
+  }
+}
+
+fn touches(guide: Guide, spot: Spot, reach: Int) -> Bool {
+  passes_within(guide.points(), reach * mm, spot.vector())
+}
+
+fn snapped_to_guide(guides: [Guide], spot: Spot, reach: Int) -> Spot {
+  var candidates = List<Spot>()
+  for guide in guides {
+    points = guide.points()
+    for i in 1..points.size {
+      candidates.push(spot.vector().closest_on(points[i - 1], points[i]).spot())
+    }
+  }
+
+  snapped(spot, candidates, reach)
+}
+
+fn snapped_to_end(guides: [Guide], spot: Spot, reach: Int, except: Int? = none) -> Spot {
+  var ends = List<Spot>()
+  for index, guide in guides {
+    if except != index { ends.extend([guide.start, guide.end]) }
+  }
+
+  snapped(spot, ends, reach)
+}
+
+fn snapped(spot: Spot, candidates: [Spot], reach: Int) -> Spot {
+  closest = candidates.min_by(it => it.vector().square_distance(spot.vector())) else return spot
+  if closest.distance_to(spot) <= reach { closest } else { spot }
+}

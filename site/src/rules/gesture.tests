@@ -1,0 +1,60 @@
+const budget = Allowance { specks: 2, scratch: 500 }
+const level = Guide(Spot(100, 100), Spot(340, 100))
+const begun = Plan { specks: [Spot(160, 100)], guides: [level] }
+
+fn stroke(plan: Plan, tool: Tool, from: Spot, to: Spot) -> Plan {
+  var gesture = press(plan, budget, tool, from, 14)
+  gesture.drag_to(to)
+  gesture.release()
+}
+
+fn click(plan: Plan, tool: Tool, spot: Spot) -> Plan { stroke(plan, tool, spot, spot) }
+
+test "a drag scratches a guide, and a click doesn't" {
+  expect stroke(Plan {}, :scratch, level.start, level.end).guides == [level]
+  expect click(Plan {}, :scratch, level.start) fails Refusal.too_short
+}
+
+test "a guide points at the pointer, and stops where the allowance runs out" {
+  plan = stroke(Plan {}, :scratch, Spot(0, 0), Spot(720, 540))
+  expect plan.guides[0].end.distance_to(Spot(400, 300)) <= 1
+  expect click(plan, :scratch, Spot(900, 10)) fails Refusal.no_scratch_left
+}
+
+test "a guide that starts near another's end is joined to it" {
+  expect stroke(begun, :scratch, Spot(347, 106), Spot(400, 200)).guides[1].start == level.end
+}
+
+test "dust snaps to a guide that's close, and runs out" {
+  expect click(begun, :dust, Spot(301, 115)).specks[1] == Spot(301, 115)
+  plan = click(begun, :dust, Spot(301, 114))
+  expect plan.specks[1] == Spot(301, 100)
+  expect click(plan, :dust, Spot(500, 300)) fails Refusal.no_dust_left
+  expect stroke(plan, :dust, Spot(301, 100), Spot(9, 9)).specks == [Spot(160, 100), Spot(9, 9)]
+}
+
+test "a guide carries its dust when it's bent or moved, and leaves a decoy alone" {
+  plan = click(begun, :dust, Spot(160, 130))
+  bent = stroke(plan, :scratch, Spot(220, 100), Spot(220, 20))
+  expect bent.guides.map(it => it.middle()) == [Spot(220, 20)]
+  expect bent.specks == [Spot(160, 40), Spot(160, 130)]
+  expect stroke(plan, :move, level.end, Spot(340, 300)).specks[0] == Spot(160, 150)
+  expect stroke(plan, :move, level.start, Spot(100, 300)).specks[0] == Spot(160, 250)
+}
+
+test "the eraser takes a speck, then the guide under it, and then finds nothing" {
+  undusted = click(begun, :erase, Spot(160, 100))
+  expect undusted == Plan { guides: [level] }
+  expect click(undusted, :erase, Spot(160, 100)) == Plan {}
+  expect click(Plan {}, :erase, Spot(160, 100)) fails Refusal.nothing_there
+}
+
+test "no strokes leave a stub or overspend" (strokes: List<(Tool, Spot, Spot, Bool)>) {
+  var plan = begun
+  for (tool, from, to, is_on_handle) in strokes {
+    handle = handles(plan, tool).min_by(it => it.1.distance_to(from))
+    start = if is_on_handle { handle.map(it => it.1) else from } else { from }
+    plan = stroke(plan, tool, start, to) catch _ { continue }
+    expect budget.covers(plan) and plan.guides.all(it => it.length() >= 20)
+  }
+}
