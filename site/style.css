@@ -110,7 +110,9 @@ button:is([aria-pressed="true"], [aria-selected="true"]):hover:enabled {
 .masthead [role="tablist"] { gap: 0.2rem; border: 0; box-shadow: none; }
 .masthead [role="tab"] { min-height: 2.25rem; margin: 0; padding: 0 0.6rem; }
 
-.drawing { grid-area: drawing; }
+.drawing { grid-area: drawing; display: grid; user-select: none; }
+.layer { grid-area: 1 / 1; width: 100%; will-change: transform; }
+#glass { cursor: crosshair; touch-action: none; }
 
 .desk {
   grid-area: desk;
@@ -127,6 +129,12 @@ button:is([aria-pressed="true"], [aria-selected="true"]):hover:enabled {
 
 .desk h2 { font-size: 1.55rem; font-weight: normal; line-height: 1.15; }
 .desk :is(h2, h3, p) { margin: 0; }
+
+.button-row { display: flex; gap: 0.3rem; }
+.button-row button { flex: 1; }
+
+/* Toasts keep clear of the desk's buttons. */
+.toasts { --toasts-inset: auto auto 1rem 1rem; }
 
 @media (max-width: 60rem) {
   .office { grid-template: "masthead" "drawing" "timetable" "desk" / minmax(0, 1fr); padding: 0.5rem; }

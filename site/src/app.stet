@@ -1,5 +1,7 @@
 import widgets/tabs
+import widgets/toasts
 import ./drawing/window { BusWindow }
+import ./panels/tools { Tools }
 import ./rules/commissions
 import ./state/office
 
@@ -15,7 +17,9 @@ view Page() {
         <h2>{office.commission.title}</h2>
       </hgroup>
       <p>{office.commission.brief}</p>
+      <Tools/>
     </tabs.Panel>
+    <toasts.ToastList/>
   </main>
 }
 

@@ -110,7 +110,7 @@ fn Gesture.try_at(edit self, spot: Spot) -> Bool {
 pub fn Gesture.release(self) -> Plan {
   claim if succeeds { result == @plan }
 
-  if @plan.guides.any(guide => guide.length() < shortest_guide) { fail Refusal.too_short }
+  if @plan.has_stub() { fail Refusal.too_short }
   @plan
 }
 

@@ -53,6 +53,7 @@ pub data Plan { specks: List<Spot> = [], guides: List<Guide> = [] }
 pub Plan is Json
 
 pub fn Plan.scratched(self) -> Int { @guides.sum(guide => guide.length()) }
+pub fn Plan.has_stub(self) -> Bool { @guides.any(guide => guide.length() < shortest_guide) }
 pub fn Plan.is_blank(self) -> Bool { @specks.is_empty() and @guides.is_empty() }
 
 // Ferns drink in turn, so the order of the marks would affect the ice. This puts them in one order,

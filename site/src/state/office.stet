@@ -1,6 +1,7 @@
 // Which commission is on the drawing board.
 import storage
 import ../rules/commissions
+import ./drafting
 
 // Each tab has its own.
 live chosen = storage.slot<Text>("route", "", area: :session)
@@ -8,4 +9,8 @@ live chosen = storage.slot<Text>("route", "", area: :session)
 pub live commission =
   commissions.all.first_where(it => it.route == @chosen.value) else commissions.all[0]
 
-pub fn open(route: Str) { @chosen.set(route) }
+pub fn open(route: Str) {
+  if route == @commission.route { return }
+  drafting.forget_history()
+  @chosen.set(route)
+}

@@ -1,0 +1,22 @@
+import test_tabs { BrowserTab, css }
+
+// These take millimetres on the pane.
+pub fn drag(tab: BrowserTab, from: (F64, F64), to: (F64, F64)) {
+  tab.point_at(css("#glass"), from.0, from.1)
+  tab.pointer_down()
+  tab.point_at(css("#glass"), to.0, to.1)
+  tab.pointer_up()
+}
+
+pub fn touch(tab: BrowserTab, at: (F64, F64)) { drag(tab, at, at) }
+
+pub fn stocks(tab: BrowserTab) -> List<Text> { tab.texts(css(".stock b")) }
+
+// Scratches 740 mm and places two specks, which meets the first commission.
+pub fn draw_maiden_viaduct(tab: BrowserTab) {
+  tab.click("Scratch")
+  drag(tab, (70.0, 110.0), (770.0, 350.0))
+  tab.click("Dust")
+  touch(tab, (245.0, 170.0))
+  touch(tab, (595.0, 290.0))
+}

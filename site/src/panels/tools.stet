@@ -1,0 +1,59 @@
+// The instruments, and how much of the allowance they have left.
+import icons { Icon }
+import ../rules/gesture { Tool }
+import ../rules/plan { Plan }
+import ../state/drafting
+import ../state/office
+
+pub table name_of(tool: Tool) -> Str {
+  :scratch => "Scratch"
+  :dust    => "Dust"
+  :move    => "Move"
+  :erase   => "Erase"
+}
+
+table icon_of(tool: Tool) -> icons.Drawing {
+  :scratch => icons.spline
+  :dust    => icons.sparkles
+  :move    => icons.move
+  :erase   => icons.eraser
+}
+
+table hint_for(tool: Tool) -> Str {
+  :scratch => "Drag across the glass to scratch a guide. Drag its diamond to bend it."
+  :dust    => "Click a guide to start frost on it. On bare glass, a speck is a decoy."
+  :move    => "Drag a speck, or the end or the diamond of a guide."
+  :erase   => "Click a speck or a guide to remove it, with a full refund."
+}
+
+pub view Tools() {
+  allowance = office.commission.allowance
+
+  <div class="tools" role="group" aria-label="Instruments">
+    for tool in Tool.all {
+      <button aria-pressed={drafting.tool == tool} on.click={drafting.choose(tool)}>
+        <Icon name={icon_of(tool)}/>{name_of(tool)}
+      </button>
+    }
+  </div>
+  <p class="hint">{hint_for(drafting.tool)}</p>
+  <Stock name="Scratch" used={drafting.shown.scratched()} allowed={allowance.scratch} unit="mm"/>
+  <Stock name="Dust" used={drafting.shown.specks.size} allowed={allowance.specks} unit="specks"/>
+  <div class="button-row">
+    <button disabled={not drafting.can_undo} on.click={drafting.step_back()}>"Undo"</button>
+    <button disabled={not drafting.can_redo} on.click={drafting.step_forward()}>"Redo"</button>
+    <button disabled={drafting.settled.is_blank()} on.click={drafting.adopt(Plan {})}>
+      "Wipe"
+    </button>
+  </div>
+}
+
+view Stock(name: Str, used: Int, allowed: Int, unit: Str) {
+  left = allowed - used
+
+  <div class="stock lettering">
+    <span>{name}</span>
+    <b>"{left} of {allowed} {unit} left"</b>
+    <div class="gauge"><div style.width="{left * 100 / allowed}%"></div></div>
+  </div>
+}

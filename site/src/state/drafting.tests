@@ -1,0 +1,85 @@
+import test_tabs { css, open_tab, wait }
+import ../helpers { drag, draw_maiden_viaduct, stocks, touch }
+
+with test_tabs
+
+const untouched: List<Text> = ["1000 of 1000 mm left", "3 of 3 specks left"]
+const with_viaduct: List<Text> = ["260 of 1000 mm left", "1 of 3 specks left"]
+
+test "marks are drawn where they're made, paid for, and kept after a reload" {
+  tab = open_tab("/")
+  expect stocks(tab) == untouched
+  draw_maiden_viaduct(tab)
+  tab.reload()
+  expect stocks(tab) == with_viaduct and tab.texts(css(".length")) == ["740 mm"]
+  guide = tab.attribute(css(".guide"), "d") else ""
+  expect guide.starts_with("M70 110L") and guide.ends_with("L770 350")
+  expect tab.attribute(css(".speck:last-child"), "transform") == "translate(595 290)"
+}
+
+test "a speck on bare glass is marked as a decoy, and a fourth speck is refused" {
+  tab = open_tab("/")
+  draw_maiden_viaduct(tab)
+  expect not tab.is_visible("Decoy")
+  touch(tab, (300.0, 450.0))
+  expect tab.is_visible("Decoy")
+  touch(tab, (500.0, 450.0))
+  expect tab.count(css(".speck")) == 3 and tab.has_text(css(".toasts"), "The dust is all spent")
+}
+
+test "erasing, wiping, undoing and redoing" {
+  tab = open_tab("/")
+  expect tab.is_disabled("Undo") and tab.is_disabled("Wipe")
+  draw_maiden_viaduct(tab)
+  tab.click("Erase")
+  touch(tab, (420.0, 230.0))
+  expect stocks(tab) == ["1000 of 1000 mm left", "1 of 3 specks left"]
+  tab.click("Undo")
+  tab.click("Wipe")
+  expect stocks(tab) == untouched
+  tab.click("Undo")
+  expect stocks(tab) == with_viaduct
+  tab.click("Redo")
+  expect stocks(tab) == untouched and tab.is_disabled("Redo")
+}
+
+test "each commission keeps its own plan, and Undo doesn't cross between them" {
+  tab = open_tab("/")
+  draw_maiden_viaduct(tab)
+  tab.click("N9")
+  expect stocks(tab) == ["850 of 850 mm left", "2 of 2 specks left"] and tab.is_disabled("Undo")
+  tab.click("N1")
+  expect stocks(tab) == with_viaduct
+}
+
+test "a saved plan that's over the allowance is ignored" {
+  tab = open_tab("/")
+  (count, drawn) = each((3, 3), (4, 0))
+  specks = List.filled(count, `{"x":5,"y":5}`).join(",")
+  tab.store(:local, "plans", `{"N1":{"guides":[],"specks":[` + specks + `]}}`)
+  tab.reload()
+  expect tab.count(css(".speck")) == drawn
+}
+
+test "a stroke in one tab doesn't overwrite what another tab draws meanwhile" {
+  first = open_tab("/")
+  second = open_tab("/")
+  first.point_at(css("#glass"), 100.0, 400.0)
+  first.pointer_down()
+  first.point_at(css("#glass"), 200.0, 400.0)
+  draw_maiden_viaduct(second)
+  wait(1s)
+  first.pointer_up()
+  expect stocks(first) == with_viaduct and stocks(second) == with_viaduct
+}
+
+test "a second finger doesn't disturb a stroke" {
+  tab = open_tab("/")
+  tab.finger_down(css("#glass"), 100.0, 100.0)
+  tab.finger_down(css("#glass"), 700.0, 300.0, finger: 2)
+  tab.finger_move(css("#glass"), 800.0, 300.0, finger: 2)
+  tab.finger_up(finger: 2)
+  tab.finger_move(css("#glass"), 400.0, 100.0)
+  tab.finger_up()
+  expect tab.texts(css(".length")) == ["300 mm"]
+}
