@@ -112,6 +112,8 @@ button:is([aria-pressed="true"], [aria-selected="true"]):hover:enabled {
 
 .drawing { grid-area: drawing; display: grid; user-select: none; }
 .layer { grid-area: 1 / 1; width: 100%; will-change: transform; }
+.misted { filter: blur(6px); }
+.frosted { filter: drop-shadow(0 0 5px #9fd4ffaa); }
 #glass { cursor: crosshair; touch-action: none; }
 
 .desk {

@@ -1,7 +1,7 @@
 import widgets/tabs
 import widgets/toasts
 import ./drawing/window { BusWindow }
-import ./panels/tools { Tools }
+import ./panels/desk { Desk }
 import ./rules/commissions
 import ./state/office
 
@@ -11,14 +11,7 @@ view Page() {
   <main class="office dark">
     <Masthead/>
     <BusWindow/>
-    <tabs.Panel id="commissions" class="desk">
-      <hgroup>
-        <p class="lettering">"{office.commission.route} to {office.commission.terminus}"</p>
-        <h2>{office.commission.title}</h2>
-      </hgroup>
-      <p>{office.commission.brief}</p>
-      <Tools/>
-    </tabs.Panel>
+    <tabs.Panel id="commissions" class="desk"><Desk/></tabs.Panel>
     <toasts.ToastList/>
   </main>
 }

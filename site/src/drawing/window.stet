@@ -1,32 +1,60 @@
 // The whole drawing. It's a stack of SVGs, so that the browser needn't paint all the ice again when
 // only the view outside or the drop has moved.
+import ../rules/glass { cell_count }
 import ../state/drafting
 import ../state/office
+import ../state/ride
+import ./ice { Ice }
 import ./ladybird { Ladybird }
 import ./layers { Layer, OnGlass }
 import ./marks { Marks }
+import ./mist { Mist }
 import ./sheet
 import ./surface { Surface }
 
-pub view BusWindow() {
-  journey = office.commission.journey
+live journey = office.commission.journey
 
+pub view BusWindow() {
   <div class="drawing">
-    <Layer>
-      <OnGlass>
-        <sheet.Grid/>
-        for i, influence in journey.influences key i {
-          <sheet.Zone influence={influence} is_on={false}/>
-        }
-      </OnGlass>
-      <Marks own={drafting.shown} old_marks={journey.old_marks} tool={drafting.tool}/>
-    </Layer>
-    <Layer>
-      for i, notice in journey.notices key i { <sheet.Paper notice={notice}/> }
-      <sheet.Frame/>
-      <sheet.Dimensions journey={journey}/>
-      <Ladybird x={journey.ladybird_x} is_refreshed={false}/>
-    </Layer>
-    <Surface/>
+    <Layer class="misted"><Moisture/></Layer>
+    <Layer><Site/></Layer>
+    <Layer class="frosted"><Works/></Layer>
+    <Layer><Fittings/></Layer>
+    if ride.is_drafting { <Surface/> }
   </div>
+}
+
+view Moisture() {
+  if ride.current is some(current) {
+    <Mist cells={current.frost.glass.mist}/>
+  } else {
+    <Mist cells={List.filled(cell_count, Int(@journey.mist))}/>
+  }
+}
+
+view Site() {
+  live plan = if ride.current is some(current) { current.plan } else { drafting.shown }
+
+  <OnGlass>
+    <sheet.Grid/>
+    for i, influence in @journey.influences key i {
+      <sheet.Zone influence={influence} is_on={influence.is_on(ride.minute)}/>
+    }
+  </OnGlass>
+  <Marks
+    own={@plan}
+    old_marks={@journey.old_marks}
+    tool={if ride.is_drafting { some(drafting.tool) } else { none }}
+  />
+}
+
+view Works() {
+  if ride.current is some(current) { <Ice crystals={current.frost.glass.crystals}/> }
+}
+
+view Fittings() {
+  for i, notice in @journey.notices key i { <sheet.Paper notice={notice}/> }
+  <sheet.Frame/>
+  <sheet.Dimensions journey={@journey}/>
+  <Ladybird x={@journey.ladybird_x} is_refreshed={false}/>
 }

@@ -2,6 +2,7 @@
 import storage
 import ../rules/commissions
 import ./drafting
+import ./ride
 
 // Each tab has its own.
 live chosen = storage.slot<Text>("route", "", area: :session)
@@ -11,6 +12,7 @@ pub live commission =
 
 pub fn open(route: Str) {
   if route == @commission.route { return }
+  ride.return_to_depot()
   drafting.forget_history()
   @chosen.set(route)
 }

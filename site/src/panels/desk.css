@@ -1,0 +1,1 @@
+.clock { color: var(--amber); font: 2.6rem/1 var(--lettering); }
