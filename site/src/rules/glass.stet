@@ -14,7 +14,7 @@ pub table Rank | sip: Int | needs: Int {
   stem         | 28       | 3200
   whorl        | 16       | 900
   plume        | 64       | 2400
-  frond        | 72       | 1500
+  frond        | 72       | 700
 }
 
 // A short needle of ice. One that has melted keeps its place, with a mass of zero.

@@ -101,14 +101,14 @@ fn crest(at: Vector, along: Vector, parent: Int, upward: Int) -> Shoot {
     at,
     heading: along.turned(1100 * upward).with_length(plume_step),
     parent,
-    steps_left: 17 + quirk(at, 10),
-    curl: (30 + quirk(at, 35)) * upward,
-    longest_frond: 5,
+    steps_left: 20 + quirk(at, 19),
+    curl: (24 + quirk(at, 30)) * upward,
+    longest_frond: 7,
   }
 }
 
 // It leaves along the stem and sags until it hangs straight down, where it meets its neighbor's.
 fn half_arch(at: Vector, along: Vector, parent: Int) -> Shoot {
   heading = along.with_length(plume_step).plus(Vector(0, mm)).with_length(plume_step)
-  Shoot { rank: :plume, at, heading, parent, steps_left: 22, sag: 700, longest_frond: 1 }
+  Shoot { rank: :plume, at, heading, parent, steps_left: 40, sag: 700, longest_frond: 1 }
 }
