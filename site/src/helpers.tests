@@ -1,4 +1,4 @@
-import test_tabs { BrowserTab, css }
+import test_tabs { BrowserTab, css, wait }
 
 // These take millimetres on the pane.
 pub fn drag(tab: BrowserTab, from: (F64, F64), to: (F64, F64)) {
@@ -19,4 +19,11 @@ pub fn draw_maiden_viaduct(tab: BrowserTab) {
   tab.click("Dust")
   touch(tab, (245.0, 170.0))
   touch(tab, (595.0, 290.0))
+}
+
+pub fn run_to_the_end(tab: BrowserTab) {
+  tab.set_frame_rate(4)
+  tab.click("Run the night route")
+  tab.click("Skip to sunrise")
+  wait(15s)
 }

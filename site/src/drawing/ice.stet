@@ -15,7 +15,11 @@ pub view Ice(crystals: [Crystal]) {
 }
 
 view Sheaf(crystals: List<Crystal>) {
-  for pen, path in strokes(crystals) {
+  // A live value that comes out the same isn't passed on, so an unchanged sheaf costs little.
+  live current = copy crystals
+  live drawn = strokes(@current)
+
+  for pen, path in @drawn {
     <path class={pen.part.name} stroke-width={F64(pen.tenths_wide) / 10.0} d={path}/>
   }
 }

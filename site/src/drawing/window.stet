@@ -11,6 +11,7 @@ import ./marks { Marks }
 import ./mist { Mist }
 import ./sheet
 import ./surface { Surface }
+import ./water
 
 live journey = office.commission.journey
 
@@ -20,6 +21,7 @@ pub view BusWindow() {
     <Layer><Site/></Layer>
     <Layer class="frosted"><Works/></Layer>
     <Layer><Fittings/></Layer>
+    <Layer><Delivery/></Layer>
     if ride.is_drafting { <Surface/> }
   </div>
 }
@@ -41,6 +43,9 @@ view Site() {
       <sheet.Zone influence={influence} is_on={influence.is_on(ride.minute)}/>
     }
   </OnGlass>
+  if ride.is_drafting and ride.survey is some(survey) {
+    <water.AsBuilt stems={survey.stems} path={survey.path}/>
+  }
   <Marks
     own={@plan}
     old_marks={@journey.old_marks}
@@ -56,5 +61,14 @@ view Fittings() {
   for i, notice in @journey.notices key i { <sheet.Paper notice={notice}/> }
   <sheet.Frame/>
   <sheet.Dimensions journey={@journey}/>
-  <Ladybird x={@journey.ladybird_x} is_refreshed={false}/>
+}
+
+view Delivery() {
+  is_delivered = ride.outcome == :delivered
+
+  if ride.is_morning { <water.Trail path={ride.trail}/> }
+  <Ladybird x={@journey.ladybird_x} is_refreshed={is_delivered}/>
+  if not is_delivered {
+    <water.Bead at={ride.trail[ride.trail.size - 1]} is_liquid={ride.is_morning}/>
+  }
 }

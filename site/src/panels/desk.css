@@ -1,1 +1,27 @@
 .clock { color: var(--amber); font: 2.6rem/1 var(--lettering); }
+
+aside {
+  display: grid;
+  gap: 0.35rem;
+  margin-top: auto;
+  padding-top: 0.6rem;
+  border-top: 1px solid var(--rule);
+  font-size: 0.92rem;
+}
+
+.verdict { display: grid; gap: 0.7rem; justify-items: start; }
+
+.verdict h3 {
+  padding: 0.15rem 0.7rem;
+  border: 4px double;
+  color: var(--amber);
+  font: bold 1.3rem var(--lettering);
+  letter-spacing: 0.2em;
+  text-transform: uppercase;
+  rotate: -3deg;
+}
+
+/* On a phone the instruments come first, so that they're next to the glass. */
+@media (max-width: 60rem) {
+  hgroup, .brief, aside { order: 1; }
+}

@@ -1,5 +1,7 @@
 // The panel beside the drawing, which holds the commission and whatever can be done next.
+import ../rules/drop { Outcome }
 import ../rules/journey { clock }
+import ../state/drafting
 import ../state/office
 import ../state/ride
 import ./tools { Tools }
@@ -9,22 +11,58 @@ pub view Desk() {
     <p class="lettering">"{office.commission.route} to {office.commission.terminus}"</p>
     <h2>{office.commission.title}</h2>
   </hgroup>
-  if ride.is_drafting { <Drafting/> } else { <Riding/> }
+  if ride.is_drafting { <Drafting key={office.commission.route}/> } else { <Riding/> }
 }
 
 view Drafting() {
-  <p>{office.commission.brief}</p>
+  <p class="brief">{office.commission.brief}</p>
   <Tools/>
   <button class="primary" on.click={ride.depart()}>"Run the night route"</button>
+  <aside>
+    <h3 class="lettering">"The Chief Engineer advises"</h3>
+    <p>{office.commission.advice}</p>
+    <button on.click={drafting.adopt(office.commission.chiefs_plan)}>
+      "Borrow the Chief's plan"
+    </button>
+  </aside>
 }
 
 view Riding() {
   <p class="clock">{clock(ride.minute)}</p>
-  <div class="button-row">
-    <button on.click={ride.pause_or_play()}>
-      if ride.is_playing { "Pause" } else { "Resume" }
-    </button>
-    <button on.click={ride.skip_to_sunrise()}>"Skip to sunrise"</button>
+  <div role="status">
+    if ride.outcome is some(outcome) { <Verdict outcome={outcome}/> }
   </div>
-  <button on.click={ride.return_to_depot()}>"Amend the plan"</button>
+  if ride.outcome is none {
+    <div class="button-row">
+      <button on.click={ride.pause_or_play()}>
+        if ride.is_playing { "Pause" } else { "Resume" }
+      </button>
+      <button disabled={ride.is_morning} on.click={ride.skip_to_sunrise()}>
+        "Skip to sunrise"
+      </button>
+    </div>
+  }
+  <button class.primary={ride.outcome is not none} on.click={ride.amend()}>"Amend the plan"</button>
+}
+
+view Verdict(outcome: Outcome) {
+  (heading, finding) = report(outcome)
+
+  <div class="verdict">
+    <h3>{heading}</h3>
+    <p>{finding}</p>
+  </div>
+}
+
+fn report(outcome: Outcome) -> (Text, Text) {
+  match outcome {
+    :delivered => ("Delivered", "The ladybird has had her drink, and pronounces it wet.")
+    :spilled(missed_by) => (
+      "Spilled",
+      "The drop met the sill {missed_by} mm out of her reach. Questions will be asked in the House.",
+    )
+    :stranded =>
+      ("Stranded", "The drop has come to rest on the ice. The Board did not order a reservoir.")
+    :blotted => ("Blotted", "The drop has soaked into a notice, and is now Company property.")
+  }
 }

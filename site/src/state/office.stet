@@ -12,7 +12,7 @@ pub live commission =
 
 pub fn open(route: Str) {
   if route == @commission.route { return }
-  ride.return_to_depot()
+  ride.abandon()
   drafting.forget_history()
   @chosen.set(route)
 }

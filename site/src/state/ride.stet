@@ -1,43 +1,81 @@
-// The journey as it's being watched. Frames decide only which minute is shown, and never what
-// grows.
+// The journey as it's being watched. Frames decide which minute is shown, and never what grows.
+import ../rules/drop { Descent, Outcome }
 import ../rules/frost { Frost }
+import ../rules/geometry { Vector }
 import ../rules/journey { night_length }
 import ../rules/plan { Plan }
 import ./drafting
 import ./office
 
 const minutes_per_second = 15.0
+const drop_steps_per_second = 150.0
+
+// The sun takes this many of the drop's steps to melt it loose.
+const steps_to_thaw = 300
 
 // The ride keeps its own copy of the plan, since another tab may change the one that's saved.
 pub data Ride { plan: Plan, frost: Frost }
 
+// What stood at the last sunrise, and where the drop went.
+pub data Survey { stems: List<(Vector, Vector)>, path: List<Vector> }
+
 pub var current: Ride? = none
 pub var is_playing = false
+pub var survey: Survey? = none
+var steps_since_sunrise = 0
 
 pub live minute = @current?.frost.minute else 0
 pub live is_drafting = @current is none
+pub live is_morning = @minute == night_length
+
+live descent: Descent? = match @current {
+  some(ride) if @is_morning => drop.descend(ride.frost.journey, ride.frost.glass.crystals)
+  else => none
+}
+
+// Everywhere that the drop has been, ending where it is now.
+pub live trail: List<Vector> = match @descent {
+  some(whole) => whole.path[..(@steps_since_sunrise - steps_to_thaw).clamp(1, whole.path.size)]
+  none => [office.commission.journey.bead.vector()]
+}
+
+pub live outcome: Outcome? = match @descent {
+  some(whole) if @trail.size == whole.path.size => whole.outcome
+  else => none
+}
 
 pub fn depart() {
   drafting.cancel()
-  @current = Ride {
-    plan: drafting.settled,
-    frost: Frost(office.commission.journey, drafting.settled),
-  }
-
+  frost = Frost(office.commission.journey, drafting.settled)
+  @current = Ride { plan: drafting.settled, frost }
   @is_playing = true
 }
 
-pub fn return_to_depot() {
+pub fn amend() {
+  if @current is some(ride) and @descent is some(whole) {
+    stems = ride.frost.glass.crystals.filter(drop.bears_drop).map(it => (it.from, it.to))
+    @survey = Survey { stems, path: whole.path }
+  }
+
   @current = none
   @is_playing = false
 }
 
+pub fn abandon() {
+  amend()
+  @survey = none
+}
+
 pub fn pause_or_play() { @is_playing = not @is_playing }
 
-pub fn skip_to_sunrise() { show_minute(night_length) }
+pub fn skip_to_sunrise() {
+  show_minute(night_length)
+  @is_playing = true
+}
 
 // Going back grows the ice again from the start, which gives just what was there before.
 fn show_minute(wanted: Int) {
+  @steps_since_sunrise = 0
   if edit @current is some(ride) {
     if wanted < ride.frost.minute { ride.frost = Frost(ride.frost.journey, ride.plan) }
     ride.frost.advance_to(wanted)
@@ -45,9 +83,15 @@ fn show_minute(wanted: Int) {
 }
 
 task run_through_the_night {
-  run while @is_playing and @minute < night_length
+  run while @is_playing and not @is_morning
 
   await keep_time(minutes_per_second, minutes => show_minute(@minute + minutes))
+}
+
+task roll_the_drop {
+  run while @is_playing and @is_morning and @outcome is none
+
+  await keep_time(drop_steps_per_second, steps => @steps_since_sunrise += steps)
 }
 
 // Calls `advance` with the number of whole beats that have passed, whenever there are any.

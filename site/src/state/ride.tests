@@ -1,15 +1,13 @@
 import test_tabs { BrowserTab, css, open_tab, wait }
-import ../helpers { draw_maiden_viaduct, stocks }
+import ../helpers { drag, draw_maiden_viaduct, run_to_the_end, stocks, touch }
 
 with test_tabs
 
 fn time_shown(tab: BrowserTab) -> Text { tab.texts(css(".clock")).join("") }
 
-// Every path of the frost, with its class and its width.
-fn ice(tab: BrowserTab) -> List<Text> {
+fn ice(tab: BrowserTab) -> List<Text?> {
   List.filled_by(tab.count(css(".ice path")), index => {
-    path = css(".ice path:nth-child({index + 1})")
-    ["class", "stroke-width", "d"].map(name => tab.attribute(path, name) else "").join(" ")
+    tab.attribute(css(".ice path:nth-child({index + 1})"), "d")
   })
 }
 
@@ -28,13 +26,17 @@ test "the night runs at a quarter of an hour a second, and can be paused" {
 
 test "the same ice grows whether the night is watched on a slow screen or skipped" {
   tab = open_tab("/")
-  draw_maiden_viaduct(tab)
+  tab.click("Borrow the Chief's plan")
   tab.click("Run the night route")
   tab.click("Skip to sunrise")
   skipped = ice(tab)
 
   // The guide's 740 mm take 185 crystals, and its spillway takes 12.
-  stems = skipped.filter(path => path.starts_with("stem")).join(" ")
+  var stems = ""
+  for index, path in skipped {
+    if tab.count(css(".ice .stem:nth-child({index + 1})")) == 1 { stems.add(path else "") }
+  }
+
   expect stems.bytes.count(byte => byte == 'M') == 197
   expect stems.contains("L70 110") and stems.contains("L770 350")
   tab.click("Amend the plan")
@@ -53,4 +55,61 @@ test "choosing another commission ends the ride" {
   expect tab.count(css("#glass")) == 1 and stocks(tab)[0] == "850 of 850 mm left"
   tab.click("Run the night route")
   expect time_shown(tab) == "00:30"
+}
+
+fn verdict(tab: BrowserTab) -> Text { tab.texts(css(".verdict > *")).join(": ") }
+
+test "with nothing built, the drop falls straight to the sill" {
+  tab = open_tab("/")
+  run_to_the_end(tab)
+
+  // The run is 760 mm, and she reaches 32.
+  expect verdict(tab).starts_with("Spilled: The drop met the sill 728 mm out of her reach.")
+  expect (tab.attribute(css(".bead"), "transform") else "").starts_with("translate(100 53")
+  expect tab.count(css(".refreshed")) == 0
+}
+
+test "a viaduct that's drawn by hand delivers the drop, and not before it arrives" {
+  tab = open_tab("/")
+  draw_maiden_viaduct(tab)
+  tab.set_frame_rate(4)
+  tab.click("Run the night route")
+  tab.click("Skip to sunrise")
+  wait(5s)
+  expect verdict(tab) == "" and tab.count(css(".refreshed")) == 0
+  wait(3s)
+  expect verdict(tab).starts_with("Delivered") and tab.count(css(".refreshed")) == 1
+}
+
+test "a level guide strands the drop, and the survey shows where" {
+  tab = open_tab("/")
+  drag(tab, (40.0, 100.0), (200.0, 100.0))
+  tab.click("Dust")
+  touch(tab, (80.0, 100.0))
+  run_to_the_end(tab)
+  expect verdict(tab).starts_with("Stranded")
+  tab.click("Amend the plan")
+  expect (tab.attribute(css(".as-built .end"), "d") else "").starts_with("M100 93m")
+  expect (tab.attribute(css(".as-built .stems"), "d") else "").bytes.count(it => it == 'M') == 40
+  tab.click("N9")
+  expect tab.count(css(".as-built")) == 0
+}
+
+test "a second run starts with the bead at the top" {
+  tab = open_tab("/")
+  tab.click("N55")
+  run_to_the_end(tab)
+  expect verdict(tab).starts_with("Blotted")
+  tab.click("Amend the plan")
+  tab.click("Run the night route")
+  tab.click("Skip to sunrise")
+  expect verdict(tab) == "" and tab.attribute(css(".bead"), "transform") == "translate(470 12)"
+}
+
+test "the Chief's plan meets every commission on the page itself" {
+  tab = open_tab("/")
+  tab.click(each("N1", "N9", "N14", "N22", "N38", "N55", "N99"))
+  tab.click("Borrow the Chief's plan")
+  run_to_the_end(tab)
+  expect verdict(tab).starts_with("Delivered")
 }
