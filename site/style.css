@@ -113,7 +113,9 @@ button:is([aria-pressed="true"], [aria-selected="true"]):hover:enabled {
 .drawing { grid-area: drawing; display: grid; user-select: none; }
 .layer { grid-area: 1 / 1; width: 100%; will-change: transform; }
 .misted { filter: blur(6px); }
-.frosted { filter: drop-shadow(0 0 5px #9fd4ffaa); }
+.frosted { filter: drop-shadow(0 0 5px #9fd4ff99); }
+.doors-open .frosted { filter: drop-shadow(0 0 7px #d5f3ff); }
+.sunlit .frosted { filter: drop-shadow(0 0 5px #ffcf9099); }
 #glass { cursor: crosshair; touch-action: none; }
 
 .desk {

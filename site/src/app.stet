@@ -2,6 +2,7 @@ import widgets/tabs
 import widgets/toasts
 import ./drawing/window { BusWindow }
 import ./panels/desk { Desk }
+import ./panels/timetable { Timetable }
 import ./rules/commissions
 import ./state/office
 
@@ -11,6 +12,7 @@ view Page() {
   <main class="office dark">
     <Masthead/>
     <BusWindow/>
+    <Timetable/>
     <tabs.Panel id="commissions" class="desk"><Desk/></tabs.Panel>
     <toasts.ToastList/>
   </main>

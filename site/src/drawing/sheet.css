@@ -6,6 +6,8 @@ text {
   text-transform: uppercase;
 }
 
+.caption.urgent { fill: white; font-size: 16px; font-weight: bold; }
+
 .grid { stroke: #a9c8ec1c; }
 .seal { fill: none; stroke: #0c2a52; stroke-width: 14; }
 .line { fill: none; stroke: var(--ink); stroke-width: 1.2; }

@@ -1,7 +1,7 @@
 // The parts of the blueprint that are there before the engineer starts. One unit is a millimetre.
 import ../rules/drop { ladybird_reach }
 import ../rules/geometry { pane_height, pane_width }
-import ../rules/journey { Influence, Journey, Notice }
+import ../rules/journey { Influence, Journey, Notice, Stop }
 
 const grid_spacing = 60
 
@@ -36,8 +36,13 @@ pub view Dimensions(journey: Journey) {
     <text x={source + (goal - source).sign() * 50} y={journey.bead.y + 8}>"The bead"</text>
     <path class="goal" d="M{goal - ladybird_reach} {pane_height + 18}v7h{2 * ladybird_reach}v-7"/>
     <text x={goal} y={pane_height + 40}>"Deliver here"</text>
-    <text x={pane_width / 2} y={pane_height + 40}>"Nearside window · Elevation"</text>
   </g>
+}
+
+pub view Caption(stop: Stop?) {
+  <text class="caption" class.urgent={stop is not none} x={pane_width / 2} y={pane_height + 38}>
+    if stop is some(open) { "Doors open · {open.name}" } else { "Nearside window · Elevation" }
+  </text>
 }
 
 // The patch of glass that a passenger or the heater reaches.

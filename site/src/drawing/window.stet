@@ -9,6 +9,8 @@ import ./ladybird { Ladybird }
 import ./layers { Layer, OnGlass }
 import ./marks { Marks }
 import ./mist { Mist }
+import ./outside
+import ./passengers { Reflection }
 import ./sheet
 import ./surface { Surface }
 import ./water
@@ -16,7 +18,10 @@ import ./water
 live journey = office.commission.journey
 
 pub view BusWindow() {
-  <div class="drawing">
+  live is_at_stop = @journey.stop_at(ride.minute) is not none
+
+  <div class="drawing" class.doors-open={@is_at_stop} class.sunlit={ride.is_morning}>
+    <Layer><Backdrop/></Layer>
     <Layer class="misted"><Moisture/></Layer>
     <Layer><Site/></Layer>
     <Layer class="frosted"><Works/></Layer>
@@ -24,6 +29,16 @@ pub view BusWindow() {
     <Layer><Delivery/></Layer>
     if ride.is_drafting { <Surface/> }
   </div>
+}
+
+view Backdrop() {
+  <OnGlass key={office.commission.route}>
+    <outside.Sky journey={@journey} minute={ride.minute}/>
+    <outside.Street journey={@journey} minute={ride.minute}/>
+    for i, influence in @journey.influences key i {
+      <Reflection influence={influence} minute={ride.minute}/>
+    }
+  </OnGlass>
 }
 
 view Moisture() {
@@ -61,6 +76,7 @@ view Fittings() {
   for i, notice in @journey.notices key i { <sheet.Paper notice={notice}/> }
   <sheet.Frame/>
   <sheet.Dimensions journey={@journey}/>
+  <sheet.Caption stop={@journey.stop_at(ride.minute)}/>
 }
 
 view Delivery() {

@@ -25,3 +25,8 @@ aside {
 @media (max-width: 60rem) {
   hgroup, .brief, aside { order: 1; }
 }
+
+.log { display: grid; gap: 0.5rem; margin: 0; padding: 0; color: var(--faint-ink); font-size: 0.95rem; }
+.log li { display: flex; align-items: baseline; gap: 0.6rem; margin: 0; }
+.log li:first-child { color: white; }
+.log time { font: 0.75rem var(--lettering); }

@@ -1,10 +1,12 @@
 // The panel beside the drawing, which holds the commission and whatever can be done next.
 import ../rules/drop { Outcome }
-import ../rules/journey { clock }
+import ../rules/journey { clock, night_length }
 import ../state/drafting
 import ../state/office
 import ../state/ride
 import ./tools { Tools }
+
+const entries_shown = 5
 
 pub view Desk() {
   <hgroup>
@@ -37,12 +39,24 @@ view Riding() {
       <button on.click={ride.pause_or_play()}>
         if ride.is_playing { "Pause" } else { "Resume" }
       </button>
-      <button disabled={ride.is_morning} on.click={ride.skip_to_sunrise()}>
+      <button disabled={ride.is_morning} on.click={ride.wind_to(night_length)}>
         "Skip to sunrise"
       </button>
     </div>
   }
   <button class.primary={ride.outcome is not none} on.click={ride.amend()}>"Amend the plan"</button>
+  <ConductorsLog/>
+}
+
+view ConductorsLog() {
+  entries = office.commission.journey.log(ride.minute)
+
+  <h3 class="lettering">"The conductor's log"</h3>
+  <ol class="log">
+    for i, (minute, entry) in entries[..min(entries.size, entries_shown)] key i {
+      <li><time>{clock(minute)}</time><span>{entry}</span></li>
+    }
+  </ol>
 }
 
 view Verdict(outcome: Outcome) {

@@ -1,7 +1,7 @@
 // The seven commissions, in the order that they teach the trade.
 import ./commission { Commission }
 import ./geometry { Spot }
-import ./journey { Effect, Influence, Journey, Notice, Stop }
+import ./journey { Influence, Journey, Notice, Stop }
 import ./plan { Allowance, Guide, Plan }
 
 pub const all: List<Commission> = [
@@ -32,13 +32,16 @@ const maiden_viaduct = Commission {
       ("Canal Head", 300),
     ]),
     influences: [
-      rider(
-        "Sister Okafor",
-        :breath,
-        (400, 250, 105),
-        (105, 235),
-        "Sister Okafor comes off a double shift, and sighs for two hours.",
-      ),
+      Influence {
+        name: "Sister Okafor",
+        effect: :breath,
+        center: Spot(400, 250),
+        radius: 105,
+        start: 105,
+        end: 235,
+        remark: "Sister Okafor comes off a double shift, and sighs for two hours.",
+        hat: :nurses_cap,
+      },
     ],
   },
   allowance: Allowance { specks: 3, scratch: 1000 },
@@ -66,20 +69,25 @@ const furnace_crossing = Commission {
       ("The Smelters' Arms", 295),
     ]),
     influences: [
-      rider(
-        "The heater",
-        :heater,
-        (400, 500, 290),
-        (165, 340),
-        "The driver can no longer feel his knees. On goes the heater.",
-      ),
-      rider(
-        "Mr Pell, with soup",
-        :breath,
-        (720, 170, 85),
-        (35, 150),
-        "Mr Pell blows on his soup, which is minestrone.",
-      ),
+      Influence {
+        name: "The heater",
+        effect: :heater,
+        center: Spot(400, 500),
+        radius: 290,
+        start: 165,
+        end: 340,
+        remark: "The driver can no longer feel his knees. On goes the heater.",
+      },
+      Influence {
+        name: "Mr Pell",
+        effect: :breath,
+        center: Spot(720, 170),
+        radius: 85,
+        start: 35,
+        end: 150,
+        remark: "Mr Pell blows on his soup, which is minestrone.",
+        hat: :peaked_cap,
+      },
     ],
   },
   allowance: Allowance { specks: 2, scratch: 850 },
@@ -107,20 +115,26 @@ const sleepers_bypass = Commission {
       ("Forty Winks", 310),
     ]),
     influences: [
-      rider(
-        "A student of law",
-        :forehead,
-        (270, 250, 105),
-        (100, 170),
-        "A student of law reaches page two of Trusts, and goes under.",
-      ),
-      rider(
-        "Mr Bunce",
-        :forehead,
-        (570, 215, 160),
-        (190, 360),
-        "Mr Bunce lowers his great brow to the glass. He is on until the terminus.",
-      ),
+      Influence {
+        name: "A student of law",
+        effect: :forehead,
+        center: Spot(270, 250),
+        radius: 105,
+        start: 100,
+        end: 170,
+        remark: "A student of law reaches page two of Trusts, and goes under.",
+        hat: :mortarboard,
+      },
+      Influence {
+        name: "Mr Bunce",
+        effect: :forehead,
+        center: Spot(570, 215),
+        radius: 160,
+        start: 190,
+        end: 360,
+        remark: "Mr Bunce lowers his great brow to the glass. He is on until the terminus.",
+        hat: :bowler,
+      },
     ],
   },
   allowance: Allowance { specks: 3, scratch: 820 },
@@ -148,27 +162,35 @@ const bridge_of_sighs = Commission {
       ("Deanery", 305),
     ]),
     influences: [
-      rider(
-        "A jilted tenor",
-        :breath,
-        (750, 135, 90),
-        (25, 230),
-        "A jilted tenor boards, and begins to sigh in Italian.",
-      ),
-      rider(
-        "His accompanist",
-        :breath,
-        (545, 280, 85),
-        (110, 305),
-        "His accompanist has heard it all before, and yawns.",
-      ),
-      rider(
-        "A winded tuba",
-        :breath,
-        (365, 420, 85),
-        (240, 360),
-        "The tuba player has run for the bus, with the tuba.",
-      ),
+      Influence {
+        name: "A jilted tenor",
+        effect: :breath,
+        center: Spot(750, 135),
+        radius: 90,
+        start: 25,
+        end: 230,
+        remark: "A jilted tenor boards, and begins to sigh in Italian.",
+        hat: :top_hat,
+      },
+      Influence {
+        name: "His accompanist",
+        effect: :breath,
+        center: Spot(545, 280),
+        radius: 85,
+        start: 110,
+        end: 305,
+        remark: "His accompanist has heard it all before, and yawns.",
+      },
+      Influence {
+        name: "A tuba player",
+        effect: :breath,
+        center: Spot(365, 420),
+        radius: 85,
+        start: 240,
+        end: 360,
+        remark: "The tuba player has run for the bus, with the tuba.",
+        hat: :peaked_cap,
+      },
     ],
   },
   allowance: Allowance { specks: 3, scratch: 600 },
@@ -200,13 +222,16 @@ const vandals_oculus = Commission {
       ("Police Station", 300),
     ]),
     influences: [
-      rider(
-        "Constable Dray",
-        :breath,
-        (340, 170, 85),
-        (110, 300),
-        "Constable Dray examines the damage, breathing heavily.",
-      ),
+      Influence {
+        name: "Constable Dray",
+        effect: :breath,
+        center: Spot(340, 170),
+        radius: 85,
+        start: 110,
+        end: 300,
+        remark: "Constable Dray examines the damage, breathing heavily.",
+        hat: :helmet,
+      },
     ],
     old_marks: Plan {
       specks: [Spot(560, 535), Spot(920, 535)],
@@ -238,20 +263,25 @@ const bylaw_cascade = Commission {
       ("Appeals", 300),
     ]),
     influences: [
-      rider(
-        "Inspector Crake",
-        :breath,
-        (620, 330, 90),
-        (100, 230),
-        "Inspector Crake reads every notice aloud, with feeling.",
-      ),
-      rider(
-        "The heater",
-        :heater,
-        (860, 520, 150),
-        (240, 350),
-        "The heater is switched on, under Bylaw 41(c).",
-      ),
+      Influence {
+        name: "Inspector Crake",
+        effect: :breath,
+        center: Spot(620, 330),
+        radius: 90,
+        start: 100,
+        end: 230,
+        remark: "Inspector Crake reads every notice aloud, with feeling.",
+        hat: :peaked_cap,
+      },
+      Influence {
+        name: "The heater",
+        effect: :heater,
+        center: Spot(860, 520),
+        radius: 150,
+        start: 240,
+        end: 350,
+        remark: "The heater is switched on, under Bylaw 41(c).",
+      },
     ],
     notices: [
       notice(
@@ -286,27 +316,35 @@ const grand_union = Commission {
       ("The Marshes", 290),
     ]),
     influences: [
-      rider(
-        "The Poet Laureate",
-        :breath,
-        (150, 130, 80),
-        (30, 150),
-        "The Poet Laureate tries out rhymes for aqueduct.",
-      ),
-      rider(
-        "Mr Bunce",
-        :forehead,
-        (400, 345, 130),
-        (160, 360),
-        "Mr Bunce is back. He slept through his stop on the N14.",
-      ),
-      rider(
-        "The heater",
-        :heater,
-        (130, 520, 190),
-        (230, 350),
-        "The heater wakes, with a smell of hot dust.",
-      ),
+      Influence {
+        name: "The Poet Laureate",
+        effect: :breath,
+        center: Spot(150, 130),
+        radius: 80,
+        start: 30,
+        end: 150,
+        remark: "The Poet Laureate tries out rhymes for aqueduct.",
+        hat: :top_hat,
+      },
+      Influence {
+        name: "Mr Bunce",
+        effect: :forehead,
+        center: Spot(400, 345),
+        radius: 130,
+        start: 160,
+        end: 360,
+        remark: "Mr Bunce is back. He slept through his stop on the N14.",
+        hat: :bowler,
+      },
+      Influence {
+        name: "The heater",
+        effect: :heater,
+        center: Spot(130, 520),
+        radius: 190,
+        start: 230,
+        end: 350,
+        remark: "The heater wakes, with a smell of hot dust.",
+      },
     ],
     notices: [notice(["EMERGENCY EXIT", "NOT FOR USE BY LIQUIDS"], (400, 40, 290, 90))],
     old_marks: Plan {
@@ -323,18 +361,6 @@ const grand_union = Commission {
 
 fn stops(timetable: [(Str, Int)]) -> List<Stop> {
   timetable.map(((name, minute)) => Stop { name, minute })
-}
-
-fn rider(
-  name: Str,
-  effect: Effect,
-  circle: (Int, Int, Int),
-  minutes: (Int, Int),
-  remark: Str,
-) -> Influence {
-  (x, y, radius) = circle
-  (start, end) = minutes
-  Influence { name, effect, center: Spot(x, y), radius, start, end, remark }
 }
 
 fn notice(take words: List<Text>, box: (Int, Int, Int, Int)) -> Notice {

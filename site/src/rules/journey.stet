@@ -13,6 +13,8 @@ pub data Stop { name: Text, minute: Int }
 // glass.
 pub type Effect = breath | forehead | heater
 
+pub type Hat = bare | nurses_cap | bowler | top_hat | peaked_cap | helmet | mortarboard
+
 // Who or what has an effect on a round patch of the window, from `start` until just before `end`.
 pub data Influence {
   name: Text,
@@ -22,6 +24,7 @@ pub data Influence {
   start: Int,
   end: Int,
   remark: Text = "",
+  hat: Hat = :bare,
 }
 
 pub fn Influence.is_on(self, minute: Int) -> Bool { @start <= minute < @end }
@@ -69,4 +72,17 @@ pub fn Journey.is_warm(self, place: Vector, minute: Int) -> Bool {
 pub fn clock(minute: Int) -> Text {
   since_midnight = minute + 30
   "{(since_midnight / 60).zero_pad(2)}:{(since_midnight % 60).zero_pad(2)}"
+}
+
+// What the conductor has written down by this minute, and when, with the latest entry first.
+pub fn Journey.log(self, minute: Int) -> List<(Int, Text)> {
+  var entries: List<(Int, Text)> = [(0, "Two bells. The Works are commenced.")]
+  for stop in @stops {
+    entries.push((stop.minute, "{stop.name}. The doors open, and the frost surges."))
+  }
+
+  for influence in @influences { entries.push((influence.start, influence.remark)) }
+
+  entries.push((night_length, "The terminus. The sun attends in person."))
+  entries.filter(entry => entry.0 <= minute).sorted_by(entry => entry.0).reversed()
 }

@@ -68,9 +68,11 @@ pub fn abandon() {
 
 pub fn pause_or_play() { @is_playing = not @is_playing }
 
-pub fn skip_to_sunrise() {
-  show_minute(night_length)
-  @is_playing = true
+// The ride waits at any minute of the night, but at sunrise it goes on, so that the drop rolls.
+pub fn wind_to(wanted: Int) {
+  if @is_drafting { depart() }
+  show_minute(wanted)
+  @is_playing = @is_morning
 }
 
 // Going back grows the ice again from the start, which gives just what was there before.
