@@ -108,7 +108,9 @@ button:is([aria-pressed="true"], [aria-selected="true"]):hover:enabled {
 }
 
 .masthead [role="tablist"] { gap: 0.2rem; border: 0; box-shadow: none; }
-.masthead [role="tab"] { min-height: 2.25rem; margin: 0; padding: 0 0.6rem; }
+.masthead [role="tab"] { gap: 0.15rem; min-height: 2.25rem; margin: 0; padding: 0 0.6rem; }
+
+.masthead .finished { width: 0.75rem; fill: #22b8ff; stroke: none; }
 
 .drawing { grid-area: drawing; display: grid; user-select: none; }
 .layer { grid-area: 1 / 1; width: 100%; will-change: transform; }
@@ -136,6 +138,10 @@ button:is([aria-pressed="true"], [aria-selected="true"]):hover:enabled {
 
 .button-row { display: flex; gap: 0.3rem; }
 .button-row button { flex: 1; }
+
+dialog { width: min(42rem, 100vw - 1rem); max-width: none; padding: 1rem; background: var(--deep); }
+.dialog-heading { display: flex; align-items: center; justify-content: space-between; margin-bottom: 0.8rem; }
+.dialog-heading h2 { margin: 0; font-size: 1.4rem; font-weight: normal; }
 
 /* Toasts keep clear of the desk's buttons. */
 .toasts { --toasts-inset: auto auto 1rem 1rem; }

@@ -1,9 +1,11 @@
 // The panel beside the drawing, which holds the commission and whatever can be done next.
 import ../rules/drop { Outcome }
 import ../rules/journey { clock, night_length }
+import ../rules/work { Work }
 import ../state/drafting
 import ../state/office
 import ../state/ride
+import ./plaques { Unveiling }
 import ./tools { Tools }
 
 const entries_shown = 5
@@ -44,8 +46,23 @@ view Riding() {
       </button>
     </div>
   }
-  <button class.primary={ride.outcome is not none} on.click={ride.amend()}>"Amend the plan"</button>
+  if ride.finished is some(finished) { <Ceremony finished={finished}/> }
+  <button
+    class.primary={ride.outcome is not none and ride.finished is none}
+    on.click={ride.amend()}
+  >
+    "Amend the plan"
+  </button>
   <ConductorsLog/>
+}
+
+view Ceremony(finished: Work) {
+  var is_unveiled = false
+
+  <button class="primary" on.click={@is_unveiled = true}>"Unveil the plaque"</button>
+  if @is_unveiled {
+    <Unveiling finished={finished} on.close={@is_unveiled = false}/>
+  }
 }
 
 view ConductorsLog() {

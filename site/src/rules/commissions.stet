@@ -14,6 +14,8 @@ pub const all: List<Commission> = [
   grand_union,
 ]
 
+pub const routes = all.map(commission => commission.route)
+
 const maiden_viaduct = Commission {
   route: "N1",
   title: "The Maiden Viaduct",

@@ -49,4 +49,4 @@ test "a slope through Mr Bunce would work, but for Mr Bunce" {
   expect not delivers(sleepers_bypass, plan)
 }
 
-expect Set.of(all.map(commission => commission.route)).size == all.size
+expect Set.of(routes).size == all.size

@@ -4,7 +4,9 @@ import ../rules/frost { Frost }
 import ../rules/geometry { Vector }
 import ../rules/journey { night_length }
 import ../rules/plan { Plan }
+import ../rules/work { Work }
 import ./drafting
+import ./honours
 import ./office
 
 const minutes_per_second = 15.0
@@ -42,6 +44,14 @@ pub live trail: List<Vector> = match @descent {
 pub live outcome: Outcome? = match @descent {
   some(whole) if @trail.size == whole.path.size => whole.outcome
   else => none
+}
+
+// This is none until the drop has reached the ladybird.
+pub live finished = certified_work()
+
+fn certified_work() -> Work? {
+  if @outcome is none { return none }
+  work.certify(office.commission, try @current?.plan, try @descent)
 }
 
 pub fn depart() {
@@ -93,7 +103,10 @@ task run_through_the_night {
 task roll_the_drop {
   run while @is_playing and @is_morning and @outcome is none
 
-  await keep_time(drop_steps_per_second, steps => @steps_since_sunrise += steps)
+  await keep_time(drop_steps_per_second, steps => {
+    @steps_since_sunrise += steps
+    if @finished is some(done) { honours.record(office.commission.route, done) }
+  })
 }
 
 // Calls `advance` with the number of whole beats that have passed, whenever there are any.

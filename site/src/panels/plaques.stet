@@ -1,0 +1,63 @@
+// The dedications, in brass.
+import widgets/dialog { Dialog }
+import ../rules/commission { Commission }
+import ../rules/commissions
+import ../rules/work { Work }
+import ../state/honours
+import ../state/office
+
+pub view Unveiling(finished: Work, on.close) {
+  <Dialog aria-label="The plaque" on.close={on.close()}>
+    <Plaque commission={office.commission} finished={finished}/>
+    <div class="button-row">
+      <button on.click={on.close()}>"Admire the Works"</button>
+      if office.next_route is some(route) {
+        <button class="primary" on.click={office.open(route)}>"Next commission"</button>
+      }
+    </div>
+  </Dialog>
+}
+
+pub view Gallery(on.close) {
+  earned = commissions.all.count(it => honours.best(it.route) is not none)
+
+  <Dialog aria-label="Plaques" on.close={on.close()}>
+    <header class="dialog-heading">
+      <h2>"{earned} of {commissions.all.size} Great Works"</h2>
+      <button on.click={on.close()}>"Close"</button>
+    </header>
+    for commission in commissions.all {
+      if honours.best(commission.route) is some(finished) {
+        <Plaque commission={commission} finished={finished}/>
+      } else {
+        <p class="vacancy lettering">"{commission.route} · Reserved for {commission.title}"</p>
+      }
+    }
+  </Dialog>
+}
+
+view Plaque(commission: Commission, finished: Work) {
+  <article class="plaque">
+    <p class="small">"The Metropolitan Board of Frost"</p>
+    <h3>{commission.title}</h3>
+    <p>"was raised in a single night aboard the {commission.route}, and bore One Drop of Water"</p>
+    <p class="figure">"{finished.spans.sum().with_commas()} millimetres"</p>
+    <p class="spans">"{finished.describe_spans()}, to the lasting refreshment of"</p>
+    <p class="patron">{commission.patron}</p>
+    <p class="dedication">{commission.dedication}</p>
+    <p class="cost">
+      "At a cost to the Nation of {finished.scratched} mm of scratch and "
+      "{finished.specks.with_noun("speck", "specks")} of dust."
+    </p>
+    <p class="honour">{citation(finished, commission.chiefs_plan.scratched())}</p>
+    <p class="small">{commission.motto}</p>
+  </article>
+}
+
+fn citation(finished: Work, chiefs_scratch: Int) -> Text {
+  match finished.honour {
+    :borrowed => "Built to the Chief Engineer's plan, by a person who was also present."
+    :sound => "Thanks are voted. A knighthood awaits whoever does it in under {chiefs_scratch} mm."
+    :frugal => "For saving {chiefs_scratch - finished.scratched} mm on the Chief's plan, the Engineer is made a Knight of the Frugal Needle."
+  }
+}

@@ -1,0 +1,52 @@
+// A finished aqueduct, as its plaque records it.
+import json { Json }
+import ./commission { Commission }
+import ./drop { Descent }
+import ./plan { Plan }
+
+// These are in rising order of merit.
+pub type Honour = borrowed | sound | frugal
+pub Honour is Json
+
+pub data Work { spans: List<Int>, scratched: Int, specks: Int, honour: Honour }
+pub Work is Json
+
+pub fn certify(commission: Commission, plan: Plan, descent: Descent) -> Work? {
+  claim (result is not none)
+    == (descent.outcome == :delivered and commission.allowance.covers(plan))
+  claim if result is some(work) {
+    work.spans == descent.spans
+      and work.scratched <= commission.allowance.scratch
+      and work.specks <= commission.allowance.specks
+  }
+
+  if descent.outcome != :delivered or not commission.allowance.covers(plan) { return none }
+  Work {
+    spans: descent.spans,
+    scratched: plan.scratched(),
+    specks: plan.specks.size,
+    honour: honour_for(plan, commission.chiefs_plan),
+  }
+}
+
+fn honour_for(plan: Plan, chiefs_plan: Plan) -> Honour {
+  if plan.in_standard_order() == chiefs_plan.in_standard_order() { return :borrowed }
+  if plan.scratched() < chiefs_plan.scratched() { :frugal } else { :sound }
+}
+
+// A plaque comes down only for a higher honour, or for the same honour with less scratch.
+pub fn Work.surpasses(self, earlier: Work) -> Bool {
+  (Int(@honour), earlier.scratched) > (Int(earlier.honour), @scratched)
+}
+
+pub fn Work.describe_spans(self) -> Text {
+  lengths = @spans.map(span => "{span}")
+  match lengths {
+    [] => "in no span whatever"
+    [_] => "in one unbroken span"
+    else => {
+      last = lengths.size - 1
+      "in spans of {lengths[..last].join(", ")} and {lengths[last]} millimetres"
+    }
+  }
+}
