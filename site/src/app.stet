@@ -1,16 +1,24 @@
 import icons { Icon }
+import widgets/shortcuts
 import widgets/tabs
 import widgets/toasts
 import ./drawing/window { BusWindow }
 import ./panels/desk { Desk }
+import ./panels/handbook { Handbook }
 import ./panels/plaques { Gallery }
 import ./panels/timetable { Timetable }
 import ./rules/commissions
+import ./state/commands
 import ./state/honours
 import ./state/office
 
 view Page() {
-  <main class="office dark">
+  var listener = shortcuts.Listener()
+
+  <main
+    class="office dark"
+    on.keydown={if @listener.press(event, commands.all) is some(order) { commands.obey(order) }}
+  >
     <Masthead/>
     <BusWindow/>
     <Timetable/>
@@ -21,6 +29,7 @@ view Page() {
 
 view Masthead() {
   var shows_gallery = false
+  var shows_handbook = false
 
   <header class="masthead">
     <h1>"Great Works of Frost"</h1>
@@ -36,7 +45,11 @@ view Masthead() {
         if honours.best(route) is not none { <Icon class="finished" name={icons.droplet}/> }
       }
     </tabs.Tabs>
-    <button on.click={@shows_gallery = true}>"Plaques"</button>
+    <div class="button-row">
+      <button on.click={@shows_gallery = true}>"Plaques"</button>
+      <button on.click={@shows_handbook = true}>"Handbook"</button>
+    </div>
   </header>
+  if @shows_handbook { <Handbook on.close={@shows_handbook = false}/> }
   if @shows_gallery { <Gallery on.close={@shows_gallery = false}/> }
 }

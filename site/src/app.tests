@@ -15,3 +15,28 @@ test "each commission has its own site, and a reload stays on it" {
   expect ["cx", "cy", "r"].map(name => tab.attribute(heater, name) else "") == ["860", "520", "150"]
   expect tab.count(css(".notice")) == 2
 }
+
+test "the handbook opens and closes" {
+  tab = open_tab("/")
+  tab.click("Handbook")
+  expect tab.is_visible("The Young Engineer's Handbook")
+  tab.press("escape")
+  expect not tab.is_visible("The Young Engineer's Handbook")
+}
+
+test "every commission fits a phone, before and during the ride" {
+  tab = open_tab("/")
+  tab.resize(360, 740)
+  for route in commissions.routes {
+    tab.click(route)
+    expect not tab.overflows_horizontally(css("html"))
+    tab.type("Time of night", "200")
+    expect not tab.overflows_horizontally(css("html"))
+  }
+}
+
+test "the page survives a visitor who presses things at random" {
+  tab = open_tab("/")
+  tab.set_frame_rate(4)
+  tab.run_random_steps(60)
+}

@@ -1,23 +1,48 @@
 // The clear top layer, which takes the engineer's hand while the plan is being drawn.
+import ../rules/geometry { Spot }
 import ../state/drafting
 import ./layers { Layer, scale_of, spot_of }
 
+// The pointer's reach follows the size of the drawing, within limits that are in millimetres.
 const reach_in_pixels = 13.0
+const least_reach = 14
+const most_reach = 40
 
 pub view Surface() {
-  // A second finger mustn't take over the first one's stroke.
+  // The pointer that's drawing. A second finger mustn't take over the first one's stroke.
   var pointer: Int? = none
+
+  // Where the keyboard is pointing.
+  var sight = Spot(100, 100)
 
   fn press(event: PointerEvent) {
     if event.button != 0 or (@pointer is not none and drafting.is_holding) { return }
     @pointer = event.id
-    drafting.press(spot_of(event), (reach_in_pixels * scale_of(event)).to_int_clamped(14, 40))
+    reach = (reach_in_pixels * scale_of(event)).to_int_clamped(least_reach, most_reach)
+    drafting.press(spot_of(event), reach)
+  }
+
+  fn steer(event: KeyEvent) {
+    (right, down) = direction_of(event.key) else return
+    event.prevent_default()
+    step = if event.shift { 2 } else { 10 }
+    @sight = Spot.nearest(@sight.x + right * step, @sight.y + down * step)
+    drafting.drag_to(@sight)
+  }
+
+  // Scratching and moving take one press to begin and another to end.
+  fn use_tool(event: KeyEvent) {
+    if event.repeat { return }
+    if drafting.is_holding { return drafting.release() }
+    drafting.press(@sight, least_reach)
+    if drafting.tool is :dust | :erase { drafting.release() }
   }
 
   <Layer
     id="glass"
     role="application"
-    aria-label="The glass"
+    aria-label="The glass. The arrow keys move the sight, and Enter uses the instrument."
+    tabindex="0"
     on.pointerdown={press(event)}
     on.pointermove={if @pointer == event.id { drafting.drag_to(spot_of(event)) }}
     on.pointerup={
@@ -30,7 +55,18 @@ pub view Surface() {
       @pointer = none
       drafting.cancel()
     }
+    on.keydown={steer(event)}
+    on.keydown.enter.prevent={use_tool(event)}
+    on.blur={drafting.cancel()}
   >
-    <g/>
+    <path class="sight" d="M{@sight.x} {@sight.y}m-20 0h14m12 0h14m-20 -20v14m0 12v14"/>
   </Layer>
+}
+
+table direction_of(key: Str) -> (Int, Int)? {
+  "ArrowLeft"  => (-1, 0)
+  "ArrowRight" => (1, 0)
+  "ArrowUp"    => (0, -1)
+  "ArrowDown"  => (0, 1)
+  else         => none
 }

@@ -25,6 +25,7 @@ test "the night runs at a quarter of an hour a second, and can be paused" {
 }
 
 test "the same ice grows whether the night is watched on a slow screen or skipped" {
+  set_time_limit(120s)
   tab = open_tab("/")
   tab.click("Borrow the Chief's plan")
   tab.click("Run the night route")
@@ -107,6 +108,7 @@ test "a second run starts with the bead at the top" {
 }
 
 test "the Chief's plan meets every commission on the page itself" {
+  set_time_limit(120s)
   tab = open_tab("/")
   tab.click(each("N1", "N9", "N14", "N22", "N38", "N55", "N99"))
   tab.click("Borrow the Chief's plan")

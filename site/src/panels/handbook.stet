@@ -1,0 +1,38 @@
+import widgets/dialog { Dialog }
+import widgets/shortcuts
+import ../state/commands
+
+pub view Handbook(on.close) {
+  <Dialog aria-label="Handbook" on.close={on.close()}>
+    <header class="dialog-heading">
+      <h2>"The Young Engineer's Handbook"</h2>
+      <button on.click={on.close()}>"Close"</button>
+    </header>
+    <ol>
+      <li>
+        <b>"Dust starts the frost. "</b>
+        "From a speck on a guide, a stem grows about 400 mm each way in a night, and on into any guide that it touches."
+      </li>
+      <li>
+        <b>"Only stems bear the drop. "</b>
+        "Plumes, arches and fronds are ornament. A stem that runs downhill off its guide goes on as a short spillway, dotted on the plan."
+      </li>
+      <li>
+        <b>"Ice is made of the mist beside it. "</b>
+        "A speck on bare glass grows a decoy, which drinks its patch dry. A stem that arrives later will stop there."
+      </li>
+      <li>
+        <b>"The Public interferes. "</b>
+        "Open doors hurry the frost, and breath feeds and fattens it. A forehead melts a hole that can heal. The heater dries the glass as well."
+      </li>
+      <li>
+        <b>"Nothing is left to chance. "</b>
+        "The same plan always grows the same ice. Wind the timetable's slider to study the night, then amend the plan and go again."
+      </li>
+    </ol>
+    <p>
+      "To draw by keyboard, Tab to the glass. The arrows move the sight, finely with Shift, and Enter begins and ends a stroke."
+    </p>
+    <shortcuts.Sheet commands={commands.all}/>
+  </Dialog>
+}

@@ -1,0 +1,37 @@
+import test_tabs { css, open_tab }
+import ../helpers { stocks }
+
+with test_tabs
+
+test "a plan can be drawn, undone and run by keyboard alone" {
+  tab = open_tab("/")
+  tab.focus(css("#glass"))
+  for key in [
+    "enter", "right", "right", "right", "right", "down", "down", "down", "enter", "d", "enter",
+  ] {
+    tab.press(key)
+  }
+
+  expect stocks(tab) == ["950 of 1000 mm left", "2 of 3 specks left"]
+  expect tab.attribute(css(".speck"), "transform") == "translate(140 130)"
+  tab.press("ctrl+z")
+  expect stocks(tab) == ["950 of 1000 mm left", "3 of 3 specks left"]
+  tab.press("r")
+  expect tab.is_visible("Pause")
+  tab.press("ctrl+z")
+  tab.press("r")
+  expect stocks(tab) == ["950 of 1000 mm left", "3 of 3 specks left"]
+}
+
+test "a stroke that's interrupted leaves nothing behind" {
+  tab = open_tab("/")
+  tab.point_at(css("#glass"), 100.0, 100.0)
+  tab.pointer_down()
+  tab.point_at(css("#glass"), 300.0, 100.0)
+  expect stocks(tab)[0] == "800 of 1000 mm left"
+  for key in each("escape", "d", "tab", "r r").split(' ') { tab.press(key) }
+
+  tab.point_at(css("#glass"), 400.0, 100.0)
+  tab.pointer_up()
+  expect stocks(tab) == ["1000 of 1000 mm left", "3 of 3 specks left"] and tab.is_disabled("Undo")
+}
