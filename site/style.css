@@ -83,7 +83,7 @@ button:is([aria-pressed="true"], [aria-selected="true"]):hover:enabled {
   display: grid;
   grid-template: "masthead masthead" "drawing desk" "timetable desk" 1fr / minmax(0, 1fr) 20rem;
   gap: 0.4rem 1.2rem;
-  max-width: max(66rem, (100dvh - 14rem) * 1.625 + 23.2rem);
+  max-width: max(66rem, (100dvh - 12.5rem) * 1.625 + 23.2rem);
   margin: 0 auto;
   padding: 0.6rem 1rem;
   background: none;

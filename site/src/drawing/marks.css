@@ -5,6 +5,7 @@ path { fill: none; stroke: var(--ink); stroke-linecap: round; }
 text { fill: var(--ink); font: 13px var(--lettering); text-anchor: middle; }
 
 .drafting .guide { stroke-width: 2; }
+.proposal { stroke: #a9c8ec55; }
 .spillway { stroke-dasharray: 1 5; stroke-width: 1.6; }
 .handle { fill: var(--paper); stroke: var(--ink); stroke-width: 1.5; }
 

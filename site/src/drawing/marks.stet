@@ -1,10 +1,14 @@
 // Dust and scratches.
 import ../rules/frost { speck_reach }
-import ../rules/geometry { Spot }
+import ../rules/geometry { Spot, Vector, mm, pane_height }
 import ../rules/gesture { Tool }
 import ../rules/plan { Guide, Plan }
 import ../rules/tracks { Track }
 import ./paths
+
+const arch_width = 85
+const arch_height = 55
+const arch_lift = Vector(0, 60 * mm)
 
 // `tool` is none once the bus has left, and then the handles and the notes are put away.
 pub view Marks(own: Plan, old_marks: Plan, tool: Tool?) {
@@ -20,12 +24,40 @@ pub view Marks(own: Plan, old_marks: Plan, tool: Tool?) {
     <Graffiti marks={old_marks}/>
     for i, guide in own.guides key i {
       <path class="guide" d={paths.through(guide.points())}/>
-      if tool is some(in_hand) { <Handles guide={guide} tool={in_hand}/> }
+      if tool is some(in_hand) {
+        <path class="proposal" d={arcade(guide)}/>
+        <Handles guide={guide} tool={in_hand}/>
+      }
     }
     for i, speck in own.specks key i {
       <Speck at={speck} is_noted_as_decoy={tool is not none and is_decoy(speck, @laid)}/>
     }
   </g>
+}
+
+// The draughtsman's impression of the finished viaduct, with piers down to the sill.
+fn arcade(guide: Guide) -> Text {
+  points = guide.points()
+  arches = (guide.length() / arch_width).clamp(1, points.size - 1)
+  springs = List.filled_by(arches + 1, i => {
+    deck = points[(points.size - 1) * i / arches]
+    Vector(deck.x, min(deck.y + arch_height * mm, pane_height * mm))
+  })
+
+  var path = springs.map(spring => "M{paths.point(spring)}V{pane_height}").join("")
+  for i in 1..springs.size {
+    (from, to) = (springs[i - 1], springs[i])
+    (over_from, over_to) = (from.minus(arch_lift), to.minus(arch_lift))
+    path.add("M{paths.point(from)}C{[over_from, over_to, to].map(paths.point).join(" ")}")
+  }
+
+  path
+}
+
+// How far a guide runs for each millimetre that it falls, from end to end.
+fn gradient(guide: Guide) -> Text {
+  (run, fall) = ((guide.end.x - guide.start.x).abs(), (guide.end.y - guide.start.y).abs())
+  if fall == 0 { "level" } else { "1 in {(F64(run) / F64(fall)).to_fixed(1)}" }
 }
 
 fn is_decoy(speck: Spot, laid: [Track]) -> Bool {
@@ -46,6 +78,7 @@ view Handles(guide: Guide, tool: Tool) {
   middle = guide.middle()
 
   <text class="length" x={middle.x} y={middle.y - 16}>"{guide.length()} mm"</text>
+  <text class="gradient" x={middle.x} y={middle.y + 28}>{gradient(guide)}</text>
   if tool is :scratch | :move {
     <path class="handle" d="M{middle.x} {middle.y - 8}l8 8l-8 8l-8 -8z"/>
   }

@@ -4,7 +4,7 @@ import ../rules/glass { cell_size, columns, rows }
 const wetness_of_washes = [150, 360, 500, 650, 850, 1200, 1600]
 
 pub view Mist(cells: [Int]) {
-  <g stroke="#b9dcff" stroke-opacity="0.042" stroke-width={cell_size}>
+  <g stroke="#6cb6ff" stroke-opacity="0.055" stroke-width={cell_size}>
     for wetness in wetness_of_washes { <path d={wash(cells, wetness)}/> }
   </g>
 }

@@ -9,7 +9,7 @@ const lamp_spacing = 1100
 const minutes_of_twilight = 70
 
 // The town ends before the terminus, which leaves a clear horizon for the sun.
-const town_width = 2250
+const town_width = 2080
 
 data Town { outline: Text, windows: Text }
 
@@ -36,7 +36,7 @@ pub view Sky(journey: Journey, minute: Int) {
   <g class.morning={is_morning}>
     <rect class="night" width={pane_width} height={pane_height}/>
     <path class="stars" d={stars}/>
-    <path class="moon" d="M{journey.ladybird_x} 40a26 26 0 1 0 24 38a24 24 0 0 1 -24 -38"/>
+    <path class="moon" d="M{journey.ladybird_x} 40a26 26 0 1 0 16 46a25 25 0 0 1 -16 -46"/>
     <rect
       class="dawn"
       width={pane_width}

@@ -30,6 +30,13 @@ text {
 .zone.on circle { fill-opacity: 0.16; stroke-opacity: 1; }
 .zone text { fill: currentColor; }
 
+/* Notes on the glass get out of the ice's way. */
+:global(.under-way) .on-glass { opacity: 0; transition: opacity 0.8s; }
+:global(.under-way) .on .on-glass { opacity: 1; }
+
+.first-stroke { fill: none; stroke: #ffcf70aa; stroke-dasharray: 6 4; stroke-width: 1.5; }
+.first-stroke text { fill: var(--amber); stroke: none; font-size: 16px; }
+
 .notice rect { fill: #e9e2cc; }
 .notice .border { stroke: #9c3a2e; }
 .notice text { fill: #8a2d22; font-size: 14px; font-weight: bold; }

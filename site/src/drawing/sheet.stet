@@ -33,7 +33,9 @@ pub view Dimensions(journey: Journey) {
     <path d="M-34 {journey.bead.y}h18m-10 0V{pane_height}m-8 0h10"/>
     <text transform="translate(-30 {pane_height / 2}) rotate(-90)">"Fall {fall} mm"</text>
     <path class="plumb" d="M{source} {journey.bead.y}V{pane_height}M{goal} 0V{pane_height}"/>
-    <text x={source + (goal - source).sign() * 50} y={journey.bead.y + 8}>"The bead"</text>
+    <text class="on-glass" x={source + (goal - source).sign() * 50} y={journey.bead.y + 8}>
+      "The bead"
+    </text>
     <path class="goal" d="M{goal - ladybird_reach} {pane_height + 18}v7h{2 * ladybird_reach}v-7"/>
     <text x={goal} y={pane_height + 40}>"Deliver here"</text>
   </g>
@@ -45,13 +47,25 @@ pub view Caption(stop: Stop?) {
   </text>
 }
 
+// Shows a newcomer the stroke that meets the first commission.
+pub view FirstStroke() {
+  <g class="first-stroke">
+    <circle cx="70" cy="110" r="7"/>
+    <path d="M77 112L770 350m-14 -14l14 14l-20 2"/>
+    <text transform="translate(230 150) rotate(19)">"Drag to scratch a slope"</text>
+    <text transform="translate(635 289) rotate(19)">"Then dust it, and run"</text>
+  </g>
+}
+
 // The patch of glass that a passenger or the heater reaches.
 pub view Zone(influence: Influence, is_on: Bool) {
   (x, y) = (influence.center.x, influence.center.y)
 
   <g class="zone effect-{influence.effect.name}" class.on={is_on}>
     <circle cx={x} cy={y} r={influence.radius}/>
-    <text x={x} y={min(y + influence.radius + 16, pane_height - 14)}>{influence.name}</text>
+    <text class="on-glass" x={x} y={min(y + influence.radius + 16, pane_height - 14)}>
+      {influence.name}
+    </text>
   </g>
 }
 

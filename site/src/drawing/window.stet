@@ -20,7 +20,12 @@ live journey = office.commission.journey
 pub view BusWindow() {
   live is_at_stop = @journey.stop_at(ride.minute) is not none
 
-  <div class="drawing" class.doors-open={@is_at_stop} class.sunlit={ride.is_morning}>
+  <div
+    class="drawing"
+    class.under-way={not ride.is_drafting}
+    class.doors-open={@is_at_stop}
+    class.sunlit={ride.is_morning}
+  >
     <Layer><Backdrop/></Layer>
     <Layer class="misted"><Moisture/></Layer>
     <Layer><Site/></Layer>
@@ -61,6 +66,7 @@ view Site() {
   if ride.is_drafting and ride.survey is some(survey) {
     <water.AsBuilt stems={survey.stems} path={survey.path}/>
   }
+  if ride.is_drafting and @plan.is_blank() and office.is_first { <sheet.FirstStroke/> }
   <Marks
     own={@plan}
     old_marks={@journey.old_marks}

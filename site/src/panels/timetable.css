@@ -21,11 +21,11 @@ input { position: relative; display: block; width: calc(100% + 1rem); max-width:
   position: relative;
   margin-top: 2px;
   padding: 0 0.3rem;
-  border-inline: 2px solid;
+  border-bottom: 1px solid;
   background: color-mix(in srgb, currentColor 13%, transparent);
 }
 
-.riders .on { box-shadow: inset 0 0 0 1px; }
+.riders .on { background: color-mix(in srgb, currentColor 28%, transparent); }
 .riders .late { justify-content: end; }
 
 @media (max-width: 40rem) {

@@ -28,6 +28,8 @@ table hint_for(tool: Tool) -> Str {
 
 pub view Tools() {
   allowance = office.commission.allowance
+  drawn = drafting.settled
+  needs_dust = drafting.tool == :scratch and drawn.specks.is_empty() and not drawn.is_blank()
 
   <div class="tools" role="group" aria-label="Instruments">
     for tool in Tool.all {
@@ -36,7 +38,13 @@ pub view Tools() {
       </button>
     }
   </div>
-  <p class="hint">{hint_for(drafting.tool)}</p>
+  <p class="hint">
+    if needs_dust {
+      "Nothing will grow until it's dusted. Choose Dust, and click your guide."
+    } else {
+      {hint_for(drafting.tool)}
+    }
+  </p>
   <Stock name="Scratch" used={drafting.shown.scratched()} allowed={allowance.scratch} unit="mm"/>
   <Stock name="Dust" used={drafting.shown.specks.size} allowed={allowance.specks} unit="specks"/>
   <div class="button-row">

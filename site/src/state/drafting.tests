@@ -12,9 +12,21 @@ test "marks are drawn where they're made, paid for, and kept after a reload" {
   draw_maiden_viaduct(tab)
   tab.reload()
   expect stocks(tab) == with_viaduct and tab.texts(css(".length")) == ["740 mm"]
+  expect tab.texts(css(".gradient")) == ["1 in 2.9"]
   guide = tab.attribute(css(".guide"), "d") else ""
   expect guide.starts_with("M70 110L") and guide.ends_with("L770 350")
   expect tab.attribute(css(".speck:last-child"), "transform") == "translate(595 290)"
+}
+
+test "a newcomer is shown the first stroke, and then reminded to dust it" {
+  tab = open_tab("/")
+  expect tab.is_visible("Drag to scratch a slope")
+  touch(tab, (70.0, 110.0))
+  expect stocks(tab) == untouched and tab.has_text(css(".toasts"), "Drag to scratch a guide")
+  expect not tab.has_text(css(".hint"), "until it's dusted")
+  drag(tab, (70.0, 110.0), (770.0, 350.0))
+  expect not tab.is_visible("Drag to scratch a slope")
+  expect tab.has_text(css(".hint"), "until it's dusted")
 }
 
 test "a speck on bare glass is marked as a decoy, and a fourth speck is refused" {

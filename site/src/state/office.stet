@@ -11,6 +11,8 @@ live chosen = storage.slot<Text>("route", "", area: :session)
 pub live commission =
   commissions.all.first_where(it => it.route == @chosen.value) else commissions.all[0]
 
+pub live is_first = @commission.route == commissions.routes[0]
+
 // The first unfinished commission after this one, going round to the start if need be.
 pub live next_route = unfinished_after(@commission.route)
 
