@@ -81,9 +81,9 @@ button:is([aria-pressed="true"], [aria-selected="true"]):hover:enabled {
 /* The page is as wide as it can be while the drawing and the timetable both fit in the window. */
 .office {
   display: grid;
-  grid-template: "masthead masthead" "drawing desk" "timetable desk" 1fr / minmax(0, 1fr) 20rem;
+  grid-template: "masthead masthead" "drawing desk" "timetable desk" 1fr / minmax(0, 1fr) clamp(16rem, 28vw, 20rem);
   gap: 0.4rem 1.2rem;
-  max-width: max(66rem, (100dvh - 12.5rem) * 1.625 + 23.2rem);
+  max-width: max(66rem, (100dvh - 13.5rem) * 1.625 + 23.2rem);
   margin: 0 auto;
   padding: 0.6rem 1rem;
   background: none;
@@ -99,8 +99,11 @@ button:is([aria-pressed="true"], [aria-selected="true"]):hover:enabled {
   border-bottom: 3px double var(--rule);
 }
 
+.masthead hgroup { margin-right: auto; }
+.masthead hgroup p { margin: 0; font-size: 0.92rem; font-style: italic; }
+
 .masthead h1 {
-  margin: 0 auto 0 0;
+  margin: 0;
   font-size: clamp(1.15rem, 2.2vw, 1.7rem);
   font-weight: normal;
   letter-spacing: 0.16em;
@@ -115,10 +118,12 @@ button:is([aria-pressed="true"], [aria-selected="true"]):hover:enabled {
 .drawing { grid-area: drawing; display: grid; user-select: none; }
 .layer { grid-area: 1 / 1; width: 100%; will-change: transform; }
 .misted { filter: blur(6px); }
+.sunlit .misted { opacity: 0.3; transition: opacity 2s; }
 .frosted { filter: drop-shadow(0 0 5px #9fd4ff99); }
 .doors-open .frosted { filter: drop-shadow(0 0 7px #d5f3ff); }
 .sunlit .frosted { filter: drop-shadow(0 0 5px #ffcf9099); }
 #glass { cursor: crosshair; touch-action: none; }
+#glass:focus:not(:focus-visible) { outline: none; }
 
 .desk {
   grid-area: desk;
@@ -146,7 +151,8 @@ dialog { width: min(42rem, 100vw - 1rem); max-width: none; padding: 1rem; backgr
 /* Toasts keep clear of the desk's buttons. */
 .toasts { --toasts-inset: auto auto 1rem 1rem; }
 
-@media (max-width: 60rem) {
+@media (max-width: 40rem), (max-width: 60rem) and (orientation: portrait) {
   .office { grid-template: "masthead" "drawing" "timetable" "desk" / minmax(0, 1fr); padding: 0.5rem; }
-  .masthead [role="tab"] { padding: 0 0.45rem; }
+  .masthead [role="tab"] { padding: 0 0.35rem; }
+  .masthead .button-row button { min-height: 1.7rem; }
 }

@@ -32,7 +32,10 @@ view Masthead() {
   var shows_handbook = false
 
   <header class="masthead">
-    <h1>"Great Works of Frost"</h1>
+    <hgroup>
+      <h1>"Great Works of Frost"</h1>
+      <p>"For the conveyance of one drop of water, across a night bus window, to a ladybird."</p>
+    </hgroup>
     <tabs.Tabs
       id="commissions"
       aria-label="Commissions"

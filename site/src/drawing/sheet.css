@@ -40,3 +40,7 @@ text {
 .notice rect { fill: #e9e2cc; }
 .notice .border { stroke: #9c3a2e; }
 .notice text { fill: #8a2d22; font-size: 14px; font-weight: bold; }
+
+@media (max-width: 40rem) {
+  text, .caption.urgent, .first-stroke text { font-size: 20px; letter-spacing: 0; }
+}

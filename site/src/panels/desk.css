@@ -22,7 +22,7 @@ aside {
 }
 
 /* On a phone the instruments come first, so that they're next to the glass. */
-@media (max-width: 60rem) {
+@media (max-width: 40rem), (max-width: 60rem) and (orientation: portrait) {
   hgroup, .brief, aside { order: 1; }
 }
 

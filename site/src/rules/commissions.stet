@@ -160,7 +160,7 @@ const bridge_of_sighs = Commission {
     bead: Spot(800, 12),
     ladybird_x: 220,
     stops: stops([
-      ("Opera House", 15), ("Her Street", 100), ("Her Street, again", 160), ("The Bandstand", 230),
+      ("Opera House", 15), ("Her Street", 100), ("Her Corner", 160), ("The Bandstand", 230),
       ("Deanery", 305),
     ]),
     influences: [
