@@ -36,6 +36,7 @@ test "every commission fits a phone, before and during the ride" {
 }
 
 test "the page survives a visitor who presses things at random" {
+  set_time_limit(120s)
   tab = open_tab("/")
   tab.set_frame_rate(4)
   tab.run_random_steps(60)

@@ -40,6 +40,9 @@ pub type Frost {
 }
 
 pub fn Frost.new(journey: Journey, plan: Plan) -> Frost {
+  claim never uses Random
+  claim never uses Clock
+
   marks = Plan {
     specks: plan.specks + journey.old_marks.specks,
     guides: plan.guides + journey.old_marks.guides,
@@ -67,6 +70,12 @@ pub fn at_sunrise(journey: Journey, plan: Plan) -> Frost {
 }
 
 pub fn Frost.advance_to(edit self, minute: Int) {
+  claim never uses Random
+  claim never uses Clock
+
+  // A fern can't help itself to new mist.
+  claim never uses Glass.dampen except [climate.pass_minute]
+
   while @minute < min(minute, night_length) {
     climate.pass_minute(edit @glass, @journey, @minute)
     cold = if @journey.stop_at(@minute) is none { 1 } else { surge_at_stops }

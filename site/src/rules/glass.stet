@@ -8,8 +8,9 @@ pub const columns = pane_width / cell_size
 pub const rows = pane_height / cell_size
 pub const cell_count = columns * rows
 
-// Only a stem, which is rooted in a scratch, can bear the drop. Each time that a crystal drinks, it
-// takes one part in `sip` of the mist near it, and it can't drink if there's less than `needs`.
+// Only a stem, which is rooted in a scratch, can bear the drop. A whorl is an arm of a decoy. Each
+// time that a crystal drinks, it takes one part in `sip` of the mist near it, and it can't drink if
+// there's less than `needs`.
 pub table Rank | sip: Int | needs: Int {
   stem         | 28       | 3200
   whorl        | 16       | 900
@@ -124,6 +125,9 @@ pub fn Glass.melt(edit self, index: Int, amount: Size) {
   require 0 <= index < @crystals.size
   claim @water == old @water and @crystals.size == old @crystals.size
   claim every i, crystal in old @crystals { @crystals[i].mass <= crystal.mass }
+  claim every cell in 0..cell_count {
+    is_near(cell, @crystals[index].to) or @mist[cell] == (old @mist)[cell]
+  }
 
   cells = cells_near(@crystals[index].to)
   due = min(amount, @crystals[index].mass)

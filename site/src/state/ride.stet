@@ -89,7 +89,7 @@ pub fn wind_to(wanted: Int) {
 fn show_minute(wanted: Int) {
   @steps_since_sunrise = 0
   if edit @current is some(ride) {
-    if wanted < ride.frost.minute { ride.frost = Frost(ride.frost.journey, ride.plan) }
+    if wanted < ride.frost.minute { ride.frost = Frost(office.commission.journey, ride.plan) }
     ride.frost.advance_to(wanted)
   }
 }
