@@ -47,3 +47,18 @@ test "the gallery keeps the best work, through a worse one and a reload" {
   // The guide is 679 across and 233 down, which makes 718 against the Chief's 740.
   expect tab.has_text(css(".honour"), "For saving 22 mm")
 }
+
+test "a costly work is told what to beat, and the next commission is one that isn't done" {
+  tab = open_tab("/")
+  tab.click("N9")
+  tab.click("Borrow the Chief's plan")
+  run_to_the_end(tab)
+  tab.click("N1")
+  tab.click("Borrow the Chief's plan")
+  drag(tab, (100.0, 500.0), (200.0, 500.0))
+  run_to_the_end(tab)
+  tab.click("Unveil the plaque")
+  expect tab.has_text(css(".cost"), "of 840 mm") and tab.has_text(css(".honour"), "under 740 mm")
+  tab.click("Next commission")
+  expect tab.texts(css("h2")) == ["The Sleepers' Bypass"]
+}

@@ -1,0 +1,38 @@
+import test_tabs { css, open_tab }
+import ../helpers { touch }
+
+with test_tabs
+
+test "the ladybird and the old marks are drawn where the journey has them" {
+  tab = open_tab("/")
+  tab.click("N38")
+  expect tab.attribute(css("g:has(> .ladybird)"), "transform") == "translate(740 540) scale(1 1)"
+  dome = tab.attribute(css(".graffiti path"), "d") else ""
+  expect dome.starts_with("M560 535L") and dome.contains("L740 350L") and dome.ends_with("L920 535")
+}
+
+test "a speck on Kev's scratch would seed it, so it isn't called a decoy" {
+  tab = open_tab("/")
+  tab.click("N38")
+  tab.click("Dust")
+  touch(tab, (740.0, 360.0))
+  expect not tab.is_visible("Decoy")
+  touch(tab, (740.0, 335.0))
+  expect tab.is_visible("Decoy")
+
+  // One speck of the three is left.
+  gauge = tab.bounding_box(css(".stock + .stock .gauge"))
+  filled = tab.bounding_box(css(".stock + .stock .gauge div"))
+  expect 0.31 < filled.width / gauge.width < 0.34
+}
+
+test "the mist that's drawn clears where the heater has dried the glass" {
+  tab = open_tab("/")
+  tab.click("N9")
+  faintest = css(".misted path:first-child")
+  expect (tab.attribute(faintest, "d") else "").ends_with("M0 532H960")
+  tab.type("Time of night", "300")
+
+  // Along the bottom row, the heater reaches from 112 to 688 mm.
+  expect (tab.attribute(faintest, "d") else "").ends_with("M0 532H105M690 532H960")
+}
