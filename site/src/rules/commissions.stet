@@ -151,7 +151,7 @@ const bridge_of_sighs = Commission {
   title: "The Bridge of Sighs",
   terminus: "Cathedral Close",
   patron: "The Very Reverend Bishy Barnabee",
-  brief: "A bone-dry night, with no mist to build from. Providence has sent a jilted tenor and two of his friends.",
+  brief: "A bone-dry night, with too little mist to build from. Providence has sent a jilted tenor and two of his friends.",
   advice: "Stems will grow only where somebody breathes. Build a sloping span in each patch, with a speck apiece, and let the drop leap between them.",
   dedication: "Wrought entirely from the breath of the disappointed. She did not come back, but the water got through.",
   motto: "Dum spiro, gelo",

@@ -82,6 +82,6 @@ fn save(next: Plan) {
 table explanation(refusal: Refusal) -> Str {
   :no_dust_left    => "The dust is all spent. Drag a speck somewhere else, or erase one."
   :no_scratch_left => "The scratch is all spent. Shorten a guide, or erase one."
-  :nothing_there   => "There is nothing of yours to take hold of there."
+  :nothing_there   => "The instrument finds nothing of yours there."
   :too_short       => "Drag to scratch a guide. The Board recognises none under 20 mm."
 }
