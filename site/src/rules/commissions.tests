@@ -49,4 +49,50 @@ test "a slope through Mr Bunce would work, but for Mr Bunce" {
   expect not delivers(sleepers_bypass, plan)
 }
 
+test "the Chief's plans have the spans that their plaques record" {
+  expect all.map(it => trial(it, it.chiefs_plan).spans)
+    == [[760], [758], [731], [156, 158, 135], [577], [195, 558], [339, 409]]
+}
+
+test "a drop that gathers speed slowly over an arch is delivered" {
+  arch = curve(Spot(903, 88), Spot(540, 136), Spot(182, 242))
+  plan = Plan { specks: [Spot(714, 106), Spot(357, 183)], guides: [arch] }
+  expect delivers(furnace_crossing, plan)
+}
+
+test "a viaduct that falls 1 in 25 delivers" {
+  slope = Guide(Spot(70, 110), Spot(770, 138))
+  plan = Plan { specks: [Spot(245, 117), Spot(595, 131)], guides: [slope] }
+  expect delivers(maiden_viaduct, plan)
+}
+
+test "a drop that dawdles before a spillway goes on to the second span" {
+  plan = Plan {
+    specks: [Spot(525, 90), Spot(600, 321), Spot(344, 400)],
+    guides: [
+      curve(Spot(444, 69), Spot(504, 87), Spot(586, 93)),
+      curve(Spot(746, 271), Spot(488, 357), Spot(203, 439)),
+    ],
+  }
+
+  descent = trial(bylaw_cascade, plan)
+  expect descent.outcome == :delivered and descent.spans.size == 2
+}
+
+// Where the drop is stranded on the N1, if it is.
+fn stranded_at(guide: Guide, take specks: List<Spot>) -> Spot? {
+  descent = trial(maiden_viaduct, Plan { specks, guides: [guide] })
+  if descent.outcome == :stranded { descent.path[descent.path.size - 1].spot() } else { none }
+}
+
+test "a drop in a shallow hollow is stranded only once it has reached the flat" {
+  hollow = curve(Spot(60, 100), Spot(460, 120), Spot(860, 100))
+  expect stranded_at(hollow, [Spot(260, 115), Spot(660, 115)])?.x is some(300..=620)
+}
+
+test "a drop is stranded where it lands on the level, or where it meets the frame" {
+  expect stranded_at(Guide(Spot(40, 100), Spot(200, 100)), [Spot(80, 100)]) == Spot(100, 93)
+  expect stranded_at(Guide(Spot(200, 50), Spot(0, 300)), [Spot(100, 175)]) == Spot(7, 280)
+}
+
 expect Set.of(routes).size == all.size

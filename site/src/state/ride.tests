@@ -115,3 +115,12 @@ test "the Chief's plan meets every commission on the page itself" {
   run_to_the_end(tab)
   expect verdict(tab).starts_with("Delivered")
 }
+
+test "the Chief's plan for the N9 still delivers when it's arched higher" {
+  tab = open_tab("/")
+  tab.click("N9")
+  tab.click("Borrow the Chief's plan")
+  drag(tab, (535.0, 130.0), (535.0, 122.0))
+  run_to_the_end(tab)
+  expect verdict(tab).starts_with("Delivered")
+}
