@@ -33,28 +33,46 @@ pub fn bears_drop(crystal: Crystal) -> Bool { crystal.rank == :stem and crystal.
 type Drop { at: Vector, velocity: Vector = Vector(0, 0), is_borne: Bool = false }
 
 pub fn descend(journey: Journey, crystals: [Crystal]) -> Descent {
-  stems = crystals.filter(bears_drop)
+  claim never uses Random
+  claim never uses Clock
+
+  (steps, outcome) = follow(journey, crystals.filter(bears_drop))
+  Descent { path: steps.map(step => step.at), outcome, spans: spans_of(steps) }
+}
+
+// The drop at every step from the bead to its verdict.
+fn follow(journey: Journey, stems: [Crystal]) -> (List<Drop>, Outcome) {
+  claim every i in 1..result.0.size { result.0[i] == result.0[i - 1].next(stems) }
+
+  // A stranded drop has nowhere left to go. However long it rolled on, it would only repeat itself.
+  claim if result.1 == :stranded {
+    every step in result.0 { result.0.has(step.next(stems)) }
+  }
+
   var drop = Drop { at: journey.bead.vector() }
   var steps: List<Drop> = [drop]
   var lowest = drop.at.y, idle = 0
   loop {
-    drop.roll(stems)
+    drop = drop.next(stems)
     steps.push(drop)
     idle += 1
     if drop.at.y >= lowest + 4 * mm { (lowest, idle) = (drop.at.y, 0) }
-    outcome = outcome_at(journey, drop.at, idle) else continue
-    return Descent { path: steps.map(step => step.at), outcome, spans: spans_of(steps) }
+    if outcome_at(journey, drop.at) is some(outcome) { return (steps, outcome) }
+    if idle >= patience { return (steps, :stranded) }
   }
 }
 
-fn outcome_at(journey: Journey, place: Vector, idle: Int) -> Outcome? {
+fn outcome_at(journey: Journey, place: Vector) -> Outcome? {
   if journey.is_papered(place) { return :blotted }
-  if place.y >= pane_height * mm - radius {
-    missed_by = (place.spot().x - journey.ladybird_x).abs() - ladybird_reach
-    return if missed_by <= 0 { :delivered } else { :spilled(missed_by) }
-  }
+  if place.y < pane_height * mm - radius { return none }
+  missed_by = (place.spot().x - journey.ladybird_x).abs() - ladybird_reach
+  if missed_by <= 0 { :delivered } else { :spilled(missed_by) }
+}
 
-  if idle >= patience { :stranded } else { none }
+fn Drop.next(self, stems: [Crystal]) -> Drop {
+  var drop = self
+  drop.roll(stems)
+  drop
 }
 
 fn Drop.roll(edit self, stems: [Crystal]) {

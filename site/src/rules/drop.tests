@@ -59,3 +59,14 @@ test "it never leaks through a closed funnel, however narrow" (left: u8, right: 
   funnel = stem(Spot(390 - Int(left), 60), bottom) + stem(Spot(410 + Int(right), 60), bottom)
   expect descend(Journey { ..bare, bead: Spot(400, 10) }, funnel).outcome == :stranded
 }
+
+fn end_of(descent: Descent) -> Spot { descent.path[descent.path.size - 1].spot() }
+
+test "it's stranded only at the bottom of a valley, however shallow" (left: u8, right: u8) {
+  bottom = Spot(300, 300)
+  valley = stem(Spot(50, 290 - Int(left)), bottom) + stem(Spot(900, 276 - Int(right)), bottom)
+  descent = descend(bare, valley)
+
+  // Its center is off to one side if the other is steeper.
+  expect descent.outcome == :stranded and end_of(descent).x is 297..=303
+}
