@@ -12,9 +12,6 @@ const radius = 7 * mm
 const gravity = Vector(0, 50)
 const speed_kept_per_thousand = 988
 
-// The drop is stranded if it takes this many steps to get 4 mm lower.
-const patience = 240
-
 // A hop that's shorter than this doesn't end a span, and nor does such a short touch count as one.
 const least_span = 12 * mm
 
@@ -51,14 +48,19 @@ fn follow(journey: Journey, stems: [Crystal]) -> (List<Drop>, Outcome) {
 
   var drop = Drop { at: journey.bead.vector() }
   var steps: List<Drop> = [drop]
-  var lowest = drop.at.y, idle = 0
+  var seen = Set.of(steps)
   loop {
+    invariant steps.size > 0 and drop == steps[steps.size - 1]
+    invariant every i in 1..steps.size { steps[i] == steps[i - 1].next(stems) }
+    invariant every step in seen { steps.has(step) }
+
     drop = drop.next(stems)
     steps.push(drop)
-    idle += 1
-    if drop.at.y >= lowest + 4 * mm { (lowest, idle) = (drop.at.y, 0) }
     if outcome_at(journey, drop.at) is some(outcome) { return (steps, outcome) }
-    if idle >= patience { return (steps, :stranded) }
+
+    // There are only so many places and speeds, so a drop that stays on the ice has to repeat one.
+    if seen.has(drop) { return (steps, :stranded) }
+    seen.add(drop)
   }
 }
 
