@@ -70,3 +70,12 @@ test "it's stranded only at the bottom of a valley, however shallow" (left: u8, 
   // Its center is off to one side if the other is steeper.
   expect descent.outcome == :stranded and end_of(descent).x is 297..=303
 }
+
+test "it rolls down a stem that begins right under the bead" {
+  descent = descend(bare, stem(Spot(100, 100), Spot(500, 400)))
+  expect descent.outcome is :spilled(_) and descent.spans is [498..=510]
+}
+
+test "it gets down an upright stem, from its tip or from inside it" {
+  expect descend(bare, stem(Spot(100, each(100, 0)), Spot(100, 200))).outcome == :delivered
+}
