@@ -79,3 +79,23 @@ test "it rolls down a stem that begins right under the bead" {
 test "it gets down an upright stem, from its tip or from inside it" {
   expect descend(bare, stem(Spot(100, each(100, 0)), Spot(100, 200))).outcome == :delivered
 }
+
+// The drop lands within half a millimetre of the tip, or else well down the stem. The less that it
+// falls first, the more slowly it sets off.
+test "it rolls to the end of any stem that falls 1 in 25 or more" (
+  steeper: u8,
+  gap: u8,
+  overlap: u8,
+) {
+  side = each(1, -1)
+  top = Spot(480 - side * each(0, 20), 19 + Int(gap))
+  foot = Spot(top.x + side * 100, top.y + 4 + Int(steeper))
+  shift = Vector(-side * 2 * Int(overlap), 0)
+  grown = if each(true, false) { stem(top, foot) } else { stem(foot, top) }
+  ice = grown.map(it => Crystal { ..it, from: it.from.plus(shift), to: it.to.plus(shift) })
+  descent = descend(Journey { ..bare, bead: Spot(480, 12) }, ice)
+  expect descent.outcome is :spilled(_) and (end_of(descent).x - foot.x) * side > 0
+
+  // It doesn't crawl, either.
+  expect descent.path.size < 30 * top.distance_to(foot) + 500
+}
