@@ -12,6 +12,14 @@ const radius = 7 * mm
 const gravity = Vector(0, 50)
 const speed_kept_per_thousand = 988
 
+// Whole numbers can leave the drop balanced on a stem's tip, or creeping down a gentle slope by a
+// micrometre a step. So once it has taken `patience` steps to get 4 mm lower, it's helped along.
+const patience = 240
+const helped_speed = 40
+
+// It's helped on ice that falls 1 in this many, since it can creep on about 1 in 50.
+const gentlest_slope = 55
+
 // A hop that's shorter than this doesn't end a span, and nor does such a short touch count as one.
 const least_span = 12 * mm
 
@@ -27,7 +35,15 @@ pub data Descent {
 
 pub fn bears_drop(crystal: Crystal) -> Bool { crystal.rank == :stem and crystal.mass > 0 }
 
-type Drop { at: Vector, velocity: Vector = Vector(0, 0), is_borne: Bool = false }
+type Drop {
+  at: Vector,
+  velocity: Vector = Vector(0, 0),
+  is_borne: Bool = false,
+
+  // The depth at which it last gained 4 mm, and the steps since then, counting up to `patience`.
+  depth: Int,
+  idle: Int = 0,
+}
 
 pub fn descend(journey: Journey, crystals: [Crystal]) -> Descent {
   claim never uses Random
@@ -46,7 +62,7 @@ fn follow(journey: Journey, stems: [Crystal]) -> (List<Drop>, Outcome) {
     every step in result.0 { result.0.has(step.next(stems)) }
   }
 
-  var drop = Drop { at: journey.bead.vector() }
+  var drop = Drop { at: journey.bead.vector(), depth: journey.bead.y * mm }
   var steps: List<Drop> = [drop]
   var seen = Set.of(steps)
   loop {
@@ -73,8 +89,33 @@ fn outcome_at(journey: Journey, place: Vector) -> Outcome? {
 
 fn Drop.next(self, stems: [Crystal]) -> Drop {
   var drop = self
+  if @idle < patience { drop.idle += 1 } else { drop.help_downhill(stems) }
   drop.roll(stems)
+  if drop.at.y >= @depth + 4 * mm { (drop.depth, drop.idle) = (drop.at.y, 0) }
   drop
+}
+
+// This never turns the drop round, or pushes it at something that's in its way.
+fn Drop.help_downhill(edit self, stems: [Crystal]) {
+  sunk = @at.plus(gravity)
+  for stem in stems {
+    if not is_near(stem, sunk) { continue }
+    line = stem.to.minus(stem.from)
+    side = if line.x * line.y < 0 { -1 } else { 1 }
+    is_on_slope = line.y.abs() * gentlest_slope >= line.x.abs()
+      and sunk.closest_on(stem.from, stem.to).is_within(radius, sunk)
+    if is_on_slope and 0 <= @velocity.x * side < helped_speed and @has_way_down(side, stems) {
+      @velocity.x = side * helped_speed
+      return
+    }
+  }
+}
+
+// Whether there's more room for it 1 mm to that side, and a shade lower.
+fn Drop.has_way_down(self, side: Int, stems: [Crystal]) -> Bool {
+  ahead = @at.plus(Vector(side * mm, mm / 100))
+  obstacle = deepest_contact(ahead, stems) else return true
+  obstacle.square_distance(ahead) > obstacle.square_distance(@at)
 }
 
 fn Drop.roll(edit self, stems: [Crystal]) {
@@ -109,11 +150,14 @@ fn Drop.push_off(edit self, contact: Vector) {
   @is_borne = true
 }
 
+// A quick test, which rules out most of the ice that a drop at this place can't be touching.
+fn is_near(stem: Crystal, place: Vector) -> Bool { (stem.to.x - place.x).abs() <= 2 * radius }
+
 fn deepest_contact(place: Vector, stems: [Crystal]) -> Vector? {
   var deepest: Vector? = none
   var least = radius * radius
   for stem in stems {
-    if (stem.to.x - place.x).abs() > 2 * radius { continue }
+    if not is_near(stem, place) { continue }
     point = place.closest_on(stem.from, stem.to)
     if point.square_distance(place) < least {
       (deepest, least) = (point, point.square_distance(place))

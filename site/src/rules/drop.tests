@@ -99,3 +99,30 @@ test "it rolls to the end of any stem that falls 1 in 25 or more" (
   // It doesn't crawl, either.
   expect descent.path.size < 30 * top.distance_to(foot) + 500
 }
+
+test "a steep stem that has grown through the bead doesn't hold it" {
+  ice = stem(Spot(each(99..=101), each(0, 5, 12)), Spot(each(90..=110), 300))
+  expect descend(bare, ice).outcome != :stranded
+}
+
+test "it topples off a ridge, but isn't helped off the level or out of a notch" {
+  peak = Spot(100, 100)
+  ridge = stem(Spot(50, 102), peak) + stem(peak, Spot(150, 102))
+  expect descend(bare, ridge).outcome is :spilled(_)
+  expect end_of(descend(bare, stem(peak, Spot(200, 100)))) == Spot(100, 93)
+  notched = stem(Spot(75, 19), Spot(125, 21)) + stem(Spot(131, 21), Spot(181, 23))
+  expect end_of(descend(bare, notched)).x == 128
+}
+
+test "until it has dawdled for 240 steps, nothing but gravity moves it" (fall: u8, gap: u8) {
+  ice = stem(Spot(60, 20 + Int(gap)), Spot(460, 20 + Int(gap) + Int(fall)))
+  var unhelped = Drop { at: bare.bead.vector(), depth: 0 }
+  var depth = unhelped.at.y, idle = 0
+  for place in descend(bare, ice).path[1..] {
+    unhelped.roll(ice)
+    expect place == unhelped.at
+    idle += 1
+    if place.y >= depth + 4000 { (depth, idle) = (place.y, 0) }
+    if idle == 240 { break }
+  }
+}
