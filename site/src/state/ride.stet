@@ -4,13 +4,16 @@ import ../rules/frost { Frost }
 import ../rules/geometry { Vector }
 import ../rules/journey { night_length }
 import ../rules/plan { Plan }
+import ../rules/playback
 import ../rules/work { Work }
 import ./drafting
 import ./honours
 import ./office
 
 const minutes_per_second = 15.0
-const drop_steps_per_second = 150.0
+
+// A hidden tab gets no frames, so during the night a longer gap counts as this many milliseconds.
+const longest_night_gap = 250.0
 
 // The sun takes this many of the drop's steps to melt it loose.
 const steps_to_thaw = 300
@@ -35,14 +38,18 @@ live descent: Descent? = match @current {
   else => none
 }
 
-// Everywhere that the drop has been, ending where it is now.
-pub live trail: List<Vector> = match @descent {
-  some(whole) => whole.path[..(@steps_since_sunrise - steps_to_thaw).clamp(1, whole.path.size)]
+// Where the drop is shown at each step after the thaw.
+live places: List<Vector> = match @descent {
+  some(whole) => playback.shown(whole)
   none => [office.commission.journey.bead.vector()]
 }
 
+// Everywhere that the drop has been, ending where it is now.
+pub live trail: List<Vector> =
+  @places[..(@steps_since_sunrise - steps_to_thaw).clamp(1, @places.size)]
+
 pub live outcome: Outcome? = match @descent {
-  some(whole) if @trail.size == whole.path.size => whole.outcome
+  some(whole) if @trail.size == @places.size => whole.outcome
   else => none
 }
 
@@ -97,27 +104,27 @@ fn show_minute(wanted: Int) {
 task run_through_the_night {
   run while @is_playing and not @is_morning
 
-  await keep_time(minutes_per_second, minutes => show_minute(@minute + minutes))
+  await keep_time(minutes_per_second, longest_night_gap, minutes => show_minute(@minute + minutes))
 }
 
 task roll_the_drop {
   run while @is_playing and @is_morning and @outcome is none
 
-  await keep_time(drop_steps_per_second, steps => {
+  // Every gap counts in full, so that scarce frames can't make the verdict late.
+  await keep_time(F64(playback.steps_per_second), none, steps => {
     @steps_since_sunrise += steps
     if @finished is some(done) { honours.record(office.commission.route, done) }
   })
 }
 
 // Calls `advance` with the number of whole beats that have passed, whenever there are any.
-fn keep_time(beats_per_second: F64, advance: fn(Int)) {
+fn keep_time(beats_per_second: F64, longest_gap: F64?, advance: fn(Int)) {
   var last_frame = await Window.next_frame()
   var owed = 0.0
   loop {
     now = await Window.next_frame()
-
-    // A hidden tab gets no frames, so a long gap counts as a short one.
-    owed += min(now - last_frame, 250.0) / 1000.0 * beats_per_second
+    gap = now - last_frame
+    owed += min(gap, longest_gap else gap) / 1000.0 * beats_per_second
     last_frame = now
     beats = owed.floor().to_int_clamped(0, 1000)
     owed -= F64(beats)

@@ -124,3 +124,42 @@ test "the Chief's plan for the N9 still delivers when it's arched higher" {
   run_to_the_end(tab)
   expect verdict(tab).starts_with("Delivered")
 }
+
+// Skips to the sunrise over a guide that begins at a given depth, and falls 1 in 25.
+fn run_gentle_viaduct(tab: BrowserTab, top: F64) {
+  drag(tab, (70.0, top), (770.0, top + 28.0))
+  tab.click("Dust")
+  touch(tab, (245.0, top + 7.0))
+  touch(tab, (595.0, top + 21.0))
+  tab.click("Run the night route")
+  tab.click("Skip to sunrise")
+}
+
+test "a slow roll is delivered within 20 seconds of sunrise, even on a slow screen" {
+  set_time_limit(120s)
+  tab = open_tab("/")
+  tab.set_frame_rate(each(4, 1))
+
+  // The higher guide is right under the bead, so the drop sets off from a standstill.
+  run_gentle_viaduct(tab, each(110.0, 18.0))
+  wait(8s)
+  expect verdict(tab) == ""
+  wait(12s)
+  expect verdict(tab).starts_with("Delivered")
+}
+
+test "a pause holds the drop and its verdict" {
+  tab = open_tab("/")
+  tab.set_frame_rate(4)
+  run_gentle_viaduct(tab, 110.0)
+  wait(5s)
+  tab.click("Pause")
+  place = tab.attribute(css(".bead"), "transform")
+  wait(30s)
+  tab.click("Resume")
+  expect tab.attribute(css(".bead"), "transform") == place
+  wait(2s)
+  expect verdict(tab) == ""
+  wait(13s)
+  expect verdict(tab).starts_with("Delivered")
+}
