@@ -1,3 +1,4 @@
+import random
 import ./geometry { Spot }
 import ./journey { Notice }
 
@@ -124,5 +125,25 @@ test "until it has dawdled for 240 steps, nothing but gravity moves it" (fall: u
     idle += 1
     if place.y >= depth + 4000 { (depth, idle) = (place.y, 0) }
     if idle == 240 { break }
+  }
+}
+
+test "any tangle of stems gives one verdict, and strands only a drop that has settled" (seed: u64) {
+  var rng = random.new(seed)
+  var ice = List<Crystal>()
+  for _ in 0..=rng.below(4) {
+    (depth, tilt) = (100 + rng.below(100), [5, 90][rng.below(2)])
+    left = Spot(rng.below(120), depth)
+    ice.append(stem(left, Spot(140 + rng.below(200), depth - tilt + rng.below(2 * tilt))))
+  }
+
+  descent = descend(bare, ice)
+  expect descent == descend(bare, ice)
+  if descent.outcome == :stranded {
+    // This is the round that it would repeat for ever.
+    steps = follow(bare, ice).0
+    last = steps[steps.size - 1]
+    first = steps.find(last) else panic("the last step is one of the steps")
+    expect first < steps.size - 1 and steps[first..].all(it => it.at.is_within(mm, last.at))
   }
 }

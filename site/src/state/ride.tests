@@ -163,3 +163,21 @@ test "a pause holds the drop and its verdict" {
   wait(13s)
   expect verdict(tab).starts_with("Delivered")
 }
+
+test "the night waits while the tab is hidden, but the drop doesn't" {
+  tab = open_tab("/")
+  tab.click("Run the night route")
+  wait(100ms)
+  tab.hide()
+  wait(30s)
+  tab.show()
+  wait(100ms)
+  expect time_shown(tab).starts_with("00:3")
+  tab.click("Skip to sunrise")
+  wait(100ms)
+  tab.hide()
+  wait(19s)
+  tab.show()
+  wait(100ms)
+  expect verdict(tab).starts_with("Spilled")
+}
