@@ -31,6 +31,14 @@ The compiler also checks that during the night, only the code for the passengers
 
 **Every commission has a working solution within its allowance.** This is tested, by running the Chief's plan for all seven, in the rules and on the page. Tests also show that those plans survive being nudged by 4 mm, that a blank plan never works, and that the two plans with a decoy fail without it.
 
+**A drop is never called Stranded while it's still on its way.** It's proved, in `rules/drop.stet`, that a stranded drop would only repeat places and speeds that it has already had, however long it were left. So it has stopped, or only rocks in a hollow that it can't leave. The physics of each step is only tested.
+
+**On an unbroken, unobstructed stem that falls 1 in 25 or more steeply, the drop always keeps rolling.** Flatter ice may hold it. This is only tested, on generated straight stems, from their tips and from a standstill too, and on a few curved plans.
+
+**Every drop gets a verdict, and the same plan on the same journey always gets the same one.** The compiler checks that the descent uses no clock and no random numbers. That it always ends is only tested, on generated tangles of stems.
+
+**Unless you pause, the verdict shows within 20 seconds of sunrise.** The thaw takes 2 seconds, and a roll of over 15 has its slowest parts shown faster. It's proved, in `rules/playback.stet`, that the steps chosen for showing fit in 15 seconds and end where the drop does. That the page plays them on time is only tested.
+
 **The allowance can't be overspent.** It's proved that no gesture gives a plan that's over the allowance, and that a work is certified exactly when the drop was delivered and the plan is within it. Measuring a guide, rolling the drop, measuring its spans, ignoring a saved plan that's over the allowance, and all that the page shows are only tested.
 
 ## Choices that the brief left open
@@ -38,6 +46,8 @@ The compiler also checks that during the night, only the code for the passengers
 - Only stems, which grow in scratches, bear the drop. It passes through plumes, arches, fronds and decoys.
 - A stem runs on for up to 48 mm past a guide's downhill end, unless that end meets another guide.
 - The ladybird reaches 32 mm either way. A drop that stops on the ice or touches a paper notice is lost.
+- A drop that takes 1.6 seconds to get 4 mm lower is helped along at 6 mm a second, where the ice falls at least 1 in 55 and nothing is in its way. That also topples it off the tip of a stem.
+- The night waits while its tab is hidden, but the drop doesn't.
 - A span is a stretch that the drop really rolled. A hop of under 12 mm doesn't end one.
 - Every commission is open from the start. The gallery keeps the best plaque for each, and your own work ranks above a borrowed plan.
 

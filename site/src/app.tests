@@ -20,6 +20,7 @@ test "the handbook opens and closes" {
   tab = open_tab("/")
   tab.click("Handbook")
   expect tab.is_visible("The Young Engineer's Handbook")
+  expect tab.has_text(css("dialog"), "A fall of 1 in 25 is enough.")
   tab.press("escape")
   expect not tab.is_visible("The Young Engineer's Handbook")
 }

@@ -18,6 +18,10 @@ pub view Handbook(on.close) {
         "Plumes, arches and fronds are ornament. A stem that runs downhill off its guide goes on as a short spillway, dotted on the plan."
       </li>
       <li>
+        <b>"A fall of 1 in 25 is enough. "</b>
+        "On an unbroken, unobstructed stem that steep or steeper, the drop always keeps rolling. Flatter ice may hold it. It is Stranded only when it has stopped, or just rocks in a hollow."
+      </li>
+      <li>
         <b>"Ice is made of the mist beside it. "</b>
         "A speck on bare glass grows a decoy, which drinks its patch dry. A stem that arrives later will stop there."
       </li>
