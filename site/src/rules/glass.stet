@@ -30,10 +30,20 @@ pub type Glass {
 }
   claim @mist.size == cell_count
   claim every amount in @mist { amount >= 0 }
-  claim every crystal in @crystals { crystal.mass >= 0 }
+  claim every crystal in @crystals { crystal.mass >= 0 and crystal.to.is_on_pane() }
   claim @mist.sum() + @crystals.sum(mass_of) == @water
 
 fn mass_of(crystal: Crystal) -> Int { crystal.mass }
+
+// Whether these are the same crystals, apart from their masses.
+pub spec fn are_in_same_places(now: [Crystal], before: [Crystal]) -> Bool {
+  now.size == before.size and every i, crystal in before {
+    now[i].from == crystal.from
+      and now[i].to == crystal.to
+      and now[i].rank == crystal.rank
+      and now[i].parent == crystal.parent
+  }
+}
 
 pub fn Glass.new(mist_per_cell: Size) -> Glass {
   claim result.crystals.is_empty()
@@ -55,6 +65,7 @@ pub spec fn is_near(cell: Int, place: Vector) -> Bool {
 // The cell that holds a place, and those that touch it.
 fn cells_near(place: Vector) -> List<Int> {
   claim every cell in result { 0 <= cell < cell_count and is_near(cell, place) }
+  claim result.is_empty() == not place.is_on_pane()
 
   var cells = List<Int>()
   if not place.is_on_pane() { return cells }
@@ -91,10 +102,11 @@ fn drink(edit mist: List<Int>, place: Vector, rank: Rank) -> Int {
 pub fn Glass.freeze(edit self, from: Vector, to: Vector, rank: Rank, parent: Int?) -> Bool {
   claim @water == old @water
   claim every cell in 0..cell_count { is_near(cell, to) or @mist[cell] == (old @mist)[cell] }
+  claim every cell in 0..cell_count { @mist[cell] <= (old @mist)[cell] }
   claim if result {
     @crystals.size == old @crystals.size + 1
       and @crystals[..old @crystals.size] == old @crystals
-      and @crystals[old @crystals.size].to == to
+      and Crystal { ..@crystals[old @crystals.size], mass: 0 } == Crystal { from, to, rank, parent }
       and @crystals[old @crystals.size].mass == old @mist.sum() - @mist.sum()
       and @crystals[old @crystals.size].mass > 0
   } else {
@@ -110,8 +122,10 @@ pub fn Glass.freeze(edit self, from: Vector, to: Vector, rank: Rank, parent: Int
 // Fattens a crystal, or freezes a melted one again, from the mist near it.
 pub fn Glass.feed(edit self, index: Int) {
   require 0 <= index < @crystals.size
-  claim @water == old @water and @crystals.size == old @crystals.size
+  claim @water == old @water and are_in_same_places(@crystals, old @crystals)
   claim every i, crystal in old @crystals { i == index or @crystals[i] == crystal }
+  claim @crystals[index].mass >= (old @crystals)[index].mass
+  claim every cell in 0..cell_count { @mist[cell] <= (old @mist)[cell] }
   claim every cell in 0..cell_count {
     is_near(cell, @crystals[index].to) or @mist[cell] == (old @mist)[cell]
   }
@@ -123,8 +137,10 @@ pub fn Glass.feed(edit self, index: Int) {
 // Turns up to `amount` of a crystal back into mist, which is shared among the cells near it.
 pub fn Glass.melt(edit self, index: Int, amount: Size) {
   require 0 <= index < @crystals.size
-  claim @water == old @water and @crystals.size == old @crystals.size
-  claim every i, crystal in old @crystals { @crystals[i].mass <= crystal.mass }
+  claim @water == old @water and are_in_same_places(@crystals, old @crystals)
+  claim every i, crystal in old @crystals { i == index or @crystals[i] == crystal }
+  claim @crystals[index].mass == max((old @crystals)[index].mass - amount, 0)
+  claim every cell in 0..cell_count { @mist[cell] >= (old @mist)[cell] }
   claim every cell in 0..cell_count {
     is_near(cell, @crystals[index].to) or @mist[cell] == (old @mist)[cell]
   }
@@ -143,13 +159,15 @@ pub fn Glass.melt(edit self, index: Int, amount: Size) {
 
 pub fn Glass.dampen(edit self, cell: Int, amount: Size) {
   claim @crystals == old @crystals and @water == old @water + amount
+  claim every other in 0..cell_count { other == cell or @mist[other] == (old @mist)[other] }
 
   @mist[cell] += amount
   @water += amount
 }
 
 pub fn Glass.dry(edit self, cell: Int, amount: Size) {
-  claim @crystals == old @crystals and @water <= old @water
+  claim @crystals == old @crystals and old @water - amount <= @water <= old @water
+  claim every other in 0..cell_count { other == cell or @mist[other] == (old @mist)[other] }
 
   lost = min(amount, @mist[cell])
   @mist[cell] -= lost
