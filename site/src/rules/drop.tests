@@ -1,6 +1,10 @@
 import random
+import ./frost
 import ./geometry { Spot }
 import ./journey { Notice }
+import ./plan { Plan }
+import ./ruler
+import ./samples
 
 const bare = Journey { mist: 0, bead: Spot(100, 10), ladybird_x: 100 }
 
@@ -145,5 +149,26 @@ test "any tangle of stems gives one verdict, and strands only a drop that has se
     last = steps[steps.size - 1]
     first = steps.find(last) else panic("the last step is one of the steps")
     expect first < steps.size - 1 and steps[first..].all(it => it.at.is_within(mm, last.at))
+  }
+}
+
+fn grown_stems(journey: Journey, plan: Plan) -> List<Crystal> {
+  frost.at_sunrise(journey, plan).glass.crystals.filter(it => it.rank == :stem and it.mass > 0)
+}
+
+test "on grown ice, it never passes through a stem or sinks into one" (seed: u64) {
+  set_time_limit(120s)
+  (journey, plan) = samples.attempt(seed)
+  stems = grown_stems(journey, plan)
+  path = descend(journey, stems).path
+
+  // If ice has grown through the bead, the drop may come out on either side of it.
+  is_frozen_in = stems.any(it => ruler.is_closer(it, path[0], 7000))
+  for i in 1..path.size {
+    (before, after) = (path[i - 1], path[i])
+    expect after == path[0] or not stems.any(it => ruler.is_closer(it, after, 6495))
+    if is_frozen_in and before == path[0] { continue }
+    expect not stems.any(it => ruler.crosses(it, before, after))
+    expect after.is_within(5 * mm, before)
   }
 }

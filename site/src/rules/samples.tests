@@ -1,0 +1,62 @@
+// Plans that an engineer could really draw, for the tests that need grown ice.
+import random { Rng }
+import ./commission { Commission }
+import ./commissions
+import ./geometry { Spot }
+import ./journey { Journey }
+import ./plan { Guide, Plan }
+
+// One of the seven journeys, and a plan that's within its allowance.
+pub fn attempt(seed: u64) -> (Journey, Plan) {
+  var rng = random.new(seed)
+  commission = commissions.all[rng.below(commissions.all.size)]
+  loop {
+    guides = if rng.below(3) == 0 {
+      redrawn(edit rng, commission.chiefs_plan.guides)
+    } else {
+      tangle(edit rng, commission.journey.bead)
+    }
+
+    plan = Plan { specks: dust(edit rng, guides, commission.allowance.specks), guides }
+    if commission.allowance.covers(plan) and not plan.has_stub() {
+      return (commission.journey, plan)
+    }
+  }
+}
+
+fn near(edit rng: Rng, spot: Spot, across: Int, down: Int) -> Spot {
+  Spot.nearest(spot.x - across + rng.below(2 * across + 1), spot.y - down + rng.below(2 * down + 1))
+}
+
+fn redrawn(edit rng: Rng, guides: [Guide]) -> List<Guide> {
+  guides.map(guide => {
+    Guide(near(edit rng, guide.start, 20, 20), near(edit rng, guide.end, 20, 20))
+      .bent_through(near(edit rng, guide.middle(), 30, 30))
+  })
+}
+
+// The first guide passes under the bead. Each of the others is joined to the last, or crowds it.
+fn tangle(edit rng: Rng, bead: Spot) -> List<Guide> {
+  var guides = List<Guide>()
+  side = [-1, 1][rng.below(2)]
+  var start = Spot.nearest(bead.x - side * rng.below(40), rng.below(160))
+  var end = near(edit rng, Spot.nearest(bead.x + side * 100, start.y + 8), 100, [8, 90][rng.below(2)])
+  for _ in 0..=rng.below(6) {
+    bend = [0, 4, 20, 60][rng.below(4)]
+    guide = Guide(start, end).bent_through(near(edit rng, start.halfway_to(end), bend, bend))
+    guides.push(guide)
+    start = [end, end, near(edit rng, end, 25, 25), near(edit rng, guide.middle(), 25, 25)][rng.below(4)]
+    end = near(edit rng, Spot.nearest(start.x, start.y + 8), [30, 200][rng.below(2)], [8, 120][rng.below(2)])
+  }
+
+  guides
+}
+
+// Most specks lie on a guide, and the rest may grow decoys.
+fn dust(edit rng: Rng, guides: [Guide], count: Int) -> List<Spot> {
+  List.filled_by(count, index => {
+    points = guides[index % guides.size].points()
+    stray = if rng.below(6) == 0 { 40 } else { 0 }
+    near(edit rng, points[rng.below(points.size)].spot(), stray, stray)
+  })
+}
