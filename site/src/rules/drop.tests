@@ -1,7 +1,7 @@
 import random
 import ./frost
 import ./geometry { Spot }
-import ./journey { Notice }
+import ./journey { Notice, Stop }
 import ./plan { Plan }
 import ./ruler
 import ./samples
@@ -170,5 +170,76 @@ test "on grown ice, it never passes through a stem or sinks into one" (seed: u64
     if is_frozen_in and before == path[0] { continue }
     expect not stems.any(it => ruler.crosses(it, before, after))
     expect after.is_within(5 * mm, before)
+  }
+}
+
+// With the doors open so often, one speck has time to grow the whole of a long viaduct.
+const draughty = Journey {
+  mist: 1000,
+  bead: Spot(480, 12),
+  ladybird_x: 0,
+  stops: List.filled_by(12, i => Stop { name: "", minute: 30 * i }),
+}
+
+test "it rolls to the end of grown curves and joints that fall 1 in 25 or more" (seed: u64) {
+  set_time_limit(120s)
+  side = each(1, -1)
+  plan = samples.viaduct(seed, draughty.bead, side)
+  stems = grown_stems(draughty, plan)
+  descent = descend(draughty, stems)
+  expect descent.outcome is :spilled(_)
+
+  // A viaduct that passes over the bead lets it fall, so this is asked only of one that's under it.
+  if plan.guides[0].start.y > draughty.bead.y {
+    expect (end_of(descent).x - plan.guides[plan.guides.size - 1].end.x) * side > 0
+  }
+
+  expect descent.path.size < 30 * plan.scratched() + 500
+}
+
+// Whether the frame, or ice that falls less than 1 in 25 that way, stops a drop rolling to a side.
+// In a notch, the rounding of four pushes can leave it 8 micrometres clear of one wall.
+fn is_held(place: Vector, side: Int, stems: [Crystal]) -> Bool {
+  is_at_frame = if side < 0 { place.x <= 7010 } else { place.x >= 952_990 }
+  is_at_frame or stems.any(stem => {
+    (right, down) = ruler.offset(stem, place)
+    ruler.is_closer(stem, place, 7010) and F64(side) * right * 25.0 < down.abs()
+  })
+}
+
+// Whether there's ice inside a drop at this place, and coming straight out would put it in more.
+fn is_locked_in(place: Vector, stems: [Crystal]) -> Bool {
+  nearest = stems.min_by(it => ruler.distance(it, place)) else return false
+  if ruler.distance(nearest, place) >= 7000 { return false }
+  (right, down) = ruler.offset(nearest, place)
+  push = 7000.0 / F64(max(ruler.distance(nearest, place), 1)) - 1.0
+  out = Vector(
+    (right * push).to_int_clamped(-7000, 7000),
+    (down * push).to_int_clamped(-7000, 7000),
+  )
+  stems.any(it => ruler.is_closer(it, place.plus(out), 6500))
+}
+
+test "it stays at the bead if it's frozen in between two stems, and not if there's only one" {
+  (left, right) = (stem(Spot(96, 0), Spot(96, 100)), stem(Spot(107, 0), Spot(107, 100)))
+  descent = descend(bare, left + right)
+  expect descent.outcome == :stranded and end_of(descent) == bare.bead
+  expect is_locked_in(bare.bead.vector(), left + right)
+  expect descend(bare, left).outcome == :delivered and not is_locked_in(bare.bead.vector(), left)
+}
+
+test "on grown ice, it's stranded only where something holds it on both sides" (seed: u64) {
+  set_time_limit(120s)
+  (journey, plan) = samples.attempt(seed)
+  stems = grown_stems(journey, plan)
+  (steps, outcome) = follow(journey, stems)
+  if outcome != :stranded { return }
+
+  // These are the places that it would go round for ever.
+  first = steps.find(steps[steps.size - 1]) else panic("the last step is one of the steps")
+  round = steps[first..].map(it => it.at)
+  for side in [-1, 1] {
+    expect round.any(it => is_held(it, side, stems))
+      or round.all(it => it == journey.bead.vector() and is_locked_in(it, stems))
   }
 }

@@ -10,12 +10,17 @@ pub fn offset(stem: Crystal, place: Vector) -> (F64, F64) {
   (x - along * across, y - along * down)
 }
 
+// This is rounded down.
+pub fn distance(stem: Crystal, place: Vector) -> Int {
+  (x, y) = offset(stem, place)
+  (x * x + y * y).sqrt().floor().to_int() else panic("no distance on the pane is that long")
+}
+
 pub fn is_closer(stem: Crystal, place: Vector, than: Int) -> Bool {
   // Most stems are well to one side.
   (left, right) = (min(stem.from.x, stem.to.x), max(stem.from.x, stem.to.x))
   if place.x < left - than or place.x > right + than { return false }
-  (x, y) = offset(stem, place)
-  x * x + y * y < F64(than * than)
+  distance(stem, place) < than
 }
 
 // Whether the straight line between two places goes from one side of a stem to the other.

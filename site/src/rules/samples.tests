@@ -24,6 +24,26 @@ pub fn attempt(seed: u64) -> (Journey, Plan) {
   }
 }
 
+// Up to four curves, joined end to end, which pass under the bead and fall 1 in 25 or more all the
+// way. They run to the right if `side` is 1, and to the left if it's -1.
+pub fn viaduct(seed: u64, bead: Spot, side: Int) -> Plan {
+  var rng = random.new(seed)
+  var guides = List<Guide>()
+  var start = Spot(bead.x - side * (1 + rng.below(10)), rng.below([25, 200][rng.below(2)]))
+  for _ in 0..=rng.below(4) {
+    run = 25 * (1 + rng.below(3))
+    spare = [0, 4, 60][rng.below(3)]
+    extra = rng.below(spare + 1)
+    end = Spot(start.x + side * run, start.y + run / 25 + extra)
+
+    // A bend of 1 mm flattens one end as much as 4 mm less fall would.
+    guides.push(Guide { start, end, bend_y: (rng.below(3) - 1) * (extra / 4) })
+    start = end
+  }
+
+  Plan { specks: [guides[rng.below(guides.size)].middle()], guides }
+}
+
 fn near(edit rng: Rng, spot: Spot, across: Int, down: Int) -> Spot {
   Spot.nearest(spot.x - across + rng.below(2 * across + 1), spot.y - down + rng.below(2 * down + 1))
 }
