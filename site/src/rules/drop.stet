@@ -168,8 +168,10 @@ fn deepest_contact(place: Vector, stems: [Crystal]) -> Vector? {
 }
 
 fn spans_of(steps: [Drop]) -> List<Int> {
-  var spans: List<Int> = [0]
-  var flown = 0
+  var spans = List<Int>()
+
+  // The fall from the bead counts as a leap, however short it is, so the first touch begins a span.
+  var flown = least_span
   for i in 1..steps.size {
     distance = steps[i].at.minus(steps[i - 1].at).length()
     if steps[i].is_borne {

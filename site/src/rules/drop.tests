@@ -243,3 +243,51 @@ test "on grown ice, it's stranded only where something holds it on both sides" (
       or round.all(it => it == journey.bead.vector() and is_locked_in(it, stems))
   }
 }
+
+test "on grown ice, it's borne at just the steps where it touches a stem" (seed: u64) {
+  set_time_limit(120s)
+  (journey, plan) = samples.attempt(seed)
+  stems = grown_stems(journey, plan)
+  steps = follow(journey, stems).0
+  for i in 1..steps.size {
+    (before, at) = (steps[i - 1].at, steps[i].at)
+    if not steps[i].is_borne {
+      expect not stems.any(it => ruler.is_closer(it, at, 6998))
+    } else if at != before {
+      // It has come to lie against a stem, or has come out of one that grew through the bead.
+      expect stems.any(it => ruler.is_closer(it, at, 7010) or ruler.is_closer(it, before, 6495))
+    }
+  }
+}
+
+// The spans as README.md gives them. Each runs from a landing to the last touch before a leap.
+fn plain_spans(steps: [Drop]) -> List<Int> {
+  path = steps.map(it => it.at)
+  var stretches = List<(Int, Int)>()
+  for i, step in steps {
+    if not step.is_borne { continue }
+    if stretches.last() is some((landing, touch))
+        and geometry.path_length(path[touch..i]) < 12_000 {
+      stretches[stretches.size - 1] = (landing, i)
+    } else {
+      stretches.push((i, i))
+    }
+  }
+
+  stretches
+    .map(((landing, touch)) => geometry.path_length(path[landing..touch + 1]) / 1000)
+    .filter(length => length >= 12)
+}
+
+test "on grown ice, its spans are the stretches that it rolled" (seed: u64) {
+  set_time_limit(120s)
+  (journey, plan) = samples.attempt(seed)
+  stems = grown_stems(journey, plan)
+  expect descend(journey, stems).spans == plain_spans(follow(journey, stems).0)
+}
+
+test "the fall from the bead is no part of a span, however short it is" {
+  // As on the ramp, it has 355 mm to roll, but here it first falls from 2 to 20 mm.
+  top = each(20..=38)
+  expect descend(bare, stem(Spot(96, top), Spot(380, top + 213))).spans is [353..=359]
+}

@@ -60,13 +60,20 @@ fn tangle(edit rng: Rng, bead: Spot) -> List<Guide> {
   var guides = List<Guide>()
   side = [-1, 1][rng.below(2)]
   var start = Spot.nearest(bead.x - side * rng.below(40), rng.below(160))
-  var end = near(edit rng, Spot.nearest(bead.x + side * 100, start.y + 8), 100, [8, 90][rng.below(2)])
+  var end =
+    near(edit rng, Spot.nearest(bead.x + side * 100, start.y + 8), 100, [8, 90][rng.below(2)])
   for _ in 0..=rng.below(6) {
     bend = [0, 4, 20, 60][rng.below(4)]
     guide = Guide(start, end).bent_through(near(edit rng, start.halfway_to(end), bend, bend))
     guides.push(guide)
-    start = [end, end, near(edit rng, end, 25, 25), near(edit rng, guide.middle(), 25, 25)][rng.below(4)]
-    end = near(edit rng, Spot.nearest(start.x, start.y + 8), [30, 200][rng.below(2)], [8, 120][rng.below(2)])
+    start =
+      [end, end, near(edit rng, end, 25, 25), near(edit rng, guide.middle(), 25, 25)][rng.below(4)]
+    end = near(
+      edit rng,
+      Spot.nearest(start.x, start.y + 8),
+      [30, 200][rng.below(2)],
+      [8, 120][rng.below(2)],
+    )
   }
 
   guides
