@@ -45,9 +45,35 @@ type Drop {
   idle: Int = 0,
 }
 
+// The sill is 540 mm down, and the drop is 7 mm in radius.
+spec fn is_at_sill(place: Vector) -> Bool { place.y >= 533_000 }
+
+spec fn is_on_clear_glass(journey: Journey, place: Vector) -> Bool {
+  not is_at_sill(place) and not journey.is_on_notice(place)
+}
+
+// What each verdict says about the place where the drop ended. Its distance from the ladybird is
+// judged to the nearest millimetre.
+spec fn is_fair(outcome: Outcome, journey: Journey, end: Vector) -> Bool {
+  distance = (end.x.clamp(0, 960_000) - journey.ladybird_x * 1000).abs()
+  has_landed = is_at_sill(end) and not journey.is_on_notice(end)
+  match outcome {
+    :delivered => has_landed and distance <= 32_500
+    :spilled(missed_by) =>
+      has_landed and missed_by > 0 and -500 <= distance - (32 + missed_by) * 1000 <= 500
+    :blotted => journey.is_on_notice(end)
+    :stranded => is_on_clear_glass(journey, end)
+  }
+}
+
 pub fn descend(journey: Journey, crystals: [Crystal]) -> Descent {
   claim never uses Random
   claim never uses Clock
+  claim result.path.size >= 2 and result.path[0] == journey.bead.vector()
+  claim is_fair(result.outcome, journey, result.path[result.path.size - 1])
+
+  // It never goes on from the sill or a notice.
+  claim every i in 1..result.path.size - 1 { is_on_clear_glass(journey, result.path[i]) }
 
   (steps, outcome) = follow(journey, crystals.filter(bears_drop))
   Descent { path: steps.map(step => step.at), outcome, spans: spans_of(steps) }
@@ -55,6 +81,9 @@ pub fn descend(journey: Journey, crystals: [Crystal]) -> Descent {
 
 // The drop at every step from the bead to its verdict.
 fn follow(journey: Journey, stems: [Crystal]) -> (List<Drop>, Outcome) {
+  claim result.0.size >= 2 and result.0[0].at == journey.bead.vector()
+  claim is_fair(result.1, journey, result.0[result.0.size - 1].at)
+  claim every i in 1..result.0.size - 1 { is_on_clear_glass(journey, result.0[i].at) }
   claim every i in 1..result.0.size { result.0[i] == result.0[i - 1].next(stems) }
 
   // A stranded drop has nowhere left to go. However long it rolled on, it would only repeat itself.
@@ -68,6 +97,8 @@ fn follow(journey: Journey, stems: [Crystal]) -> (List<Drop>, Outcome) {
   loop {
     invariant steps.size > 0 and drop == steps[steps.size - 1]
     invariant every i in 1..steps.size { steps[i] == steps[i - 1].next(stems) }
+    invariant steps[0].at == journey.bead.vector()
+    invariant every i in 1..steps.size { is_on_clear_glass(journey, steps[i].at) }
     invariant every step in seen { steps.has(step) }
 
     drop = drop.next(stems)
@@ -81,6 +112,12 @@ fn follow(journey: Journey, stems: [Crystal]) -> (List<Drop>, Outcome) {
 }
 
 fn outcome_at(journey: Journey, place: Vector) -> Outcome? {
+  claim if result is some(outcome) {
+    outcome != :stranded and is_fair(outcome, journey, place)
+  } else {
+    is_on_clear_glass(journey, place)
+  }
+
   if journey.is_papered(place) { return :blotted }
   if place.y < pane_height * mm - radius { return none }
   missed_by = (place.spot().x - journey.ladybird_x).abs() - ladybird_reach

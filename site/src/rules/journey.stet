@@ -60,7 +60,16 @@ pub fn Journey.stop_at(self, minute: Int) -> Stop? {
   @stops.first_where(stop => stop.minute <= minute < stop.minute + minutes_at_stop)
 }
 
+pub spec fn Journey.is_on_notice(self, place: Vector) -> Bool {
+  any notice in @notices {
+    notice.corner.x * 1000 <= place.x <= (notice.corner.x + notice.width) * 1000
+      and notice.corner.y * 1000 <= place.y <= (notice.corner.y + notice.height) * 1000
+  }
+}
+
 pub fn Journey.is_papered(self, place: Vector) -> Bool {
+  claim result == @is_on_notice(place)
+
   @notices.any(notice => notice.covers(place))
 }
 

@@ -1,6 +1,5 @@
 // Plans that an engineer could really draw, for the tests that need grown ice.
 import random { Rng }
-import ./commission { Commission }
 import ./commissions
 import ./geometry { Spot }
 import ./journey { Journey }
