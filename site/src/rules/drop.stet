@@ -20,6 +20,10 @@ const helped_speed = 40
 // It's helped on ice that falls 1 in this many, since it can creep on about 1 in 50.
 const gentlest_slope = 55
 
+// The slowest descents that are known take under 40,000 steps. Only a fault in the physics could
+// keep a drop going for this many, and it's better to report that than to hang the tab.
+const most_steps = 1_000_000
+
 // A hop that's shorter than this doesn't end a span, and nor does such a short touch count as one.
 const least_span = 12 * mm
 
@@ -69,7 +73,8 @@ spec fn is_fair(outcome: Outcome, journey: Journey, end: Vector) -> Bool {
 pub fn descend(journey: Journey, crystals: [Crystal]) -> Descent {
   claim never uses Random
   claim never uses Clock
-  claim result.path.size >= 2 and result.path[0] == journey.bead.vector()
+  claim terminates
+  claim 2 <= result.path.size <= 1_000_001 and result.path[0] == journey.bead.vector()
   claim is_fair(result.outcome, journey, result.path[result.path.size - 1])
 
   // It never goes on from the sill or a notice.
@@ -81,7 +86,7 @@ pub fn descend(journey: Journey, crystals: [Crystal]) -> Descent {
 
 // The drop at every step from the bead to its verdict.
 fn follow(journey: Journey, stems: [Crystal]) -> (List<Drop>, Outcome) {
-  claim result.0.size >= 2 and result.0[0].at == journey.bead.vector()
+  claim 2 <= result.0.size <= most_steps + 1 and result.0[0].at == journey.bead.vector()
   claim is_fair(result.1, journey, result.0[result.0.size - 1].at)
   claim every i in 1..result.0.size - 1 { is_on_clear_glass(journey, result.0[i].at) }
   claim every i in 1..result.0.size { result.0[i] == result.0[i - 1].next(stems) }
@@ -94,7 +99,7 @@ fn follow(journey: Journey, stems: [Crystal]) -> (List<Drop>, Outcome) {
   var drop = Drop { at: journey.bead.vector(), depth: journey.bead.y * mm }
   var steps: List<Drop> = [drop]
   var seen = Set.of(steps)
-  loop {
+  while steps.size <= most_steps {
     invariant steps.size > 0 and drop == steps[steps.size - 1]
     invariant every i in 1..steps.size { steps[i] == steps[i - 1].next(stems) }
     invariant steps[0].at == journey.bead.vector()
@@ -109,6 +114,9 @@ fn follow(journey: Journey, stems: [Crystal]) -> (List<Drop>, Outcome) {
     if seen.has(drop) { return (steps, :stranded) }
     seen.add(drop)
   }
+
+  // No verdict would be true of a drop that's still on its way.
+  panic("the drop has neither landed nor settled")
 }
 
 fn outcome_at(journey: Journey, place: Vector) -> Outcome? {

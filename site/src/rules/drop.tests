@@ -3,6 +3,7 @@ import ./frost
 import ./geometry { Spot }
 import ./journey { Notice, Stop }
 import ./plan { Plan }
+import ./playback
 import ./ruler
 import ./samples
 
@@ -290,4 +291,14 @@ test "the fall from the bead is no part of a span, however short it is" {
   // As on the ramp, it has 355 mm to roll, but here it first falls from 2 to 20 mm.
   top = each(20..=38)
   expect descend(bare, stem(Spot(96, top), Spot(380, top + 213))).spans is [353..=359]
+}
+
+test "on grown ice, a verdict comes long before the limit on steps, and can be shown" (seed: u64) {
+  set_time_limit(240s)
+  from_the_corner = Journey { ..draughty, bead: Spot(20, 12) }
+  (journey, plan) =
+    each(samples.attempt(seed), (from_the_corner, samples.dawdle(seed, from_the_corner.bead)))
+  descent = descend(journey, grown_stems(journey, plan))
+  expect descent.path.size < 40_000
+  expect playback.shown(descent).size <= 15 * 150
 }

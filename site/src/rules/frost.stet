@@ -42,6 +42,7 @@ pub type Frost {
 pub fn Frost.new(journey: Journey, plan: Plan) -> Frost {
   claim never uses Random
   claim never uses Clock
+  claim terminates
 
   marks = Plan {
     specks: plan.specks + journey.old_marks.specks,
@@ -72,6 +73,7 @@ pub fn at_sunrise(journey: Journey, plan: Plan) -> Frost {
 pub fn Frost.advance_to(edit self, minute: Int) {
   claim never uses Random
   claim never uses Clock
+  claim terminates
 
   // A fern can't help itself to new mist.
   claim never uses Glass.dampen except [climate.pass_minute]

@@ -43,6 +43,26 @@ pub fn viaduct(seed: u64, bead: Spot, side: Int) -> Plan {
   Plan { specks: [guides[rng.below(guides.size)].middle()], guides }
 }
 
+// The slowest kind of way down. It spends the largest allowance on one or two slopes that are nearly
+// level, with the second coming back under the end of the first.
+pub fn dawdle(seed: u64, bead: Spot) -> Plan {
+  var rng = random.new(seed)
+  run = 400 + rng.below(540)
+  out = gentle_slope(edit rng, Spot(bead.x - 5, 19 + rng.below(40)), run)
+  var guides: List<Guide> = [out]
+  if run < 800 {
+    guides.push(gentle_slope(edit rng, Spot(out.end.x + 100, out.end.y + 60), run - 995))
+  }
+
+  Plan { specks: guides.map(it => it.middle()), guides }
+}
+
+// It falls between 1 in 30 and 1 in 70 overall, and may be slightly bent.
+fn gentle_slope(edit rng: Rng, start: Spot, run: Int) -> Guide {
+  end = Spot.nearest(start.x + run, start.y + run.abs() / (30 + rng.below(41)))
+  Guide { start, end, bend_y: rng.below(3) - 1 }
+}
+
 fn near(edit rng: Rng, spot: Spot, across: Int, down: Int) -> Spot {
   Spot.nearest(spot.x - across + rng.below(2 * across + 1), spot.y - down + rng.below(2 * down + 1))
 }
