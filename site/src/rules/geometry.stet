@@ -30,8 +30,19 @@ pub fn Vector.new(x: Int, y: Int) -> Vector { Vector { x, y } }
 pub fn Vector.plus(self, other: Vector) -> Vector { Vector(@x + other.x, @y + other.y) }
 pub fn Vector.minus(self, other: Vector) -> Vector { Vector(@x - other.x, @y - other.y) }
 pub fn Vector.dot(self, other: Vector) -> Int { @x * other.x + @y * other.y }
-pub fn Vector.length(self) -> Int { @dot(self).isqrt() }
 pub fn Vector.spot(self) -> Spot { Spot.nearest((@x + mm / 2) / mm, (@y + mm / 2) / mm) }
+
+pub fn Vector.length(self) -> Int {
+  claim result * result <= @x * @x + @y * @y < (result + 1) * (result + 1)
+  claim max(@x.abs(), @y.abs()) <= result <= @x.abs() + @y.abs()
+
+  @dot(self).isqrt()
+}
+
+// Whether two places are no more than this far apart, both across and down.
+pub spec fn Vector.is_beside(self, reach: Int, other: Vector) -> Bool {
+  -reach <= @x - other.x <= reach and -reach <= @y - other.y <= reach
+}
 
 pub fn Vector.is_on_pane(self) -> Bool {
   0 <= @x <= pane_width * mm and 0 <= @y <= pane_height * mm
@@ -42,6 +53,8 @@ pub fn Vector.square_distance(self, other: Vector) -> Int {
 }
 
 pub fn Vector.is_within(self, distance: Int, other: Vector) -> Bool {
+  claim if result and distance >= 0 { @is_beside(distance, other) }
+
   @square_distance(other) <= distance * distance
 }
 
@@ -51,8 +64,30 @@ pub fn Vector.scaled(self, numerator: Int, denominator: Int) -> Vector {
 
 // The same direction at another length. Zero has no direction, and stays zero.
 pub fn Vector.with_length(self, length: Int) -> Vector {
+  claim if length >= 0 { result.x.abs() <= length and result.y.abs() <= length }
+  claim if 0 <= length <= @length() { result.is_beside(@length() - length, self) }
+
   current = @length()
   if current == 0 { self } else { @scaled(length, current) }
+}
+
+pub proof fn lengthens_steadily(line: Vector, shorter: Int, longer: Int) {
+  require 0 <= shorter <= longer <= line.length()
+  claim line.with_length(longer).is_beside(longer - shorter, line.with_length(shorter))
+
+  if line.length() > 0 {
+    share_grows_steadily(line.x, line.length(), shorter, longer)
+    share_grows_steadily(line.y, line.length(), shorter, longer)
+  }
+}
+
+proof fn share_grows_steadily(part: Int, whole: Int, shorter: Int, longer: Int) {
+  require whole > 0 and -whole <= part <= whole and 0 <= shorter <= longer
+  claim shorter - longer <= part * longer / whole - part * shorter / whole <= longer - shorter
+
+  size = part.abs()
+  prove size * shorter <= size * longer <= size * shorter + whole * (longer - shorter)
+  prove 0 <= size * longer / whole - size * shorter / whole <= longer - shorter
 }
 
 // Turns clockwise by the angle whose tangent is `slope` thousandths, so 1000 is 45 degrees.
@@ -69,6 +104,8 @@ pub fn Vector.closest_on(self, start: Vector, end: Vector) -> Vector {
 }
 
 pub fn path_length(points: [Vector]) -> Int {
+  claim result >= 0
+
   var length = 0
   for i in 1..points.size { length += points[i].minus(points[i - 1]).length() }
 

@@ -43,8 +43,8 @@ pub fn viaduct(seed: u64, bead: Spot, side: Int) -> Plan {
   Plan { specks: [guides[rng.below(guides.size)].middle()], guides }
 }
 
-// The slowest kind of way down. It spends the largest allowance on one or two slopes that are nearly
-// level, with the second coming back under the end of the first.
+// The slowest kind of way down. It spends the largest allowance on one or two slopes that are
+// nearly level, with the second coming back under the end of the first.
 pub fn dawdle(seed: u64, bead: Spot) -> Plan {
   var rng = random.new(seed)
   run = 400 + rng.below(540)
