@@ -105,6 +105,8 @@ fn Frost.runners_from(self, place: Vector, reach: Int, parent: Int?) -> List<Run
 
 // A runner ends with its track, or where it meets another stem. If it can't grow yet, it waits.
 fn Frost.run(edit self, runner: Runner) {
+  claim @minute == old @minute
+
   next = runner.point + runner.direction
   span = min(runner.point, next)
   if @courses[runner.track].is_grown.get(span) != false { return }
@@ -122,6 +124,8 @@ fn Frost.run(edit self, runner: Runner) {
 
 // A shoot ends when it's full grown or off the glass. If it can't grow yet, it waits.
 fn Frost.sprout(edit self, shoot: Shoot) {
+  claim @minute == old @minute
+
   if shoot.vigor < vigor_for_step(shoot.rank) { return @shoots.push(shoot) }
   to = shoot.at.plus(shoot.heading)
   if not to.is_on_pane() or @journey.is_papered(to) { return }
@@ -148,6 +152,8 @@ fn Frost.can_freeze(self, place: Vector, parent: Int?) -> Bool {
 // A melted fern creeps back along its old lines. Children come after their parents, so going
 // backward lets each branch regain one crystal at a time.
 fn Frost.refreeze(edit self) {
+  claim @minute == old @minute
+
   for index in reverse 0..@glass.crystals.size {
     crystal = @glass.crystals[index]
     if crystal.mass == 0 and @can_freeze(crystal.to, crystal.parent) { @glass.feed(index) }

@@ -2,6 +2,8 @@
 // change it. x runs to the right and y runs down.
 import json { Json }
 
+part rounding
+
 // The size of the window pane, in millimetres.
 pub const pane_width = 960
 pub const pane_height = 540
@@ -66,32 +68,31 @@ pub fn Vector.scaled(self, numerator: Int, denominator: Int) -> Vector {
 pub fn Vector.with_length(self, length: Int) -> Vector {
   claim if length >= 0 { result.x.abs() <= length and result.y.abs() <= length }
   claim if 0 <= length <= @length() { result.is_beside(@length() - length, self) }
+  claim if @x != 0 or @y != 0 { 2 * max(result.x.abs(), result.y.abs()) + 2 >= length } by {
+    larger_share_keeps_half(@x, @length(), length)
+    larger_share_keeps_half(@y, @length(), length)
+  }
+
+  // A length is rounded down, so this can overshoot, and by most if it starts from a tiny vector.
+  claim if 0 <= length <= 7000 { result.length() * 2 <= length * 3 } by {
+    diagonal_is_short(result, length, result.length())
+  }
+
+  claim if 0 <= length <= min(7000, 4 * @length()) { result.length() <= length + 4 } by {
+    if @length() > 0 {
+      overshoots_little(self, @length(), length, result, result.length())
+    }
+  }
 
   current = @length()
   if current == 0 { self } else { @scaled(length, current) }
 }
 
-pub proof fn lengthens_steadily(line: Vector, shorter: Int, longer: Int) {
-  require 0 <= shorter <= longer <= line.length()
-  claim line.with_length(longer).is_beside(longer - shorter, line.with_length(shorter))
-
-  if line.length() > 0 {
-    share_grows_steadily(line.x, line.length(), shorter, longer)
-    share_grows_steadily(line.y, line.length(), shorter, longer)
-  }
-}
-
-proof fn share_grows_steadily(part: Int, whole: Int, shorter: Int, longer: Int) {
-  require whole > 0 and -whole <= part <= whole and 0 <= shorter <= longer
-  claim shorter - longer <= part * longer / whole - part * shorter / whole <= longer - shorter
-
-  size = part.abs()
-  prove size * shorter <= size * longer <= size * shorter + whole * (longer - shorter)
-  prove 0 <= size * longer / whole - size * shorter / whole <= longer - shorter
-}
-
 // Turns clockwise by the angle whose tangent is `slope` thousandths, so 1000 is 45 degrees.
 pub fn Vector.turned(self, slope: Int) -> Vector {
+  claim 2 * max(result.x.abs(), result.y.abs()) + 2 >= @length()
+  claim if @length() <= 7000 { result.length() <= @length() + 4 }
+
   Vector(@x * 1000 - @y * slope, @y * 1000 + @x * slope).with_length(@length())
 }
 

@@ -1,0 +1,78 @@
+// Lemmas about how far whole numbers can put a length out. None of this is ever run.
+part of geometry
+
+pub proof fn lengthens_steadily(line: Vector, shorter: Int, longer: Int) {
+  require 0 <= shorter <= longer <= line.length()
+  claim line.with_length(longer).is_beside(longer - shorter, line.with_length(shorter))
+
+  if line.length() > 0 {
+    share_grows_steadily(line.x, line.length(), shorter, longer)
+    share_grows_steadily(line.y, line.length(), shorter, longer)
+  }
+}
+
+proof fn share_grows_steadily(part: Int, whole: Int, shorter: Int, longer: Int) {
+  require whole > 0 and -whole <= part <= whole and 0 <= shorter <= longer
+  claim shorter - longer <= part * longer / whole - part * shorter / whole <= longer - shorter
+
+  size = part.abs()
+  prove size * shorter <= size * longer <= size * shorter + whole * (longer - shorter)
+  prove 0 <= size * longer / whole - size * shorter / whole <= longer - shorter
+}
+
+proof fn larger_share_keeps_half(part: Int, whole: Int, length: Int) {
+  claim if 0 < whole <= 2 * part.abs() { 2 * (part * length / whole).abs() + 2 >= length }
+
+  if 0 < whole <= 2 * part.abs() and length > 0 {
+    prove whole * length <= 2 * part.abs() * length
+    prove part.abs() * length < ((part * length / whole).abs() + 1) * whole
+  }
+}
+
+proof fn overshoots_little(line: Vector, whole: Int, length: Int, scaled: Vector, got: Int) {
+  require whole > 0 and line.x * line.x + line.y * line.y < (whole + 1) * (whole + 1)
+  require length >= 0
+    and scaled.x == line.x * length / whole
+    and scaled.y == line.y * length / whole
+  require got * got <= scaled.x * scaled.x + scaled.y * scaled.y
+  claim if length <= 4 * whole { got <= length + 4 }
+
+  before = (line.x * line.x + line.y * line.y) * (length * length)
+  after = (scaled.x * scaled.x + scaled.y * scaled.y) * (whole * whole)
+  share_is_rounded_down(line.x, whole, length)
+  share_is_rounded_down(line.y, whole, length)
+  prove (got * whole) * (got * whole) <= after
+  prove after <= before
+  prove before <= ((whole + 1) * length) * ((whole + 1) * length)
+  roots_keep_order(got * whole, (whole + 1) * length)
+}
+
+proof fn share_is_rounded_down(part: Int, whole: Int, length: Int) {
+  require whole > 0 and length >= 0
+  claim (part * length / whole) * (part * length / whole) * (whole * whole)
+    <= part * part * (length * length)
+
+  prove (part * length / whole * whole).abs() <= (part * length).abs()
+
+  squares_keep_order(part * length / whole * whole, (part * length).abs())
+}
+
+proof fn diagonal_is_short(line: Vector, side: Int, got: Int) {
+  require line.x.abs() <= side and line.y.abs() <= side
+  require got * got <= line.x * line.x + line.y * line.y
+  claim got * 2 <= side * 3
+
+  squares_keep_order(line.x, side)
+  squares_keep_order(line.y, side)
+  roots_keep_order(got * 2, side * 3)
+}
+
+proof fn squares_keep_order(less: Int, more: Int) {
+  require less.abs() <= more
+  claim less * less <= more * more
+}
+
+proof fn roots_keep_order(less: Int, more: Int) {
+  require more >= 0 and less * less <= more * more
+  claim less <= more
+}
