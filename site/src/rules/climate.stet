@@ -1,5 +1,5 @@
 // What the passengers and the heater do to the glass in one minute.
-import ./glass { Glass, cell_count, center_of }
+import ./glass { Glass, are_in_same_places, cell_count, center_of }
 import ./journey { Influence, Journey }
 
 const mist_per_breath = 45
@@ -10,6 +10,8 @@ const ice_melted_per_minute = 30
 const most_mist = 1900
 
 pub fn pass_minute(edit glass: Glass, journey: Journey, minute: Int) {
+  claim glass.dust == old glass.dust and are_in_same_places(glass.crystals, old glass.crystals)
+
   for influence in journey.influences {
     if not influence.is_on(minute) { continue }
     match influence.effect {
@@ -33,6 +35,10 @@ fn cells_under(influence: Influence) -> List<Int> {
 }
 
 fn ice_under(glass: Glass, influence: Influence) -> List<Int> {
+  claim every index in result {
+    0 <= index < glass.crystals.size and glass.crystals[index].mass > 0
+  }
+
   var indexes = List<Int>()
   for index, crystal in glass.crystals {
     if crystal.mass > 0 and influence.reaches(crystal.to) { indexes.push(index) }
@@ -43,6 +49,8 @@ fn ice_under(glass: Glass, influence: Influence) -> List<Int> {
 
 // Old ice drinks only now and then, so that some of the breath is left for the growing tips.
 fn breathe(edit glass: Glass, breath: Influence, minute: Int) {
+  claim glass.dust == old glass.dust and are_in_same_places(glass.crystals, old glass.crystals)
+
   for cell in cells_under(breath) {
     if glass.mist[cell] < most_mist { glass.dampen(cell, mist_per_breath) }
   }
@@ -55,6 +63,8 @@ fn breathe(edit glass: Glass, breath: Influence, minute: Int) {
 
 // The rim is a quarter as warm as the center, so the ice retreats outward.
 fn thaw(edit glass: Glass, warmth: Influence) {
+  claim glass.dust == old glass.dust and are_in_same_places(glass.crystals, old glass.crystals)
+
   for index in ice_under(glass, warmth) {
     distance = glass.crystals[index].to.spot().distance_to(warmth.center)
     cooling = ice_melted_per_minute * 3 * distance / (4 * warmth.radius)

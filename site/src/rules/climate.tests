@@ -3,10 +3,9 @@ import ./journey { Effect }
 
 // Runs minutes 0 to 49 on a glass with a stem of mass 270 inside the patch, and another outside it.
 fn after(effect: Effect, start: Int = 0) -> Glass {
-  var glass = Glass(840)
-  for spot in [Spot(100, 100), Spot(400, 100)] {
-    _ = glass.freeze(spot.vector(), spot.vector(), :stem, none)
-  }
+  dust: List<Spot> = [Spot(100, 100), Spot(400, 100)]
+  var glass = Glass(840, dust)
+  for spot in dust { _ = glass.freeze(spot.vector(), spot.vector(), :stem, none) }
 
   influence = Influence { name: "", effect, center: Spot(100, 100), radius: 60, start, end: 99 }
   journey = Journey { mist: 840, bead: Spot(0, 0), ladybird_x: 0, influences: [influence] }

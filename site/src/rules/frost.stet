@@ -38,11 +38,39 @@ pub type Frost {
   runners: List<Runner> = [],
   shoots: List<Shoot> = [],
 }
+  claim every course in @courses { tracks.are_in_step(course.points) }
+  claim every runner in @runners { runner.is_rooted(@courses, @glass) }
+  claim every shoot in @shoots { is_rooted(shoot, @glass) }
+
+spec fn Runner.is_rooted(self, courses: [Course], glass: Glass) -> Bool {
+  (@direction == 1 or @direction == -1)
+    and 0 <= @track < courses.size
+    and 0 <= @point < courses[@track].points.size
+    and glass.has_root(courses[@track].points[@point], @parent)
+}
+
+spec fn is_rooted(shoot: Shoot, glass: Glass) -> Bool {
+  shoot.starts_from(shoot.at, shoot.parent) and glass.has_root(shoot.at, shoot.parent)
+}
+
+// Within a minute, nothing moves that a runner or a shoot could be rooted to.
+spec fn Frost.has_grown_from(self, before: Frost) -> Bool {
+  @minute == before.minute
+    and @glass.dust == before.glass.dust
+    and @courses.size == before.courses.size
+    and @glass.crystals.size >= before.glass.crystals.size
+    and (every i, course in before.courses { @courses[i].points == course.points })
+    and every i, crystal in before.glass.crystals { @glass.crystals[i].to == crystal.to }
+}
 
 pub fn Frost.new(journey: Journey, plan: Plan) -> Frost {
   claim never uses Random
   claim never uses Clock
   claim terminates
+  claim result.glass.crystals.is_empty()
+  claim every speck in result.glass.dust {
+    plan.specks.has(speck) or journey.old_marks.specks.has(speck)
+  }
 
   marks = Plan {
     specks: plan.specks + journey.old_marks.specks,
@@ -54,7 +82,7 @@ pub fn Frost.new(journey: Journey, plan: Plan) -> Frost {
     Course { is_grown: List.filled(points.size - 1, false), points }
   })
 
-  var frost = Frost { journey, glass: Glass(journey.mist), courses }
+  var frost = Frost { journey, glass: Glass(journey.mist, marks.specks), courses }
   for speck in marks.specks {
     runners = frost.runners_from(speck.vector(), speck_reach, none)
     if runners.is_empty() { frost.shoots.append(shoots.rosette(speck.vector())) }
@@ -75,7 +103,8 @@ pub fn Frost.advance_to(edit self, minute: Int) {
   claim never uses Clock
   claim terminates
 
-  // A fern can't help itself to new mist.
+  // A fern can't help itself to new dust or new mist.
+  claim @glass.dust == old @glass.dust
   claim never uses Glass.dampen except [climate.pass_minute]
 
   while @minute < min(minute, night_length) {
@@ -93,6 +122,14 @@ pub fn Frost.advance_to(edit self, minute: Int) {
 
 // Two runners, one each way, for every track that comes within reach of a place.
 fn Frost.runners_from(self, place: Vector, reach: Int, parent: Int?) -> List<Runner> {
+  claim every runner in result {
+    (runner.direction == 1 or runner.direction == -1)
+      and runner.parent == parent
+      and 0 <= runner.track < @courses.size
+      and 0 <= runner.point < @courses[runner.track].points.size
+      and (reach < 0 or @courses[runner.track].points[runner.point].is_beside(reach, place))
+  }
+
   var runners = List<Runner>()
   for track, course in @courses {
     point = geometry.nearest(course.points, place)
@@ -105,7 +142,8 @@ fn Frost.runners_from(self, place: Vector, reach: Int, parent: Int?) -> List<Run
 
 // A runner ends with its track, or where it meets another stem. If it can't grow yet, it waits.
 fn Frost.run(edit self, runner: Runner) {
-  claim @minute == old @minute
+  proved require runner.is_rooted(@courses, @glass)
+  claim @has_grown_from(old self)
 
   next = runner.point + runner.direction
   span = min(runner.point, next)
@@ -124,7 +162,8 @@ fn Frost.run(edit self, runner: Runner) {
 
 // A shoot ends when it's full grown or off the glass. If it can't grow yet, it waits.
 fn Frost.sprout(edit self, shoot: Shoot) {
-  claim @minute == old @minute
+  proved require is_rooted(shoot, @glass)
+  claim @has_grown_from(old self)
 
   if shoot.vigor < vigor_for_step(shoot.rank) { return @shoots.push(shoot) }
   to = shoot.at.plus(shoot.heading)
@@ -139,6 +178,12 @@ fn Frost.sprout(edit self, shoot: Shoot) {
 
 // Returns the new crystal's index, or none if the place is too warm, too dry or cut off.
 fn Frost.freeze(edit self, from: Vector, to: Vector, rank: Rank, parent: Int?) -> Int? {
+  proved require to.is_beside(7000, from) and @glass.has_root(from, parent)
+  claim @has_grown_from(old self)
+  claim if result is some(index) {
+    0 <= index < @glass.crystals.size and @glass.crystals[index].to == to
+  }
+
   if not @can_freeze(to, parent) or not @glass.freeze(from, to, rank, parent) { return none }
   @glass.crystals.size - 1
 }
@@ -152,7 +197,7 @@ fn Frost.can_freeze(self, place: Vector, parent: Int?) -> Bool {
 // A melted fern creeps back along its old lines. Children come after their parents, so going
 // backward lets each branch regain one crystal at a time.
 fn Frost.refreeze(edit self) {
-  claim @minute == old @minute
+  claim @has_grown_from(old self)
 
   for index in reverse 0..@glass.crystals.size {
     crystal = @glass.crystals[index]

@@ -1,6 +1,6 @@
 // The water on the pane, as mist and as ice. No other file can make or feed a crystal, so the
 // claims here cover all the frost that ever grows.
-import ./geometry { Vector, mm, pane_height, pane_width }
+import ./geometry { Spot, Vector, mm, pane_height, pane_width }
 
 // The mist is kept in square cells, this many millimetres wide.
 pub const cell_size = 15
@@ -21,7 +21,10 @@ pub table Rank | sip: Int | needs: Int {
 // A short needle of ice. One that has melted keeps its place, with a mass of zero.
 pub data Crystal { from: Vector, to: Vector, rank: Rank, parent: Int?, mass: Int = 0 }
 
+pub spec fn Crystal.is_short(self) -> Bool { @to.is_beside(7000, @from) }
+
 pub type Glass {
+  pub readonly dust: List<Spot>,
   pub readonly mist: List<Int>,
   pub readonly crystals: List<Crystal>,
 
@@ -32,6 +35,30 @@ pub type Glass {
   claim every amount in @mist { amount >= 0 }
   claim every crystal in @crystals { crystal.mass >= 0 and crystal.to.is_on_pane() }
   claim @mist.sum() + @crystals.sum(mass_of) == @water
+
+  // A crystal drinks at its tip, so these keep all of it near its moisture, and joined to a speck.
+  claim every crystal in @crystals { crystal.is_short() }
+  claim every i, crystal in @crystals {
+    if crystal.parent is some(parent) {
+      0 <= parent < i and crystal.from.is_beside(7000, @crystals[parent].to)
+    } else {
+      is_at_dust(crystal.from, @dust)
+    }
+  }
+
+pub spec fn is_at_dust(place: Vector, dust: [Spot]) -> Bool {
+  any speck in dust { place.is_beside(12_000, speck.vector()) }
+}
+
+// Whether a crystal may start here, at its parent's tip, or at a speck if it has no parent.
+pub spec fn Glass.has_root(self, from: Vector, parent: Int?) -> Bool {
+  index = parent else return is_at_dust(from, @dust)
+  0 <= index < @crystals.size and from.is_beside(7000, @crystals[index].to)
+}
+
+pub spec fn Glass.has_melted(self, parent: Int?) -> Bool {
+  parent is some(index) and 0 <= index < @crystals.size and @crystals[index].mass == 0
+}
 
 fn mass_of(crystal: Crystal) -> Int { crystal.mass }
 
@@ -45,11 +72,11 @@ pub spec fn are_in_same_places(now: [Crystal], before: [Crystal]) -> Bool {
   }
 }
 
-pub fn Glass.new(mist_per_cell: Size) -> Glass {
-  claim result.crystals.is_empty()
+pub fn Glass.new(mist_per_cell: Size, take dust: List<Spot>) -> Glass {
+  claim result.crystals.is_empty() and result.dust == dust
 
   mist: List<Int> = List.filled(cell_count, mist_per_cell)
-  Glass { water: mist.sum(), mist, crystals: [] }
+  Glass { dust, water: mist.sum(), mist, crystals: [] }
 }
 
 pub fn center_of(cell: Int) -> Vector {
@@ -100,7 +127,8 @@ fn drink(edit mist: List<Int>, place: Vector, rank: Rank) -> Int {
 
 // Grows a crystal from the mist near its far end. Returns false if there's too little.
 pub fn Glass.freeze(edit self, from: Vector, to: Vector, rank: Rank, parent: Int?) -> Bool {
-  claim @water == old @water
+  proved require to.is_beside(7000, from) and @has_root(from, parent) and not @has_melted(parent)
+  claim @dust == old @dust and @water == old @water
   claim every cell in 0..cell_count { is_near(cell, to) or @mist[cell] == (old @mist)[cell] }
   claim every cell in 0..cell_count { @mist[cell] <= (old @mist)[cell] }
   claim if result {
@@ -122,7 +150,8 @@ pub fn Glass.freeze(edit self, from: Vector, to: Vector, rank: Rank, parent: Int
 // Fattens a crystal, or freezes a melted one again, from the mist near it.
 pub fn Glass.feed(edit self, index: Int) {
   require 0 <= index < @crystals.size
-  claim @water == old @water and are_in_same_places(@crystals, old @crystals)
+  proved require not @has_melted(index) or not @has_melted(@crystals[index].parent)
+  claim @dust == old @dust and @water == old @water and are_in_same_places(@crystals, old @crystals)
   claim every i, crystal in old @crystals { i == index or @crystals[i] == crystal }
   claim @crystals[index].mass >= (old @crystals)[index].mass
   claim every cell in 0..cell_count { @mist[cell] <= (old @mist)[cell] }
@@ -137,7 +166,7 @@ pub fn Glass.feed(edit self, index: Int) {
 // Turns up to `amount` of a crystal back into mist, which is shared among the cells near it.
 pub fn Glass.melt(edit self, index: Int, amount: Size) {
   require 0 <= index < @crystals.size
-  claim @water == old @water and are_in_same_places(@crystals, old @crystals)
+  claim @dust == old @dust and @water == old @water and are_in_same_places(@crystals, old @crystals)
   claim every i, crystal in old @crystals { i == index or @crystals[i] == crystal }
   claim @crystals[index].mass == max((old @crystals)[index].mass - amount, 0)
   claim every cell in 0..cell_count { @mist[cell] >= (old @mist)[cell] }
@@ -158,7 +187,8 @@ pub fn Glass.melt(edit self, index: Int, amount: Size) {
 }
 
 pub fn Glass.dampen(edit self, cell: Int, amount: Size) {
-  claim @crystals == old @crystals and @water == old @water + amount
+  claim @dust == old @dust and @crystals == old @crystals
+  claim @water == old @water + amount
   claim every other in 0..cell_count { other == cell or @mist[other] == (old @mist)[other] }
 
   @mist[cell] += amount
@@ -166,7 +196,8 @@ pub fn Glass.dampen(edit self, cell: Int, amount: Size) {
 }
 
 pub fn Glass.dry(edit self, cell: Int, amount: Size) {
-  claim @crystals == old @crystals and old @water - amount <= @water <= old @water
+  claim @dust == old @dust and @crystals == old @crystals
+  claim old @water - amount <= @water <= old @water
   claim every other in 0..cell_count { other == cell or @mist[other] == (old @mist)[other] }
 
   lost = min(amount, @mist[cell])
