@@ -1,5 +1,5 @@
 // The drop's way down the window at sunrise. It's given the ice, and knows nothing of the plan.
-import ./geometry { Vector, mm, pane_height, pane_width }
+import ./geometry { Spot, Vector, mm, pane_height, pane_width }
 import ./glass { Crystal }
 import ./journey { Journey }
 
@@ -49,6 +49,8 @@ type Drop {
   idle: Int = 0,
 }
 
+fn Drop.new(bead: Spot) -> Drop { Drop { at: bead.vector(), depth: bead.y * mm } }
+
 // The sill is 540 mm down, and the drop is 7 mm in radius.
 spec fn is_at_sill(place: Vector) -> Bool { place.y >= 533_000 }
 
@@ -70,6 +72,12 @@ spec fn is_fair(outcome: Outcome, journey: Journey, end: Vector) -> Bool {
   }
 }
 
+// Whether these steps hold all that the drop would ever do, however long it were left.
+spec fn is_whole_future(steps: [Drop], stems: [Crystal]) -> Bool {
+  (every i in 1..steps.size { steps[i] == steps[i - 1].next(stems) })
+    and every step in steps { steps.has(step.next(stems)) }
+}
+
 pub fn descend(journey: Journey, crystals: [Crystal]) -> Descent {
   claim never uses Random
   claim never uses Clock
@@ -80,29 +88,37 @@ pub fn descend(journey: Journey, crystals: [Crystal]) -> Descent {
   // It never goes on from the sill or a notice.
   claim every i in 1..result.path.size - 1 { is_on_clear_glass(journey, result.path[i]) }
 
+  // A stranded drop has nowhere left to go. However long it rolled on, it would only repeat itself.
+  claim if result.outcome == :stranded {
+    any future: List<Drop> {
+      future.first() == Drop(journey.bead)
+        and is_whole_future(future, crystals.filter(bears_drop))
+        and result.path == future.map(step => step.at)
+    }
+  }
+
   (steps, outcome) = follow(journey, crystals.filter(bears_drop))
   Descent { path: steps.map(step => step.at), outcome, spans: spans_of(steps) }
 }
 
 // The drop at every step from the bead to its verdict.
 fn follow(journey: Journey, stems: [Crystal]) -> (List<Drop>, Outcome) {
-  claim 2 <= result.0.size <= most_steps + 1 and result.0[0].at == journey.bead.vector()
+  claim 2 <= result.0.size <= most_steps + 1 and result.0[0] == Drop(journey.bead)
   claim is_fair(result.1, journey, result.0[result.0.size - 1].at)
   claim every i in 1..result.0.size - 1 { is_on_clear_glass(journey, result.0[i].at) }
   claim every i in 1..result.0.size { result.0[i] == result.0[i - 1].next(stems) }
 
-  // A stranded drop has nowhere left to go. However long it rolled on, it would only repeat itself.
   claim if result.1 == :stranded {
     every step in result.0 { result.0.has(step.next(stems)) }
   }
 
-  var drop = Drop { at: journey.bead.vector(), depth: journey.bead.y * mm }
+  var drop = Drop(journey.bead)
   var steps: List<Drop> = [drop]
   var seen = Set.of(steps)
   while steps.size <= most_steps {
     invariant steps.size > 0 and drop == steps[steps.size - 1]
     invariant every i in 1..steps.size { steps[i] == steps[i - 1].next(stems) }
-    invariant steps[0].at == journey.bead.vector()
+    invariant steps[0] == Drop(journey.bead)
     invariant every i in 1..steps.size { is_on_clear_glass(journey, steps[i].at) }
     invariant every step in seen { steps.has(step) }
 

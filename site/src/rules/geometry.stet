@@ -98,6 +98,9 @@ pub fn Vector.turned(self, slope: Int) -> Vector {
 
 // The point of the line from `start` to `end` that is closest to this one.
 pub fn Vector.closest_on(self, start: Vector, end: Vector) -> Vector {
+  claim min(start.x, end.x) <= result.x <= max(start.x, end.x)
+  claim min(start.y, end.y) <= result.y <= max(start.y, end.y)
+
   line = end.minus(start)
   whole = line.dot(line)
   if whole <= 0 { return start }
