@@ -3,6 +3,8 @@ import ./geometry { Spot, Vector, mm, pane_height, pane_width }
 import ./glass { Crystal }
 import ./journey { Journey }
 
+part falling
+
 // How far along the sill, in millimetres, the ladybird will reach for a drink.
 pub const ladybird_reach = 32
 
@@ -78,6 +80,40 @@ spec fn is_whole_future(steps: [Drop], stems: [Crystal]) -> Bool {
     and every step in steps { steps.has(step.next(stems)) }
 }
 
+// Whether the round that these steps end in is one in which the drop meets ice.
+spec fn ends_on_ice(steps: [Drop], stems: [Crystal]) -> Bool {
+  any first in 0..steps.size - 1 {
+    steps[first] == steps[steps.size - 1]
+      and any i in first..steps.size - 1 { steps[i].is_about_to_meet(stems) }
+  }
+}
+
+// Whether there's a stem within about a radius, across and down, of where the drop is falling to.
+spec fn Drop.is_about_to_meet(self, stems: [Crystal]) -> Bool {
+  x = (@at.x + @velocity.x * 988 / 1000).clamp(7000, 953_000)
+  any stem in stems { is_alongside(stem, x, @at.y + @next_fall(), 7100) }
+}
+
+spec fn is_alongside(stem: Crystal, x: Int, y: Int, reach: Int) -> Bool {
+  min(stem.from.x, stem.to.x) - reach <= x <= max(stem.from.x, stem.to.x) + reach
+    and min(stem.from.y, stem.to.y) - reach <= y <= max(stem.from.y, stem.to.y) + reach
+}
+
+spec fn Drop.next_fall(self) -> Int { (@velocity.y + 50) * 988 / 1000 }
+
+spec fn Drop.has_fallen_from(self, before: Drop) -> Bool {
+  @velocity.y == before.next_fall() and @at.y == before.at.y + before.next_fall()
+}
+
+// Whether a place is at least this far from every stem. Those that have grown are all short.
+spec fn is_clear(place: Vector, stems: [Crystal], gap: Int) -> Bool {
+  every stem in stems {
+    if stem.is_short() and is_alongside(stem, place.x, place.y, 7000) {
+      place.closest_on(stem.from, stem.to).square_distance(place) >= gap * gap
+    }
+  }
+}
+
 pub fn descend(journey: Journey, crystals: [Crystal]) -> Descent {
   claim never uses Random
   claim never uses Clock
@@ -88,11 +124,17 @@ pub fn descend(journey: Journey, crystals: [Crystal]) -> Descent {
   // It never goes on from the sill or a notice.
   claim every i in 1..result.path.size - 1 { is_on_clear_glass(journey, result.path[i]) }
 
+  // Once it has left the bead, it never sinks half a millimetre into a stem.
+  claim every place in result.path {
+    place == journey.bead.vector() or is_clear(place, crystals.filter(bears_drop), 6500)
+  }
+
   // A stranded drop has nowhere left to go. However long it rolled on, it would only repeat itself.
   claim if result.outcome == :stranded {
     any future: List<Drop> {
       future.first() == Drop(journey.bead)
         and is_whole_future(future, crystals.filter(bears_drop))
+        and ends_on_ice(future, crystals.filter(bears_drop))
         and result.path == future.map(step => step.at)
     }
   }
@@ -107,9 +149,12 @@ fn follow(journey: Journey, stems: [Crystal]) -> (List<Drop>, Outcome) {
   claim is_fair(result.1, journey, result.0[result.0.size - 1].at)
   claim every i in 1..result.0.size - 1 { is_on_clear_glass(journey, result.0[i].at) }
   claim every i in 1..result.0.size { result.0[i] == result.0[i - 1].next(stems) }
+  claim every step in result.0 {
+    step.at == journey.bead.vector() or is_clear(step.at, stems, 6500)
+  }
 
   claim if result.1 == :stranded {
-    every step in result.0 { result.0.has(step.next(stems)) }
+    is_whole_future(result.0, stems) and ends_on_ice(result.0, stems)
   }
 
   var drop = Drop(journey.bead)
@@ -120,6 +165,14 @@ fn follow(journey: Journey, stems: [Crystal]) -> (List<Drop>, Outcome) {
     invariant every i in 1..steps.size { steps[i] == steps[i - 1].next(stems) }
     invariant steps[0] == Drop(journey.bead)
     invariant every i in 1..steps.size { is_on_clear_glass(journey, steps[i].at) }
+    invariant every i in 1..steps.size {
+      steps[i - 1].is_about_to_meet(stems) or steps[i].has_fallen_from(steps[i - 1])
+    }
+
+    invariant every step in steps {
+      step.at == journey.bead.vector() or is_clear(step.at, stems, 6500)
+    }
+
     invariant every step in seen { steps.has(step) }
 
     drop = drop.next(stems)
@@ -127,7 +180,11 @@ fn follow(journey: Journey, stems: [Crystal]) -> (List<Drop>, Outcome) {
     if outcome_at(journey, drop.at) is some(outcome) { return (steps, outcome) }
 
     // There are only so many places and speeds, so a drop that stays on the ice has to repeat one.
-    if seen.has(drop) { return (steps, :stranded) }
+    if seen.has(drop) {
+      proof only_ice_makes_it_repeat(steps, stems)
+      return (steps, :stranded)
+    }
+
     seen.add(drop)
   }
 
@@ -149,6 +206,10 @@ fn outcome_at(journey: Journey, place: Vector) -> Outcome? {
 }
 
 fn Drop.next(self, stems: [Crystal]) -> Drop {
+  // Nothing but ice holds it up.
+  claim if result.is_borne { @is_about_to_meet(stems) } else { result.has_fallen_from(self) }
+  claim result.at == @at or is_clear(result.at, stems, 6500)
+
   var drop = self
   if @idle < patience { drop.idle += 1 } else { drop.help_downhill(stems) }
   drop.roll(stems)
@@ -158,6 +219,11 @@ fn Drop.next(self, stems: [Crystal]) -> Drop {
 
 // This never turns the drop round, or pushes it at something that's in its way.
 fn Drop.help_downhill(edit self, stems: [Crystal]) {
+  claim self == Drop { ..old self, velocity: Vector(@velocity.x, old @velocity.y) }
+  claim @velocity.x == old @velocity.x
+    or (0 <= old @velocity.x < @velocity.x <= 40)
+    or (-40 <= @velocity.x < old @velocity.x <= 0)
+
   sunk = @at.plus(gravity)
   for stem in stems {
     if not is_near(stem, sunk) { continue }
@@ -180,13 +246,30 @@ fn Drop.has_way_down(self, side: Int, stems: [Crystal]) -> Bool {
 }
 
 fn Drop.roll(edit self, stems: [Crystal]) {
+  spec x = (old @at.x + old @velocity.x * 988 / 1000).clamp(7000, 953_000)
+  spec y = old @at.y + (old self).next_fall()
+  claim if @is_borne {
+    any stem in stems { is_alongside(stem, x, y, 7000) }
+  } else {
+    @has_fallen_from(old self) and @at.x == x
+  }
+
+  claim @at == old @at or is_clear(@at, stems, 6500)
+
   start = @at
   @velocity = @velocity.plus(gravity).scaled(speed_kept_per_thousand, 1000)
   @at = @at.plus(@velocity)
   @is_borne = false
 
   // In a corner, being pushed off one stem can push it into another, or into the frame.
-  for _ in 0..4 {
+  for pushes in 0..4 {
+    invariant @is_borne == (pushes > 0)
+    invariant if @is_borne {
+      any stem in stems { is_alongside(stem, x, y, 7000) }
+    } else {
+      @has_fallen_from(old self) and @at.x.clamp(7000, 953_000) == x
+    }
+
     @keep_inside_frame()
     contact = deepest_contact(@at, stems) else return
     @push_off(contact)
@@ -205,7 +288,14 @@ fn Drop.keep_inside_frame(edit self) {
 
 // Water doesn't bounce, so the drop loses whatever speed it had toward the ice.
 fn Drop.push_off(edit self, contact: Vector) {
+  // It keeps its speed along the ice, but for a micrometre of rounding each way.
+  claim (
+    (@velocity.x - old @velocity.x) * (@at.y - contact.y)
+      - (@velocity.y - old @velocity.y) * (@at.x - contact.x)
+  ).abs() <= 2 * 7000
+
   outward = @at.minus(contact).with_length(radius)
+  proof geometry.scaling_keeps_direction(outward, min(@velocity.dot(outward), 0), radius * radius)
   @at = contact.plus(outward)
   @velocity = @velocity.minus(outward.scaled(min(@velocity.dot(outward), 0), radius * radius))
   @is_borne = true
@@ -215,9 +305,24 @@ fn Drop.push_off(edit self, contact: Vector) {
 fn is_near(stem: Crystal, place: Vector) -> Bool { (stem.to.x - place.x).abs() <= 2 * radius }
 
 fn deepest_contact(place: Vector, stems: [Crystal]) -> Vector? {
+  claim if result is not none {
+    any stem in stems { is_alongside(stem, place.x, place.y, 7000) }
+  }
+
+  claim is_clear(place, stems, 6500)
+    or (result is some(point) and point.square_distance(place) < 6500 * 6500)
+
   var deepest: Vector? = none
   var least = radius * radius
-  for stem in stems {
+  for i, stem in stems {
+    invariant least <= 7000 * 7000 and (least < 6500 * 6500 or is_clear(place, stems[..i], 6500))
+    invariant if deepest is some(point) {
+      least == point.square_distance(place)
+        and any it in stems { is_alongside(it, place.x, place.y, 7000) }
+    } else {
+      least == 7000 * 7000
+    }
+
     if not is_near(stem, place) { continue }
     point = place.closest_on(stem.from, stem.to)
     if point.square_distance(place) < least {

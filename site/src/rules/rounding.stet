@@ -1,4 +1,4 @@
-// Lemmas about how far whole numbers can put a length out. None of this is ever run.
+// Lemmas about how far whole numbers can put a length or a direction out.
 part of geometry
 
 pub proof fn lengthens_steadily(line: Vector, shorter: Int, longer: Int) {
@@ -75,4 +75,28 @@ proof fn squares_keep_order(less: Int, more: Int) {
 proof fn roots_keep_order(less: Int, more: Int) {
   require more >= 0 and less * less <= more * more
   claim less <= more
+}
+
+pub proof fn scaling_keeps_direction(line: Vector, numerator: Int, denominator: Int) {
+  require denominator > 0
+
+  spec x = line.x * numerator / denominator
+  spec y = line.y * numerator / denominator
+  claim (x * line.y - y * line.x).abs() <= line.x.abs() + line.y.abs()
+
+  (lost_x, lost_y) = (line.x * numerator - x * denominator, line.y * numerator - y * denominator)
+  prove (x * line.y - y * line.x) * denominator == lost_y * line.x - lost_x * line.y
+  product_is_bounded(lost_y, denominator, line.x)
+  product_is_bounded(lost_x, denominator, line.y)
+  factor_cancels(x * line.y - y * line.x, line.x.abs() + line.y.abs(), denominator)
+}
+
+proof fn product_is_bounded(number: Int, bound: Int, factor: Int) {
+  require number.abs() <= bound
+  claim (number * factor).abs() <= bound * factor.abs()
+}
+
+proof fn factor_cancels(number: Int, bound: Int, factor: Int) {
+  require factor > 0 and (number * factor).abs() <= bound * factor
+  claim number.abs() <= bound
 }
