@@ -72,10 +72,11 @@ pub fn Frost.new(journey: Journey, plan: Plan) -> Frost {
     plan.specks.has(speck) or journey.old_marks.specks.has(speck)
   }
 
-  marks = Plan {
-    specks: plan.specks + journey.old_marks.specks,
-    guides: plan.guides + journey.old_marks.guides,
-  }.in_standard_order()
+  seeded(journey, with_old_marks(plan, journey).in_standard_order())
+}
+
+fn seeded(journey: Journey, marks: Plan) -> Frost {
+  claim result.glass.crystals.is_empty() and result.glass.dust == marks.specks
 
   courses = tracks.lay(marks.guides).map(track => {
     points = track.points()
@@ -92,10 +93,27 @@ pub fn Frost.new(journey: Journey, plan: Plan) -> Frost {
   frost
 }
 
+fn with_old_marks(plan: Plan, journey: Journey) -> Plan {
+  Plan {
+    specks: plan.specks + journey.old_marks.specks,
+    guides: plan.guides + journey.old_marks.guides,
+  }
+}
+
 pub fn at_sunrise(journey: Journey, plan: Plan) -> Frost {
   var frost = Frost(journey, plan)
   frost.advance_to(night_length)
   frost
+}
+
+// The night begins alike however the marks were made, and `advance_to` is given nothing else.
+pub proof fn order_of_marks_is_ignored(journey: Journey, one: Plan, other: Plan) {
+  require one.has_same_marks(other)
+  claim if Frost(journey, one) returns first {
+    if Frost(journey, other) returns second { identical(first, second) }
+  }
+
+  plan.has_one_standard_order(with_old_marks(one, journey), with_old_marks(other, journey))
 }
 
 pub fn Frost.advance_to(edit self, minute: Int) {

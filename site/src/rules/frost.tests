@@ -1,6 +1,8 @@
+import random
 import ./geometry { Spot }
 import ./journey { Effect, Influence, Notice, Stop }
 import ./plan { Guide }
+import ./samples
 
 const quiet = Journey { mist: 1000, bead: Spot(0, 0), ladybird_x: 0 }
 const level = Plan { specks: [Spot(100, 200)], guides: [Guide(Spot(100, 200), Spot(900, 200))] }
@@ -92,4 +94,53 @@ test "a plan grows the same ice in any order and with any pauses" (
   paused.advance_to(pause)
   paused.advance_to(9999)
   expect paused == at_sunrise(journey, plan)
+}
+
+test "on the real routes, a shuffled plan has the same ice at every pause" (seed: u64) {
+  set_time_limit(120s)
+  var rng = random.new(seed)
+  (journey, drawn) = samples.attempt(seed)
+
+  // Some marks lie on top of Kev's, and two guides differ only in their bends.
+  twin = Guide { ..drawn.guides[0], bend_y: 5 }
+  plan = Plan {
+    specks: drawn.specks + journey.old_marks.specks.filter(_ => rng.below(2) == 0),
+    guides: drawn.guides + [twin] + journey.old_marks.guides.filter(_ => rng.below(2) == 0),
+  }
+
+  var redrawn = copy plan
+  rng.shuffle(edit redrawn.specks)
+  rng.shuffle(edit redrawn.guides)
+  for edit guide in redrawn.guides {
+    if rng.below(2) == 0 {
+      guide = Guide { ..guide, start: guide.end, end: guide.start }
+    }
+  }
+
+  var watched = Frost(journey, redrawn), wound = Frost(journey, plan)
+  for minute in 1..=360 {
+    watched.advance_to(minute)
+    if minute == 360 or rng.below(60) == 0 {
+      wound.advance_to(minute)
+      expect watched.minute == minute and watched == wound
+    }
+  }
+}
+
+test "on the real routes, stems keep to the guides and no tip is on a notice" (seed: u64) {
+  set_time_limit(120s)
+  (journey, plan) = samples.attempt(seed)
+  scratches = (plan.guides + journey.old_marks.guides).map(guide => guide.points())
+  for crystal in at_sunrise(journey, plan).glass.crystals {
+    expect not journey.is_papered(crystal.to)
+    if crystal.rank != :stem { continue }
+
+    // A stem that's off every scratch has to be on a spillway. That has up to 12 steps of 4 mm, and
+    // rounding can add 4 micrometres to each.
+    expect scratches.any(points => {
+      geometry.passes_within(points, mm / 10, crystal.to)
+        or crystal.to.is_within(12 * 4004, points[0])
+        or crystal.to.is_within(12 * 4004, points[points.size - 1])
+    })
+  }
 }

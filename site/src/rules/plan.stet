@@ -45,6 +45,9 @@ pub fn Guide.points(self) -> List<Vector> {
 pub fn Guide.length(self) -> Int { (path_length(@points()) + mm / 2) / mm }
 
 fn Guide.left_to_right(self) -> Guide {
+  claim result == self or result == Guide { ..self, start: @end, end: @start }
+  claim (result.start.x, result.start.y) <= (result.end.x, result.end.y)
+
   if (@start.x, @start.y) <= (@end.x, @end.y) { return self }
   Guide { ..self, start: @end, end: @start }
 }
@@ -59,12 +62,29 @@ pub fn Plan.is_blank(self) -> Bool { @specks.is_empty() and @guides.is_empty() }
 // Ferns drink in turn, so the order of the marks would affect the ice. This puts them in one order,
 // however they were drawn.
 pub fn Plan.in_standard_order(self) -> Plan {
+  claim is_permutation(result.specks, @specks)
+  claim is_permutation(result.guides, @guides.map(it => it.left_to_right()))
+
   Plan {
     specks: @specks.sorted_by(speck => (speck.x, speck.y)),
     guides: @guides
       .map(guide => guide.left_to_right())
       .sorted_by(it => (it.start.x, it.start.y, it.end.x, it.end.y, it.bend_x, it.bend_y)),
   }
+}
+
+// Whether the plans differ only in the order of their marks, and the ends that guides began from.
+pub spec fn Plan.has_same_marks(self, other: Plan) -> Bool {
+  is_permutation(@specks, other.specks)
+    and is_permutation(
+      @guides.map(it => it.left_to_right()),
+      other.guides.map(it => it.left_to_right()),
+    )
+}
+
+pub proof fn has_one_standard_order(one: Plan, other: Plan) {
+  require one.has_same_marks(other)
+  claim one.in_standard_order() == other.in_standard_order()
 }
 
 // How many specks of dust, and how many millimetres of scratch, a commission pays for.

@@ -1,6 +1,8 @@
 // Plans that an engineer could really draw, for the tests that need grown ice.
 import random { Rng }
 import ./commissions
+import ./drop
+import ./frost
 import ./geometry { Spot }
 import ./journey { Journey }
 import ./plan { Guide, Plan }
@@ -105,4 +107,16 @@ fn dust(edit rng: Rng, guides: [Guide], count: Int) -> List<Spot> {
     stray = if rng.below(6) == 0 { 40 } else { 0 }
     near(edit rng, points[rng.below(points.size)].spot(), stray, stray)
   })
+}
+
+test "the attempts cover every route and every verdict" {
+  set_time_limit(120s)
+  attempts = List.filled_by(60, seed => attempt(u64(seed)))
+  expect commissions.all.all(commission => attempts.any(it => it.0 == commission.journey))
+  outcomes = attempts.map(((journey, plan)) => {
+    drop.descend(journey, frost.at_sunrise(journey, plan).glass.crystals).outcome
+  })
+
+  expect outcomes.has(:delivered) and outcomes.has(:stranded) and outcomes.has(:blotted)
+  expect outcomes.any(it => it is :spilled(_))
 }
