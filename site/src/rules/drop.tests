@@ -302,3 +302,29 @@ test "on grown ice, a verdict comes long before the limit on steps, and can be s
   expect descent.path.size < 40_000
   expect playback.shown(descent).size <= 15 * 150
 }
+
+type Speed = Int where 0 <= it <= 800
+
+test "wherever it is, and however long it has dawdled, a step down a slope is a full one" (
+  place: Spot,
+  speed: Speed,
+) {
+  // The slope falls 3 in 4, and the drop lies on it, moving along it at five times `speed`.
+  side = each(1, -1)
+  touch = Spot(place.x.clamp(40, 920), place.y.clamp(30, 510))
+  ice = stem(Spot(touch.x - side * 40, touch.y - 30), Spot(touch.x + side * 40, touch.y + 30))
+  at = touch.vector().plus(Vector(side * 4200, -5600))
+
+  // Three fifths of gravity's 50 pulls along the slope, and the drop keeps 98.8% of its speed.
+  gained = (speed + 6) * 988
+  expected = Vector(side * 4 * gained / 1000, 3 * gained / 1000)
+  for idle in 0..=240 {
+    velocity = Vector(side * 4 * speed, 3 * speed)
+    next = Drop { at, velocity, is_borne: true, depth: at.y, idle }.next(ice)
+    if idle == 240 and 4 * speed < 40 {
+      expect (next.at.x - at.x) * side >= expected.x * side
+    } else {
+      expect next.velocity.is_within(3, expected) and next.at.is_within(4, at.plus(expected))
+    }
+  }
+}
