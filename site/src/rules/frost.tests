@@ -144,3 +144,20 @@ test "on the real routes, stems keep to the guides and no tip is on a notice" (s
     })
   }
 }
+
+test "ice retreats from the middle of a forehead, and creeps back from its root" {
+  var frost = Frost(Journey { ..quiet, influences: [patch(:forehead, 200, 260)] }, level)
+  frost.advance_to(212)
+  expect not stem_ends(frost).has(Spot(200, 200)) and stem_ends(frost).has(Spot(156, 200))
+
+  // The hole begins after 148 mm, and one crystal of 4 mm comes back every four minutes.
+  frost.advance_to(300)
+  expect stem_ends(frost).filter(it => it.x < 250).map(it => it.x).max() == 148 + 40
+}
+
+test "a hole heals four times as fast while the doors are open" {
+  stops: List<Stop> = [Stop { name: "", minute: 260 }]
+  var frost = Frost(Journey { ..quiet, stops, influences: [patch(:forehead, 200, 260)] }, level)
+  frost.advance_to(270)
+  expect stem_ends(frost).filter(it => it.x < 250).map(it => it.x).max() == 148 + 40
+}

@@ -12,3 +12,12 @@ test "a notice covers just its rectangle" {
   expect notice.covers(Spot(100, 200).vector()) and notice.covers(Spot(150, 220).vector())
   expect not notice.covers(Spot(151, 210).vector()) and not notice.covers(Spot(120, 221).vector())
 }
+
+test "a sleeper warms just a circle, from boarding until just before getting off" {
+  center = Spot(100, 100)
+  sleeper = Influence { name: "", effect: :forehead, center, radius: 50, start: 20, end: 30 }
+  journey = Journey { mist: 0, bead: Spot(0, 0), ladybird_x: 0, influences: [sleeper] }
+  rim = Spot(130, 140).vector()
+  expect [19, 20, 29, 30].map(minute => journey.is_warm(rim, minute)) == [false, true, true, false]
+  expect not journey.is_warm(Spot(131, 140).vector(), 20)
+}
