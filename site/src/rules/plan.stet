@@ -93,3 +93,14 @@ pub data Allowance { specks: Size, scratch: Size }
 pub fn Allowance.covers(self, plan: Plan) -> Bool {
   plan.specks.size <= @specks and plan.scratched() <= @scratch
 }
+
+// Saved text may have been edited by hand, which mustn't be a way round the allowance.
+pub fn Allowance.usable(self, saved: Plan) -> Plan {
+  claim result.specks.size <= @specks and result.scratched() <= @scratch
+  claim result == saved or result == Plan {}
+  claim if saved.specks.size <= @specks and saved.scratched() <= @scratch and not saved.has_stub() {
+    result == saved
+  }
+
+  if @covers(saved) and not saved.has_stub() { saved } else { Plan {} }
+}

@@ -29,3 +29,10 @@ test "a plan has one standard order, whichever way it was drawn" (plan: Plan) {
   expect backward.in_standard_order() == plan.in_standard_order()
   expect backward.in_standard_order().scratched() == plan.scratched()
 }
+
+test "a saved plan is ignored if it has a guide of under 20 mm" {
+  allowance = Allowance { specks: 0, scratch: 999 }
+  shortest = Plan { guides: [slope, Guide(Spot(0, 0), Spot(20, 0))] }
+  expect allowance.usable(shortest) == shortest
+  expect allowance.usable(Plan { guides: [slope, Guide(Spot(0, 0), Spot(19, 0))] }) == Plan {}
+}

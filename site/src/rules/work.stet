@@ -16,6 +16,8 @@ pub fn certify(commission: Commission, plan: Plan, descent: Descent) -> Work? {
     == (descent.outcome == :delivered and commission.allowance.covers(plan))
   claim if result is some(work) {
     work.spans == descent.spans
+      and work.scratched == plan.scratched()
+      and work.specks == plan.specks.size
       and work.scratched <= commission.allowance.scratch
       and work.specks <= commission.allowance.specks
   }

@@ -14,16 +14,13 @@ var held: Gesture? = none
 var history = undo.History<Plan>.new()
 
 // The plan as it was when the last gesture ended.
-pub live settled = usable(@plans.value.get(office.commission.route) else Plan {})
+pub live settled =
+  office.commission.allowance.usable(@plans.value.get(office.commission.route) else Plan {})
+
 pub live shown = if @held is some(held) { held.plan } else { @settled }
 pub live is_holding = @held is not none
 pub live can_undo = @history.can_undo()
 pub live can_redo = @history.can_redo()
-
-// Saved text may have been edited by hand, which mustn't be a way round the allowance.
-fn usable(saved: Plan) -> Plan {
-  if office.commission.allowance.covers(saved) and not saved.has_stub() { saved } else { Plan {} }
-}
 
 pub fn choose(chosen: Tool) {
   cancel()
