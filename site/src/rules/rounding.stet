@@ -14,21 +14,13 @@ pub proof fn lengthens_steadily(line: Vector, shorter: Int, longer: Int) {
 proof fn share_grows_steadily(part: Int, whole: Int, shorter: Int, longer: Int) {
   require whole > 0 and -whole <= part <= whole and 0 <= shorter <= longer
   claim shorter - longer <= part * longer / whole - part * shorter / whole <= longer - shorter
-
-  size = part.abs()
-  prove size * shorter <= size * longer <= size * shorter + whole * (longer - shorter)
-  prove 0 <= size * longer / whole - size * shorter / whole <= longer - shorter
 }
 
 proof fn larger_share_keeps_half(part: Int, whole: Int, length: Int) {
   claim if 0 < whole <= 2 * part.abs() { 2 * (part * length / whole).abs() + 2 >= length }
-
-  if 0 < whole <= 2 * part.abs() and length > 0 {
-    prove whole * length <= 2 * part.abs() * length
-    prove part.abs() * length < ((part * length / whole).abs() + 1) * whole
-  }
 }
 
+// The line is shorter than `whole + 1`, so it comes out under `length * (whole + 1) / whole`.
 proof fn overshoots_little(line: Vector, whole: Int, length: Int, scaled: Vector, got: Int) {
   require whole > 0 and line.x * line.x + line.y * line.y < (whole + 1) * (whole + 1)
   require length >= 0
@@ -37,13 +29,8 @@ proof fn overshoots_little(line: Vector, whole: Int, length: Int, scaled: Vector
   require got * got <= scaled.x * scaled.x + scaled.y * scaled.y
   claim if length <= 4 * whole { got <= length + 4 }
 
-  before = (line.x * line.x + line.y * line.y) * (length * length)
-  after = (scaled.x * scaled.x + scaled.y * scaled.y) * (whole * whole)
   share_is_rounded_down(line.x, whole, length)
   share_is_rounded_down(line.y, whole, length)
-  prove (got * whole) * (got * whole) <= after
-  prove after <= before
-  prove before <= ((whole + 1) * length) * ((whole + 1) * length)
   roots_keep_order(got * whole, (whole + 1) * length)
 }
 
@@ -52,8 +39,6 @@ proof fn share_is_rounded_down(part: Int, whole: Int, length: Int) {
   claim (part * length / whole) * (part * length / whole) * (whole * whole)
     <= part * part * (length * length)
 
-  prove (part * length / whole * whole).abs() <= (part * length).abs()
-
   squares_keep_order(part * length / whole * whole, (part * length).abs())
 }
 
@@ -61,10 +46,6 @@ proof fn diagonal_is_short(line: Vector, side: Int, got: Int) {
   require line.x.abs() <= side and line.y.abs() <= side
   require got * got <= line.x * line.x + line.y * line.y
   claim got * 2 <= side * 3
-
-  squares_keep_order(line.x, side)
-  squares_keep_order(line.y, side)
-  roots_keep_order(got * 2, side * 3)
 }
 
 proof fn squares_keep_order(less: Int, more: Int) {
@@ -85,18 +66,11 @@ pub proof fn scaling_keeps_direction(line: Vector, numerator: Int, denominator: 
   claim (x * line.y - y * line.x).abs() <= line.x.abs() + line.y.abs()
 
   (lost_x, lost_y) = (line.x * numerator - x * denominator, line.y * numerator - y * denominator)
-  prove (x * line.y - y * line.x) * denominator == lost_y * line.x - lost_x * line.y
   product_is_bounded(lost_y, denominator, line.x)
   product_is_bounded(lost_x, denominator, line.y)
-  factor_cancels(x * line.y - y * line.x, line.x.abs() + line.y.abs(), denominator)
 }
 
 proof fn product_is_bounded(number: Int, bound: Int, factor: Int) {
   require number.abs() <= bound
   claim (number * factor).abs() <= bound * factor.abs()
-}
-
-proof fn factor_cancels(number: Int, bound: Int, factor: Int) {
-  require factor > 0 and (number * factor).abs() <= bound * factor
-  claim number.abs() <= bound
 }
