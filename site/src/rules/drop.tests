@@ -306,12 +306,14 @@ test "on grown ice, a verdict comes long before the limit on steps, and can be s
 type Speed = Int where 0 <= it <= 800
 
 test "wherever it is, and however long it has dawdled, a step down a slope is a full one" (
-  place: Spot,
+  seed: u64,
   speed: Speed,
 ) {
+  var rng = random.new(seed)
+
   // The slope falls 3 in 4, and the drop lies on it, moving along it at five times `speed`.
   side = each(1, -1)
-  touch = Spot(place.x.clamp(40, 920), place.y.clamp(30, 510))
+  touch = Spot(40 + rng.below(881), 30 + rng.below(481))
   ice = stem(Spot(touch.x - side * 40, touch.y - 30), Spot(touch.x + side * 40, touch.y + 30))
   at = touch.vector().plus(Vector(side * 4200, -5600))
 
