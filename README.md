@@ -20,26 +20,40 @@ The page's Handbook has the rest, including the keys. If you're stuck, borrow th
 
 ## The rules that it keeps
 
-**Frost spreads only by using nearby moisture.** This is proved, in `rules/glass.stet`, which is the only file that can change the ice.
+The proofs are about the files in `rules/`, and cover calls that return. Overflows and indexes are checked at run time. That the page gives those rules the right values, and all that it shows, are only tested. *Grown ice* below means ice that a whole night has grown from a generated plan, with curves and joints.
+
+**Frost spreads only by using nearby moisture.** This is proved, in `rules/glass.stet`, which is the only file that can change the ice. Each distance here holds both across and down.
 - A new crystal has some mass, and that's exactly the mist that was taken for it.
-- Growing, fattening or melting a crystal changes only the cells of mist whose centers are within 22.5 mm of its tip, across and down.
+- Growing, fattening or melting a crystal changes only the cells of mist whose centers are within 22.5 mm of its tip.
+- A crystal's tip is within 7 mm of its start. That's within 12 mm of a speck of the plan or the journey, or else within 7 mm of the tip of an older crystal, which has to be standing whenever this one freezes or refreezes.
+- Fattening or melting a crystal changes its mass, and nothing else about it or any other crystal.
 - No cell is overdrawn, and the mist and the ice always add up to the water that the air has left on the glass.
 
-The compiler also checks that during the night, only the code for the passengers and the heater can add mist. Where and when they do, how fast ferns grow, and that a decoy starves a stem are only tested.
+The compiler also checks that during the night, only the code for the passengers and the heater can add mist. Where and when they do, that ferns grow and heal and how fast, that stems keep to their guides, and that a decoy starves a stem are only tested.
 
-**The same plan on the same journey always grows the same ice.** The compiler checks that growth uses no clock and no random numbers, and it's all done in whole numbers. It's tested, and not proved, that the ice is the same whatever order the marks were made in, at a slow frame rate, and after skipping or winding back.
+**The same plan on the same journey always grows the same ice.** The compiler checks that growth uses no clock and no random numbers, and it's all done in whole numbers. It's proved that on any journey, the night starts in the same state whatever order the marks were made in, and from whichever end a guide was drawn. It's only tested that the ice is the same after pauses, at a slow frame rate, and after skipping or winding back.
 
 **Every commission has a working solution within its allowance.** This is tested, by running the Chief's plan for all seven, in the rules and on the page. Tests also show that those plans survive being nudged by 4 mm, that a blank plan never works, and that the two plans with a decoy fail without it.
 
-**A drop is never called Stranded while it's still on its way.** It's proved, in `rules/drop.stet`, that a stranded drop would only repeat places and speeds that it has already had, however long it were left. So it has stopped, or only rocks in a hollow that it can't leave. The physics of each step is only tested.
+**The verdict says where the drop ended.** This is proved, in `rules/drop.stet`. The drop starts at the bead, and goes no further than the first step that ends on a notice or at the sill.
+- Blotted means that its center ended on a notice.
+- Delivered means that it ended at the sill, on no notice, and within 32 mm of the ladybird, to the nearest millimetre.
+- Spilled means that it ended at the sill further off than that, by the figure that's given.
+- Stranded means that it ended on no notice, and above the sill.
 
-**On an unbroken, unobstructed stem that falls 1 in 25 or more steeply, the drop always keeps rolling.** Flatter ice may hold it. This is only tested, on generated straight stems, from their tips and from a standstill too, and on a few curved plans.
+**A drop is never called Stranded while it's still on its way.** It's proved that a stranded drop would only repeat places and speeds that it has already had, however long it were left, and that there's a stem right beside it at some step of that round. It's also proved that a drop with no stem beside it falls freely, and that being pushed off a stem takes none of its speed along that stem. The rest of a step on ice is only tested, so it's the tests that would catch a drop that froze there. They check a step down a slope against a sum done by hand, and that on grown ice, a stranded drop is held on both sides or is frozen in at the bead.
 
-**Every drop gets a verdict, and the same plan on the same journey always gets the same one.** The compiler checks that the descent uses no clock and no random numbers. That it always ends is only tested, on generated tangles of stems.
+**The drop never passes through a stem.** It's proved that once it has left the bead, no step ends with it more than half a millimetre into a stem. Which crystals are standing stems, and finding a stem's nearest point, are only tested. That it never jumps a stem between two steps is tested on grown ice.
 
-**Unless you pause, the verdict shows within 20 seconds of sunrise.** The thaw takes 2 seconds, and a roll of over 15 has its slowest parts shown faster. It's proved, in `rules/playback.stet`, that the steps chosen for showing fit in 15 seconds and end where the drop does. That the page plays them on time is only tested.
+**On an unbroken, unobstructed stem that falls 1 in 25 or more steeply, the drop always keeps rolling.** Flatter ice may hold it. This is only tested, on grown ice and on generated straight stems, from their tips and from a standstill too.
 
-**The allowance can't be overspent.** It's proved that no gesture gives a plan that's over the allowance, and that a work is certified exactly when the drop was delivered and the plan is within it. Measuring a guide, rolling the drop, measuring its spans, ignoring a saved plan that's over the allowance, and all that the page shows are only tested.
+**Every drop gets a verdict, and the same plan on the same journey always gets the same one.** The compiler checks that the descent uses no clock and no random numbers. It's proved that neither the night nor the descent can run for ever. For the descent, that's only because every call checks a limit of a million steps, where it would stop with an error and no verdict. That a verdict comes first is only tested: on grown ice, including long slopes that are nearly level, it takes under 40,000.
+
+**Unless you pause, the verdict shows within 20 seconds of sunrise.** The thaw takes 2 seconds, and a roll of over 15 has its slowest parts shown faster. It's proved, in `rules/playback.stet`, that the steps chosen for showing fit in 15 seconds and end where the drop does. That the page works them out and plays them on time is only tested.
+
+**The allowance can't be overspent.** It's proved that neither a gesture nor a saved plan gives a plan that's over the allowance, and that a work is certified exactly when the drop was delivered and the plan is within it. Measuring a guide is only tested.
+
+**A plaque gives the true figures.** It's proved that a certified work has its plan's costs and its descent's spans. Measuring the spans is only tested, on grown ice, against a plain model.
 
 ## Choices that the brief left open
 
@@ -47,13 +61,16 @@ The compiler also checks that during the night, only the code for the passengers
 - A stem runs on for up to 48 mm past a guide's downhill end, unless that end meets another guide.
 - The ladybird reaches 32 mm either way. A drop that stops on the ice or touches a paper notice is lost.
 - A drop that takes 1.6 seconds to get 4 mm lower is helped along at 6 mm a second, where the ice falls at least 1 in 55 and nothing is in its way. That also topples it off the tip of a stem.
+- If a stem grows through the bead, the drop may come out on either side of it. If a second stem leaves it no room there, it's frozen in, and Stranded.
 - The night waits while its tab is hidden, but the drop doesn't.
-- A span is a stretch that the drop really rolled. A hop of under 12 mm doesn't end one.
+- A span is a stretch that the drop really rolled. A hop of under 12 mm doesn't end one. The fall from the bead is no part of one, and a stretch of under 12 mm isn't counted.
 - Every commission is open from the start. The gallery keeps the best plaque for each, and your own work ranks above a borrowed plan.
 
 ## The code
 
 In site/src, `rules/` has the simulation and the commissions, with no vars or views. `state/` has what the page remembers, `drawing/` has the window, and `panels/` has the HTML around it.
+
+In `rules/`, rounding.stet and falling.stet hold only lemmas. samples.tests generates the plans for the tests on grown ice, and ruler.tests measures that ice.
 
 The page uses Stet's look, tabs, dialog, toasts, shortcuts, icons and extra/undo. It leaves out three parts that might have fitted:
 - extra/zoomable pans on a drag, and here a drag scratches the glass.
