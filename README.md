@@ -26,7 +26,7 @@ The proofs are about the files in `rules/`, and cover calls that return. Overflo
 - A new crystal has some mass, and that's exactly the mist that was taken for it.
 - Growing, fattening or melting a crystal changes only the cells of mist whose centers are within 22.5 mm of its tip.
 - A crystal's tip is within 7 mm of its start. That's within 12 mm of a speck of the plan or the journey, or else within 7 mm of the tip of an older crystal, which has to be standing whenever this one freezes or refreezes.
-- Fattening or melting a crystal changes its mass, and nothing else about it or any other crystal.
+- Fattening or melting a crystal changes nothing about it but its mass, and leaves every other crystal alone.
 - No cell is overdrawn, and the mist and the ice always add up to the water that the air has left on the glass.
 
 The compiler also checks that during the night, only the code for the passengers and the heater can add mist. Where and when they do, that ferns grow and heal and how fast, that stems keep to their guides, and that a decoy starves a stem are only tested.
@@ -41,9 +41,9 @@ The compiler also checks that during the night, only the code for the passengers
 - Spilled means that it ended at the sill further off than that, by the figure that's given.
 - Stranded means that it ended on no notice, and above the sill.
 
-**A drop is never called Stranded while it's still on its way.** It's proved that a stranded drop would only repeat places and speeds that it has already had, however long it were left, and that there's a stem right beside it at some step of that round. It's also proved that a drop with no stem beside it falls freely, and that being pushed off a stem takes none of its speed along that stem. The rest of a step on ice is only tested, so it's the tests that would catch a drop that froze there. They check a step down a slope against a sum done by hand, and that on grown ice, a stranded drop is held on both sides or is frozen in at the bead.
+**A drop is never called Stranded while it's still on its way.** It's proved that a stranded drop would only repeat places and speeds that it has already had, however long it were left, and that there's a stem right beside it at some step of that round. It's also proved that only a stem beside it can check a drop's fall, and that being pushed off a stem leaves its speed along that stem as it was, but for rounding. The rest of a step on ice is only tested, so it's the tests that would catch a drop that froze there. They check a step down a slope against a sum done by hand, and that on grown ice, a stranded drop is held on both sides or is frozen in at the bead.
 
-**The drop never passes through a stem.** It's proved that once it has left the bead, no step ends with it more than half a millimetre into a stem. Which crystals are standing stems, and finding a stem's nearest point, are only tested. That it never jumps a stem between two steps is tested on grown ice.
+**The drop never passes through a stem.** It's proved that once it has left the bead, no step ends with it more than half a millimetre into a stem. Which crystals are standing stems, and finding a stem's nearest point, are only tested. That it never jumps a stem between two steps is tested on grown ice, apart from its first move out of ice that grew through the bead.
 
 **On an unbroken, unobstructed stem that falls 1 in 25 or more steeply, the drop always keeps rolling.** Flatter ice may hold it. This is only tested, on grown ice and on generated straight stems, from their tips and from a standstill too.
 
