@@ -95,4 +95,19 @@ test "a drop is stranded where it lands on the level, or where it meets the fram
   expect stranded_at(Guide(Spot(200, 50), Spot(0, 300)), [Spot(100, 175)]) == Spot(7, 280)
 }
 
+test "a steep stem that closes in on the frame holds the drop, where the gap is as wide as it is" {
+  chute = curve(Spot(40, 160), Spot(16, 290), Spot(8, 420))
+  plan = Plan {
+    specks: [Spot(85, 70), Spot(16, 290)],
+    guides: [Guide(Spot(130, 40), Spot(60, 85)), chute],
+  }
+
+  descent = trial(maiden_viaduct, plan)
+  expect descent.outcome == :stranded
+
+  // The gap is 14 mm at 307 down, and 13.5 mm at 312.
+  end = descent.path[descent.path.size - 1].spot()
+  expect end.x == 7 and end.y is 307..=312
+}
+
 expect Set.of(routes).size == all.size
