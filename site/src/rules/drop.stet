@@ -53,8 +53,9 @@ type Drop {
 
 fn Drop.new(bead: Spot) -> Drop { Drop { at: bead.vector(), depth: bead.y * mm } }
 
-// The sill is 540 mm down, and the drop is 7 mm in radius.
+// The pane is 960 mm across and 540 down, and the drop is 7 mm in radius.
 spec fn is_at_sill(place: Vector) -> Bool { place.y >= 533_000 }
+spec fn is_in_frame(place: Vector) -> Bool { 7000 <= place.x <= 953_000 }
 
 spec fn is_on_clear_glass(journey: Journey, place: Vector) -> Bool {
   not is_at_sill(place) and not journey.is_on_notice(place)
@@ -114,6 +115,10 @@ spec fn is_clear(place: Vector, stems: [Crystal], gap: Int) -> Bool {
   }
 }
 
+spec fn has_room(place: Vector, stems: [Crystal]) -> Bool {
+  is_clear(place, stems, 6500) and is_in_frame(place)
+}
+
 pub fn descend(journey: Journey, crystals: [Crystal]) -> Descent {
   claim never uses Random
   claim never uses Clock
@@ -128,6 +133,9 @@ pub fn descend(journey: Journey, crystals: [Crystal]) -> Descent {
   claim every place in result.path {
     place == journey.bead.vector() or is_clear(place, crystals.filter(bears_drop), 6500)
   }
+
+  // Nor does it sink into the frame, on either side.
+  claim every place in result.path { place == journey.bead.vector() or is_in_frame(place) }
 
   // A stranded drop has nowhere left to go. However long it rolled on, it would only repeat itself.
   claim if result.outcome == :stranded {
@@ -149,9 +157,7 @@ fn follow(journey: Journey, stems: [Crystal]) -> (List<Drop>, Outcome) {
   claim is_fair(result.1, journey, result.0[result.0.size - 1].at)
   claim every i in 1..result.0.size - 1 { is_on_clear_glass(journey, result.0[i].at) }
   claim every i in 1..result.0.size { result.0[i] == result.0[i - 1].next(stems) }
-  claim every step in result.0 {
-    step.at == journey.bead.vector() or is_clear(step.at, stems, 6500)
-  }
+  claim every step in result.0 { step.at == journey.bead.vector() or has_room(step.at, stems) }
 
   claim if result.1 == :stranded {
     is_whole_future(result.0, stems) and ends_on_ice(result.0, stems)
@@ -169,9 +175,7 @@ fn follow(journey: Journey, stems: [Crystal]) -> (List<Drop>, Outcome) {
       steps[i - 1].is_about_to_meet(stems) or steps[i].has_fallen_from(steps[i - 1])
     }
 
-    invariant every step in steps {
-      step.at == journey.bead.vector() or is_clear(step.at, stems, 6500)
-    }
+    invariant every step in steps { step.at == journey.bead.vector() or has_room(step.at, stems) }
 
     invariant every step in seen { steps.has(step) }
 
@@ -208,7 +212,7 @@ fn outcome_at(journey: Journey, place: Vector) -> Outcome? {
 fn Drop.next(self, stems: [Crystal]) -> Drop {
   // Nothing but ice holds it up.
   claim if result.is_borne { @is_about_to_meet(stems) } else { result.has_fallen_from(self) }
-  claim result.at == @at or is_clear(result.at, stems, 6500)
+  claim result.at == @at or has_room(result.at, stems)
 
   var drop = self
   if @idle < patience { drop.idle += 1 } else { drop.help_downhill(stems) }
@@ -254,7 +258,7 @@ fn Drop.roll(edit self, stems: [Crystal]) {
     @has_fallen_from(old self) and @at.x == x
   }
 
-  claim @at == old @at or is_clear(@at, stems, 6500)
+  claim @at == old @at or has_room(@at, stems)
 
   start = @at
   @velocity = @velocity.plus(gravity).scaled(speed_kept_per_thousand, 1000)

@@ -158,8 +158,8 @@ fn grown_stems(journey: Journey, plan: Plan) -> List<Crystal> {
 }
 
 test "on grown ice, it never passes through a stem or sinks into one" (seed: u64) {
-  set_time_limit(120s)
-  (journey, plan) = samples.attempt(seed)
+  set_time_limit(240s)
+  (journey, plan) = each(samples.attempt(seed), samples.chute(seed))
   stems = grown_stems(journey, plan)
   path = descend(journey, stems).path
 
@@ -230,8 +230,8 @@ test "it stays at the bead if it's frozen in between two stems, and not if there
 }
 
 test "on grown ice, it's stranded only where something holds it on both sides" (seed: u64) {
-  set_time_limit(120s)
-  (journey, plan) = samples.attempt(seed)
+  set_time_limit(240s)
+  (journey, plan) = each(samples.attempt(seed), samples.chute(seed))
   stems = grown_stems(journey, plan)
   (steps, outcome) = follow(journey, stems)
   if outcome != :stranded { return }

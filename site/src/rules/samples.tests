@@ -59,6 +59,20 @@ pub fn dawdle(seed: u64, bead: Spot) -> Plan {
   Plan { specks: guides.map(it => it.middle()), guides }
 }
 
+// A bead beside the frame, on either side, and under it a steep curve that closes in on the frame.
+pub fn chute(seed: u64) -> (Journey, Plan) {
+  var rng = random.new(seed)
+  (frame, inward) = [(0, 1), (960, -1)][rng.below(2)]
+  guide = Guide {
+    start: Spot(frame + inward * (20 + rng.below(60)), 30 + rng.below(100)),
+    end: Spot(frame + inward * rng.below(16), 250 + rng.below(200)),
+    bend_x: -inward * rng.below(10),
+  }
+
+  journey = Journey { mist: 1000, bead: Spot(frame + inward * 10, 12), ladybird_x: 480 }
+  (journey, Plan { specks: [guide.middle()], guides: [guide] })
+}
+
 // It falls between 1 in 30 and 1 in 70 overall, and may be slightly bent.
 fn gentle_slope(edit rng: Rng, start: Spot, run: Int) -> Guide {
   end = Spot.nearest(start.x + run, start.y + run.abs() / (30 + rng.below(41)))
