@@ -43,7 +43,7 @@ The compiler also checks that during the night, only the code for the passengers
 
 **A drop is never called Stranded while it's still on its way.** It's proved that a stranded drop would only repeat places and speeds that it has already had, however long it were left, and that there's a stem right beside it at some step of that round. It's also proved that only a stem beside it can check a drop's fall, and that being pushed off a stem leaves its speed along that stem as it was, but for rounding. The rest of a step on ice is only tested, so it's the tests that would catch a drop that froze there. They check a step down a slope against a sum done by hand, and that on grown ice, a stranded drop is held on both sides or is frozen in at the bead.
 
-**The drop never passes through a stem.** It's proved that once it has left the bead, no step ends with it more than half a millimetre into a stem. Which crystals are standing stems, and finding a stem's nearest point, are only tested. That it never jumps a stem between two steps is tested on grown ice, apart from its first move out of ice that grew through the bead.
+**The drop never passes through a stem.** It's proved that once it has left the bead, no step ends with it more than half a millimetre into a stem, or at all into either side of the frame. Which crystals are standing stems, and finding a stem's nearest point, are only tested. That it never jumps a stem between two steps is tested on grown ice, apart from its first move out of ice that grew through the bead.
 
 **On an unbroken, unobstructed stem that falls 1 in 25 or more steeply, the drop always keeps rolling.** Flatter ice may hold it. This is only tested, on grown ice and on generated straight stems, from their tips and from a standstill too.
 

@@ -279,7 +279,8 @@ fn Drop.roll(edit self, stems: [Crystal]) {
     @push_off(contact)
   }
 
-  // There's no room for it here, so it stays where it was, and doesn't squeeze through.
+  // If there's no room for it here, it stays where it was, and doesn't squeeze through.
+  @keep_inside_frame()
   if deepest_contact(@at, stems) is some(contact) and contact.is_within(radius - mm / 2, @at) {
     (@at, @velocity) = (start, Vector(0, 0))
   }
