@@ -22,6 +22,11 @@ fn stem(start: Spot, end: Spot) -> List<Crystal> {
   })
 }
 
+fn shifted(ice: [Crystal], right: Int) -> List<Crystal> {
+  shift = Vector(right, 0)
+  ice.map(it => Crystal { ..it, from: it.from.plus(shift), to: it.to.plus(shift) })
+}
+
 fn ramp() -> List<Crystal> { stem(Spot(60, 50), Spot(380, 290)) }
 
 test "on bare glass it falls straight down, and the ladybird reaches 32 mm either way" {
@@ -66,6 +71,16 @@ test "it never leaks through a closed funnel, however narrow" (left: u8, right: 
   expect descend(Journey { ..bare, bead: Spot(400, 10) }, funnel).outcome == :stranded
 }
 
+test "it gives half a millimetre to get through a gap, between two stems or beside the frame" {
+  for (gap, fits) in [(13_600, true), (13_400, false)] {
+    wall = stem(Spot(0, 100), Spot(0, 200))
+    slot = shifted(wall, 100 * mm - gap / 2) + shifted(wall, 100 * mm + gap / 2)
+    expect (descend(bare, slot).outcome != :stranded) == fits
+    in_corner = Journey { ..bare, bead: Spot(7, 10) }
+    expect (descend(in_corner, shifted(wall, gap)).outcome != :stranded) == fits
+  }
+}
+
 fn end_of(descent: Descent) -> Spot { descent.path[descent.path.size - 1].spot() }
 
 test "it's stranded only at the bottom of a valley, however shallow" (left: u8, right: u8) {
@@ -96,9 +111,8 @@ test "it rolls to the end of any stem that falls 1 in 25 or more" (
   side = each(1, -1)
   top = Spot(480 - side * each(0, 20), 19 + Int(gap))
   foot = Spot(top.x + side * 100, top.y + 4 + Int(steeper))
-  shift = Vector(-side * 2 * Int(overlap), 0)
   grown = if each(true, false) { stem(top, foot) } else { stem(foot, top) }
-  ice = grown.map(it => Crystal { ..it, from: it.from.plus(shift), to: it.to.plus(shift) })
+  ice = shifted(grown, -side * 2 * Int(overlap))
   descent = descend(Journey { ..bare, bead: Spot(480, 12) }, ice)
   expect descent.outcome is :spilled(_) and (end_of(descent).x - foot.x) * side > 0
 
