@@ -79,6 +79,16 @@ test "a drop that dawdles before a spillway goes on to the second span" {
   expect descent.outcome == :delivered and descent.spans.size == 2
 }
 
+test "a drop doesn't crawl down a gentle slope that has a stem close above it" {
+  set_time_limit(120s)
+  plan = Plan {
+    specks: [Spot(291, 23), Spot(286, 9)],
+    guides: [Guide(Spot(95, 19), Spot(591, 29)), Guide(Spot(195, 7), Spot(591, 15))],
+  }
+
+  expect trial(maiden_viaduct, plan).path.size < 40_000
+}
+
 // Where the drop is stranded on the N1, if it is.
 fn stranded_at(guide: Guide, take specks: List<Spot>) -> Spot? {
   descent = trial(maiden_viaduct, Plan { specks, guides: [guide] })
