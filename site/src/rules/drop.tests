@@ -22,8 +22,8 @@ fn stem(start: Spot, end: Spot) -> List<Crystal> {
   })
 }
 
-fn shifted(ice: [Crystal], right: Int) -> List<Crystal> {
-  shift = Vector(right, 0)
+fn shifted(ice: [Crystal], right: Int, down: Int = 0) -> List<Crystal> {
+  shift = Vector(right, down)
   ice.map(it => Crystal { ..it, from: it.from.plus(shift), to: it.to.plus(shift) })
 }
 
@@ -118,6 +118,29 @@ test "it rolls to the end of any stem that falls 1 in 25 or more" (
 
   // It doesn't crawl, either.
   expect descent.path.size < 30 * top.distance_to(foot) + 500
+}
+
+test "it never crawls under a low roof, and gets through if there's room" (seed: u64) {
+  set_time_limit(120s)
+  var rng = random.new(seed)
+  side = each(1, -1)
+
+  // It falls between 1 in 25 and 1 in 50, and most often nearly the second, where rolling is
+  // slowest.
+  run = 150 - rng.below([6, 76][rng.below(2)])
+  (top, foot) = (Spot(480 - side * 5, 19), Spot(480 + side * (run - 5), 22))
+  floor = stem(top, foot)
+
+  // The roof either just grazes the drop, or pinches it by up to half a millimetre.
+  headroom = 14_050 - rng.below(each(100, 500))
+  roof = shifted(floor[4..], 0, down: -headroom)
+  descent = descend(Journey { ..bare, bead: Spot(480, 12) }, floor + roof)
+  expect descent.path.size < 30 * run + 500
+
+  // A roof that pinches is an obstruction, and may stop it. At 1 in 25, it needs 14.012 mm.
+  if headroom >= 14_012 {
+    expect descent.outcome is :spilled(_) and (end_of(descent).x - foot.x) * side > 0
+  }
 }
 
 test "a steep stem that has grown through the bead doesn't hold it" {
