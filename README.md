@@ -47,7 +47,7 @@ The compiler also checks that during the night, only the code for the passengers
 
 **On an unbroken, unobstructed stem that falls 1 in 25 or more steeply, the drop always keeps rolling.** Flatter ice may hold it. This is only tested, on grown ice and on generated straight stems, from their tips and from a standstill too.
 
-**Every drop gets a verdict, and the same plan on the same journey always gets the same one.** The compiler checks that the descent uses no clock and no random numbers. It's proved that neither the night nor the descent can run for ever. For the descent, that's only because every call checks a limit of a million steps, where it would stop with an error and no verdict. That a verdict comes first is only tested: on grown ice, including long slopes that are nearly level, it takes under 40,000.
+**Every drop gets a verdict, and the same plan on the same journey always gets the same one.** The compiler checks that the descent uses no clock and no random numbers. It's proved that neither the night nor the descent can run for ever. For the descent, that's only because every call checks a limit of a million steps, where it would stop with an error and no verdict. That a verdict comes first is only tested: on grown ice, including long slopes that are nearly level, it takes under 40,000, and a low roof doesn't make it crawl.
 
 **Unless you pause, the verdict shows within 20 seconds of sunrise.** The thaw takes 2 seconds, and a roll of over 15 has its slowest parts shown faster. It's proved, in `rules/playback.stet`, that the steps chosen for showing fit in 15 seconds and end where the drop does. That the page works them out and plays them on time is only tested.
 
@@ -60,7 +60,7 @@ The compiler also checks that during the night, only the code for the passengers
 - Only stems, which grow in scratches, bear the drop. It passes through plumes, arches, fronds and decoys.
 - A stem runs on for up to 48 mm past a guide's downhill end, unless that end meets another guide.
 - The ladybird reaches 32 mm either way. A drop that stops on the ice or touches a paper notice is lost.
-- A drop that takes 1.6 seconds to get 4 mm lower is helped along at 6 mm a second, where the ice falls at least 1 in 55 and nothing is in its way. That also topples it off the tip of a stem.
+- A drop that takes 1.6 seconds to get 4 mm lower is helped along at 6 mm a second, where the ice falls at least 1 in 55 and nothing is in its way. A stem that only brushes its top isn't in its way. Help also topples it off the tip of a stem.
 - If a stem grows through the bead, the drop may come out on either side of it. If a second stem leaves it no room there, it's frozen in, and Stranded.
 - The night waits while its tab is hidden, but the drop doesn't.
 - A span is a stretch that the drop really rolled. A hop of under 12 mm doesn't end one. The fall from the bead is no part of one, and a stretch of under 12 mm isn't counted.

@@ -242,11 +242,14 @@ fn Drop.help_downhill(edit self, stems: [Crystal]) {
   }
 }
 
-// Whether there's more room for it 1 mm to that side, and a shade lower.
+// Whether nothing would hold it back 1 mm to that side, and a shade lower. A low roof doesn't, and
+// nor does ice that touches it from behind, as a slope does.
 fn Drop.has_way_down(self, side: Int, stems: [Crystal]) -> Bool {
   ahead = @at.plus(Vector(side * mm, mm / 100))
   obstacle = deepest_contact(ahead, stems) else return true
-  obstacle.square_distance(ahead) > obstacle.square_distance(@at)
+  is_overhead = ahead.y - obstacle.y > radius - mm
+  is_behind = (ahead.x - obstacle.x) * side > radius / 100
+  is_overhead or is_behind
 }
 
 fn Drop.roll(edit self, stems: [Crystal]) {
