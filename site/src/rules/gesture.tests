@@ -49,6 +49,13 @@ test "the eraser takes a speck, then the guide under it, and then finds nothing"
   expect click(Plan {}, :erase, Spot(160, 100)) fails Refusal.nothing_there
 }
 
+test "the eraser takes the mark that's clicked, and not a newer one beside it" {
+  (older, newer) = (Spot(100, 100), Spot(112, 100))
+  expect click(Plan { specks: [older, newer] }, :erase, older).specks == [newer]
+  lower = Guide(Spot(130, 112), Spot(300, 112))
+  expect click(Plan { guides: [level, lower] }, :erase, Spot(200, 100)).guides == [lower]
+}
+
 test "no strokes leave a stub or overspend" (strokes: List<(Tool, Spot, Spot, Bool)>) {
   var plan = begun
   for (tool, from, to, is_on_handle) in strokes {
