@@ -56,6 +56,28 @@ test "the eraser takes the mark that's clicked, and not a newer one beside it" {
   expect click(Plan { guides: [level, lower] }, :erase, Spot(200, 100)).guides == [lower]
 }
 
+type Offset = Int where -20 <= it <= 20
+
+test "the eraser takes just one mark, and none in reach is nearer" (offsets: List<Offset>) {
+  depths = offsets.map(offset => 100 + offset)
+  plan = each(
+    Plan { specks: depths.map(y => Spot(200, y)) },
+    Plan { guides: depths.map(y => Guide(Spot(150, y), Spot(260, y))) },
+  )
+
+  ample = Allowance { specks: 9999, scratch: 999_999 }
+  least = depths.map(y => (y - 100).abs()).min() else 99
+  if least > 14 {
+    expect press(plan, ample, :erase, Spot(200, 100), 14) fails Refusal.nothing_there
+    return
+  }
+
+  after = press(plan, ample, :erase, Spot(200, 100), 14).plan
+  left = after.specks.map(it => it.y) + after.guides.map(it => it.start.y)
+  erased = depths.sum() - left.sum()
+  expect (erased - 100).abs() == least and (left + [erased]).sorted() == depths.sorted()
+}
+
 test "no strokes leave a stub or overspend" (strokes: List<(Tool, Spot, Spot, Bool)>) {
   var plan = begun
   for (tool, from, to, is_on_handle) in strokes {
