@@ -67,12 +67,12 @@ fn handles(plan: Plan, tool: Tool) -> List<(Grip, Spot)> {
 
 // Specks lie on top of guides, so they go first.
 fn erase(edit plan: Plan, spot: Spot, reach: Int) {
-  if plan.specks.find_last_where(speck => speck.distance_to(spot) <= reach) is some(index) {
+  if nearest_in_reach(spot, plan.specks, reach) is some(index) {
     _ = plan.specks.remove(index)
     return
   }
 
-  index = plan.guides.find_last_where(guide => touches(guide, spot, reach))
+  index = nearest_in_reach(spot, plan.guides.map(guide => closest_part(guide, spot)), reach)
     else fail Refusal.nothing_there
   _ = plan.guides.remove(index)
 }
@@ -146,16 +146,16 @@ fn touches(guide: Guide, spot: Spot, reach: Int) -> Bool {
   passes_within(guide.points(), reach * mm, spot.vector())
 }
 
-fn snapped_to_guide(guides: [Guide], spot: Spot, reach: Int) -> Spot {
-  var candidates = List<Spot>()
-  for guide in guides {
-    points = guide.points()
-    for i in 1..points.size {
-      candidates.push(spot.vector().closest_on(points[i - 1], points[i]).spot())
-    }
-  }
+fn closest_part(guide: Guide, spot: Spot) -> Spot {
+  (points, place) = (guide.points(), spot.vector())
+  List
+      .filled_by(points.size - 1, i => place.closest_on(points[i], points[i + 1]).spot())
+      .min_by(it => it.vector().square_distance(place))
+    else panic("a guide has many points")
+}
 
-  snapped(spot, candidates, reach)
+fn snapped_to_guide(guides: [Guide], spot: Spot, reach: Int) -> Spot {
+  snapped(spot, guides.map(guide => closest_part(guide, spot)), reach)
 }
 
 fn snapped_to_end(guides: [Guide], spot: Spot, reach: Int, except: Int? = none) -> Spot {
@@ -168,6 +168,11 @@ fn snapped_to_end(guides: [Guide], spot: Spot, reach: Int, except: Int? = none) 
 }
 
 fn snapped(spot: Spot, candidates: [Spot], reach: Int) -> Spot {
-  closest = candidates.min_by(it => it.vector().square_distance(spot.vector())) else return spot
-  if closest.distance_to(spot) <= reach { closest } else { spot }
+  if nearest_in_reach(spot, candidates, reach) is some(index) { candidates[index] } else { spot }
+}
+
+fn nearest_in_reach(spot: Spot, candidates: [Spot], reach: Int) -> Int? {
+  if candidates.is_empty() { return none }
+  index = geometry.nearest(candidates.map(it => it.vector()), spot.vector())
+  if candidates[index].distance_to(spot) <= reach { index } else { none }
 }
