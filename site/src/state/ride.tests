@@ -96,6 +96,26 @@ test "a level guide strands the drop, and the survey shows where" {
   expect tab.count(css(".as-built")) == 0
 }
 
+// Where the survey says that the drop ended, such as "M100 93", or "" if there's no survey.
+fn surveyed_end(tab: BrowserTab) -> Text {
+  if tab.count(css(".as-built")) == 0 { return "" }
+  cross = tab.attribute(css(".as-built .end"), "d") else ""
+  cross.cut('m').0
+}
+
+test "the survey is of the latest run, even if the night was wound back before amending" {
+  tab = open_tab("/")
+  run_to_the_end(tab)
+  tab.click("Amend the plan")
+  drag(tab, (40.0, 100.0), (200.0, 100.0))
+  tab.click("Dust")
+  touch(tab, (80.0, 100.0))
+  run_to_the_end(tab)
+  tab.type("Time of night", "200")
+  tab.click("Amend the plan")
+  expect surveyed_end(tab) == "M100 93"
+}
+
 test "a second run starts with the bead at the top" {
   tab = open_tab("/")
   tab.click("N55")
