@@ -116,6 +116,33 @@ test "the survey is of the latest run, even if the night was wound back before a
   expect surveyed_end(tab) == "M100 93"
 }
 
+type Move = wind_to_sunrise | wind_to_night | change_plan
+
+test "whatever is done, the survey is of the last plan that saw a sunrise" {
+  set_time_limit(120s)
+  tab = open_tab("/")
+  var is_borrowed = false, expected = ""
+  for _ in 0..4 {
+    match each(Move.all) {
+      :wind_to_sunrise => {
+        tab.type("Time of night", "360")
+
+        // A blank plan's drop falls straight down, and the Chief's lands by the ladybird.
+        expected = if is_borrowed { "M8" } else { "M1" }
+      }
+      :wind_to_night => tab.type("Time of night", "5")
+      :change_plan => {
+        if tab.is_visible("Amend the plan") { tab.click("Amend the plan") }
+        tab.click(if is_borrowed { "Wipe" } else { "Borrow the Chief's plan" })
+        is_borrowed = not is_borrowed
+      }
+    }
+  }
+
+  if tab.is_visible("Amend the plan") { tab.click("Amend the plan") }
+  expect surveyed_end(tab).first_bytes(2) == expected
+}
+
 test "a second run starts with the bead at the top" {
   tab = open_tab("/")
   tab.click("N55")
