@@ -69,11 +69,6 @@ pub fn depart() {
 }
 
 pub fn amend() {
-  if @current is some(ride) and @descent is some(whole) {
-    stems = ride.frost.glass.crystals.filter(drop.bears_drop).map(it => (it.from, it.to))
-    @survey = Survey { stems, path: whole.path }
-  }
-
   @current = none
   @is_playing = false
 }
@@ -98,6 +93,12 @@ fn show_minute(wanted: Int) {
   if edit @current is some(ride) {
     if wanted < ride.frost.minute { ride.frost = Frost(office.commission.journey, ride.plan) }
     ride.frost.advance_to(wanted)
+  }
+
+  // The survey is taken as the sun rises, since the night may be wound back before the ride ends.
+  if @current is some(ride) and @descent is some(whole) {
+    stems = ride.frost.glass.crystals.filter(drop.bears_drop).map(it => (it.from, it.to))
+    @survey = Survey { stems, path: whole.path }
   }
 }
 
