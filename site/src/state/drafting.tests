@@ -64,6 +64,32 @@ test "each commission keeps its own plan, and Undo doesn't cross between them" {
   expect stocks(tab) == with_viaduct
 }
 
+test "a plan that the Chief's has replaced can be had back after a look at another commission" {
+  tab = open_tab("/")
+  drag(tab, (100.0, 100.0), (400.0, 100.0))
+  tab.click("Borrow the Chief's plan")
+  elsewhere = if each(true, false) { tab } else { open_tab("/") }
+  elsewhere.click("N9")
+  elsewhere.click("Borrow the Chief's plan")
+  elsewhere.click("N1")
+  wait(1s)
+  tab.click("Undo")
+  expect tab.texts(css(".length")) == ["300 mm"]
+}
+
+test "a stroke goes on while another tab works on another commission" {
+  first = open_tab("/")
+  second = open_tab("/")
+  first.point_at(css("#glass"), 100.0, 400.0)
+  first.pointer_down()
+  first.point_at(css("#glass"), 200.0, 400.0)
+  second.click("N9")
+  second.click("Borrow the Chief's plan")
+  wait(1s)
+  first.pointer_up()
+  expect first.texts(css(".length")) == ["100 mm"]
+}
+
 test "a saved plan that's over the allowance is ignored" {
   tab = open_tab("/")
   (count, drawn) = each((3, 3), (4, 0))
