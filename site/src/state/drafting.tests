@@ -1,3 +1,4 @@
+import random
 import test_tabs { css, open_tab, wait }
 import ../helpers { drag, draw_maiden_viaduct, stocks, touch }
 
@@ -75,6 +76,42 @@ test "a plan that the Chief's has replaced can be had back after a look at anoth
   wait(1s)
   tab.click("Undo")
   expect tab.texts(css(".length")) == ["300 mm"]
+}
+
+table Button | label: Str {
+  borrow     | "Borrow the Chief's plan"
+  wipe       | "Wipe"
+  undo       | "Undo"
+  redo       | "Redo"
+}
+
+// Every step swaps a blank plan for the Chief's or back, so the model only has to count them.
+test "two tabs can each undo all their steps on a plan, until the other changes that plan" (
+  seed: u64,
+) {
+  set_time_limit(120s)
+  var rng = random.new(seed)
+  tabs = [open_tab("/"), open_tab("/")]
+  var is_borrowed = [false, false]
+  var steps = [[(0, 0), (0, 0)], [(0, 0), (0, 0)]]
+  for _ in 0..16 {
+    (who, route, button) = (rng.below(2), rng.below(2), Button.all[rng.below(4)])
+    tab = tabs[who]
+    tab.click(["N1", "N9"][route])
+    (back, forward) = steps[who][route]
+    expect tab.is_disabled("Undo") == (back == 0) and tab.is_disabled("Redo") == (forward == 0)
+    expect tab.count(css(".guide")) == Int(is_borrowed[route])
+    if tab.is_disabled(button.label) or (button == :borrow and is_borrowed[route]) { continue }
+    tab.click(button.label)
+    wait(100ms)
+    is_borrowed[route] = not is_borrowed[route]
+    steps[1 - who][route] = (0, 0)
+    steps[who][route] = match button {
+      :undo => (back - 1, forward + 1)
+      :redo => (back + 1, forward - 1)
+      else => (back + 1, 0)
+    }
+  }
 }
 
 test "a stroke goes on while another tab works on another commission" {
