@@ -64,6 +64,7 @@ The compiler also checks that during the night, only the code for the passengers
 - If a stem grows through the bead, the drop may come out on either side of it. If a second stem leaves it no room there, it's frozen in, and Stranded.
 - The night waits while its tab is hidden, but the drop doesn't.
 - A span is a stretch that the drop really rolled. A hop of under 12 mm doesn't end one. The fall from the bead is no part of one, and a stretch of under 12 mm isn't counted.
+- Each commission has its own Undo, which lasts until the page is reloaded or another tab changes that plan. It's the only way back to a plan that was wiped, or replaced by the Chief's.
 - Every commission is open from the start. The gallery keeps the best plaque for each, and your own work ranks above a borrowed plan.
 
 ## The code

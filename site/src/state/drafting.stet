@@ -7,11 +7,17 @@ import ../rules/gesture { Gesture, Refusal, Tool }
 import ../rules/plan { Plan }
 import ./office
 
-live plans = storage.slot("plans", Map<Text, Plan>(), on.outside_change: forget_history())
+live plans = storage.slot("plans", Map<Text, Plan>(), on.outside_change: give_way())
+
+// The plan that this tab last saved for a commission, and the steps that led to it.
+type Draft { plan: Plan, history: undo.History<Plan> }
 
 pub var tool = Tool.scratch
 var held: Gesture? = none
-var history = undo.History<Plan>.new()
+var before_gesture = Plan {}
+var drafts = Map<Text, Draft>()
+
+live history = @drafts.get(office.commission.route)?.history else undo.History<Plan>.new()
 
 // The plan as it was when the last gesture ended.
 pub live settled =
@@ -29,6 +35,7 @@ pub fn choose(chosen: Tool) {
 
 pub fn press(spot: Spot, reach: Int) {
   cancel()
+  @before_gesture = @settled
   @held = gesture.press(@settled, office.commission.allowance, @tool, spot, reach) catch refusal {
     return toasts.show(explanation(refusal))
   }
@@ -50,30 +57,33 @@ pub fn cancel() { @held = none }
 pub fn adopt(next: Plan) {
   cancel()
   if next == @settled { return }
-  @history.record(@settled)
-  save(next)
+  var steps = copy @history
+  steps.record(@settled)
+  save(next, steps)
 }
 
 pub fn step_back() {
   cancel()
-  var restored = copy @settled
-  if @history.undo(edit restored) { save(restored) }
+  var restored = copy @settled, steps = copy @history
+  if steps.undo(edit restored) { save(restored, steps) }
 }
 
 pub fn step_forward() {
   cancel()
-  var restored = copy @settled
-  if @history.redo(edit restored) { save(restored) }
+  var restored = copy @settled, steps = copy @history
+  if steps.redo(edit restored) { save(restored, steps) }
 }
 
-pub fn forget_history() {
-  cancel()
-  @history.clear()
-}
-
-fn save(next: Plan) {
+fn save(next: Plan, steps: undo.History<Plan>) {
   route = copy office.commission.route
+  @drafts[route] = Draft { plan: next, history: steps }
   @plans.change(it => it[route] = next)
+}
+
+// Where another tab has changed a plan, an Undo or a gesture from before that would overwrite it.
+fn give_way() {
+  @drafts.retain((route, draft) => @plans.value.get(route) == draft.plan)
+  if @settled != @before_gesture { cancel() }
 }
 
 table explanation(refusal: Refusal) -> Str {

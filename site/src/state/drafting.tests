@@ -86,11 +86,9 @@ table Button | label: Str {
 }
 
 // Every step swaps a blank plan for the Chief's or back, so the model only has to count them.
-test "two tabs can each undo all their steps on a plan, until the other changes that plan" (
-  seed: u64,
-) {
+test "two tabs can each undo all their steps on a plan, until the other changes that plan" {
   set_time_limit(120s)
-  var rng = random.new(seed)
+  var rng = random.new(u64(each(0..16)))
   tabs = [open_tab("/"), open_tab("/")]
   var is_borrowed = [false, false]
   var steps = [[(0, 0), (0, 0)], [(0, 0), (0, 0)]]

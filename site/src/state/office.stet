@@ -25,6 +25,6 @@ fn unfinished_after(route: Str) -> Text? {
 pub fn open(route: Str) {
   if route == @commission.route { return }
   ride.abandon()
-  drafting.forget_history()
+  drafting.cancel()
   @chosen.set(route)
 }
