@@ -1,5 +1,5 @@
 import test_tabs { css, open_tab }
-import ../helpers { touch }
+import ../helpers { drag, touch }
 
 with test_tabs
 
@@ -24,6 +24,21 @@ test "a speck on Kev's scratch would seed it, so it isn't called a decoy" {
   gauge = tab.bounding_box(css(".stock + .stock .gauge"))
   filled = tab.bounding_box(css(".stock + .stock .gauge div"))
   expect 0.31 < filled.width / gauge.width < 0.34
+}
+
+test "the spillway that's drawn is the one that grows, on a guide that was drawn from the right" {
+  tab = open_tab("/")
+  drag(tab, (401.0, 200.0), (275.0, 227.0))
+  drag(tab, (338.0, 213.0), (338.0, 206.0))
+  tab.click("Dust")
+  touch(tab, (338.0, 206.0))
+  dotted = tab.attribute(css(".spillway"), "d") else ""
+  tab.type("Time of night", "360")
+  tab.click("Amend the plan")
+  stems = tab.attribute(css(".as-built .stems"), "d") else ""
+
+  // The guide's 130 mm take 32 crystals, and a spillway takes one for each of its points.
+  expect stems.bytes.count(it => it == 'M') == 32 + dotted.bytes.count(it => it is 'M' | 'L')
 }
 
 test "the mist that's drawn clears where the heater has dried the glass" {
