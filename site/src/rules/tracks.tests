@@ -30,3 +30,10 @@ test "any guides give tracks that stay on the pane" (guides: List<Guide>) {
     expect track.scratch.size >= 2 and track.points().all(point => point.is_on_pane())
   }
 }
+
+test "a guide has the same track, whichever end it was drawn from and whenever" (
+  guides: List<Guide>,
+) {
+  redrawn = guides.reversed().map(it => Guide { ..it, start: it.end, end: it.start })
+  expect lay(redrawn).reversed() == lay(guides)
+}
