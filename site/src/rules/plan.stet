@@ -44,7 +44,7 @@ pub fn Guide.points(self) -> List<Vector> {
 // In millimetres, to the nearest one.
 pub fn Guide.length(self) -> Int { (path_length(@points()) + mm / 2) / mm }
 
-fn Guide.left_to_right(self) -> Guide {
+pub fn Guide.left_to_right(self) -> Guide {
   claim result == self or result == Guide { ..self, start: @end, end: @start }
   claim (result.start.x, result.start.y) <= (result.end.x, result.end.y)
 

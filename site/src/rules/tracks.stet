@@ -36,7 +36,8 @@ pub fn Track.points(self) -> List<Vector> {
 }
 
 pub fn lay(guides: [Guide]) -> List<Track> {
-  scratches = guides.map(guide => evenly_spaced(guide.points()))
+  // Measuring from the other end would round differently, and could gain or lose a spillway.
+  scratches = guides.map(guide => evenly_spaced(guide.left_to_right().points()))
   List.filled_by(scratches.size, index => {
     scratch = scratches[index]
     Track {
