@@ -23,6 +23,22 @@ test "a plan can be drawn, undone and run by keyboard alone" {
   expect stocks(tab) == ["950 of 1000 mm left", "3 of 3 specks left"]
 }
 
+test "the fine step is a millimetre" {
+  tab = open_tab("/")
+  tab.focus(css("#glass"))
+  for key in ["d", "shift+right", "enter"] { tab.press(key) }
+
+  expect tab.attribute(css(".speck"), "transform") == "translate(101 100)"
+}
+
+test "Enter ends a stroke while Shift is still held from a fine step" {
+  tab = open_tab("/")
+  tab.focus(css("#glass"))
+  for key in ["enter", "right", "right", "shift+right", "shift+enter", "d"] { tab.press(key) }
+
+  expect tab.count(css(".guide")) == 1
+}
+
 test "a stroke that's interrupted leaves nothing behind" {
   tab = open_tab("/")
   tab.point_at(css("#glass"), 100.0, 100.0)
