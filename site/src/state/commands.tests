@@ -1,4 +1,4 @@
-import test_tabs { css, open_tab }
+import test_tabs { BrowserTab, css, open_tab }
 import ../helpers { stocks }
 
 with test_tabs
@@ -37,6 +37,25 @@ test "Enter ends a stroke while Shift is still held from a fine step" {
   for key in ["enter", "right", "right", "shift+right", "shift+enter", "d"] { tab.press(key) }
 
   expect tab.count(css(".guide")) == 1
+}
+
+fn steer(tab: BrowserTab, arrow: Str, millimetres: Int) {
+  for _ in 0..millimetres / 10 { tab.press(arrow) }
+  for _ in 0..millimetres % 10 { tab.press("shift+{arrow}") }
+}
+
+test "the keyboard scratches a guide to any millimetre, in any direction" {
+  (arrow, right, down) = each(("left", -1, 0), ("right", 1, 0), ("up", 0, -1), ("down", 0, 1))
+  (length, enter) = (each(20..30), each("enter", "shift+enter"))
+  tab = open_tab("/")
+  tab.focus(css("#glass"))
+  tab.press(enter)
+  steer(tab, arrow, length)
+  tab.press(enter)
+  tab.reload()
+  expect tab.count(css(".guide")) == 1
+  guide = tab.attribute(css(".guide"), "d") else ""
+  expect guide.ends_with("L{100 + right * length} {100 + down * length}")
 }
 
 test "a stroke that's interrupted leaves nothing behind" {
