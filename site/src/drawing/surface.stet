@@ -25,13 +25,14 @@ pub view Surface() {
   fn steer(event: KeyEvent) {
     (right, down) = direction_of(event.key) else return
     event.prevent_default()
-    step = if event.shift { 2 } else { 10 }
+    step = if event.shift { 1 } else { 10 }
     @sight = Spot.nearest(@sight.x + right * step, @sight.y + down * step)
     drafting.drag_to(@sight)
   }
 
   // Scratching and moving take one press to begin and another to end.
   fn use_tool(event: KeyEvent) {
+    event.prevent_default()
     if event.repeat { return }
     if drafting.is_holding { return drafting.release() }
     drafting.press(@sight, least_reach)
@@ -55,8 +56,7 @@ pub view Surface() {
       @pointer = none
       drafting.cancel()
     }
-    on.keydown={steer(event)}
-    on.keydown.enter.prevent={use_tool(event)}
+    on.keydown={if event.key == "Enter" { use_tool(event) } else { steer(event) }}
     on.blur={drafting.cancel()}
   >
     <path class="sight" d="M{@sight.x} {@sight.y}m-20 0h14m12 0h14m-20 -20v14m0 12v14"/>
