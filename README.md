@@ -53,7 +53,7 @@ The compiler also checks that during the night, only the code for the passengers
 
 **The allowance can't be overspent.** It's proved that neither a gesture nor a saved plan gives a plan that's over the allowance, and that a work is certified exactly when the drop was delivered and the plan is within it. Measuring a guide is only tested.
 
-**A plaque gives the true figures.** It's proved that a certified work has its plan's costs and its descent's spans. Measuring the spans is only tested, on grown ice, against a plain model.
+**A plaque gives the true figures.** It's proved that a certified work has its plan's costs and its descent's spans, and that nobody is knighted without using less scratch than the Chief. Measuring the spans is only tested, on grown ice, against a plain model.
 
 ## Choices that the brief left open
 

@@ -124,6 +124,8 @@ pub fn Frost.advance_to(edit self, minute: Int) {
   // A fern can't help itself to new dust or new mist.
   claim @glass.dust == old @glass.dust
   claim never uses Glass.dampen except [climate.pass_minute]
+  claim never uses Glass.melt except [climate.pass_minute]
+  claim never uses Glass.new
 
   while @minute < min(minute, night_length) {
     climate.pass_minute(edit @glass, @journey, @minute)

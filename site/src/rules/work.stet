@@ -22,6 +22,11 @@ pub fn certify(commission: Commission, plan: Plan, descent: Descent) -> Work? {
       and work.specks <= commission.allowance.specks
   }
 
+  // Nobody is knighted without saving some scratch.
+  claim if result is some(work) and work.honour == :frugal {
+    work.scratched < commission.chiefs_plan.scratched()
+  }
+
   if descent.outcome != :delivered or not commission.allowance.covers(plan) { return none }
   Work {
     spans: descent.spans,
