@@ -59,9 +59,9 @@ The compiler also checks that during the night, only the code for the passengers
 
 - Only stems, which grow in scratches, bear the drop. It passes through plumes, arches, fronds and decoys.
 - A stem runs on for up to 48 mm past a guide's downhill end, unless that end meets another guide.
-- The ladybird reaches 32 mm either way. A drop that stops on the ice or touches a paper notice is lost.
+- The ladybird reaches 32 mm either way. A drop is lost if it stops on the ice, or if a step ends with its center on a paper notice. Its edge may brush one.
 - A drop that takes 1.6 seconds to get 4 mm lower is helped along at 6 mm a second, where the ice falls at least 1 in 55 and nothing is in its way. A stem that only brushes its top isn't in its way. Help also topples it off the tip of a stem.
-- If a stem grows through the bead, the drop may come out on either side of it. If a second stem leaves it no room there, it's frozen in, and Stranded.
+- If stems grow through the bead, the drop may come out on either side of them. If more ice leaves it no room there, even a bend in the same stem, it's frozen in, and Stranded.
 - The night waits while its tab is hidden, but the drop doesn't.
 - A span is a stretch that the drop really rolled. A hop of under 12 mm doesn't end one. The fall from the bead is no part of one, and a stretch of under 12 mm isn't counted.
 - Each commission has its own Undo, which lasts until the page is reloaded or another tab changes that plan. It's the only way back to a plan that was wiped, or replaced by the Chief's.
