@@ -148,10 +148,8 @@ fn touches(guide: Guide, spot: Spot, reach: Int) -> Bool {
 
 fn closest_part(guide: Guide, spot: Spot) -> Spot {
   (points, place) = (guide.points(), spot.vector())
-  List
-      .filled_by(points.size - 1, i => place.closest_on(points[i], points[i + 1]).spot())
-      .min_by(it => it.vector().square_distance(place))
-    else panic("a guide has many points")
+  parts = List.filled_by(points.size - 1, i => place.closest_on(points[i], points[i + 1]).spot())
+  parts.min_by(it => it.vector().square_distance(place)) else panic("a guide has many points")
 }
 
 fn snapped_to_guide(guides: [Guide], spot: Spot, reach: Int) -> Spot {
