@@ -27,3 +27,11 @@ pub fn run_to_the_end(tab: BrowserTab) {
   tab.click("Skip to sunrise")
   wait(15s)
 }
+
+// The ends of the only guide on the glass, as in "70 110 to 770 350".
+pub fn only_guide(tab: BrowserTab) -> Text {
+  expect tab.count(css(".guide")) == 1
+  path = tab.attribute(css(".guide"), "d") else panic("a guide has a path")
+  points = path[1..].split('L').list()
+  "{points[0]} to {points[points.size - 1]}"
+}

@@ -1,5 +1,5 @@
 import test_tabs { BrowserTab, css, open_tab }
-import ../helpers { stocks }
+import ../helpers { drag, only_guide, stocks }
 
 with test_tabs
 
@@ -56,6 +56,28 @@ test "the keyboard scratches a guide to any millimetre, in any direction" {
   expect tab.count(css(".guide")) == 1
   guide = tab.attribute(css(".guide"), "d") else ""
   expect guide.ends_with("L{100 + right * length} {100 + down * length}")
+}
+
+test "an end that's moved to 19 mm from the bead goes to the intake, and one at 20 mm stays" {
+  tab = open_tab("/")
+  tab.click("Borrow the Chief's plan")
+  tab.click("Move")
+  (x, start) = each((81, "100 32"), (80, "80 12"))
+  if each("mouse", "keyboard") == "mouse" {
+    drag(tab, (70.0, 110.0), (F64(x), 12.0))
+  } else {
+    tab.focus(css("#glass"))
+    steer(tab, "left", 30)
+    steer(tab, "down", 10)
+    tab.press("enter")
+    steer(tab, "up", 98)
+    steer(tab, "right", x - 70)
+    tab.press("enter")
+  }
+
+  expect only_guide(tab) == "{start} to 770 350"
+  tab.click("Undo")
+  expect only_guide(tab) == "70 110 to 770 350"
 }
 
 test "a stroke that's interrupted leaves nothing behind" {

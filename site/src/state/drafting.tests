@@ -1,6 +1,6 @@
 import random
-import test_tabs { css, open_tab, wait }
-import ../helpers { drag, draw_maiden_viaduct, stocks, touch }
+import test_tabs { BrowserTab, css, open_tab, wait }
+import ../helpers { drag, draw_maiden_viaduct, only_guide, run_to_the_end, stocks, touch }
 
 with test_tabs
 
@@ -155,4 +155,54 @@ test "a second finger doesn't disturb a stroke" {
   tab.finger_move(css("#glass"), 400.0, 100.0)
   tab.finger_up()
   expect tab.texts(css(".length")) == ["300 mm"]
+}
+
+// Runs the route, and gives the length of the only span on its plaque.
+fn delivered_span(tab: BrowserTab) -> List<Text> {
+  run_to_the_end(tab)
+  expect tab.texts(css(".verdict h3")) == ["Delivered"]
+  tab.click("Unveil the plaque")
+  expect tab.has_text(css(".spans"), "in one unbroken span")
+  tab.texts(css(".figure"))
+}
+
+test "a viaduct that's scratched from the bead starts at the intake, and delivers" {
+  tab = open_tab("/")
+  drag(tab, (100.0, 12.0), (770.0, 350.0))
+  (ends, lengths) = (only_guide(tab), tab.texts(css(".length")))
+  tab.click("Dust")
+  touch(tab, (268.0, 112.0))
+  touch(tab, (602.0, 270.0))
+  expect delivered_span(tab) == ["787 millimetres"]
+  expect ends == "100 32 to 770 350" and lengths == ["742 mm"]
+}
+
+test "a viaduct that's scratched up to the bead ends at the intake, and delivers" {
+  tab = open_tab("/")
+  tab.click("N9")
+  drag(tab, (180.0, 200.0), (855.0, 10.0))
+  expect only_guide(tab) == "180 200 to 860 32" and tab.texts(css(".length")) == ["700 mm"]
+  tab.click("Dust")
+  touch(tab, (690.0, 74.0))
+  touch(tab, (350.0, 158.0))
+  expect delivered_span(tab) == ["754 millimetres"]
+}
+
+test "an end shows at the intake for just as long as a finger is on the bead" {
+  tab = open_tab("/")
+  tab.finger_down(css("#glass"), 400.0, 200.0)
+  tab.finger_move(css("#glass"), 105.0, 10.0)
+  expect only_guide(tab) == "400 200 to 100 32"
+  tab.finger_move(css("#glass"), 60.0, 10.0)
+  expect only_guide(tab) == "400 200 to 60 10"
+}
+
+test "a saved plan with an end on the bead opens as it was, and has the same span" {
+  tab = open_tab("/")
+  guide = `{"start":{"x":100,"y":13},"end":{"x":770,"y":350},"bend_x":0,"bend_y":0}`
+  specks = `[{"x":268,"y":97},{"x":602,"y":266}]`
+  tab.store(:local, "plans", `{"N1":{"specks":` + specks + `,"guides":[` + guide + `]}}`)
+  tab.reload()
+  expect only_guide(tab) == "100 13 to 770 350"
+  expect delivered_span(tab) == ["778 millimetres"]
 }
