@@ -3,6 +3,9 @@
 import ./geometry { Spot, mm, passes_within }
 import ./plan { Allowance, Guide, Plan, shortest_guide }
 
+// The intake is this many millimetres below the bead's center, and no guide may end any nearer.
+const intake_distance = 20
+
 pub type Tool = scratch | dust | move | erase
 pub type Refusal = no_dust_left | no_scratch_left | nothing_there | too_short
 
@@ -12,6 +15,7 @@ type Grip = speck(Int) | start(Int) | end(Int) | middle(Int)
 pub type Gesture {
   pub readonly plan: Plan,
   pub readonly allowance: Allowance,
+  bead: Spot,
   at_press: Plan,
   grip: Grip?,
 
@@ -19,9 +23,31 @@ pub type Gesture {
   reach: Int,
 }
   claim @plan.specks.size <= @allowance.specks and @plan.scratched() <= @allowance.scratch
+  claim brings_no_end_near(@bead, @at_press, @plan)
 
-pub fn press(take plan: Plan, allowance: Allowance, tool: Tool, spot: Spot, reach: Int) -> Gesture {
-  claim if succeeds { result.allowance == allowance }
+// Every end is clear of the bead, unless it was just there before, as it may be in a saved plan.
+spec fn brings_no_end_near(bead: Spot, before: Plan, after: Plan) -> Bool {
+  every i, guide in after.guides {
+    (is_clear_of(bead, guide.start) or before.guides.get(i)?.start == guide.start)
+      and (is_clear_of(bead, guide.end) or before.guides.get(i)?.end == guide.end)
+  }
+}
+
+spec fn is_clear_of(bead: Spot, end: Spot) -> Bool {
+  (across, down) = (end.x - bead.x, end.y - bead.y)
+  across * across + down * down >= intake_distance * intake_distance
+}
+
+pub fn press(
+  take plan: Plan,
+  allowance: Allowance,
+  bead: Spot,
+  tool: Tool,
+  spot: Spot,
+  reach: Int,
+) -> Gesture {
+  claim if succeeds { result.allowance == allowance and result.bead == bead }
+  claim if succeeds { brings_no_end_near(bead, old plan, result.at_press) }
 
   handle = handles(plan, tool)
     .filter(it => it.1.distance_to(spot) <= reach)
@@ -45,7 +71,7 @@ pub fn press(take plan: Plan, allowance: Allowance, tool: Tool, spot: Spot, reac
 
   if plan.specks.size > allowance.specks { fail Refusal.no_dust_left }
   if plan.scratched() > allowance.scratch { fail Refusal.no_scratch_left }
-  Gesture { plan, allowance, at_press: plan, grip, reach }
+  Gesture { plan, allowance, bead, at_press: plan, grip, reach }
 }
 
 // The places that a tool can take hold of.
@@ -79,7 +105,7 @@ fn erase(edit plan: Plan, spot: Spot, reach: Int) {
 
 // Follows the pointer as far as the allowance will stretch.
 pub fn Gesture.drag_to(edit self, spot: Spot) {
-  claim @allowance == old @allowance
+  claim @allowance == old @allowance and @bead == old @bead and @at_press == old @at_press
 
   if @try_at(spot) { return }
   var affordable = @cheapest_spot(), too_far = spot

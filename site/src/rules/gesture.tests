@@ -1,9 +1,12 @@
 const budget = Allowance { specks: 2, scratch: 500 }
+const ample = Allowance { specks: 9999, scratch: 999_999 }
+const bead = Spot(100, 12)
+const intake = Spot(100, 32)
 const level = Guide(Spot(100, 100), Spot(340, 100))
 const begun = Plan { specks: [Spot(160, 100)], guides: [level] }
 
 fn stroke(plan: Plan, tool: Tool, from: Spot, to: Spot) -> Plan {
-  var gesture = press(plan, budget, tool, from, 14)
+  var gesture = press(plan, budget, bead, tool, from, 14)
   gesture.drag_to(to)
   gesture.release()
 }
@@ -65,14 +68,13 @@ test "the eraser takes just one mark, and none in reach is nearer" (offsets: Lis
     Plan { guides: depths.map(y => Guide(Spot(150, y), Spot(260, y))) },
   )
 
-  ample = Allowance { specks: 9999, scratch: 999_999 }
   least = depths.map(y => (y - 100).abs()).min() else 99
   if least > 14 {
-    expect press(plan, ample, :erase, Spot(200, 100), 14) fails Refusal.nothing_there
+    expect press(plan, ample, bead, :erase, Spot(200, 100), 14) fails Refusal.nothing_there
     return
   }
 
-  after = press(plan, ample, :erase, Spot(200, 100), 14).plan
+  after = press(plan, ample, bead, :erase, Spot(200, 100), 14).plan
   left = after.specks.map(it => it.y) + after.guides.map(it => it.start.y)
   erased = depths.sum() - left.sum()
   expect (erased - 100).abs() == least and (left + [erased]).sorted() == depths.sorted()
@@ -86,4 +88,50 @@ test "no strokes leave a stub or overspend" (strokes: List<(Tool, Spot, Spot, Bo
     plan = stroke(plan, tool, start, to) catch _ { continue }
     expect budget.covers(plan) and plan.guides.all(it => it.length() >= 20)
   }
+}
+
+fn is_on_bead(spot: Spot) -> Bool { (spot.x - bead.x).pow(2) + (spot.y - bead.y).pow(2) < 400 }
+
+test "any end that's put under 20 mm from the bead goes to the intake, and no other does" {
+  far = Spot(400, 200)
+  drawn = Plan { guides: [level] }
+  for x in 75..=125 {
+    for y in 0..=37 {
+      spot = Spot(x, y)
+      end = if is_on_bead(spot) { intake } else { spot }
+      expect stroke(Plan {}, :scratch, spot, far).guides == [Guide(end, far)]
+      expect stroke(Plan {}, :scratch, far, spot).guides == [Guide(far, end)]
+      expect stroke(drawn, :move, level.start, spot).guides == [Guide(end, level.end)]
+      expect stroke(drawn, :move, level.end, spot).guides == [Guide(level.start, end)]
+    }
+  }
+}
+
+test "the intake wins over a joint, if either the pointer or the joint is on the bead" {
+  (joint, pointer) = (Spot(each(113..=127), 12), Spot(each(113..=127), 12))
+  saved = Plan { guides: [Guide(joint, Spot(200, 12))] }
+  end = if is_on_bead(joint) or is_on_bead(pointer) { intake } else { joint }
+  far = Spot(300, 200)
+  expect stroke(saved, :scratch, pointer, far).guides == saved.guides + [Guide(end, far)]
+  expect stroke(saved, :scratch, far, pointer).guides == saved.guides + [Guide(far, end)]
+}
+
+test "a saved end stays on the bead while the rest of its guide is moved" {
+  saved = Plan { guides: [Guide(Spot(100, 13), Spot(300, 113))] }
+  changed = stroke(saved, :move, each(Spot(200, 63), Spot(300, 113)), Spot(250, 150))
+  expect changed != saved and changed.guides[0].start == Spot(100, 13)
+}
+
+test "the least length and the allowance are measured from the intake" {
+  expect stroke(Plan {}, :scratch, bead, Spot(100, 51)) fails Refusal.too_short
+  expect stroke(Plan {}, :scratch, bead, Spot(100, 52)).scratched() == 20
+  expect stroke(Plan {}, :scratch, Spot(119, 12), Spot(120, 12)).scratched() == 28
+  expect stroke(Plan {}, :scratch, Spot(100, 532), bead).guides[0].end == intake
+  expect stroke(Plan {}, :scratch, Spot(600, 32), Spot(115, 12)).guides[0].end == intake
+  expect stroke(Plan {}, :scratch, Spot(601, 32), Spot(115, 12)).guides[0].end == Spot(120, 12)
+}
+
+test "a guide doesn't end on the bead because the allowance runs out there" {
+  plan = stroke(Plan {}, :scratch, Spot(each(570..=630), 12), each(bead, Spot(0, 12)))
+  expect not is_on_bead(plan.guides[0].end) and plan.scratched() is 480..=500
 }

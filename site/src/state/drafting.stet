@@ -36,7 +36,8 @@ pub fn choose(chosen: Tool) {
 pub fn press(spot: Spot, reach: Int) {
   cancel()
   @before_gesture = @settled
-  @held = gesture.press(@settled, office.commission.allowance, @tool, spot, reach) catch refusal {
+  (allowance, bead) = (office.commission.allowance, office.commission.journey.bead)
+  @held = gesture.press(@settled, allowance, bead, @tool, spot, reach) catch refusal {
     return toasts.show(explanation(refusal))
   }
 }
