@@ -11,7 +11,7 @@ It's written in Stet, whose pages are experimental. It has been tried only in Ch
 
 ## How to play
 
-1. **Scratch** a guide by dragging across the glass, and bend it by its diamond.
+1. **Scratch** a guide by dragging across the glass, and bend it by its diamond. If Scratch or Move would put an end less than 20 mm from the bead's center, it goes to the *intake*, 20 mm straight below, even if another guide's end is nearer.
 2. **Dust** it. A stem of frost grows along the guide from each speck. A speck on bare glass grows a decoy, which drinks its patch dry and stops any stem that comes later.
 3. **Run the night route.** Open doors hurry the frost, breath fattens it, and foreheads and the heater melt it. The slider winds the night either way.
 4. At sunrise the drop rolls down whatever stems are standing. If it misses, **amend the plan**, which now shows where the ice stood and where the drop went.
@@ -53,6 +53,8 @@ The compiler also checks that during the night, only the code for the passengers
 
 **The allowance can't be overspent.** It's proved that neither a gesture nor a saved plan gives a plan that's over the allowance, and that a work is certified exactly when the drop was delivered and the plan is within it. Measuring a guide is only tested.
 
+**No gesture puts a guide's end less than 20 mm from the bead's center.** This is proved, in `rules/gesture.stet`, for every moment of a drag. An end that a saved plan already has there may stay. That an end goes to the intake instead, and that a slope from there carries the drop, are only tested.
+
 **A plaque gives the true figures.** It's proved that a certified work has its plan's costs and its descent's spans, and that nobody is knighted without using less scratch than the Chief. Measuring the spans is only tested, on grown ice, against a plain model.
 
 ## Choices that the brief left open
@@ -61,7 +63,7 @@ The compiler also checks that during the night, only the code for the passengers
 - A stem runs on for up to 48 mm past a guide's downhill end, unless that end meets another guide.
 - The ladybird reaches 32 mm either way. A drop is lost if it stops on the ice, or if a step ends with its center on a paper notice. Its edge may brush one.
 - A drop that takes 1.6 seconds to get 4 mm lower is helped along at 6 mm a second, where the ice falls at least 1 in 55 and nothing is in its way. A stem that only brushes its top isn't in its way. Help also topples it off the tip of a stem.
-- If stems grow through the bead, the drop may come out on either side of them. If more ice leaves it no room there, even a bend in the same stem, it's frozen in, and Stranded.
+- Stems can grow through the bead, where a guide only passes through it, or where a saved plan already has an end there. The drop may come out on either side of them. If more ice leaves it no room there, even a bend in the same stem, it's frozen in, and Stranded.
 - The night waits while its tab is hidden, but the drop doesn't.
 - A span is a stretch that the drop really rolled. A hop of under 12 mm doesn't end one. The fall from the bead is no part of one, and a stretch of under 12 mm isn't counted.
 - Each commission has its own Undo, which lasts until the page is reloaded or another tab changes that plan. It's the only way back to a plan that was wiped, or replaced by the Chief's.

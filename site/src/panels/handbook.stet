@@ -18,6 +18,10 @@ pub view Handbook(on.close) {
         "Plumes, arches and fronds are ornament. A stem that runs downhill off its guide goes on as a short spillway, dotted on the plan."
       </li>
       <li>
+        <b>"The bead has an intake. "</b>
+        "Put either end of a guide less than 20 mm from the bead's centre, and it goes to the intake, 20 mm straight below, where its stem can catch the drop."
+      </li>
+      <li>
         <b>"A fall of 1 in 25 is enough. "</b>
         "On an unbroken, unobstructed stem that steep or steeper, the drop always keeps rolling. Flatter ice may hold it. It is Stranded only when it has stopped, or just rocks in a hollow."
       </li>

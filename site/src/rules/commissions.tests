@@ -1,5 +1,6 @@
 import ./drop { Descent }
 import ./frost
+import ./gesture
 
 fn trial(commission: Commission, plan: Plan) -> Descent {
   drop.descend(commission.journey, frost.at_sunrise(commission.journey, plan).glass.crystals)
@@ -64,6 +65,20 @@ test "a viaduct that falls 1 in 25 delivers" {
   slope = Guide(Spot(70, 110), Spot(770, 138))
   plan = Plan { specks: [Spot(245, 117), Spot(595, 131)], guides: [slope] }
   expect delivers(maiden_viaduct, plan)
+}
+
+test "a slope that's scratched from any bead carries the drop to its far end" {
+  set_time_limit(120s)
+  commission = all[each(0..all.size)]
+  (bead, side) = (commission.journey.bead, each(-1, 1))
+  (run, fall) = each((50, 2), (50, 10), (50, 50), (30, 90))
+  var stroke = gesture.press(Plan {}, commission.allowance, bead, :scratch, bead, 14)
+  end = Spot(bead.x + side * run, bead.y + 20 + fall)
+  stroke.drag_to(end)
+  guides = stroke.release().guides
+  misty = Commission { ..commission, journey: Journey { ..commission.journey, mist: 1000 } }
+  path = trial(misty, Plan { specks: [guides[0].middle()], guides }).path
+  expect path.any(it => it.spot().distance_to(end) <= 8)
 }
 
 test "a drop that dawdles before a spillway goes on to the second span" {

@@ -47,7 +47,13 @@ pub fn press(
   reach: Int,
 ) -> Gesture {
   claim if succeeds { result.allowance == allowance and result.bead == bead }
-  claim if succeeds { brings_no_end_near(bead, old plan, result.at_press) }
+  claim if succeeds { result.at_press == result.plan }
+  claim if succeeds {
+    every guide in result.plan.guides {
+      (old plan).guides.has(guide)
+        or (is_clear_of(bead, guide.start) and is_clear_of(bead, guide.end))
+    }
+  }
 
   handle = handles(plan, tool)
     .filter(it => it.1.distance_to(spot) <= reach)
@@ -63,7 +69,7 @@ pub fn press(
     }
     :scratch => {
       if allowance.scratch - plan.scratched() < shortest_guide { fail Refusal.no_scratch_left }
-      start = snapped_to_end(plan.guides, spot, reach)
+      start = place_for_end(plan.guides, bead, spot, reach)
       grip = :end(plan.guides.size)
       plan.guides.push(Guide(start, start))
     }
@@ -127,7 +133,7 @@ fn Gesture.cheapest_spot(self) -> Spot {
 
 fn Gesture.try_at(edit self, spot: Spot) -> Bool {
   grip = @grip else return true
-  proposed = moved(@at_press, grip, spot, @reach)
+  proposed = moved(@at_press, @bead, grip, spot, @reach)
   if not @allowance.covers(proposed) { return false }
   @plan = proposed
   true
@@ -140,7 +146,9 @@ pub fn Gesture.release(self) -> Plan {
   @plan
 }
 
-fn moved(take plan: Plan, grip: Grip, spot: Spot, reach: Int) -> Plan {
+fn moved(take plan: Plan, bead: Spot, grip: Grip, spot: Spot, reach: Int) -> Plan {
+  claim brings_no_end_near(bead, old plan, result)
+
   match grip {
     :speck(index) => plan.specks[index] = snapped_to_guide(plan.guides, spot, reach)
     :middle(index) => {
@@ -149,7 +157,7 @@ fn moved(take plan: Plan, grip: Grip, spot: Spot, reach: Int) -> Plan {
     }
     :start(index) | :end(index) => {
       var guide = copy plan.guides[index]
-      tip = snapped_to_end(plan.guides, spot, reach, except: index)
+      tip = place_for_end(plan.guides, bead, spot, reach, except: index)
       if grip is :start(_) { guide.start = tip } else { guide.end = tip }
       reshape(edit plan, index, guide)
     }
@@ -160,6 +168,9 @@ fn moved(take plan: Plan, grip: Grip, spot: Spot, reach: Int) -> Plan {
 
 // Specks that lie on a guide move with it, or they'd be left behind as decoys.
 fn reshape(edit plan: Plan, index: Int, guide: Guide) {
+  claim plan.guides.size == old plan.guides.size and plan.guides[index] == guide
+  claim every i, other in old plan.guides { i == index or plan.guides[i] == other }
+
   former = replace(edit plan.guides[index], guide)
   for edit speck in plan.specks {
     if touches(former, speck, 2) {
@@ -182,7 +193,16 @@ fn snapped_to_guide(guides: [Guide], spot: Spot, reach: Int) -> Spot {
   snapped(spot, guides.map(guide => closest_part(guide, spot)), reach)
 }
 
-fn snapped_to_end(guides: [Guide], spot: Spot, reach: Int, except: Int? = none) -> Spot {
+// A stem from the bead itself would grow through the drop, so the intake wins over any joint.
+fn place_for_end(guides: [Guide], bead: Spot, spot: Spot, reach: Int, except: Int? = none) -> Spot {
+  claim is_clear_of(bead, result)
+
+  joined = snapped_to_end(guides, spot, reach, except)
+  is_on_bead = min(spot.distance_to(bead), joined.distance_to(bead)) < intake_distance
+  if is_on_bead { Spot(bead.x, bead.y + intake_distance) } else { joined }
+}
+
+fn snapped_to_end(guides: [Guide], spot: Spot, reach: Int, except: Int?) -> Spot {
   var ends = List<Spot>()
   for index, guide in guides {
     if except != index { ends.extend([guide.start, guide.end]) }

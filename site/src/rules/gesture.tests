@@ -132,6 +132,10 @@ test "the least length and the allowance are measured from the intake" {
 }
 
 test "a guide doesn't end on the bead because the allowance runs out there" {
-  plan = stroke(Plan {}, :scratch, Spot(each(570..=630), 12), each(bead, Spot(0, 12)))
-  expect not is_on_bead(plan.guides[0].end) and plan.scratched() is 480..=500
+  (x, pointer) = (each(570..=630), each(bead, Spot(0, 12)))
+  furthest = Spot(max(x - 500, pointer.x), 12)
+
+  // From beyond 600, the 500 mm don't reach the intake.
+  end = if not is_on_bead(furthest) { furthest } else if x <= 600 { intake } else { Spot(120, 12) }
+  expect stroke(Plan {}, :scratch, Spot(x, 12), pointer).guides[0].end == end
 }
