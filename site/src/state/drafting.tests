@@ -206,3 +206,37 @@ test "a saved plan with an end on the bead opens as it was, and has the same spa
   expect only_guide(tab) == "100 13 to 770 350"
   expect delivered_span(tab) == ["778 millimetres"]
 }
+
+const restore_label = "Restore my plan"
+
+test "a plan that was borrowed over can be restored after a wipe and a reload" {
+  tab = open_tab("/")
+  drag(tab, (80.0, 100.0), (770.0, 350.0))
+  expect not tab.is_visible(restore_label)
+  tab.click("Borrow the Chief's plan")
+  tab.click("Wipe")
+  tab.reload()
+  expect tab.is_visible(restore_label)
+  tab.click("N9")
+  expect not tab.is_visible(restore_label)
+  tab.click("N1")
+  tab.click(restore_label)
+  expect only_guide(tab) == "80 100 to 770 350" and not tab.is_visible(restore_label)
+  expect stocks(tab) == ["266 of 1000 mm left", "3 of 3 specks left"]
+  if each(true, false) { tab.click("Undo") } else { tab.press("ctrl+z") }
+  expect stocks(tab) == untouched and tab.is_visible(restore_label)
+  tab.click("Run the night route")
+  expect not tab.is_visible(restore_label)
+}
+
+test "Restore makes two plans of one's own change places" {
+  tab = open_tab("/")
+  drag(tab, (80.0, 100.0), (770.0, 350.0))
+  tab.click("Wipe")
+  drag(tab, (100.0, 200.0), (400.0, 300.0))
+  tab.click(restore_label)
+  expect only_guide(tab) == "80 100 to 770 350"
+  tab.reload()
+  tab.click(restore_label)
+  expect only_guide(tab) == "100 200 to 400 300"
+}
