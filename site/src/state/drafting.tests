@@ -1,6 +1,8 @@
+import json
 import random
 import test_tabs { BrowserTab, css, open_tab, wait }
 import ../helpers { drag, draw_maiden_viaduct, only_guide, run_to_the_end, stocks, touch }
+import ../rules/commissions
 
 with test_tabs
 
@@ -239,4 +241,51 @@ test "Restore makes two plans of one's own change places" {
   tab.reload()
   tab.click(restore_label)
   expect only_guide(tab) == "100 200 to 400 300"
+}
+
+// Adds 30 mm of guide. It uses the keyboard, which needs no Chromium.
+fn scratch_on(tab: BrowserTab) {
+  tab.focus(css("#glass"))
+  for key in ["enter", "down", "down", "down", "enter"] { tab.press(key) }
+}
+
+fn saved_plan(tab: BrowserTab, route: Str) -> Plan {
+  text = tab.stored(:local, "plans") else return Plan {}
+  json.decode<Map<Text, Plan>>(text).get(route) else Plan {}
+}
+
+type Deed = draw | reload | restore | click(Button)
+
+const deeds: List<Deed> = [
+  :draw, :draw, :reload, :restore, :restore, :click(:borrow), :click(:wipe), :click(:undo),
+  :click(:redo),
+]
+
+test "whatever two tabs do, Restore brings back the last plan of one's own that was replaced" {
+  set_time_limit(120s)
+  var rng = random.new(u64(each(0..10)))
+  tabs = [open_tab("/"), open_tab("/")]
+  var kept = Map<Text, Plan>()
+  for _ in 0..30 {
+    (tab, commission) = (tabs[rng.below(2)], commissions.all[rng.below(2)])
+    (route, deed) = (commission.route, deeds[rng.below(deeds.size)])
+    tab.click(route)
+    before = saved_plan(tab, route)
+    is_offered = kept.has(route) and kept.get(route) != before
+    expect tab.is_visible(restore_label) == is_offered
+    match deed {
+      :draw => scratch_on(tab)
+      :reload => tab.reload()
+      :restore if is_offered => tab.click(restore_label)
+      :click(button) if not tab.is_disabled(button.label) => tab.click(button.label)
+      else => continue
+    }
+
+    wait(100ms)
+    after = saved_plan(tab, route)
+    expect tab.count(css(".guide")) == after.guides.size
+    if deed == :restore { expect kept.get(route) == after }
+    is_own = before != Plan {} and before != commission.chiefs_plan
+    if is_own and deed is :restore | :click(:borrow | :wipe) { kept[route] = before }
+  }
 }
