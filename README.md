@@ -18,6 +18,8 @@ It's written in Stet, whose pages are experimental. It has been tried only in Ch
 
 The page's Handbook has the rest, including the keys. If you're stuck, borrow the Chief Engineer's plan. Use less scratch than that does, and you're knighted. Plans and plaques are kept in the browser.
 
+Borrow and Wipe don't ask first. When either replaces a plan of your own, which is one that's neither blank nor the Chief's, that plan is kept: the latest for each commission, even through a reload. **Restore my plan** shows while you're drawing, if the kept plan differs from the one on the glass, and puts it back as one step that Undo can take back. It keeps the plan that it replaces by the same rule, so two of your own change places.
+
 ## The rules that it keeps
 
 The proofs are about the files in `rules/`, and cover calls that return. Overflows and indexes are checked at run time. That the page gives those rules the right values, and all that it shows, are only tested. *Grown ice* below means ice that a whole night has grown from a generated plan, with curves and joints.
@@ -51,9 +53,11 @@ The compiler also checks that during the night, only the code for the passengers
 
 **Unless you pause, the verdict shows within 20 seconds of sunrise.** The thaw takes 2 seconds, and a roll of over 15 has its slowest parts shown faster. It's proved, in `rules/playback.stet`, that the steps chosen for showing fit in 15 seconds and end where the drop does. That the page works them out and plays them on time is only tested.
 
-**The allowance can't be overspent.** It's proved that neither a gesture nor a saved plan gives a plan that's over the allowance, and that a work is certified exactly when the drop was delivered and the plan is within it. Measuring a guide is only tested.
+**The allowance can't be overspent.** It's proved that no gesture, saved plan or Restore gives a plan that's over the allowance, and that a work is certified exactly when the drop was delivered and the plan is within it. Measuring a guide is only tested.
 
 **No gesture puts a guide's end less than 20 mm from the bead's center.** This is proved, in `rules/gesture.stet`, for every moment of a drag. An end that a saved plan already has there may stay. That an end goes to the intake instead, and that a slope from there carries the drop, are only tested.
+
+**The last plan of your own that Borrow, Wipe or Restore replaced can be brought back exactly.** It's proved, in `rules/chest.stet`, that replacing your own plan keeps just that plan, that replacing any other leaves the kept one alone, and that Restore offers no plan but the kept one. Which plans count as your own, when Restore is offered, and that a kept plan outlasts reloads, Undo and work on other commissions or in other tabs are only tested.
 
 **A plaque gives the true figures.** It's proved that a certified work has its plan's costs and its descent's spans, and that nobody is knighted without using less scratch than the Chief. Measuring the spans is only tested, on grown ice, against a plain model.
 
@@ -66,7 +70,8 @@ The compiler also checks that during the night, only the code for the passengers
 - Stems can grow through the bead, where a guide only passes through it, or where a saved plan already has an end there. The drop may come out on either side of them. If more ice leaves it no room there, even a bend in the same stem, it's frozen in, and Stranded.
 - The night waits while its tab is hidden, but the drop doesn't.
 - A span is a stretch that the drop really rolled. A hop of under 12 mm doesn't end one. The fall from the bead is no part of one, and a stretch of under 12 mm isn't counted.
-- Each commission has its own Undo, which lasts until the page is reloaded or another tab changes that plan. It's the only way back to a plan that was wiped, or replaced by the Chief's.
+- Each commission has its own Undo, which lasts until the page is reloaded or another tab changes that plan. Undo and Redo don't change which plan is kept.
+- Two plans with the same marks count as the same, in whatever order and from whichever end they were drawn. That decides whether a plan is the Chief's, and whether Restore shows.
 - Every commission is open from the start. The gallery keeps the best plaque for each, and your own work ranks above a borrowed plan.
 
 ## The code

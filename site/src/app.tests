@@ -22,6 +22,7 @@ test "the handbook opens and closes" {
   expect tab.is_visible("The Young Engineer's Handbook")
   expect tab.has_text(css("dialog"), "A fall of 1 in 25 is enough.")
   expect tab.has_text(css("dialog"), "it goes to the intake, 20 mm straight below")
+  expect tab.has_text(css("dialog"), "“Restore my plan” puts it back")
   tab.press("escape")
   expect not tab.is_visible("The Young Engineer's Handbook")
 }

@@ -25,7 +25,7 @@ view Drafting() {
   <aside>
     <h3 class="lettering">"The Chief Engineer advises"</h3>
     <p>{office.commission.advice}</p>
-    <button on.click={drafting.adopt(office.commission.chiefs_plan)}>
+    <button on.click={drafting.supersede(office.commission.chiefs_plan)}>
       "Borrow the Chief's plan"
     </button>
   </aside>

@@ -37,6 +37,10 @@ pub view Handbook(on.close) {
         <b>"Nothing is left to chance. "</b>
         "The same plan always grows the same ice. Wind the timetable's slider to study the night, then amend the plan and go again."
       </li>
+      <li>
+        <b>"Your plan is kept on file. "</b>
+        "When Borrow or Wipe replaces a plan of your own, the latest is kept for each commission. “Restore my plan” puts it back, and keeps any plan of yours that it replaces."
+      </li>
     </ol>
     <p>
       "To draw by keyboard, Tab to the glass. The arrows move the sight, finely with Shift, and Enter begins and ends a stroke."

@@ -50,10 +50,13 @@ pub view Tools() {
   <div class="button-row">
     <button disabled={not drafting.can_undo} on.click={drafting.step_back()}>"Undo"</button>
     <button disabled={not drafting.can_redo} on.click={drafting.step_forward()}>"Redo"</button>
-    <button disabled={drafting.settled.is_blank()} on.click={drafting.adopt(Plan {})}>
+    <button disabled={drafting.settled.is_blank()} on.click={drafting.supersede(Plan {})}>
       "Wipe"
     </button>
   </div>
+  if drafting.restorable is some(kept) {
+    <button on.click={drafting.supersede(kept)}>"Restore my plan"</button>
+  }
 }
 
 view Stock(name: Str, used: Int, allowed: Int, unit: Str) {

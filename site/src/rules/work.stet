@@ -37,7 +37,7 @@ pub fn certify(commission: Commission, plan: Plan, descent: Descent) -> Work? {
 }
 
 fn honour_for(plan: Plan, chiefs_plan: Plan) -> Honour {
-  if plan.in_standard_order() == chiefs_plan.in_standard_order() { return :borrowed }
+  if plan.is_same_as(chiefs_plan) { return :borrowed }
   if plan.scratched() < chiefs_plan.scratched() { :frugal } else { :sound }
 }
 

@@ -2,6 +2,7 @@
 import storage
 import extra/undo
 import widgets/toasts
+import ../rules/chest
 import ../rules/geometry { Spot }
 import ../rules/gesture { Gesture, Refusal, Tool }
 import ../rules/plan { Plan }
@@ -20,13 +21,13 @@ var drafts = Map<Text, Draft>()
 live history = @drafts.get(office.commission.route)?.history else undo.History<Plan>.new()
 
 // The plan as it was when the last gesture ended.
-pub live settled =
-  office.commission.allowance.usable(@plans.value.get(office.commission.route) else Plan {})
+pub live settled = chest.on_glass(@plans.value, office.commission)
 
 pub live shown = if @held is some(held) { held.plan } else { @settled }
 pub live is_holding = @held is not none
 pub live can_undo = @history.can_undo()
 pub live can_redo = @history.can_redo()
+pub live restorable = chest.restorable(@plans.value, office.commission)
 
 pub fn choose(chosen: Tool) {
   cancel()
@@ -54,13 +55,16 @@ pub fn release() {
 
 pub fn cancel() { @held = none }
 
+// Borrows, wipes or restores, keeping the plan that's replaced if it's the engineer's own.
+pub fn supersede(next: Plan) { adopt(next, keeps_former: true) }
+
 // Replaces the plan, as one step that can be undone.
-pub fn adopt(next: Plan) {
+fn adopt(next: Plan, keeps_former: Bool = false) {
   cancel()
   if next == @settled { return }
   var steps = copy @history
   steps.record(@settled)
-  save(next, steps)
+  save(next, steps, keeps_former)
 }
 
 pub fn step_back() {
@@ -75,10 +79,12 @@ pub fn step_forward() {
   if steps.redo(edit restored) { save(restored, steps) }
 }
 
-fn save(next: Plan, steps: undo.History<Plan>) {
-  route = copy office.commission.route
-  @drafts[route] = Draft { plan: next, history: steps }
-  @plans.change(it => it[route] = next)
+fn save(next: Plan, steps: undo.History<Plan>, keeps_former: Bool = false) {
+  commission = copy office.commission
+  @drafts[commission.route] = Draft { plan: next, history: steps }
+  @plans.change(it => {
+    if keeps_former { chest.supersede(edit it, commission, next) } else { it[commission.route] = next }
+  })
 }
 
 // Where another tab has changed a plan, an Undo or a gesture from before that would overwrite it.

@@ -289,3 +289,36 @@ test "whatever two tabs do, Restore brings back the last plan of one's own that 
     if is_own and deed is :restore | :click(:borrow | :wipe) { kept[route] = before }
   }
 }
+
+test "a kept plan that's over the allowance isn't offered" {
+  tab = open_tab("/")
+  count = each(3, 4)
+  specks = List.filled(count, `{"x":5,"y":5}`).join(",")
+  tab.store(:local, "plans", `{"N1 kept":{"guides":[],"specks":[` + specks + `]}}`)
+  tab.reload()
+  tab.click("Borrow the Chief's plan")
+  expect tab.is_visible(restore_label) == (count == 3)
+}
+
+test "a Restore that can't be saved loses neither plan" {
+  tab = open_tab("/")
+  scratch_on(tab)
+  tab.click("Wipe")
+  scratch_on(tab)
+  tab.set_storage_full(true)
+  tab.click(restore_label)
+  tab.reload()
+  tab.set_storage_full(false)
+  first = only_guide(tab)
+  tab.click(restore_label)
+  expect [first, only_guide(tab)].sorted() == ["100 100 to 100 130", "100 130 to 100 160"]
+}
+
+test "Borrow keeps what another tab has only just drawn" {
+  (first, second) = (open_tab("/"), open_tab("/"))
+  scratch_on(first)
+  second.click("Borrow the Chief's plan")
+  first.reload()
+  first.click(restore_label)
+  expect only_guide(first) == "100 100 to 100 130"
+}
