@@ -54,10 +54,15 @@ fn arcade(guide: Guide) -> Text {
   path
 }
 
-// How far a guide runs for each millimetre that it falls, from end to end.
+// How far a guide runs for each millimetre that it falls, where it's flattest.
 fn gradient(guide: Guide) -> Text {
-  (run, fall) = ((guide.end.x - guide.start.x).abs(), (guide.end.y - guide.start.y).abs())
-  if fall == 0 { "level" } else { "1 in {(F64(run) / F64(fall)).to_fixed(1)}" }
+  headings = guide.headings()
+  if headings.all(it => it.y == 0) { return "level" }
+  is_straight = headings.all(it => it.x * headings[0].y == it.y * headings[0].x)
+  slopes_one_way = headings.all(it => it.y > 0) or headings.all(it => it.y < 0)
+  if not is_straight and not slopes_one_way { return "level in part" }
+  run = headings.map(it => (F64(it.x) / F64(it.y)).abs()).max() else panic("it has a slope")
+  if is_straight { "1 in {run.to_fixed(1)}" } else { "flattest 1 in {run.to_fixed(1)}" }
 }
 
 fn is_decoy(speck: Spot, laid: [Track]) -> Bool {

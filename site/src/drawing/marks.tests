@@ -94,3 +94,7 @@ test "a part that runs down the pane's edge counts as upright" {
   // Unchecked, this would leave the pane at 1 in 25. It ends going 300 across for 796 down.
   expect label_through(Spot(0, 100), Spot(0, 201), Spot(100, 500)) == "flattest 1 in 0.4"
 }
+
+test "a curve that the top of the pane turns into the corner is level in part" {
+  expect label_through(Spot(53, 119), Spot(0, 0), Spot(0, 0)) == "level in part"
+}

@@ -41,6 +41,26 @@ pub fn Guide.points(self) -> List<Vector> {
   List.filled_by(pieces_per_guide + 1, done => @point(done))
 }
 
+// Exactly which way the guide is heading at both ends of each piece, wherever it's moving at all.
+pub fn Guide.headings(self) -> List<Vector> {
+  (points, chord) = (@points(), @end.vector().minus(@start.vector()))
+  var headings = List<Vector>()
+  for i in 1..points.size {
+    for done in [i - 1, i] {
+      turn = Vector(@bend_x, @bend_y).scaled(4 * (pieces_per_guide - 2 * done), 1)
+      var heading = chord.scaled(pieces_per_guide, mm).plus(turn)
+
+      // The pane's edge may hold a piece upright or level, or level it for part of its length.
+      meets_edge = 0 < done < pieces_per_guide and not (0 < points[done].y < pane_height * mm)
+      if points[i].x == points[i - 1].x { heading.x = 0 }
+      if points[i].y == points[i - 1].y or meets_edge { heading.y = 0 }
+      if heading != Vector(0, 0) { headings.push(heading) }
+    }
+  }
+
+  headings
+}
+
 // In millimetres, to the nearest one.
 pub fn Guide.length(self) -> Int { (path_length(@points()) + mm / 2) / mm }
 
