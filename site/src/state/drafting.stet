@@ -83,7 +83,11 @@ fn save(next: Plan, steps: undo.History<Plan>, keeps_former: Bool = false) {
   commission = copy office.commission
   @drafts[commission.route] = Draft { plan: next, history: steps }
   @plans.change(it => {
-    if keeps_former { chest.supersede(edit it, commission, next) } else { it[commission.route] = next }
+    if keeps_former {
+      chest.supersede(edit it, commission, next)
+    } else {
+      it[commission.route] = next
+    }
   })
 }
 

@@ -322,3 +322,17 @@ test "Borrow keeps what another tab has only just drawn" {
   first.click(restore_label)
   expect only_guide(first) == "100 100 to 100 130"
 }
+
+test "a speck rides with its guide when the diamond is moved a millimetre, and back" {
+  tab = open_tab("/")
+  drag(tab, (70.0, 110.0), (770.0, 350.0))
+  tab.click("Dust")
+  touch(tab, (252.0, 172.0))
+  tab.click("Move")
+  drag(tab, (420.0, 230.0), (420.0, 229.0))
+
+  // That part of the guide rises by 0.77 mm.
+  expect tab.attribute(css(".speck"), "transform") == "translate(252 171)"
+  drag(tab, (420.0, 229.0), (420.0, 230.0))
+  expect tab.attribute(css(".speck"), "transform") == "translate(252 172)"
+}
