@@ -1,3 +1,7 @@
+import random
+import ./geometry { Vector }
+import ./samples { near }
+
 const budget = Allowance { specks: 2, scratch: 500 }
 const ample = Allowance { specks: 9999, scratch: 999_999 }
 const bead = Spot(100, 12)
@@ -138,4 +142,68 @@ test "a guide doesn't end on the bead because the allowance runs out there" {
   // From beyond 600, the 500 mm don't reach the intake.
   end = if not is_on_bead(furthest) { furthest } else if x <= 600 { intake } else { Spot(120, 12) }
   expect stroke(Plan {}, :scratch, Spot(x, 12), pointer).guides[0].end == end
+}
+
+fn moved_freely(plan: Plan, from: Spot, to: Spot) -> Plan {
+  var gesture = press(plan, ample, bead, :move, from, 0)
+  gesture.drag_to(to)
+  gesture.release()
+}
+
+// The parabola itself, in ten thousand steps.
+fn curve_at(guide: Guide, step: Int) -> Vector {
+  along = guide.end.vector().minus(guide.start.vector()).scaled(step, 10_000)
+  bulge = Vector(guide.bend_x, guide.bend_y).scaled(4 * step * (10_000 - step), 100_000)
+  guide.start.vector().plus(along).plus(bulge)
+}
+
+// A long guide with a speck anywhere on it, one of its handles, and a place to drag that to.
+fn reshaping(seed: u64) -> (Plan, Spot, Spot) {
+  var rng = random.new(seed)
+  (start, end) = (near(edit rng, Spot(200, 270), 70, 200), near(edit rng, Spot(800, 270), 70, 200))
+  guide = Guide(start, end).bent_through(near(edit rng, start.halfway_to(end), 20, 20))
+  handle = [start, end, guide.middle()][rng.below(3)]
+  size = [1, 5, 40][rng.below(3)]
+  loop {
+    // A speck that's right on the handle would be picked up in its place.
+    speck = curve_at(guide, rng.below(10_001)).spot()
+    if speck != handle {
+      return (Plan { specks: [speck], guides: [guide] }, handle, near(edit rng, handle, size, size))
+    }
+  }
+}
+
+test "a speck stays with its own part of a guide, however that's reshaped" (seed: u64) {
+  (before, from, to) = reshaping(seed)
+  curve = List.filled_by(10_001, step => curve_at(before.guides[0], step))
+  part = geometry.nearest(curve, before.specks[0].vector())
+  after = moved_freely(before, from, to)
+
+  // That's a millimetre for rounding, and a tenth for the steps of this model and of the guide.
+  expect after.specks[0].vector().is_within(1100, curve_at(after.guides[0], part))
+}
+
+test "a speck doesn't creep when a handle is dragged to and fro" (seed: u64) {
+  (before, from, to) = reshaping(seed)
+  var plan = copy before
+  for _ in 0..10 {
+    plan = moved_freely(moved_freely(plan, from, to), to, from)
+    (speck, first) = (plan.specks[0], before.specks[0])
+    expect (speck.x - first.x).abs() <= 1 and (speck.y - first.y).abs() <= 1
+  }
+}
+
+test "a speck isn't left behind by a guide that's moved a millimetre at a time" {
+  x = each(101..340)
+  var plan = Plan { specks: [Spot(x, 100)], guides: [level] }
+  for y in 100..140 { plan = moved_freely(plan, Spot(340, y), Spot(340, y + 1)) }
+
+  expect plan.specks[0].distance_to(Spot(x, 100 + (x - 97) / 6)) <= 1
+}
+
+test "dust stays put when a drag ends where it began, or a new guide starts beside it" {
+  plan = Plan { specks: [Spot(each(321..=339), each(98..=102))], guides: [level] }
+  handle = each(level.start, level.middle(), level.end)
+  expect moved_freely(plan, handle, handle) == plan
+  expect stroke(plan, :scratch, level.end, Spot(400, 200)).specks == plan.specks
 }

@@ -79,7 +79,7 @@ fn gentle_slope(edit rng: Rng, start: Spot, run: Int) -> Guide {
   Guide { start, end, bend_y: rng.below(3) - 1 }
 }
 
-fn near(edit rng: Rng, spot: Spot, across: Int, down: Int) -> Spot {
+pub fn near(edit rng: Rng, spot: Spot, across: Int, down: Int) -> Spot {
   Spot.nearest(spot.x - across + rng.below(2 * across + 1), spot.y - down + rng.below(2 * down + 1))
 }
 
