@@ -66,6 +66,7 @@ The compiler also checks that during the night, only the code for the passengers
 - Only stems, which grow in scratches, bear the drop. It passes through plumes, arches, fronds and decoys.
 - A stem runs on for up to 48 mm past a guide's downhill end, unless that end meets another guide.
 - A straight guide is labelled with its gradient, as in "1 in 2.9". A bent one gives that of its flattest part, as in "flattest 1 in 4.4", or says "level in part" if it has a crest, a hollow or a level end. A guide whose diamond has only been slid along its line is still straight.
+- A speck within 2 mm of a guide rides with it when it's reshaped, and keeps its place along it, but for rounding to the millimetre at each drag.
 - The ladybird reaches 32 mm either way. A drop is lost if it stops on the ice, or if a step ends with its center on a paper notice. Its edge may brush one.
 - A drop that takes 1.6 seconds to get 4 mm lower is helped along at 6 mm a second, where the ice falls at least 1 in 55 and nothing is in its way. A stem that only brushes its top isn't in its way. Help also topples it off the tip of a stem.
 - Stems can grow through the bead, where a guide only passes through it, or where a saved plan already has an end there. The drop may come out on either side of them. If more ice leaves it no room there, even a bend in the same stem, it's frozen in, and Stranded.

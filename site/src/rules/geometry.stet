@@ -126,6 +126,19 @@ pub fn nearest(points: [Vector], place: Vector) -> Int {
   best
 }
 
+// The point of a path that's closest to a place, and the point that's just as far through the same
+// piece of another path.
+pub fn matching_points(path: [Vector], other: [Vector], place: Vector) -> (Vector, Vector) {
+  require path.size == other.size and path.size >= 2
+
+  closest = List.filled_by(path.size - 1, i => place.closest_on(path[i], path[i + 1]))
+  at = nearest(closest, place)
+  (piece, other_piece) = (path[at + 1].minus(path[at]), other[at + 1].minus(other[at]))
+  (done, whole) = (closest[at].minus(path[at]).length(), piece.length())
+  if whole == 0 { return (path[at], other[at]) }
+  (path[at].plus(piece.scaled(done, whole)), other[at].plus(other_piece.scaled(done, whole)))
+}
+
 pub fn passes_within(points: [Vector], distance: Int, place: Vector) -> Bool {
   for i in 1..points.size {
     if place.is_within(distance, place.closest_on(points[i - 1], points[i])) { return true }

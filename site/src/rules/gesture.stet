@@ -1,6 +1,6 @@
 // One press, drag and release on the drawing. It works on its own copy of the plan, so a gesture
 // that's interrupted can simply be forgotten.
-import ./geometry { Spot, mm, passes_within }
+import ./geometry { Spot, Vector, mm, passes_within }
 import ./plan { Allowance, Guide, Plan, shortest_guide }
 
 // The intake is this many millimetres below the bead's center, and no guide may end any nearer.
@@ -174,9 +174,21 @@ fn reshape(edit plan: Plan, index: Int, guide: Guide) {
   former = replace(edit plan.guides[index], guide)
   for edit speck in plan.specks {
     if touches(former, speck, 2) {
-      speck = guide.points()[geometry.nearest(former.points(), speck.vector())].spot()
+      (from, to) = geometry.matching_points(former.points(), guide.points(), speck.vector())
+      speck = carried(speck, from, to)
     }
   }
+}
+
+// Where a speck goes when the part of the guide that's under it moves. Rounding the move, and not
+// the place, lets a drag back undo it. But moves too small to count mustn't leave the speck behind.
+fn carried(speck: Spot, from: Vector, to: Vector) -> Spot {
+  claim if from == to { result == speck }
+  claim if from != to and to.is_on_pane() { result.vector().is_beside(mm, to) }
+
+  if from == to { return speck }
+  shifted = speck.vector().plus(to.minus(from)).spot()
+  if shifted.vector().is_within(mm, to) { shifted } else { to.spot() }
 }
 
 fn touches(guide: Guide, spot: Spot, reach: Int) -> Bool {
