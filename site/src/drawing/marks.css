@@ -4,6 +4,9 @@
 path { fill: none; stroke: var(--ink); stroke-linecap: round; }
 text { fill: var(--ink); font: 13px var(--lettering); text-anchor: middle; }
 
+/* A bent guide's label is long enough for the guide to run through its figure. */
+.gradient { paint-order: stroke; stroke: var(--paper); stroke-linejoin: round; stroke-width: 0.4em; }
+
 .drafting .guide { stroke-width: 2; }
 .proposal { stroke: #a9c8ec55; }
 .spillway { stroke-dasharray: 1 5; stroke-width: 1.6; }
