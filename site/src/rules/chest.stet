@@ -7,6 +7,11 @@ import ./plan { Plan }
 fn kept_key(commission: Commission) -> Text { "{commission.route} kept" }
 
 pub fn on_glass(chest: Map<Text, Plan>, commission: Commission) -> Plan {
+  claim commission.allowance.covers(result)
+  claim if chest.get(commission.route) is some(saved) {
+    result == saved or saved.has_stub() or not commission.allowance.covers(saved)
+  }
+
   commission.allowance.usable(chest.get(commission.route) else Plan {})
 }
 
