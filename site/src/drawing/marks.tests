@@ -1,6 +1,7 @@
 import random
 import test_tabs { css, open_tab }
 import ../helpers { drag }
+import ../rules/samples { near }
 
 test "a bent guide gives its flattest gradient, or says that it's level in part" with test_tabs {
   tab = open_tab("/")
@@ -24,14 +25,10 @@ fn bent_guides(seed: u64) -> List<Guide> {
   var rng = random.new(seed)
   List.filled_by(100, _ => {
     start = Spot.nearest(rng.below(1100) - 70, rng.below(680) - 70)
-    end = near(edit rng, start, [40, 700][rng.below(2)])
-    Guide(start, end)
-      .bent_through(near(edit rng, start.halfway_to(end), [2, 20, 200][rng.below(3)]))
+    (size, bend) = ([40, 700][rng.below(2)], [2, 20, 200][rng.below(3)])
+    end = near(edit rng, start, size, size)
+    Guide(start, end).bent_through(near(edit rng, start.halfway_to(end), bend, bend))
   })
-}
-
-fn near(edit rng: random.Rng, spot: Spot, reach: Int) -> Spot {
-  Spot.nearest(spot.x - reach + rng.below(2 * reach + 1), spot.y - reach + rng.below(2 * reach + 1))
 }
 
 test "no part of a guide, as it's drawn, is flatter than its label says" (seed: u64) {

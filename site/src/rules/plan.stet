@@ -93,7 +93,9 @@ pub fn Plan.in_standard_order(self) -> Plan {
   }
 }
 
-pub fn Plan.is_same_as(self, other: Plan) -> Bool { @in_standard_order() == other.in_standard_order() }
+pub fn Plan.is_same_as(self, other: Plan) -> Bool {
+  @in_standard_order() == other.in_standard_order()
+}
 
 // Whether the plans differ only in the order of their marks, and the ends that guides began from.
 pub spec fn Plan.has_same_marks(self, other: Plan) -> Bool {
