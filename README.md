@@ -18,7 +18,28 @@ It's written in Stet, whose pages are experimental. It has been tried only in Ch
 
 The page's Handbook has the rest, including the keys. If you're stuck, borrow the Chief Engineer's plan. Use less scratch than that does, and you're knighted. Plans and plaques are kept in the browser.
 
-Borrow and Wipe don't ask first. When either replaces a plan of your own, which is one that's neither blank nor the Chief's, that plan is kept: the latest for each commission, even through a reload. **Restore my plan** shows while you're drawing, if the kept plan differs from the one on the glass, and puts it back as one step that Undo can take back. It keeps the plan that it replaces by the same rule, so two of your own change places.
+Borrow and Wipe don't ask first. When either replaces a plan of your own, which is one that's neither blank nor the Chief's, that plan is kept: the latest for each commission, even through a reload. **Restore my plan** shows while you're drawing, if the kept plan differs from the one on the glass, and puts it back as one step that Undo can take back. It keeps the plan that it replaces by the same rule, so two of your own change places. Undoing a Restore puts the kept plan back as it was, and Redo swaps them again.
+
+## Commissions of your own
+
+**Make my own** copies the open commission's journey and allowance into the *draft*, with a blank plan. There's one draft, which lasts through a reload, and replacing it asks first. Its desk has three parts: **My plan**, **The journey** and **Kev's marks**. Under The journey, drag the bead, the ladybird, a ring or a notice, or type any figure. The stops stay as they were copied.
+
+| What | Its limits |
+|-|-|
+| The title | 1 to 40 characters |
+| The bead | 20 to 940 mm across |
+| The ladybird | 32 to 928 mm across |
+| The mist | 200 to 1,200, where N1 has 1,000 |
+| The allowance | 1 to 6 specks and 100 to 1,500 mm, and no less than your plan uses |
+| Breathers, sleepers and heaters | Five in all. Each has a name of 1 to 24 characters, a center on the pane, a radius of 40 to 300 mm, and a start before its end, from 00:30 to 06:30 |
+| Notices | Three, each at least 40 mm both ways, and wholly on the pane |
+| Kev's marks | 4 specks and 1,000 mm, outside your allowance |
+
+A figure that's typed outside its limits is refused, with the limit, and a drag stops there. A draft has no Borrow and earns no plaque. Undo steps back through changes to the draft and its plan alike. Changing the journey never moves your marks, and Restore waits while the kept plan exceeds the allowance.
+
+**Issue** works once you've seen your plan Delivered on the draft as it now stands, provided that a blank plan isn't Delivered there. Your plan becomes the Chief's, and the draft remains. The commission takes the lowest free number from P1 to P20, opens with blank glass, never changes, and plays like the seven. **Withdraw** asks first, and then removes it with its plans and plaque.
+
+**Copy link** gives a link that holds the whole of an issued commission. Opening it adds that commission, or just opens it if you have it already. Any difference but the order and direction of marks makes it another commission. A reload doesn't open the link again. A link that's unreadable, breaks a limit or couldn't have been issued is refused with its reason, and nothing saved changes.
 
 ## The rules that it keeps
 
@@ -61,6 +82,12 @@ The compiler also checks that during the night, only the code for the passengers
 
 **A plaque gives the true figures.** It's proved that a certified work has its plan's costs and its descent's spans, and that nobody is knighted without using less scratch than the Chief. Measuring the spans is only tested, on grown ice, against a plain model.
 
+**Every commission that you can play, however it got into your browser, is solved by its Chief's plan within its allowance, and never by a blank plan.** Drafts are exempt.
+
+**A link gives your friend exactly your commission,** so the same plan grows the same ice and gets the same verdict.
+
+**Drafting, issuing, withdrawing or opening a link never changes another commission's plans or plaque,** even with two tabs open.
+
 ## Choices that the brief left open
 
 - Only stems, which grow in scratches, bear the drop. It passes through plumes, arches, fronds and decoys.
@@ -72,7 +99,7 @@ The compiler also checks that during the night, only the code for the passengers
 - Stems can grow through the bead, where a guide only passes through it, or where a saved plan already has an end there. The drop may come out on either side of them. If more ice leaves it no room there, even a bend in the same stem, it's frozen in, and Stranded.
 - The night waits while its tab is hidden, but the drop doesn't.
 - A span is a stretch that the drop really rolled. A hop of under 12 mm doesn't end one. The fall from the bead is no part of one, and a stretch of under 12 mm isn't counted.
-- Each commission has its own Undo, which lasts until the page is reloaded or another tab changes that plan. Undo and Redo don't change which plan is kept.
+- Each commission has its own Undo, which lasts until the page is reloaded or another tab changes that plan. Undoing or redoing anything but a Restore doesn't change which plan is kept.
 - Two plans with the same marks count as the same, in whatever order and from whichever end they were drawn. That decides whether a plan is the Chief's, and whether Restore shows.
 - Every commission is open from the start. The gallery keeps the best plaque for each, and your own work ranks above a borrowed plan.
 
