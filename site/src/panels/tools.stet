@@ -54,8 +54,8 @@ pub view Tools() {
       "Wipe"
     </button>
   </div>
-  if drafting.restorable is some(kept) {
-    <button on.click={drafting.supersede(kept)}>"Restore my plan"</button>
+  if drafting.restorable is not none {
+    <button on.click={drafting.restore()}>"Restore my plan"</button>
   }
 }
 

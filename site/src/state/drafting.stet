@@ -2,7 +2,7 @@
 import storage
 import extra/undo
 import widgets/toasts
-import ../rules/chest
+import ../rules/chest { Change }
 import ../rules/geometry { Spot }
 import ../rules/gesture { Gesture, Refusal, Tool }
 import ../rules/plan { Plan }
@@ -10,15 +10,23 @@ import ./office
 
 live plans = storage.slot("plans", Map<Text, Plan>(), on.outside_change: give_way())
 
-// The plan that this tab last saved for a commission, and the steps that led to it.
-type Draft { plan: Plan, history: undo.History<Plan> }
+// What was on the board after a step, and whether that step was a Restore.
+type Version { plan: Plan, is_restored: Bool = false }
+
+// What this tab last saved for a commission, and the steps that led to it.
+type Progress { latest: Version, history: undo.History<Version> }
 
 pub var tool = Tool.scratch
 var held: Gesture? = none
 var before_gesture = Plan {}
-var drafts = Map<Text, Draft>()
+var progress = Map<Text, Progress>()
 
-live history = @drafts.get(office.commission.route)?.history else undo.History<Plan>.new()
+live history = @progress.get(office.commission.route)?.history else undo.History<Version>.new()
+
+live version = Version {
+  plan: @settled,
+  is_restored: @progress.get(office.commission.route)?.latest.is_restored else false,
+}
 
 // The plan as it was when the last gesture ended.
 pub live settled = chest.on_glass(@plans.value, office.commission)
@@ -50,50 +58,52 @@ pub fn drag_to(spot: Spot) {
 pub fn release() {
   finished = @held.take() else return
   drawn = finished.release() catch refusal { return toasts.show(explanation(refusal)) }
-  adopt(drawn)
+  adopt(Version { plan: drawn }, :draw)
 }
 
 pub fn cancel() { @held = none }
 
-// Borrows, wipes or restores, keeping the plan that's replaced if it's the engineer's own.
-pub fn supersede(next: Plan) { adopt(next, keeps_former: true) }
+// Borrows or wipes, keeping the plan that's replaced if it's the engineer's own.
+pub fn supersede(next: Plan) { adopt(Version { plan: next }, :supersede) }
+
+pub fn restore() {
+  kept = @restorable else return
+  adopt(Version { plan: kept, is_restored: true }, :supersede)
+}
 
 // Replaces the plan, as one step that can be undone.
-fn adopt(next: Plan, keeps_former: Bool = false) {
+fn adopt(next: Version, change: Change) {
   cancel()
-  if next == @settled { return }
+  if next.plan == @settled { return }
   var steps = copy @history
-  steps.record(@settled)
-  save(next, steps, keeps_former)
+  steps.record(@version)
+  save(next, steps, change)
 }
 
 pub fn step_back() {
   cancel()
-  var restored = copy @settled, steps = copy @history
-  if steps.undo(edit restored) { save(restored, steps) }
+  var earlier = copy @version, steps = copy @history
+  change = if @version.is_restored { Change.unrestore } else { :draw }
+  if steps.undo(edit earlier) { save(earlier, steps, change) }
 }
 
 pub fn step_forward() {
   cancel()
-  var restored = copy @settled, steps = copy @history
-  if steps.redo(edit restored) { save(restored, steps) }
+  var later = copy @version, steps = copy @history
+  if steps.redo(edit later) {
+    save(later, steps, if later.is_restored { :supersede } else { :draw })
+  }
 }
 
-fn save(next: Plan, steps: undo.History<Plan>, keeps_former: Bool = false) {
+fn save(next: Version, steps: undo.History<Version>, change: Change) {
   commission = copy office.commission
-  @drafts[commission.route] = Draft { plan: next, history: steps }
-  @plans.change(it => {
-    if keeps_former {
-      chest.supersede(edit it, commission, next)
-    } else {
-      it[commission.route] = next
-    }
-  })
+  @progress[commission.route] = Progress { latest: next, history: steps }
+  @plans.change(it => chest.put(edit it, commission, next.plan, change))
 }
 
 // Where another tab has changed a plan, an Undo or a gesture from before that would overwrite it.
 fn give_way() {
-  @drafts.retain((route, draft) => @plans.value.get(route) == draft.plan)
+  @progress.retain((route, mine) => @plans.value.get(route) == mine.latest.plan)
   if @settled != @before_gesture { cancel() }
 }
 

@@ -243,6 +243,25 @@ test "Restore makes two plans of one's own change places" {
   expect only_guide(tab) == "100 200 to 400 300"
 }
 
+test "undoing a Restore puts the kept plan back, and Redo swaps them again" {
+  tab = open_tab("/")
+  drag(tab, (80.0, 100.0), (770.0, 350.0))
+  tab.click("Wipe")
+  drag(tab, (100.0, 200.0), (400.0, 300.0))
+  tab.click(restore_label)
+  tab.click("Undo")
+  var guides = ["100 200 to 400 300", "80 100 to 770 350"]
+  if each(false, true) {
+    tab.click("Redo")
+    guides.reverse()
+  }
+
+  tab.reload()
+  expect only_guide(tab) == guides[0]
+  tab.click(restore_label)
+  expect only_guide(tab) == guides[1]
+}
+
 // Adds 30 mm of guide. It uses the keyboard, which needs no Chromium.
 fn scratch_on(tab: BrowserTab) {
   tab.focus(css("#glass"))
@@ -266,8 +285,12 @@ test "whatever two tabs do, Restore brings back the last plan of one's own that 
   var rng = random.new(u64(each(0..10)))
   tabs = [open_tab("/"), open_tab("/")]
   var kept = Map<Text, Plan>()
+
+  // For each tab and route, the steps that are done and undone. A Restore has what was kept before.
+  var done = Map<(Int, Text), List<Plan?>>(), undone = Map<(Int, Text), List<Plan?>>()
   for _ in 0..30 {
-    (tab, commission) = (tabs[rng.below(2)], commissions.all[rng.below(2)])
+    who = rng.below(2)
+    (tab, commission) = (tabs[who], commissions.all[rng.below(2)])
     (route, deed) = (commission.route, deeds[rng.below(deeds.size)])
     tab.click(route)
     before = saved_plan(tab, route)
@@ -286,7 +309,35 @@ test "whatever two tabs do, Restore brings back the last plan of one's own that 
     expect tab.count(css(".guide")) == after.guides.size
     if deed == :restore { expect kept.get(route) == after }
     is_own = before != Plan {} and before != commission.chiefs_plan
+    edit back = done.get_or_insert((who, route), [])
+    edit forward = undone.get_or_insert((who, route), [])
+    if deed == :click(:undo) {
+      step = back.pop() else panic("there was a step to undo")
+      if step is some(as_it_was) { kept[route] = as_it_was }
+      forward.push(step)
+    } else if deed == :click(:redo) {
+      step = forward.pop() else panic("there was a step to redo")
+      if step is not none and is_own { kept[route] = before }
+      back.push(step)
+    } else if after != before {
+      back.push(if deed == :restore { some(after) } else { none })
+    }
+
     if is_own and deed is :restore | :click(:borrow | :wipe) { kept[route] = before }
+  }
+}
+
+test "Undo goes back through two Restores, and leaves the kept plan alone at a Wipe" {
+  tab = open_tab("/")
+  scratch_on(tab)
+  tab.click("Wipe")
+  scratch_on(tab)
+  (first, second) = (saved_plan(tab, "N1 kept"), saved_plan(tab, "N1"))
+  tab.click(restore_label)
+  tab.click(restore_label)
+  for expected in [(first, second), (second, first), (Plan {}, first), (first, first)] {
+    tab.click("Undo")
+    expect (saved_plan(tab, "N1"), saved_plan(tab, "N1 kept")) == expected
   }
 }
 
