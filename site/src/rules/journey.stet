@@ -1,4 +1,5 @@
 // A night route: its timetable, who rides it, and the state of the window.
+import json { Json }
 import ./geometry { Spot, Vector, mm }
 import ./plan { Plan }
 
@@ -12,6 +13,7 @@ pub data Stop { name: Text, minute: Int }
 // Breath mists the glass and fattens the ice. A forehead melts it, and a heater also dries the
 // glass.
 pub type Effect = breath | forehead | heater
+pub Effect is Json
 
 pub type Hat = bare | nurses_cap | bowler | top_hat | peaked_cap | helmet | mortarboard
 
