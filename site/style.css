@@ -110,9 +110,10 @@ button:is([aria-pressed="true"], [aria-selected="true"]):hover:enabled {
   text-transform: uppercase;
 }
 
-.masthead [role="tablist"] { gap: 0.2rem; border: 0; box-shadow: none; }
+.masthead [role="tablist"] { flex-wrap: wrap; gap: 0.2rem; border: 0; box-shadow: none; }
 .masthead [role="tab"] { gap: 0.15rem; min-height: 2.25rem; margin: 0; padding: 0 0.6rem; }
 
+.masthead .button-row button { flex: auto; white-space: nowrap; }
 .masthead .finished { width: 0.75rem; fill: #22b8ff; stroke: none; }
 
 .drawing { grid-area: drawing; display: grid; user-select: none; }

@@ -1,4 +1,5 @@
 import icons { Icon }
+import widgets/dialog
 import widgets/shortcuts
 import widgets/tabs
 import widgets/toasts
@@ -7,8 +8,8 @@ import ./panels/desk { Desk }
 import ./panels/handbook { Handbook }
 import ./panels/plaques { Gallery }
 import ./panels/timetable { Timetable }
-import ./rules/commissions
 import ./state/commands
+import ./state/dealings
 import ./state/honours
 import ./state/office
 
@@ -23,6 +24,7 @@ view Page() {
     <BusWindow/>
     <Timetable/>
     <tabs.Panel id="commissions" class="desk"><Desk/></tabs.Panel>
+    <dialog.ConfirmDialog/>
     <toasts.ToastList/>
   </main>
 }
@@ -39,7 +41,7 @@ view Masthead() {
     <tabs.Tabs
       id="commissions"
       aria-label="Commissions"
-      items={commissions.routes}
+      items={office.routes}
       selected={office.commission.route}
       on.select={office.open(value)}
     >
@@ -49,6 +51,7 @@ view Masthead() {
       }
     </tabs.Tabs>
     <div class="button-row">
+      <button disabled={office.is_draft} on.click={dealings.make_my_own()}>"Make my own"</button>
       <button on.click={@shows_gallery = true}>"Plaques"</button>
       <button on.click={@shows_handbook = true}>"Handbook"</button>
     </div>

@@ -35,3 +35,13 @@ pub fn only_guide(tab: BrowserTab) -> Text {
   points = path[1..].split('L').list()
   "{points[0]} to {points[points.size - 1]}"
 }
+
+// Adds 30 mm of guide. It uses the keyboard, which needs no Chromium.
+pub fn scratch_on(tab: BrowserTab) {
+  tab.focus(css("#glass"))
+  for key in ["enter", "down", "down", "down", "enter"] { tab.press(key) }
+}
+
+pub fn verdict(tab: BrowserTab) -> Text { tab.texts(css(".verdict > *")).join(": ") }
+
+pub fn routes(tab: BrowserTab) -> Text { tab.texts(css(".masthead [role=tab]")).join(" ") }

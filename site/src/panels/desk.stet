@@ -15,7 +15,18 @@ pub view Desk() {
     <p class="lettering">"{office.commission.route} to {office.commission.terminus}"</p>
     <h2>{office.commission.title}</h2>
   </hgroup>
-  if ride.is_drafting { <Drafting key={office.commission.route}/> } else { <Riding/> }
+  if not ride.is_drafting {
+    <Riding/>
+  } else if office.is_draft {
+    <DrawingUp/>
+  } else {
+    <Drafting key={office.commission.route}/>
+  }
+}
+
+view DrawingUp() {
+  <Tools/>
+  <button class="primary" on.click={ride.depart()}>"Run the night route"</button>
 }
 
 view Drafting() {
@@ -48,7 +59,7 @@ view Riding() {
   }
   if ride.finished is some(finished) { <Ceremony finished={finished}/> }
   <button
-    class.primary={ride.outcome is not none and ride.finished is none}
+    class.primary={ride.outcome is not none and ride.outcome != :delivered}
     on.click={ride.amend()}
   >
     "Amend the plan"

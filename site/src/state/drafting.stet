@@ -3,39 +3,50 @@ import storage
 import extra/undo
 import widgets/toasts
 import ../rules/chest { Change }
+import ../rules/commission { Commission }
+import ../rules/draft
 import ../rules/geometry { Spot }
 import ../rules/gesture { Gesture, Refusal, Tool }
 import ../rules/plan { Plan }
+import ../rules/terms { Terms }
+import ./drawer
 import ./office
 
 live plans = storage.slot("plans", Map<Text, Plan>(), on.outside_change: give_way())
 
 // What was on the board after a step, and whether that step was a Restore.
-type Version { plan: Plan, is_restored: Bool = false }
+type Version { plan: Plan, terms: Terms?, is_restored: Bool = false }
 
 // What this tab last saved for a commission, and the steps that led to it.
 type Progress { latest: Version, history: undo.History<Version> }
 
 pub var tool = Tool.scratch
 var held: Gesture? = none
-var before_gesture = Plan {}
+var before_gesture: (Commission, Plan)? = none
 var progress = Map<Text, Progress>()
 
 live history = @progress.get(office.commission.route)?.history else undo.History<Version>.new()
 
 live version = Version {
   plan: @settled,
+  terms: office.terms_of(office.commission.route),
   is_restored: @progress.get(office.commission.route)?.latest.is_restored else false,
 }
 
+live open_chest = chest_of(office.commission.route)
+
 // The plan as it was when the last gesture ended.
-pub live settled = chest.on_glass(@plans.value, office.commission)
+pub live settled = chest.on_glass(@open_chest, office.commission)
 
 pub live shown = if @held is some(held) { held.plan } else { @settled }
 pub live is_holding = @held is not none
 pub live can_undo = @history.can_undo()
 pub live can_redo = @history.can_redo()
-pub live restorable = chest.restorable(@plans.value, office.commission)
+pub live restorable = chest.restorable(@open_chest, office.commission)
+
+fn chest_of(route: Str) -> Map<Text, Plan> {
+  if route == draft.route { drawer.current?.plans else Map() } else { @plans.value }
+}
 
 pub fn choose(chosen: Tool) {
   cancel()
@@ -44,7 +55,7 @@ pub fn choose(chosen: Tool) {
 
 pub fn press(spot: Spot, reach: Int) {
   cancel()
-  @before_gesture = @settled
+  @before_gesture = (office.commission, @settled)
   (allowance, bead) = (office.commission.allowance, office.commission.journey.bead)
   @held = gesture.press(@settled, allowance, bead, @tool, spot, reach) catch refusal {
     return toasts.show(explanation(refusal))
@@ -58,18 +69,20 @@ pub fn drag_to(spot: Spot) {
 pub fn release() {
   finished = @held.take() else return
   drawn = finished.release() catch refusal { return toasts.show(explanation(refusal)) }
-  adopt(Version { plan: drawn }, :draw)
+  adopt(with_plan(drawn), :draw)
 }
 
 pub fn cancel() { @held = none }
 
 // Borrows or wipes, keeping the plan that's replaced if it's the engineer's own.
-pub fn supersede(next: Plan) { adopt(Version { plan: next }, :supersede) }
+pub fn supersede(next: Plan) { adopt(with_plan(next), :supersede) }
 
 pub fn restore() {
   kept = @restorable else return
-  adopt(Version { plan: kept, is_restored: true }, :supersede)
+  adopt(Version { ..with_plan(kept), is_restored: true }, :supersede)
 }
+
+fn with_plan(take plan: Plan) -> Version { Version { plan, terms: @version.terms } }
 
 // Replaces the plan, as one step that can be undone.
 fn adopt(next: Version, change: Change) {
@@ -97,14 +110,23 @@ pub fn step_forward() {
 
 fn save(next: Version, steps: undo.History<Version>, change: Change) {
   commission = copy office.commission
+  if next.terms is some(chosen) and office.is_draft {
+    if not drawer.revise(chosen, next.plan, change) { return }
+  } else {
+    @plans.change(it => chest.put(edit it, commission, next.plan, change))
+  }
+
   @progress[commission.route] = Progress { latest: next, history: steps }
-  @plans.change(it => chest.put(edit it, commission, next.plan, change))
 }
 
-// Where another tab has changed a plan, an Undo or a gesture from before that would overwrite it.
-fn give_way() {
-  @progress.retain((route, mine) => @plans.value.get(route) == mine.latest.plan)
-  if @settled != @before_gesture { cancel() }
+// Where a plan or its commission has been changed from outside, an Undo or a gesture from before
+// that would overwrite it.
+pub fn give_way() {
+  @progress.retain((route, mine) => {
+    chest_of(route).get(route) == mine.latest.plan and office.terms_of(route) == mine.latest.terms
+  })
+
+  if @before_gesture != (office.commission, @settled) { cancel() }
 }
 
 table explanation(refusal: Refusal) -> Str {

@@ -1,7 +1,7 @@
 import json
 import random
 import test_tabs { BrowserTab, css, open_tab, wait }
-import ../helpers { drag, draw_maiden_viaduct, only_guide, run_to_the_end, stocks, touch }
+import ../helpers { drag, draw_maiden_viaduct, only_guide, run_to_the_end, scratch_on, stocks, touch }
 import ../rules/commissions
 
 with test_tabs
@@ -260,12 +260,6 @@ test "undoing a Restore puts the kept plan back, and Redo swaps them again" {
   expect only_guide(tab) == guides[0]
   tab.click(restore_label)
   expect only_guide(tab) == guides[1]
-}
-
-// Adds 30 mm of guide. It uses the keyboard, which needs no Chromium.
-fn scratch_on(tab: BrowserTab) {
-  tab.focus(css("#glass"))
-  for key in ["enter", "down", "down", "down", "enter"] { tab.press(key) }
 }
 
 fn saved_plan(tab: BrowserTab, route: Str) -> Plan {

@@ -1,4 +1,5 @@
 // The journey as it's being watched. Frames decide which minute is shown, and never what grows.
+import ../rules/commission { Commission }
 import ../rules/drop { Descent, Outcome }
 import ../rules/frost { Frost }
 import ../rules/geometry { Vector }
@@ -29,6 +30,9 @@ pub var is_playing = false
 pub var survey: Survey? = none
 var steps_since_sunrise = 0
 
+// The commission that the ride and the survey are of.
+var ridden: Commission? = none
+
 pub live minute = @current?.frost.minute else 0
 pub live is_drafting = @current is none
 pub live is_morning = @minute == night_length
@@ -53,17 +57,18 @@ pub live outcome: Outcome? = match @descent {
   else => none
 }
 
-// This is none until the drop has reached the ladybird.
+// This is none until the drop has reached the ladybird, and a draft never has one.
 pub live finished = certified_work()
 
 fn certified_work() -> Work? {
-  if @outcome is none { return none }
+  if @outcome is none or office.is_draft { return none }
   work.certify(office.commission, try @current?.plan, try @descent)
 }
 
 pub fn depart() {
   drafting.cancel()
   frost = Frost(office.commission.journey, drafting.settled)
+  @ridden = office.commission
   @current = Ride { plan: drafting.settled, frost }
   @is_playing = true
 }
@@ -78,6 +83,11 @@ pub fn abandon() {
   @survey = none
 }
 
+// A ride can't go on once another tab has changed its commission.
+pub fn give_way() {
+  if @ridden != office.commission { abandon() }
+}
+
 pub fn pause_or_play() { @is_playing = not @is_playing }
 
 // The ride waits at any minute of the night, but at sunrise it goes on, so that the drop rolls.
@@ -90,8 +100,9 @@ pub fn wind_to(wanted: Int) {
 // Going back grows the ice again from the start, which gives just what was there before.
 fn show_minute(wanted: Int) {
   @steps_since_sunrise = 0
+  night = copy office.commission.journey
   if edit @current is some(ride) {
-    if wanted < ride.frost.minute { ride.frost = Frost(office.commission.journey, ride.plan) }
+    if wanted < ride.frost.minute { ride.frost = Frost(night, ride.plan) }
     ride.frost.advance_to(wanted)
   }
 

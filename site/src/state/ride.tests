@@ -1,5 +1,5 @@
 import test_tabs { BrowserTab, css, open_tab, wait }
-import ../helpers { drag, draw_maiden_viaduct, run_to_the_end, stocks, touch }
+import ../helpers { drag, draw_maiden_viaduct, run_to_the_end, stocks, touch, verdict }
 
 with test_tabs
 
@@ -57,8 +57,6 @@ test "choosing another commission ends the ride" {
   tab.click("Run the night route")
   expect time_shown(tab) == "00:30"
 }
-
-fn verdict(tab: BrowserTab) -> Text { tab.texts(css(".verdict > *")).join(": ") }
 
 test "with nothing built, the drop falls straight to the sill" {
   tab = open_tab("/")

@@ -1,0 +1,54 @@
+// The commission that's being drawn up. Its plans are saved with its terms, since an allowance
+// that was saved without its plan could be too small for it.
+import json { Json }
+import ./chest { Change }
+import ./clerk
+import ./commission { Commission }
+import ./plan { Plan }
+import ./terms { Limit, Terms }
+
+pub const route = "Draft"
+
+// `plans` is a plan chest of its own.
+pub data Draft { terms: Terms, plans: Map<Text, Plan> = Map() }
+pub Draft is Json
+
+pub type Objection = breaks(Limit) | scratch_in_use(Int) | dust_in_use(Int)
+
+pub fn Draft.new(copied: Terms) -> Draft {
+  Draft { terms: Terms { ..copied, title: "An Untitled Work" } }
+}
+
+// It has no Chief's plan until it's issued.
+pub fn Draft.commission(self) -> Commission { clerk.write_out(route, @terms, Plan {}) }
+
+pub fn Draft.plan(self) -> Plan { chest.on_glass(@plans, @commission()) }
+
+// Every change to the terms or to the plan comes through here.
+pub fn Draft.revise(edit self, chosen: Terms, drawn: Plan, change: Change) fails Objection {
+  spec is_affordable = drawn.specks.size <= chosen.specks and drawn.scratched() <= chosen.scratch
+  claim succeeds == (chosen.are_lawful() and is_affordable)
+  claim if fails { identical(self, old self) } else { @terms == chosen }
+
+  // No change to the terms moves a mark, or loses the plan that's kept.
+  claim if succeeds and not drawn.has_stub() { @plan() == drawn }
+  claim if change == :draw {
+    every key, kept in old @plans { key == route or @plans.get(key) == kept }
+  }
+
+  if chosen.breach() is some(limit) { fail Objection.breaks(limit) }
+  if drawn.scratched() > chosen.scratch { fail Objection.scratch_in_use(drawn.scratched()) }
+  if drawn.specks.size > chosen.specks { fail Objection.dust_in_use(drawn.specks.size) }
+  @terms = chosen
+  commission = @commission()
+  chest.put(edit @plans, commission, drawn, change)
+}
+
+pub fn Objection.wording(self) -> Text {
+  match self {
+    :breaks(limit) => limit.wording
+    :scratch_in_use(used) =>
+      "The allowance can't go below the {used.with_commas()} mm that your plan uses."
+    :dust_in_use(used) => "The allowance can't go below the {used} specks that your plan uses."
+  }
+}

@@ -1,0 +1,73 @@
+import test_tabs { css, open_tab, wait }
+import ../helpers { draw_maiden_viaduct, routes, run_to_the_end, scratch_on, stocks, verdict }
+
+with test_tabs
+
+test "Make my own copies the journey and the allowance, but no plan, and lasts through a reload" {
+  tab = open_tab("/")
+  tab.click("N99")
+  tab.click("Borrow the Chief's plan")
+  tab.click("Make my own")
+  expect stocks(tab) == ["720 of 720 mm left", "4 of 4 specks left"]
+  scratch_on(tab)
+  tab.reload()
+  expect routes(tab) == "N1 N9 N14 N22 N38 N55 N99 Draft"
+  expect tab.texts(css("h2")) == ["An Untitled Work"] and tab.is_visible("Total run 790 mm")
+  expect tab.texts(css(".zone text")) == ["The Poet Laureate", "Mr Bunce", "The heater"]
+  expect tab.count(css(".notice")) == 1 and tab.count(css(".graffiti circle")) == 2
+  expect stocks(tab) == ["690 of 720 mm left", "4 of 4 specks left"]
+  tab.click("N99")
+  expect tab.count(css(".guide")) == 2
+}
+
+test "a draft runs as usual, but has no Borrow and earns no plaque" {
+  tab = open_tab("/")
+  expect tab.is_visible("Borrow the Chief's plan")
+  tab.click("Make my own")
+  expect not tab.is_visible("Borrow the Chief's plan")
+  draw_maiden_viaduct(tab)
+  run_to_the_end(tab)
+  expect verdict(tab).starts_with("Delivered") and not tab.is_visible("Unveil the plaque")
+  expect tab.stored(:local, "works") is none and tab.stored(:local, "plans") is none
+  tab.click("Plaques")
+  expect tab.is_visible("0 of 7 Great Works")
+}
+
+test "replacing the draft asks first, and leaves nothing of the old one to undo or restore" {
+  tab = open_tab("/")
+  tab.click("Make my own")
+  scratch_on(tab)
+  tab.click("Wipe")
+  tab.click("N9")
+  tab.click("Make my own")
+  tab.click("Keep it")
+  tab.click("Draft")
+  expect tab.is_visible("Restore my plan") and tab.is_enabled("Undo")
+  tab.click(each("N1", "N9"))
+  allowance = stocks(tab)
+  tab.click("Make my own")
+  tab.click("Replace it")
+  expect tab.texts(css("h2")) == ["An Untitled Work"] and stocks(tab) == allowance
+  expect not tab.is_visible("Restore my plan") and tab.is_disabled("Undo")
+}
+
+test "a ride ends when another tab replaces its draft" {
+  (first, second) = (open_tab("/"), open_tab("/"))
+  first.click("Make my own")
+  first.click("Run the night route")
+  second.click("N9")
+  second.click("Make my own")
+  second.click("Replace it")
+  wait(1s)
+  expect stocks(first) == ["850 of 850 mm left", "2 of 2 specks left"]
+}
+
+test "a saved draft that breaks a limit isn't opened" {
+  tab = open_tab("/")
+  tab.click("Make my own")
+  saved = tab.stored(:local, "draft") else panic("the draft was saved")
+  tab.store(:local, "draft", saved.replace(`"bead_x":100`, `"bead_x":1000`))
+  tab.reload()
+  expect routes(tab) == "N1 N9 N14 N22 N38 N55 N99"
+  expect tab.texts(css("h2")) == ["The Maiden Viaduct"]
+}
