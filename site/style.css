@@ -139,7 +139,7 @@ button:is([aria-pressed="true"], [aria-selected="true"]):hover:enabled {
   background: #0a234799;
 }
 
-.desk h2 { font-size: 1.55rem; font-weight: normal; line-height: 1.15; }
+.desk h2 { font-size: 1.55rem; font-weight: normal; line-height: 1.15; overflow-wrap: anywhere; }
 .desk :is(h2, h3, p) { margin: 0; }
 
 .button-row { display: flex; gap: 0.3rem; }

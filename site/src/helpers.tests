@@ -45,3 +45,23 @@ pub fn scratch_on(tab: BrowserTab) {
 pub fn verdict(tab: BrowserTab) -> Text { tab.texts(css(".verdict > *")).join(": ") }
 
 pub fn routes(tab: BrowserTab) -> Text { tab.texts(css(".masthead [role=tab]")).join(" ") }
+
+pub fn enter(tab: BrowserTab, field: Str, text: Str) {
+  tab.type(field, text)
+  tab.press("enter")
+}
+
+pub fn last_toast(tab: BrowserTab) -> Text { tab.texts(css(".toast")).last() else "" }
+
+// The ticket's Short Draft, in a browser that has no draft yet.
+pub fn make_short_draft(tab: BrowserTab) {
+  tab.click("N1")
+  tab.click("Make my own")
+  enter(tab, "Title", "The Short Way")
+  enter(tab, "Ladybird", "520")
+  tab.click("My plan")
+  tab.click("Scratch")
+  drag(tab, (70.0, 110.0), (430.0, 230.0))
+  tab.click("Dust")
+  touch(tab, (250.0, 170.0))
+}

@@ -1,5 +1,9 @@
 .clock { color: var(--amber); font: 2.6rem/1 var(--lettering); }
 
+.subjects { gap: 0.3rem; border: 0; box-shadow: none; }
+.subjects :global(button) { flex: auto; min-height: 2.1rem; margin: 0; padding: 0; }
+.subject { display: flex; flex: 1; flex-direction: column; gap: 0.75rem; margin: 0; padding: 0; }
+
 aside {
   display: grid;
   gap: 0.35rem;

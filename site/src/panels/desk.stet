@@ -1,12 +1,14 @@
 // The panel beside the drawing, which holds the commission and whatever can be done next.
+import widgets/tabs
 import ../rules/drop { Outcome }
 import ../rules/journey { clock, night_length }
 import ../rules/work { Work }
-import ../state/drafting
+import ../state/drafting { Subject }
 import ../state/office
 import ../state/ride
 import ./plaques { Unveiling }
-import ./tools { Tools }
+import ./schedule { Schedule }
+import ./tools { Revisions, Tools }
 
 const entries_shown = 5
 
@@ -24,8 +26,23 @@ pub view Desk() {
   }
 }
 
+table name_of(subject: Subject) -> Str {
+  :plan    => "My plan"
+  :journey => "The journey"
+}
+
 view DrawingUp() {
-  <Tools/>
+  <tabs.Tabs id="subjects" class="subjects" aria-label="Parts of the draft" items={Subject.all} selected={drafting.subject} on.select={drafting.turn_to(value)}>
+    view label(subject) { {name_of(subject)} }
+  </tabs.Tabs>
+  <tabs.Panel id="subjects" class="subject">
+    if drafting.subject == :journey {
+      <Schedule/>
+      <Revisions/>
+    } else {
+      <Tools/>
+    }
+  </tabs.Panel>
   <button class="primary" on.click={ride.depart()}>"Run the night route"</button>
 }
 

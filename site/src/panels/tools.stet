@@ -47,16 +47,25 @@ pub view Tools() {
   </p>
   <Stock name="Scratch" used={drafting.shown.scratched()} allowed={allowance.scratch} unit="mm"/>
   <Stock name="Dust" used={drafting.shown.specks.size} allowed={allowance.specks} unit="specks"/>
+  <Revisions/>
+  if drafting.restorable is not none {
+    <button on.click={drafting.restore()}>"Restore my plan"</button>
+  } else if drafting.is_restore_waiting {
+    <button disabled>"Restore my plan"</button>
+    <p class="hint">"The plan on file exceeds this allowance, and waits for a larger one."</p>
+  }
+}
+
+pub view Revisions() {
   <div class="button-row">
     <button disabled={not drafting.can_undo} on.click={drafting.step_back()}>"Undo"</button>
     <button disabled={not drafting.can_redo} on.click={drafting.step_forward()}>"Redo"</button>
-    <button disabled={drafting.settled.is_blank()} on.click={drafting.supersede(Plan {})}>
-      "Wipe"
-    </button>
+    if drafting.subject == :plan {
+      <button disabled={drafting.settled.is_blank()} on.click={drafting.supersede(Plan {})}>
+        "Wipe"
+      </button>
+    }
   </div>
-  if drafting.restorable is not none {
-    <button on.click={drafting.restore()}>"Restore my plan"</button>
-  }
 }
 
 view Stock(name: Str, used: Int, allowed: Int, unit: Str) {

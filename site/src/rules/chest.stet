@@ -30,6 +30,11 @@ pub fn restorable(chest: Map<Text, Plan>, commission: Commission) -> Plan? {
   if plan.is_blank() or plan.is_same_as(on_glass(chest, commission)) { none } else { plan }
 }
 
+// Whether there's a kept plan that only the allowance holds back.
+pub fn is_kept_waiting(chest: Map<Text, Plan>, commission: Commission) -> Bool {
+  chest.get(kept_key(commission)) is some(plan) and not commission.allowance.covers(plan)
+}
+
 // Puts a whole new plan on the glass, as Borrow, Wipe and Restore do.
 pub fn supersede(edit chest: Map<Text, Plan>, commission: Commission, next: Plan) {
   spec before = on_glass(old chest, commission)

@@ -85,6 +85,16 @@ pub fn clock(minute: Int) -> Text {
   "{(since_midnight / 60).zero_pad(2)}:{(since_midnight % 60).zero_pad(2)}"
 }
 
+// Reads a time such as 03:00, 3.00 or 0300, since a phone's keypad may have no colon.
+pub fn minute_at(typed: Str) -> Int? {
+  figures = typed.trim().bytes
+  if figures.size < 3 { return none }
+  (front, back) = (figures[..figures.size - 2], figures[figures.size - 2..])
+  hour = try (front.strip_suffix(":") else front.strip_suffix(".") else front).parse_digits(10)
+  minute = try back.parse_digits(10)
+  if hour < 24 and minute < 60 { hour * 60 + minute - 30 } else { none }
+}
+
 // What the conductor has written down by this minute, and when, with the latest entry first.
 pub fn Journey.log(self, minute: Int) -> List<(Int, Text)> {
   var entries: List<(Int, Text)> = [(0, "Two bells. The Works are commenced.")]

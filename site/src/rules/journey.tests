@@ -21,3 +21,17 @@ test "a sleeper warms just a circle, from boarding until just before getting off
   expect [19, 20, 29, 30].map(minute => journey.is_warm(rim, minute)) == [false, true, true, false]
   expect not journey.is_warm(Spot(131, 140).vector(), 20)
 }
+
+test "every minute of the night reads back from its clock, however the time is punctuated" {
+  for minute in 0..=night_length {
+    shown = clock(minute)
+    for typed in [shown, shown[1..], shown.replace(":", ""), " {shown.replace(":", ".")} "] {
+      expect minute_at(typed) == minute
+    }
+  }
+}
+
+test "what isn't a time isn't taken for one" {
+  expect minute_at(each("", "3", "45", "3:5", "03:5", "0:4:5", "03:60", "24:00", "-1:00", "dawn"))
+    is none
+}

@@ -132,6 +132,30 @@ fn fits(text: Str, most: Int) -> Bool {
   not text.is_blank() and not text.has('\n') and text.char_count() <= most
 }
 
+// A newcomer is aboard all night, so that either end of their hours can be typed first.
+pub fn Terms.take_aboard(edit self, effect: Effect) {
+  x = 240 + 120 * @passengers.size
+  @passengers.push(Passenger {
+    name: stock_name(effect),
+    effect,
+    x,
+    y: 400,
+    radius: 80,
+    start: 0,
+    end: night_length,
+  })
+}
+
+table stock_name(effect: Effect) -> Str {
+  :breath   => "A ratepayer"
+  :forehead => "A night porter"
+  :heater   => "The heater"
+}
+
+pub fn Terms.paste_notice(edit self) {
+  @notices.push(Patch { x: 600, y: 60 + 70 * @notices.size, width: 120, height: 50 })
+}
+
 // The journey and the allowance of one of the seven.
 pub fn copied_from(original: Commission) -> Terms {
   night = original.journey

@@ -1,6 +1,7 @@
 // How commissions of the player's own come and go.
 import widgets/dialog
 import ../rules/draft
+import ./drafting
 import ./drawer
 import ./office
 
@@ -22,4 +23,5 @@ pub action make_my_own() {
   drawer.begin(copied)
   office.open(draft.route)
   office.give_way()
+  drafting.turn_to(:journey)
 }

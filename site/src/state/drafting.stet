@@ -20,7 +20,11 @@ type Version { plan: Plan, terms: Terms?, is_restored: Bool = false }
 // What this tab last saved for a commission, and the steps that led to it.
 type Progress { latest: Version, history: undo.History<Version> }
 
+// What the hand is working on. Only a draft has anything but the plan.
+pub type Subject = plan | journey
+
 pub var tool = Tool.scratch
+var draft_subject = Subject.plan
 var held: Gesture? = none
 var before_gesture: (Commission, Plan)? = none
 var progress = Map<Text, Progress>()
@@ -33,6 +37,8 @@ live version = Version {
   is_restored: @progress.get(office.commission.route)?.latest.is_restored else false,
 }
 
+pub live subject = if office.is_draft { @draft_subject } else { Subject.plan }
+
 live open_chest = chest_of(office.commission.route)
 
 // The plan as it was when the last gesture ended.
@@ -43,6 +49,8 @@ pub live is_holding = @held is not none
 pub live can_undo = @history.can_undo()
 pub live can_redo = @history.can_redo()
 pub live restorable = chest.restorable(@open_chest, office.commission)
+pub live is_restore_waiting =
+  office.is_draft and chest.is_kept_waiting(@open_chest, office.commission)
 
 fn chest_of(route: Str) -> Map<Text, Plan> {
   if route == draft.route { drawer.current?.plans else Map() } else { @plans.value }
@@ -51,6 +59,12 @@ fn chest_of(route: Str) -> Map<Text, Plan> {
 pub fn choose(chosen: Tool) {
   cancel()
   @tool = chosen
+  if @subject == :journey { @draft_subject = :plan }
+}
+
+pub fn turn_to(subject: Subject) {
+  cancel()
+  @draft_subject = subject
 }
 
 pub fn press(spot: Spot, reach: Int) {
@@ -84,10 +98,17 @@ pub fn restore() {
 
 fn with_plan(take plan: Plan) -> Version { Version { plan, terms: @version.terms } }
 
-// Replaces the plan, as one step that can be undone.
+// Changes the draft's terms, or says why they can't be.
+pub fn amend(change: fn(edit Terms)) {
+  var chosen = copy office.terms_in_hand
+  change(edit chosen)
+  adopt(Version { plan: @settled, terms: chosen }, :draw)
+}
+
+// Replaces the plan or the terms, as one step that can be undone.
 fn adopt(next: Version, change: Change) {
   cancel()
-  if next.plan == @settled { return }
+  if next.plan == @settled and next.terms == @version.terms { return }
   var steps = copy @history
   steps.record(@version)
   save(next, steps, change)

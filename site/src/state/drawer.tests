@@ -8,6 +8,7 @@ test "Make my own copies the journey and the allowance, but no plan, and lasts t
   tab.click("N99")
   tab.click("Borrow the Chief's plan")
   tab.click("Make my own")
+  tab.click("My plan")
   expect stocks(tab) == ["720 of 720 mm left", "4 of 4 specks left"]
   scratch_on(tab)
   tab.reload()
@@ -25,6 +26,7 @@ test "a draft runs as usual, but has no Borrow and earns no plaque" {
   expect tab.is_visible("Borrow the Chief's plan")
   tab.click("Make my own")
   expect not tab.is_visible("Borrow the Chief's plan")
+  tab.click("My plan")
   draw_maiden_viaduct(tab)
   run_to_the_end(tab)
   expect verdict(tab).starts_with("Delivered") and not tab.is_visible("Unveil the plaque")
@@ -36,6 +38,7 @@ test "a draft runs as usual, but has no Borrow and earns no plaque" {
 test "replacing the draft asks first, and leaves nothing of the old one to undo or restore" {
   tab = open_tab("/")
   tab.click("Make my own")
+  tab.click("My plan")
   scratch_on(tab)
   tab.click("Wipe")
   tab.click("N9")
@@ -47,6 +50,7 @@ test "replacing the draft asks first, and leaves nothing of the old one to undo 
   allowance = stocks(tab)
   tab.click("Make my own")
   tab.click("Replace it")
+  tab.click("My plan")
   expect tab.texts(css("h2")) == ["An Untitled Work"] and stocks(tab) == allowance
   expect not tab.is_visible("Restore my plan") and tab.is_disabled("Undo")
 }
@@ -59,6 +63,7 @@ test "a ride ends when another tab replaces its draft" {
   second.click("Make my own")
   second.click("Replace it")
   wait(1s)
+  first.click("My plan")
   expect stocks(first) == ["850 of 850 mm left", "2 of 2 specks left"]
 }
 

@@ -1,0 +1,198 @@
+// The draft's terms, as figures to type.
+import icons { Icon }
+import widgets/toasts
+import ../rules/journey { Effect, clock, minute_at }
+import ../rules/terms { Limit, Passenger, Patch }
+import ../state/drafting { amend }
+import ../state/office
+
+table noun_for(effect: Effect) -> Str {
+  :breath   => "Breather"
+  :forehead => "Sleeper"
+  :heater   => "Heater"
+}
+
+pub view Schedule() {
+  live chosen = office.terms_in_hand
+
+  <div class="schedule">
+    <Entry label="Title" text={@chosen.title} on.enter={amend(it => it.title = copy value)}/>
+    <div class="figures">
+      <Figure
+        label="Bead"
+        limit={:bead}
+        figure={@chosen.bead_x}
+        on.enter={amend(it => it.bead_x = value)}
+      />
+      <Figure
+        label="Ladybird"
+        limit={:ladybird}
+        figure={@chosen.ladybird_x}
+        on.enter={amend(it => it.ladybird_x = value)}
+      />
+      <Figure
+        label="Mist"
+        limit={:mist}
+        figure={@chosen.mist}
+        on.enter={amend(it => it.mist = value)}
+      />
+    </div>
+    <h3 class="lettering">"The allowance"</h3>
+    <div class="figures">
+      <Figure
+        label="Scratch, mm"
+        limit={:scratch}
+        figure={@chosen.scratch}
+        on.enter={amend(it => it.scratch = value)}
+      />
+      <Figure
+        label="Specks"
+        limit={:specks}
+        figure={@chosen.specks}
+        on.enter={amend(it => it.specks = value)}
+      />
+    </div>
+    <h3 class="lettering">"Aboard · {@chosen.passengers.size} of 5"</h3>
+    for i, passenger in @chosen.passengers key i { <Aboard index={i} passenger={passenger}/> }
+    <div class="button-row">
+      for effect in Effect.all {
+        <button
+          class="effect-{effect.name}"
+          aria-label="Add a {noun_for(effect).lower_ascii()}"
+          on.click={amend(it => it.take_aboard(effect))}
+        >
+          <Icon name={icons.plus}/>{noun_for(effect)}
+        </button>
+      }
+    </div>
+    <h3 class="lettering">"Notices · {@chosen.notices.size} of 3"</h3>
+    for i, patch in @chosen.notices key i { <Pasted index={i} patch={patch}/> }
+    <button aria-label="Add a notice" on.click={amend(it => it.paste_notice())}>
+      <Icon name={icons.plus}/>"Notice"
+    </button>
+  </div>
+}
+
+view Aboard(index: Int, passenger: Passenger) {
+  live who = "{noun_for(passenger.effect)} {index + 1}"
+
+  <div class="item effect-{passenger.effect.name}" role="group" aria-label={@who} tabindex="-1">
+    <header>
+      <Entry
+        label={@who}
+        aria-label="{@who}: Name"
+        text={passenger.name}
+        on.enter={amend(it => it.passengers[index].name = copy value)}
+      />
+      <Remove what={@who} on.click={amend(it => _ = it.passengers.remove(index))}/>
+    </header>
+    <div class="figures">
+      <Figure
+        of={@who}
+        label="Across"
+        limit={:center}
+        figure={passenger.x}
+        on.enter={amend(it => it.passengers[index].x = value)}
+      />
+      <Figure
+        of={@who}
+        label="Down"
+        limit={:center}
+        figure={passenger.y}
+        on.enter={amend(it => it.passengers[index].y = value)}
+      />
+      <Figure
+        of={@who}
+        label="Radius"
+        limit={:radius}
+        figure={passenger.radius}
+        on.enter={amend(it => it.passengers[index].radius = value)}
+      />
+      <Figure
+        of={@who}
+        label="From"
+        limit={:hours}
+        figure={passenger.start}
+        on.enter={amend(it => it.passengers[index].start = value)}
+      />
+      <Figure
+        of={@who}
+        label="Until"
+        limit={:hours}
+        figure={passenger.end}
+        on.enter={amend(it => it.passengers[index].end = value)}
+      />
+    </div>
+  </div>
+}
+
+view Pasted(index: Int, patch: Patch) {
+  live which = "Notice {index + 1}"
+
+  <div class="item paper" role="group" aria-label={@which} tabindex="-1">
+    <div class="figures">
+      <Figure
+        of={@which}
+        label="Left"
+        limit={:patch}
+        figure={patch.x}
+        on.enter={amend(it => it.notices[index].x = value)}
+      />
+      <Figure
+        of={@which}
+        label="Top"
+        limit={:patch}
+        figure={patch.y}
+        on.enter={amend(it => it.notices[index].y = value)}
+      />
+      <Figure
+        of={@which}
+        label="Width"
+        limit={:patch}
+        figure={patch.width}
+        on.enter={amend(it => it.notices[index].width = value)}
+      />
+      <Figure
+        of={@which}
+        label="Height"
+        limit={:patch}
+        figure={patch.height}
+        on.enter={amend(it => it.notices[index].height = value)}
+      />
+      <Remove what={@which} on.click={amend(it => _ = it.notices.remove(index))}/>
+    </div>
+  </div>
+}
+
+view Remove(what: Str, ...button) {
+  <button class="remove" aria-label="Remove {what}" ...><Icon name={icons.x}/></button>
+}
+
+// A whole number, or a time of night if its limit is the hours. Anything else is refused too.
+view Figure(label: Str, limit: Limit, figure: Int, on.enter: Int, of: Str = "") {
+  fn read(typed: Str) {
+    entered = if limit == :hours {
+      minute_at(typed)
+    } else {
+      typed.trim().replace(",", "").to_int()
+    }
+
+    if entered is some(number) { on.enter(number) } else { toasts.show(limit.wording) }
+  }
+
+  <Entry
+    label={label}
+    aria-label={if of.is_empty() { none } else { some("{of}: {label}") }}
+    inputmode="numeric"
+    text={if limit == :hours { clock(figure) } else { "{figure}" }}
+    on.enter={read(value)}
+  />
+}
+
+// What's typed counts at Enter, or on leaving. If it's refused, the field goes back to `text`.
+view Entry(label: Str, text: Text, on.enter: Text, ...input) {
+  <label>
+    <span class="lettering">{label}</span>
+    <input autocomplete="off" value={text} on.change={on.enter(value)} .../>
+  </label>
+}

@@ -1,0 +1,135 @@
+import test_tabs { BrowserTab, css, open_tab, wait }
+import ../helpers { enter, last_toast, make_short_draft, only_guide, scratch_on, stocks }
+
+with test_tabs
+
+fn open_draft() -> BrowserTab {
+  tab = open_tab("/")
+  tab.click("Make my own")
+  tab
+}
+
+fn attributes(tab: BrowserTab, selector: Str, names: [Str]) -> Text {
+  names.map(name => tab.attribute(css(selector), name) else "").join(" ")
+}
+
+test "each figure that's typed shows on the drawing, and lasts through a reload" {
+  tab = open_draft()
+  tab.click("Add a sleeper")
+  tab.click("Add a notice")
+  for (field, text) in [
+    ("Title", "The Long Way"), ("Bead", "940"), ("Ladybird", "32"), ("Mist", "1,200"),
+    ("Scratch, mm", "1500"), ("Specks", "6"), ("Sleeper 2: Name", "Aunt Maud"),
+    ("Sleeper 2: Across", "340"), ("Sleeper 2: Down", "200"), ("Sleeper 2: Radius", "50"),
+    ("Sleeper 2: From", "03:00"), ("Sleeper 2: Until", "400"), ("Notice 1: Left", "460"),
+    ("Notice 1: Top", "400"), ("Notice 1: Width", "130"), ("Notice 1: Height", "40"),
+  ] {
+    enter(tab, field, text)
+  }
+
+  tab.click("Remove Breather 1")
+  tab.reload()
+  expect tab.texts(css("h2")) == ["The Long Way"] and tab.is_visible("Total run 908 mm")
+  expect attributes(tab, ".bead", ["transform"]) == "translate(940 12)"
+  expect stocks(tab) == ["1500 of 1500 mm left", "6 of 6 specks left"]
+  expect attributes(tab, ".zone circle", ["cx", "cy", "r"]) == "340 200 50"
+  expect tab.texts(css(".riders li")) == ["Aunt Maud sleeps, 03:00–04:00"]
+  expect attributes(tab, ".notice", ["transform"]) == "translate(460 400)"
+  expect attributes(tab, ".notice rect:first-child", ["width", "height"]) == "130 40"
+  tab.click("The journey")
+  expect tab.value("Mist") == "1200"
+  tab.click("Remove Notice 1")
+  expect tab.count(css(".notice")) == 0
+}
+
+test "a figure outside its limits is refused with the limit, and is no step to undo" {
+  tab = open_draft()
+  for (field, text, limit) in [
+    ("Title", "", "1 to 40"),
+    ("Bead", "19", "20 to 940"),
+    ("Ladybird", "far", "32 to 928"),
+    ("Mist", "1201", "200 to 1,200"),
+    ("Specks", "0", "1 to 6"),
+    ("Scratch, mm", "99999999999999999999", "100 to 1,500"),
+    ("Breather 1: Name", " ", "1 to 24"),
+    ("Breather 1: Down", "541", "0 to 540"),
+    ("Breather 1: Radius", "301", "40 to 300"),
+    ("Breather 1: From", "04:25", "before its end"),
+    ("Breather 1: Until", "06:31", "to 06:30"),
+  ] {
+    before = tab.value(field)
+    enter(tab, field, text)
+    expect last_toast(tab).contains(limit) and tab.value(field) == before
+    wait(6s)
+  }
+
+  expect tab.is_disabled("Undo")
+  for _ in 0..4 { tab.click("Add a notice") }
+  expect tab.count(css(".notice")) == 3 and last_toast(tab).contains("three notices")
+}
+
+test "the allowance can't go below the plan, and Undo passes over what was refused" {
+  tab = open_tab("/")
+  make_short_draft(tab)
+  tab.click("The journey")
+  for kind in ["breather", "sleeper", "heater", "heater"] { tab.click("Add a {kind}") }
+
+  enter(tab, "Scratch, mm", "378")
+  expect last_toast(tab).contains("below the 379 mm") and tab.value("Scratch, mm") == "1000"
+  enter(tab, "Scratch, mm", "379")
+  expect tab.value("Scratch, mm") == "379"
+  enter(tab, "Breather 1: Radius", "301")
+  enter(tab, "Title", "")
+  wait(6s)
+  tab.click("Add a sleeper")
+  expect last_toast(tab).contains("five") and tab.count(css(".zone")) == 5
+  tab.click("Undo")
+  expect tab.value("Scratch, mm") == "1000" and only_guide(tab) == "70 110 to 430 230"
+  expect tab.attribute(css(".speck"), "transform") == "translate(250 170)"
+}
+
+test "Undo and Redo go through changes to the draft and its plan in the order they were made" {
+  tab = open_draft()
+  tab.click("My plan")
+  scratch_on(tab)
+  tab.click("The journey")
+  enter(tab, "Bead", "300")
+  tab.click("My plan")
+  scratch_on(tab)
+  for (button, guides, run) in [
+    ("Undo", 1, 560), ("Undo", 1, 760), ("Undo", 0, 760), ("Redo", 1, 760), ("Redo", 1, 560),
+    ("Redo", 2, 560),
+  ] {
+    tab.click(button)
+    expect tab.count(css(".guide")) == guides and tab.is_visible("Total run {run} mm")
+  }
+}
+
+test "Restore waits while the kept plan exceeds the allowance, and the plan isn't lost" {
+  tab = open_draft()
+  tab.click("My plan")
+  for _ in 0..4 { scratch_on(tab) }
+
+  tab.click("Wipe")
+  for allowance in [119, 120] {
+    tab.click("The journey")
+    enter(tab, "Scratch, mm", "{allowance}")
+    tab.reload()
+    expect tab.is_disabled("Restore my plan") == (allowance == 119)
+  }
+
+  tab.click("Restore my plan")
+  expect stocks(tab)[0] == "0 of 120 mm left"
+}
+
+test "a tab can't lower the allowance under a plan that another has only just drawn" {
+  (first, second) = (open_draft(), open_tab("/"))
+  second.click("Draft")
+  second.click("The journey")
+  first.click("My plan")
+  for _ in 0..4 { scratch_on(first) }
+
+  enter(second, "Scratch, mm", "100")
+  wait(1s)
+  expect stocks(first)[0] == "880 of 1000 mm left" and second.value("Scratch, mm") == "1000"
+}
