@@ -51,7 +51,8 @@ pub fn enter(tab: BrowserTab, field: Str, text: Str) {
   tab.press("enter")
 }
 
-pub fn last_toast(tab: BrowserTab) -> Text { tab.texts(css(".toast")).last() else "" }
+// The newest is at the top.
+pub fn last_toast(tab: BrowserTab) -> Text { tab.texts(css(".toast")).first() else "" }
 
 // The ticket's Short Draft, in a browser that has no draft yet.
 pub fn make_short_draft(tab: BrowserTab) {
@@ -64,4 +65,13 @@ pub fn make_short_draft(tab: BrowserTab) {
   drag(tab, (70.0, 110.0), (430.0, 230.0))
   tab.click("Dust")
   touch(tab, (250.0, 170.0))
+}
+
+// Adds the scratch and the grime of the ticket's third case to the draft.
+pub fn draw_for_kev(tab: BrowserTab) {
+  tab.click("Kev's marks")
+  tab.click("Scratch")
+  drag(tab, (700.0, 380.0), (420.0, 480.0))
+  tab.click("Dust")
+  touch(tab, (700.0, 380.0))
 }

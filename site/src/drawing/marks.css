@@ -19,6 +19,9 @@ text { fill: var(--ink); font: 13px var(--lettering); text-anchor: middle; }
 .graffiti path { stroke: #c9b8ff; stroke-dasharray: 23 2 9 3; stroke-width: 1.8; }
 .graffiti circle { fill: #c9b8ff; }
 .graffiti text { fill: #c9b8ff; font: italic 17px "Marker Felt", "Segoe Print", cursive; }
+.kevs .handle { stroke: #c9b8ff; }
+.kevs circle { fill-opacity: 0.4; }
+.kevs text { fill: #c9b8ff; }
 
 @media (max-width: 40rem) {
   text { font-size: 22px; }

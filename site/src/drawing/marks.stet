@@ -10,11 +10,12 @@ const arch_width = 85
 const arch_height = 55
 const arch_lift = Vector(0, 60 * mm)
 
-// `tool` is none once the bus has left, and then the handles and the notes are put away.
-pub view Marks(own: Plan, old_marks: Plan, tool: Tool?) {
+// `tool` is none once the bus has left, and then the handles and the notes are put away. It's
+// also none while a draft's journey is being changed, or Kev's marks, which take `kevs_tool`.
+pub view Marks(own: Plan, old_marks: Plan, tool: Tool?, kevs_tool: Tool?) {
   live laid = tracks.lay(own.guides + old_marks.guides)
 
-  <g class="marks" class.drafting={tool is not none}>
+  <g class="marks" class.drafting={tool is not none or kevs_tool is not none}>
     for i, track in @laid key i {
       <path
         class="spillway"
@@ -22,6 +23,11 @@ pub view Marks(own: Plan, old_marks: Plan, tool: Tool?) {
       />
     }
     <Graffiti marks={old_marks}/>
+    if kevs_tool is some(in_hand) {
+      <g class="kevs">
+        for i, guide in old_marks.guides key i { <Handles guide={guide} tool={in_hand}/> }
+      </g>
+    }
     for i, guide in own.guides key i {
       <path class="guide" d={paths.through(guide.points())}/>
       if tool is some(in_hand) {

@@ -1,5 +1,6 @@
 // The whole drawing. It's a stack of SVGs, so that the browser needn't paint all the ice again when
 // only the view outside or the drop has moved.
+import ../rules/gesture { Tool }
 import ../rules/glass { cell_count }
 import ../state/drafting
 import ../state/office
@@ -15,7 +16,7 @@ import ./sheet
 import ./surface { Surface }
 import ./water
 
-live journey = office.commission.journey
+live journey = drafting.shown_journey
 
 pub view BusWindow() {
   live is_at_stop = @journey.stop_at(ride.minute) is not none
@@ -70,8 +71,13 @@ view Site() {
   <Marks
     own={@plan}
     old_marks={@journey.old_marks}
-    tool={if ride.is_drafting { some(drafting.tool) } else { none }}
+    tool={tool_for(:plan)}
+    kevs_tool={tool_for(:graffiti)}
   />
+}
+
+fn tool_for(subject: drafting.Subject) -> Tool? {
+  if ride.is_drafting and drafting.subject == subject { drafting.tool } else { none }
 }
 
 view Works() {

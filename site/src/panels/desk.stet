@@ -27,12 +27,20 @@ pub view Desk() {
 }
 
 table name_of(subject: Subject) -> Str {
-  :plan    => "My plan"
-  :journey => "The journey"
+  :plan     => "My plan"
+  :journey  => "The journey"
+  :graffiti => "Kev's marks"
 }
 
 view DrawingUp() {
-  <tabs.Tabs id="subjects" class="subjects" aria-label="Parts of the draft" items={Subject.all} selected={drafting.subject} on.select={drafting.turn_to(value)}>
+  <tabs.Tabs
+    id="subjects"
+    class="subjects"
+    aria-label="Parts of the draft"
+    items={Subject.all}
+    selected={drafting.subject}
+    on.select={drafting.turn_to(value)}
+  >
     view label(subject) { {name_of(subject)} }
   </tabs.Tabs>
   <tabs.Panel id="subjects" class="subject">

@@ -3,7 +3,6 @@ import icons { Icon }
 import ../rules/gesture { Tool }
 import ../rules/plan { Plan }
 import ../state/drafting
-import ../state/office
 
 pub table name_of(tool: Tool) -> Str {
   :scratch => "Scratch"
@@ -27,8 +26,9 @@ table hint_for(tool: Tool) -> Str {
 }
 
 pub view Tools() {
-  allowance = office.commission.allowance
-  drawn = drafting.settled
+  allowance = drafting.allowance
+  drawn = drafting.marks
+  is_kevs = drafting.subject == :graffiti
   needs_dust = drafting.tool == :scratch and drawn.specks.is_empty() and not drawn.is_blank()
 
   <div class="tools" role="group" aria-label="Instruments">
@@ -45,10 +45,24 @@ pub view Tools() {
       {hint_for(drafting.tool)}
     }
   </p>
-  <Stock name="Scratch" used={drafting.shown.scratched()} allowed={allowance.scratch} unit="mm"/>
-  <Stock name="Dust" used={drafting.shown.specks.size} allowed={allowance.specks} unit="specks"/>
+  <Stock
+    name={if is_kevs { "Kev's key" } else { "Scratch" }}
+    used={drafting.shown_marks.scratched()}
+    allowed={allowance.scratch}
+    unit="mm"
+  />
+  <Stock
+    name={if is_kevs { "Kev's grime" } else { "Dust" }}
+    used={drafting.shown_marks.specks.size}
+    allowed={allowance.specks}
+    unit="specks"
+  />
   <Revisions/>
-  if drafting.restorable is not none {
+  if is_kevs {
+    <p class="hint">
+      "Kev's marks grow frost as yours do. They cost you nothing, and whoever takes the commission can't shift them."
+    </p>
+  } else if drafting.restorable is not none {
     <button on.click={drafting.restore()}>"Restore my plan"</button>
   } else if drafting.is_restore_waiting {
     <button disabled>"Restore my plan"</button>

@@ -7,8 +7,9 @@ import ../rules/commission { Commission }
 import ../rules/draft
 import ../rules/geometry { Spot }
 import ../rules/gesture { Gesture, Refusal, Tool }
+import ../rules/journey { Journey }
 import ../rules/plan { Plan }
-import ../rules/terms { Terms }
+import ../rules/terms { Terms, kevs_allowance }
 import ./drawer
 import ./office
 
@@ -21,7 +22,7 @@ type Version { plan: Plan, terms: Terms?, is_restored: Bool = false }
 type Progress { latest: Version, history: undo.History<Version> }
 
 // What the hand is working on. Only a draft has anything but the plan.
-pub type Subject = plan | journey
+pub type Subject = plan | journey | graffiti
 
 pub var tool = Tool.scratch
 var draft_subject = Subject.plan
@@ -44,11 +45,33 @@ live open_chest = chest_of(office.commission.route)
 // The plan as it was when the last gesture ended.
 pub live settled = chest.on_glass(@open_chest, office.commission)
 
-pub live shown = if @held is some(held) { held.plan } else { @settled }
+// The marks that the instruments work on, which are the engineer's or Kev's, and what pays for
+// them.
+pub live marks = if @subject == :graffiti { office.terms_in_hand.graffiti } else { @settled }
+
+pub live allowance = if @subject == :graffiti {
+  kevs_allowance
+} else {
+  office.commission.allowance
+}
+
+// These include a gesture that's under way.
+pub live shown_marks = if @held is some(held) { held.plan } else { @marks }
+pub live shown = if @subject == :plan { @shown_marks } else { @settled }
+
+pub live shown_journey = match @held {
+  some(held) if @subject == :graffiti => Journey {
+    ..office.commission.journey,
+    old_marks: held.plan,
+  }
+  else => office.commission.journey
+}
+
 pub live is_holding = @held is not none
 pub live can_undo = @history.can_undo()
 pub live can_redo = @history.can_redo()
 pub live restorable = chest.restorable(@open_chest, office.commission)
+
 pub live is_restore_waiting =
   office.is_draft and chest.is_kept_waiting(@open_chest, office.commission)
 
@@ -70,9 +93,9 @@ pub fn turn_to(subject: Subject) {
 pub fn press(spot: Spot, reach: Int) {
   cancel()
   @before_gesture = (office.commission, @settled)
-  (allowance, bead) = (office.commission.allowance, office.commission.journey.bead)
-  @held = gesture.press(@settled, allowance, bead, @tool, spot, reach) catch refusal {
-    return toasts.show(explanation(refusal))
+  bead = office.commission.journey.bead
+  @held = gesture.press(@marks, @allowance, bead, @tool, spot, reach) catch refusal {
+    return toasts.show(explanation(refusal, @subject))
   }
 }
 
@@ -82,8 +105,12 @@ pub fn drag_to(spot: Spot) {
 
 pub fn release() {
   finished = @held.take() else return
-  drawn = finished.release() catch refusal { return toasts.show(explanation(refusal)) }
-  adopt(with_plan(drawn), :draw)
+  drawn = finished.release() catch refusal { return toasts.show(explanation(refusal, @subject)) }
+  if @subject == :graffiti {
+    amend(it => it.graffiti = copy drawn)
+  } else {
+    adopt(with_plan(drawn), :draw)
+  }
 }
 
 pub fn cancel() { @held = none }
@@ -150,9 +177,12 @@ pub fn give_way() {
   if @before_gesture != (office.commission, @settled) { cancel() }
 }
 
-table explanation(refusal: Refusal) -> Str {
-  :no_dust_left    => "The dust is all spent. Drag a speck somewhere else, or erase one."
-  :no_scratch_left => "The scratch is all spent. Shorten a guide, or erase one."
-  :nothing_there   => "The instrument finds nothing of yours there."
-  :too_short       => "Drag to scratch a guide. The Board recognises none under 20 mm."
+table explanation(refusal: Refusal, subject: Subject) -> Str {
+  :no_dust_left    | :graffiti => "Kev may have 4 specks of grime. Drag one somewhere else, or erase one."
+  :no_scratch_left | :graffiti => "Kev may have 1,000 mm. Shorten one of his scratches, or erase one."
+  :nothing_there   | :graffiti => "The instrument finds nothing of Kev's there."
+  :no_dust_left    | _         => "The dust is all spent. Drag a speck somewhere else, or erase one."
+  :no_scratch_left | _         => "The scratch is all spent. Shorten a guide, or erase one."
+  :nothing_there   | _         => "The instrument finds nothing of yours there."
+  :too_short       | _         => "Drag to scratch a guide. The Board recognises none under 20 mm."
 }

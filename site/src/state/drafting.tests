@@ -1,7 +1,9 @@
 import json
 import random
 import test_tabs { BrowserTab, css, open_tab, wait }
-import ../helpers { drag, draw_maiden_viaduct, only_guide, run_to_the_end, scratch_on, stocks, touch }
+import ../helpers {
+  drag, draw_maiden_viaduct, only_guide, run_to_the_end, scratch_on, stocks, touch,
+}
 import ../rules/commissions
 
 with test_tabs

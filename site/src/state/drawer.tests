@@ -1,5 +1,8 @@
 import test_tabs { css, open_tab, wait }
-import ../helpers { draw_maiden_viaduct, routes, run_to_the_end, scratch_on, stocks, verdict }
+import ../helpers {
+  drag, draw_for_kev, last_toast, make_short_draft, only_guide, touch, draw_maiden_viaduct, routes,
+  run_to_the_end, scratch_on, stocks, verdict,
+}
 
 with test_tabs
 
@@ -75,4 +78,48 @@ test "a saved draft that breaks a limit isn't opened" {
   tab.reload()
   expect routes(tab) == "N1 N9 N14 N22 N38 N55 N99"
   expect tab.texts(css("h2")) == ["The Maiden Viaduct"]
+}
+
+test "Kev's marks are outside the allowance, and grow frost that carries the drop away" {
+  tab = open_tab("/")
+  make_short_draft(tab)
+  draw_for_kev(tab)
+  expect stocks(tab) == ["703 of 1000 mm left", "3 of 4 specks left"]
+  tab.reload()
+  expect stocks(tab) == ["621 of 1000 mm left", "2 of 3 specks left"]
+  run_to_the_end(tab)
+  expect verdict(tab).starts_with("Spilled: The drop met the sill 129 mm out")
+}
+
+test "the instruments touch only Kev's marks or only mine, and Undo takes back either" {
+  tab = open_tab("/")
+  make_short_draft(tab)
+  draw_for_kev(tab)
+  tab.click("Move")
+  drag(tab, (420.0, 480.0), (300.0, 380.0))
+  expect stocks(tab)[0] == "600 of 1000 mm left"
+  tab.click("Erase")
+  touch(tab, (160.0, 140.0))
+  expect last_toast(tab).contains("nothing of Kev's") and only_guide(tab) == "70 110 to 430 230"
+  touch(tab, (500.0, 380.0))
+  expect tab.count(css(".graffiti path")) == 0
+  tab.click("My plan")
+  tab.click("Undo")
+  touch(tab, (500.0, 380.0))
+  expect last_toast(tab).contains("nothing of yours") and tab.count(css(".graffiti path")) == 1
+}
+
+test "Kev stops at four specks and 1,000 mm" {
+  tab = open_tab("/")
+  tab.click("Make my own")
+  tab.click("Kev's marks")
+  drag(tab, (10.0, 100.0), (910.0, 100.0))
+  drag(tab, (10.0, 200.0), (910.0, 200.0))
+  tab.click("Dust")
+  for x in 1..=5 { touch(tab, (F64(x) * 100.0, 400.0)) }
+
+  expect stocks(tab) == ["0 of 1000 mm left", "0 of 4 specks left"]
+  expect last_toast(tab).contains("4 specks")
+  tab.click("N9")
+  expect stocks(tab) == ["850 of 850 mm left", "2 of 2 specks left"]
 }

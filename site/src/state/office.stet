@@ -12,8 +12,8 @@ import ./ride
 // Each tab has its own.
 live chosen = storage.slot<Text>("route", "", area: :session)
 
-pub live routes: List<Text> =
-  commissions.routes + if drawer.current is none { [] } else { [draft.route] }
+pub live routes: List<Text> = commissions.routes
+  + if drawer.current is none { [] } else { [draft.route] }
 
 pub live commission: Commission = match drawer.current {
   some(mine) if @chosen.value == draft.route => mine.commission()
