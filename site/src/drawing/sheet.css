@@ -37,10 +37,14 @@ text {
 .first-stroke { fill: none; stroke: #ffcf70aa; stroke-dasharray: 6 4; stroke-width: 1.5; }
 .first-stroke text { fill: var(--amber); stroke: none; font-size: 16px; }
 
+.grips { fill: none; stroke: var(--amber); stroke-linecap: round; stroke-linejoin: round; stroke-width: 1.6; }
+.grips rect { stroke-dasharray: 6 5; }
+
 .notice rect { fill: #e9e2cc; }
 .notice .border { stroke: #9c3a2e; }
 .notice text { fill: #8a2d22; font-size: 14px; font-weight: bold; }
 
 @media (max-width: 40rem) {
   text, .caption.urgent, .first-stroke text { font-size: 20px; letter-spacing: 0; }
+  .grips { stroke-width: 3.5; }
 }

@@ -2,8 +2,13 @@
 import ../rules/drop { ladybird_reach }
 import ../rules/geometry { pane_height, pane_width }
 import ../rules/journey { Influence, Journey, Notice, Stop }
+import ../rules/siting { ladybird_y }
 
 const grid_spacing = 60
+
+// Arrows, each of which ends where it began.
+const sideways = "m-9 -5l-5 5l5 5m-5 -5h28m-5 -5l5 5l-5 5m-9 -5"
+const any_way = "{sideways}m-5 -9l5 -5l5 5m-5 -5v28m-5 -5l5 5l5 -5m-5 -9"
 
 pub view Grid() {
   <g class="grid">
@@ -66,6 +71,18 @@ pub view Zone(influence: Influence, is_on: Bool) {
     <text class="on-glass" x={x} y={min(y + influence.radius + 16, pane_height - 14)}>
       {influence.name}
     </text>
+  </g>
+}
+
+// What can be dragged in a draft, and which ways.
+pub view Grips(journey: Journey) {
+  <g class="grips">
+    <path d="M{journey.bead.x} {journey.bead.y + 22}{sideways}"/>
+    <path d="M{journey.ladybird_x} {ladybird_y - 32}{sideways}"/>
+    for i, it in journey.influences key i { <path d="M{it.center.x} {it.center.y}{any_way}"/> }
+    for i, it in journey.notices key i {
+      <rect x={it.corner.x - 4} y={it.corner.y - 4} width={it.width + 8} height={it.height + 8}/>
+    }
   </g>
 }
 

@@ -36,7 +36,7 @@ pub view Surface() {
     if event.repeat { return }
     if drafting.is_holding { return drafting.release() }
     drafting.press(@sight, least_reach)
-    if drafting.tool is :dust | :erase { drafting.release() }
+    if drafting.subject != :journey and drafting.tool is :dust | :erase { drafting.release() }
   }
 
   <Layer

@@ -32,7 +32,10 @@ pub view BusWindow() {
     <Layer><Site/></Layer>
     <Layer class="frosted"><Works/></Layer>
     <Layer><Fittings/></Layer>
-    <Layer><Delivery/></Layer>
+    <Layer>
+      <Delivery/>
+      if ride.is_drafting and drafting.subject == :journey { <sheet.Grips journey={@journey}/> }
+    </Layer>
     if ride.is_drafting { <Surface/> }
   </div>
 }

@@ -45,8 +45,8 @@ view DrawingUp() {
   </tabs.Tabs>
   <tabs.Panel id="subjects" class="subject">
     if drafting.subject == :journey {
-      <Schedule/>
       <Revisions/>
+      <Schedule/>
     } else {
       <Tools/>
     }

@@ -8,10 +8,12 @@
   margin: 0 -0.7rem 0 -0.3rem;
   padding: 0 0.7rem 0.3rem 0.3rem;
   overflow-y: auto;
+  border-bottom: 1px solid var(--rule);
   scrollbar-color: var(--rule) transparent;
   scrollbar-width: thin;
 }
 
+.hint { color: var(--faint-ink); font-size: 0.95rem; font-style: italic; }
 .schedule h3 { margin-top: 0.3rem; padding-top: 0.5rem; border-top: 1px solid var(--rule); color: var(--amber); }
 
 .figures, header { display: flex; align-items: end; gap: 0.3rem; }
@@ -33,6 +35,7 @@ input {
 
 input[inputmode] { padding: 0; font: 0.85rem var(--lettering); text-align: center; }
 
+.item .figures label:nth-of-type(n + 4):not(.paper *) { flex: 1.25; }
 .item { display: grid; gap: 0.25rem; padding-left: 0.45rem; border-left: 2px solid; }
 .item header span { color: inherit; }
 .item header label { color: inherit; }
@@ -43,7 +46,7 @@ button { gap: 0.2rem; padding: 0; }
 
 /* A phone would zoom in on any smaller lettering. */
 @media (max-width: 40rem), (max-width: 60rem) and (orientation: portrait) {
-  .schedule { flex: none; overflow: visible; }
+  .schedule { flex: none; overflow: visible; border: 0; }
   input, .remove { height: 2.3rem; }
   input[inputmode] { font-size: 1rem; }
   .remove { width: 2.3rem; }

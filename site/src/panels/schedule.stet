@@ -4,7 +4,6 @@ import widgets/toasts
 import ../rules/journey { Effect, clock, minute_at }
 import ../rules/terms { Limit, Passenger, Patch }
 import ../state/drafting { amend }
-import ../state/office
 
 table noun_for(effect: Effect) -> Str {
   :breath   => "Breather"
@@ -13,9 +12,12 @@ table noun_for(effect: Effect) -> Str {
 }
 
 pub view Schedule() {
-  live chosen = office.terms_in_hand
+  live chosen = drafting.shown_terms
 
   <div class="schedule">
+    <p class="hint">
+      "Drag the bead, the ladybird, a ring or a notice, or type its figures in millimetres."
+    </p>
     <Entry label="Title" text={@chosen.title} on.enter={amend(it => it.title = copy value)}/>
     <div class="figures">
       <Figure

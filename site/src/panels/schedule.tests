@@ -1,5 +1,5 @@
 import test_tabs { BrowserTab, css, open_tab, wait }
-import ../helpers { enter, last_toast, make_short_draft, only_guide, scratch_on, stocks }
+import ../helpers { drag, enter, last_toast, make_short_draft, only_guide, scratch_on, stocks }
 
 with test_tabs
 
@@ -132,4 +132,43 @@ test "a tab can't lower the allowance under a plan that another has only just dr
   enter(second, "Scratch, mm", "100")
   wait(1s)
   expect stocks(first)[0] == "880 of 1000 mm left" and second.value("Scratch, mm") == "1000"
+}
+
+test "the bead, the ladybird, a ring and a notice can be dragged, and my marks stay put" {
+  tab = open_tab("/")
+  make_short_draft(tab)
+  tab.click("The journey")
+  tab.click("Add a notice")
+  drag(tab, (100.0, 12.0), (0.0, 200.0))
+  drag(tab, (520.0, 528.0), (300.0, 400.0))
+  drag(tab, (400.0, 145.0), (250.0, 65.0))
+  drag(tab, (610.0, 70.0), (900.0, 170.0))
+  expect [
+    "Bead", "Ladybird", "Breather 1: Across", "Breather 1: Down", "Notice 1: Left", "Notice 1: Top",
+  ]
+      .map(field => tab.value(field))
+      .join(" ")
+    == "20 300 250 170 840 160"
+  expect only_guide(tab) == "70 110 to 430 230"
+  expect tab.attribute(css(".speck"), "transform") == "translate(250 170)"
+  tab.click("Undo")
+  expect tab.value("Notice 1: Left") == "600" and tab.value("Breather 1: Across") == "250"
+}
+
+test "the keyboard drags too, whichever instrument was last in hand, and Escape lets go" {
+  tab = open_draft()
+  tab.focus(css("#glass"))
+  tab.press("d")
+  expect tab.is_visible("Wipe")
+  tab.click("The journey")
+  tab.focus(css("#glass"))
+  for _ in 0..9 { tab.press("up") }
+
+  for key in ["enter", "right", "shift+right"] { tab.press(key) }
+
+  expect tab.value("Bead") == "111" and tab.is_visible("Total run 749 mm")
+  (key, bead) = each(("enter", "111"), ("escape", "100"))
+  tab.press(key)
+  tab.reload()
+  expect attributes(tab, ".bead", ["transform"]) == "translate({bead} 12)"
 }

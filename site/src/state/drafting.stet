@@ -3,12 +3,14 @@ import storage
 import extra/undo
 import widgets/toasts
 import ../rules/chest { Change }
+import ../rules/clerk
 import ../rules/commission { Commission }
 import ../rules/draft
 import ../rules/geometry { Spot }
 import ../rules/gesture { Gesture, Refusal, Tool }
 import ../rules/journey { Journey }
 import ../rules/plan { Plan }
+import ../rules/siting { Siting }
 import ../rules/terms { Terms, kevs_allowance }
 import ./drawer
 import ./office
@@ -27,6 +29,7 @@ pub type Subject = plan | journey | graffiti
 pub var tool = Tool.scratch
 var draft_subject = Subject.plan
 var held: Gesture? = none
+var sited: Siting? = none
 var before_gesture: (Commission, Plan)? = none
 var progress = Map<Text, Progress>()
 
@@ -59,15 +62,15 @@ pub live allowance = if @subject == :graffiti {
 pub live shown_marks = if @held is some(held) { held.plan } else { @marks }
 pub live shown = if @subject == :plan { @shown_marks } else { @settled }
 
-pub live shown_journey = match @held {
-  some(held) if @subject == :graffiti => Journey {
-    ..office.commission.journey,
-    old_marks: held.plan,
-  }
-  else => office.commission.journey
+pub live shown_terms = if @sited is some(sited) { sited.terms } else { office.terms_in_hand }
+
+pub live shown_journey = match @subject {
+  :plan => office.commission.journey
+  :journey => clerk.journey_of(@shown_terms)
+  :graffiti => Journey { ..office.commission.journey, old_marks: @shown_marks }
 }
 
-pub live is_holding = @held is not none
+pub live is_holding = @held is not none or @sited is not none
 pub live can_undo = @history.can_undo()
 pub live can_redo = @history.can_redo()
 pub live restorable = chest.restorable(@open_chest, office.commission)
@@ -94,6 +97,15 @@ pub fn press(spot: Spot, reach: Int) {
   cancel()
   @before_gesture = (office.commission, @settled)
   bead = office.commission.journey.bead
+  if @subject == :journey {
+    @sited = siting.take_hold(office.terms_in_hand, bead, spot, reach)
+    if @sited is none {
+      toasts.show("Take hold of the bead, the ladybird, a ring or a notice.")
+    }
+
+    return
+  }
+
   @held = gesture.press(@marks, @allowance, bead, @tool, spot, reach) catch refusal {
     return toasts.show(explanation(refusal, @subject))
   }
@@ -101,9 +113,11 @@ pub fn press(spot: Spot, reach: Int) {
 
 pub fn drag_to(spot: Spot) {
   if edit @held is some(held) { held.drag_to(spot) }
+  if edit @sited is some(sited) { sited.drag_to(spot) }
 }
 
 pub fn release() {
+  if @sited.take() is some(moved) { return amend(it => it = copy moved.terms) }
   finished = @held.take() else return
   drawn = finished.release() catch refusal { return toasts.show(explanation(refusal, @subject)) }
   if @subject == :graffiti {
@@ -113,7 +127,10 @@ pub fn release() {
   }
 }
 
-pub fn cancel() { @held = none }
+pub fn cancel() {
+  @held = none
+  @sited = none
+}
 
 // Borrows or wipes, keeping the plan that's replaced if it's the engineer's own.
 pub fn supersede(next: Plan) { adopt(with_plan(next), :supersede) }
