@@ -46,6 +46,10 @@ pub fn Work.surpasses(self, earlier: Work) -> Bool {
   (Int(@honour), earlier.scratched) > (Int(earlier.honour), @scratched)
 }
 
+pub fn Work.or_better(self, earlier: read Work?) -> Work {
+  if earlier is some(standing) and not @surpasses(standing) { standing } else { self }
+}
+
 pub fn Work.describe_spans(self) -> Text {
   lengths = @spans.map(span => "{span}")
   match lengths {

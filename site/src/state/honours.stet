@@ -7,8 +7,5 @@ live works = storage.slot("works", Map<Text, Work>())
 pub fn best(route: Str) -> Work? { @works.value.get(route) }
 
 pub fn record(take route: Text, take finished: Work) {
-  @works.change(it => {
-    if it.get(route) is some(earlier) and not finished.surpasses(earlier) { return }
-    it[route] = finished
-  })
+  @works.change(it => it[route] = finished.or_better(it.get(route)))
 }
