@@ -75,3 +75,12 @@ pub fn draw_for_kev(tab: BrowserTab) {
   tab.click("Dust")
   touch(tab, (700.0, 380.0))
 }
+
+// Runs the open commission, and gives its plaque's spans and its citation.
+pub fn earn_plaque(tab: BrowserTab) -> Text {
+  run_to_the_end(tab)
+  tab.click("Unveil the plaque")
+  words = tab.texts(css(".figure, .spans, .honour")).join(" ")
+  tab.click("Admire the Works")
+  words
+}

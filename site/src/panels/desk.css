@@ -4,6 +4,8 @@
 .subjects :global(button) { flex: auto; min-height: 2.1rem; margin: 0; padding: 0; }
 .subject { display: flex; flex: 1; flex-direction: column; gap: 0.75rem; margin: 0; padding: 0; }
 
+.departure button { flex: auto; height: auto; padding-inline: 0.5rem; }
+
 aside {
   display: grid;
   gap: 0.35rem;
@@ -32,5 +34,6 @@ aside {
 
 .log { display: grid; gap: 0.5rem; margin: 0; padding: 0; color: var(--faint-ink); font-size: 0.95rem; }
 .log li { display: flex; align-items: baseline; gap: 0.6rem; margin: 0; }
+.log span { overflow-wrap: anywhere; }
 .log li:first-child { color: white; }
 .log time { font: 0.75rem var(--lettering); }

@@ -3,6 +3,7 @@ import widgets/tabs
 import ../rules/drop { Outcome }
 import ../rules/journey { clock, night_length }
 import ../rules/work { Work }
+import ../state/dealings
 import ../state/drafting { Subject }
 import ../state/office
 import ../state/ride
@@ -51,7 +52,10 @@ view DrawingUp() {
       <Tools/>
     }
   </tabs.Panel>
-  <button class="primary" on.click={ride.depart()}>"Run the night route"</button>
+  <div class="button-row departure">
+    <button class="primary" on.click={ride.depart()}>"Run the night route"</button>
+    <button on.click={dealings.issue()}>"Issue"</button>
+  </div>
 }
 
 view Drafting() {
@@ -83,6 +87,9 @@ view Riding() {
     </div>
   }
   if ride.finished is some(finished) { <Ceremony finished={finished}/> }
+  if office.is_draft and ride.outcome == :delivered {
+    <button class="primary" on.click={dealings.issue()}>"Issue"</button>
+  }
   <button
     class.primary={ride.outcome is not none and ride.outcome != :delivered}
     on.click={ride.amend()}

@@ -18,6 +18,7 @@
   text-align: center;
   text-shadow: 0 1px 0 #fff3c699;
   text-wrap: balance;
+  overflow-wrap: anywhere;
 }
 
 .plaque * { margin: 0; color: inherit; }
@@ -35,4 +36,4 @@ h3 { font-size: clamp(1.2rem, 4vw, 1.7rem); letter-spacing: 0.08em; text-transfo
   font-style: italic;
 }
 
-.vacancy { margin: 0 0 0.6rem; padding: 1rem; border: 1px dashed var(--rule); text-align: center; }
+.vacancy { margin: 0 0 0.6rem; padding: 1rem; border: 1px dashed var(--rule); text-align: center; overflow-wrap: anywhere; }

@@ -1,7 +1,6 @@
 // The dedications, in brass.
 import widgets/dialog { Dialog }
 import ../rules/commission { Commission }
-import ../rules/commissions
 import ../rules/work { Work }
 import ../state/honours
 import ../state/office
@@ -19,14 +18,14 @@ pub view Unveiling(finished: Work, on.close) {
 }
 
 pub view Gallery(on.close) {
-  earned = commissions.all.count(it => honours.best(it.route) is not none)
+  earned = office.listed.count(it => honours.best(it.route) is not none)
 
   <Dialog aria-label="Plaques" on.close={on.close()}>
     <header class="dialog-heading">
-      <h2>"{earned} of {commissions.all.size} Great Works"</h2>
+      <h2>"{earned} of {office.listed.size} Great Works"</h2>
       <button on.click={on.close()}>"Close"</button>
     </header>
-    for commission in commissions.all {
+    for commission in office.listed {
       if honours.best(commission.route) is some(finished) {
         <Plaque commission={commission} finished={finished}/>
       } else {
@@ -57,6 +56,8 @@ view Plaque(commission: Commission, finished: Work) {
 fn citation(finished: Work, chiefs_scratch: Int) -> Text {
   match finished.honour {
     :borrowed => "Built to the Chief Engineer's plan, by a person who was also present."
+    :sound if chiefs_scratch == 0 =>
+      "Thanks are voted. The Chief used no scratch, so no knighthood is to be had."
     :sound => "Thanks are voted. A knighthood awaits whoever does it in under {chiefs_scratch} mm."
     :frugal => "For saving {chiefs_scratch - finished.scratched} mm on the Chief's plan, the Engineer is made a Knight of the Frugal Needle."
   }

@@ -13,6 +13,16 @@ pub Charter is Json
 
 pub type Fault = breaks(Limit) | overspent | has_stub | undelivered | needs_no_plan
 
+pub fn Fault.wording(self) -> Str {
+  match self {
+    :breaks(limit) => limit.wording
+    :overspent => "The Chief's plan exceeds the allowance."
+    :has_stub => "The Chief's plan has a guide of under 20 mm."
+    :undelivered => "The Chief's plan doesn't deliver the drop."
+    :needs_no_plan => "A blank plan would do, and the Board doesn't pay for what Nature does free."
+  }
+}
+
 // Whether they differ in nothing but the order and direction of the Chief's marks, or of Kev's.
 pub fn Charter.is_same_as(self, other: Charter) -> Bool {
   claim result

@@ -1,6 +1,7 @@
 // The commission that's being drawn up. Its plans are saved with its terms, since an allowance
 // that was saved without its plan could be too small for it.
 import json { Json }
+import ./charter { Charter }
 import ./chest { Change }
 import ./clerk
 import ./commission { Commission }
@@ -9,8 +10,16 @@ import ./terms { Limit, Terms }
 
 pub const route = "Draft"
 
-// `plans` is a plan chest of its own.
-pub data Draft { terms: Terms, plans: Map<Text, Plan> = Map() }
+pub data Draft {
+  terms: Terms,
+
+  // This is a plan chest of its own.
+  plans: Map<Text, Plan> = Map(),
+
+  // The terms and the plan of each run that has been seen to end in Delivered.
+  witnessed: List<Charter> = [],
+}
+
 pub Draft is Json
 
 pub type Objection = breaks(Limit) | scratch_in_use(Int) | dust_in_use(Int)
@@ -42,6 +51,25 @@ pub fn Draft.revise(edit self, chosen: Terms, drawn: Plan, change: Change) fails
   @terms = chosen
   commission = @commission()
   chest.put(edit @plans, commission, drawn, change)
+}
+
+pub fn Draft.has_witnessed(self, run: Charter) -> Bool { @witnessed.any(it => it.is_same_as(run)) }
+
+pub fn Draft.witness(edit self, run: Charter) {
+  claim @terms == old @terms and identical(@plans, old @plans)
+
+  if not @has_witnessed(run) { @witnessed.push(run) }
+}
+
+// What would be issued. It's none until this very plan has been seen Delivered on these very terms.
+pub fn Draft.proposal(self) -> Charter? {
+  claim if result is some(it) { it.terms == @terms and it.chiefs_plan == @plan() }
+  claim (result is not none) == any run in @witnessed {
+    run.is_same_as(Charter { terms: @terms, chiefs_plan: @plan() })
+  }
+
+  proposed = Charter { terms: @terms, chiefs_plan: @plan() }
+  if @has_witnessed(proposed) { proposed } else { none }
 }
 
 pub fn Objection.wording(self) -> Text {

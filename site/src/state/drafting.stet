@@ -5,6 +5,7 @@ import widgets/toasts
 import ../rules/chest { Change }
 import ../rules/clerk
 import ../rules/commission { Commission }
+import ../rules/commissions
 import ../rules/draft
 import ../rules/geometry { Spot }
 import ../rules/gesture { Gesture, Refusal, Tool }
@@ -12,6 +13,7 @@ import ../rules/journey { Journey }
 import ../rules/plan { Plan }
 import ../rules/siting { Siting }
 import ../rules/terms { Terms, kevs_allowance }
+import ./cabinet
 import ./drawer
 import ./office
 
@@ -79,7 +81,9 @@ pub live is_restore_waiting =
   office.is_draft and chest.is_kept_waiting(@open_chest, office.commission)
 
 fn chest_of(route: Str) -> Map<Text, Plan> {
-  if route == draft.route { drawer.current?.plans else Map() } else { @plans.value }
+  if commissions.routes.has(route) { return @plans.value }
+  found = if route == draft.route { drawer.current?.plans } else { cabinet.entry(route)?.plans }
+  found else Map()
 }
 
 pub fn choose(chosen: Tool) {
@@ -177,6 +181,8 @@ fn save(next: Version, steps: undo.History<Version>, change: Change) {
   commission = copy office.commission
   if next.terms is some(chosen) and office.is_draft {
     if not drawer.revise(chosen, next.plan, change) { return }
+  } else if office.is_issued {
+    if not cabinet.apply(commission.route, :put(commission, next.plan, change)) { return }
   } else {
     @plans.change(it => chest.put(edit it, commission, next.plan, change))
   }

@@ -1,6 +1,7 @@
 // Where the draft is kept.
 import storage
 import widgets/toasts
+import ../rules/charter { Charter }
 import ../rules/chest { Change }
 import ../rules/draft { Draft }
 import ../rules/plan { Plan }
@@ -22,6 +23,11 @@ pub fn has_draft() -> Bool {
 }
 
 pub fn begin(copied: Terms) { @slot.set(Draft(copied)) }
+
+pub fn witness(delivered: Plan) {
+  run = Charter { terms: @current?.terms else return, chiefs_plan: delivered }
+  @slot.change(it => if edit it is some(newest) { newest.witness(run) })
+}
 
 // Returns false, and says why, if the change is refused.
 pub fn revise(chosen: Terms, drawn: Plan, change: Change) -> Bool {

@@ -1,9 +1,11 @@
 // Which commission is on the drawing board.
 import storage
+import ../rules/clerk
 import ../rules/commission { Commission }
 import ../rules/commissions
 import ../rules/draft
 import ../rules/terms { Terms }
+import ./cabinet
 import ./drafting
 import ./drawer
 import ./honours
@@ -12,30 +14,50 @@ import ./ride
 // Each tab has its own.
 live chosen = storage.slot<Text>("route", "", area: :session)
 
+// The seven and those that have been issued, which are the ones that can earn a plaque.
+pub live listed: List<Commission> = commissions.all + cabinet.numbers.filter_map(number => {
+  filed = try cabinet.entry(number)?.charter
+  if filed.terms.breach() is not none { return none }
+  clerk.write_out(number, filed.terms, filed.chiefs_plan)
+})
+
 pub live routes: List<Text> = commissions.routes
+  + cabinet.numbers
   + if drawer.current is none { [] } else { [draft.route] }
+
+// Saved text may have been edited by hand, so an issued commission is tried each time it's opened.
+live charter = cabinet.entry(@chosen.value)?.charter
+live approved = approve(@chosen.value)
+
+fn approve(number: Str) -> Commission? {
+  filed = try @charter
+  filed.approve(number) catch _ { return none }
+}
 
 pub live commission: Commission = match drawer.current {
   some(mine) if @chosen.value == draft.route => mine.commission()
-  else => commissions.all.first_where(it => it.route == @chosen.value) else commissions.all[0]
+  else => @approved
+    else commissions.all.first_where(it => it.route == @chosen.value)
+    else commissions.all[0]
 }
 
 pub live is_first = @commission.route == commissions.routes[0]
 pub live is_draft = @commission.route == draft.route
+pub live is_issued = @approved is not none
 pub live terms_in_hand = terms_of(@commission.route) else terms.copied_from(@commission)
 
-// This is none for the seven, which never change.
+// This is none for the seven.
 pub fn terms_of(route: Str) -> Terms? {
-  if route == draft.route { drawer.current?.terms } else { none }
+  if route == draft.route { drawer.current?.terms } else { cabinet.entry(route)?.charter.terms }
 }
 
 // The first unfinished commission after this one, going round to the start if need be.
 pub live next_route = unfinished_after(@commission.route)
 
 fn unfinished_after(route: Str) -> Text? {
-  listed = commissions.routes
-  at = try listed.find_where(it => it == route)
-  (listed[at + 1..] + listed[..at]).first_where(it => honours.best(it) is none)
+  order = @listed.map(it => it.route)
+  at = try order.find_where(it => it == route)
+  (order[at + 1..] + order[..at]).first_where(it => honours.best(it) is none)
 }
 
 pub fn open(route: Str) {

@@ -8,6 +8,7 @@ import ../rules/plan { Plan }
 import ../rules/playback
 import ../rules/work { Work }
 import ./drafting
+import ./drawer
 import ./honours
 import ./office
 
@@ -126,6 +127,9 @@ task roll_the_drop {
   await keep_time(F64(playback.steps_per_second), none, steps => {
     @steps_since_sunrise += steps
     if @finished is some(done) { honours.record(office.commission.route, done) }
+    if office.is_draft and @outcome == :delivered and @current is some(ride) {
+      drawer.witness(ride.plan)
+    }
   })
 }
 

@@ -1,0 +1,21 @@
+// Where the register of issued commissions is kept.
+import storage
+import ../rules/charter { Charter }
+import ../rules/register { Deed, Entry, Receipt }
+import ./office
+
+live slot = storage.slot("issued", Map<Text, Entry>(), on.outside_change: office.give_way())
+
+pub live numbers = register.numbers.filter(it => @slot.value.has(it))
+
+pub fn entry(number: Str) -> Entry? {
+  if register.numbers.has(number) { @slot.value.get(number) } else { none }
+}
+
+pub fn enter(approved: Charter) -> Receipt { @slot.change(it => register.enter(edit it, approved)) }
+
+// Returns false if the commission that this tab has under that number is gone.
+pub fn apply(number: Str, deed: Deed) -> Bool {
+  meant = entry(number)?.charter else return false
+  @slot.change(it => register.apply(edit it, number, meant, deed))
+}
