@@ -8,10 +8,14 @@ import ./panels/desk { Desk }
 import ./panels/handbook { Handbook }
 import ./panels/plaques { Gallery }
 import ./panels/timetable { Timetable }
+import ./state/cabinet
 import ./state/commands
 import ./state/dealings
 import ./state/honours
 import ./state/office
+
+// Nothing is withdrawn without asking.
+claim before cabinet.withdraw(_, _) { dialog.confirm returned true }
 
 view Page() {
   var listener = shortcuts.Listener()
@@ -43,7 +47,7 @@ view Masthead() {
       aria-label="Commissions"
       items={office.routes}
       selected={office.commission.route}
-      on.select={office.open(value)}
+      on.select={dealings.open(value)}
     >
       view label(route) {
         {route}

@@ -1,4 +1,7 @@
+import json
 import test_tabs { BrowserTab, css, wait }
+import ./rules/charter { Charter }
+import ./rules/register { Entry }
 
 // These take millimetres on the pane.
 pub fn drag(tab: BrowserTab, from: (F64, F64), to: (F64, F64)) {
@@ -83,4 +86,18 @@ pub fn earn_plaque(tab: BrowserTab) -> Text {
   words = tab.texts(css(".figure, .spans, .honour")).join(" ")
   tab.click("Admire the Works")
   words
+}
+
+// Puts commissions in the register as P1, P2 and so on, as an edit by hand would.
+pub fn file_by_hand(tab: BrowserTab, charters: [Charter]) {
+  var filed = Map<Text, Entry>()
+  for i, charter in charters { filed["P{i + 1}"] = Entry { charter } }
+
+  tab.store(:local, "issued", json.encode(filed))
+}
+
+pub fn strike_off(tab: BrowserTab, number: Str) {
+  tab.click(number)
+  tab.click("Withdraw")
+  tab.click("Withdraw it")
 }

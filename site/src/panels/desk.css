@@ -29,7 +29,7 @@ aside {
 
 /* On a phone the instruments come first, so that they're next to the glass. */
 @media (max-width: 40rem), (max-width: 60rem) and (orientation: portrait) {
-  hgroup, .brief, aside { order: 1; }
+  hgroup, .brief, aside, .papers { order: 1; }
 }
 
 .log { display: grid; gap: 0.5rem; margin: 0; padding: 0; color: var(--faint-ink); font-size: 0.95rem; }

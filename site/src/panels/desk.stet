@@ -69,6 +69,11 @@ view Drafting() {
       "Borrow the Chief's plan"
     </button>
   </aside>
+  if office.is_issued {
+    <div class="button-row papers">
+      <button on.click={dealings.withdraw(office.commission.route)}>"Withdraw"</button>
+    </div>
+  }
 }
 
 view Riding() {

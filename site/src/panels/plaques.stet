@@ -2,6 +2,7 @@
 import widgets/dialog { Dialog }
 import ../rules/commission { Commission }
 import ../rules/work { Work }
+import ../state/dealings
 import ../state/honours
 import ../state/office
 
@@ -11,7 +12,7 @@ pub view Unveiling(finished: Work, on.close) {
     <div class="button-row">
       <button on.click={on.close()}>"Admire the Works"</button>
       if office.next_route is some(route) {
-        <button class="primary" on.click={office.open(route)}>"Next commission"</button>
+        <button class="primary" on.click={dealings.open(route)}>"Next commission"</button>
       }
     </div>
   </Dialog>

@@ -19,3 +19,7 @@ pub fn apply(number: Str, deed: Deed) -> Bool {
   meant = entry(number)?.charter else return false
   @slot.change(it => register.apply(edit it, number, meant, deed))
 }
+
+pub fn withdraw(number: Str, meant: Charter) -> Bool {
+  @slot.change(it => register.apply(edit it, number, meant, :withdraw))
+}

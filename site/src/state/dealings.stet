@@ -53,6 +53,30 @@ fn admit(proposed: Charter) fails Fault {
   }
 }
 
+pub action withdraw(number: Text, why: Text = "") {
+  skip if running
+
+  meant = copy cabinet.entry(number)?.charter else return
+  is_sure = await dialog.confirm(
+    "Withdraw {number}?",
+    detail: "{why}It will be struck from the register, with its plans and its plaque.",
+    accept: "Withdraw it",
+    decline: "Keep it",
+    is_destructive: true,
+  )
+  if not is_sure { return }
+  if not cabinet.withdraw(number, meant) { refuse("Another tab has withdrawn it already.") }
+  office.give_way()
+}
+
+// One that has been tampered with in the browser's storage won't open, and can only be withdrawn.
+pub fn open(route: Str) {
+  office.open(route)
+  if office.commission.route != route {
+    withdraw(route, why: "Its papers have been tampered with, and it can't be played. ")
+  }
+}
+
 fn show(route: Str) {
   office.open(route)
   office.give_way()

@@ -69,6 +69,7 @@ pub fn open(route: Str) {
 
 // Drops whatever was begun on a commission that has since been changed or replaced.
 pub fn give_way() {
+  if @chosen.value != @commission.route { @chosen.set(@commission.route) }
   ride.give_way()
   drafting.give_way()
 }
