@@ -6,6 +6,9 @@
 
 .departure button { flex: auto; height: auto; padding-inline: 0.5rem; }
 
+.papers { display: grid; gap: 0.3rem; }
+.papers input { min-width: 0; background: var(--deep); font: 1rem var(--lettering); }
+
 aside {
   display: grid;
   gap: 0.35rem;

@@ -3,6 +3,7 @@ import widgets/tabs
 import ../rules/drop { Outcome }
 import ../rules/journey { clock, night_length }
 import ../rules/work { Work }
+import ../state/cabinet
 import ../state/dealings
 import ../state/drafting { Subject }
 import ../state/office
@@ -69,11 +70,28 @@ view Drafting() {
       "Borrow the Chief's plan"
     </button>
   </aside>
-  if office.is_issued {
-    <div class="button-row papers">
-      <button on.click={dealings.withdraw(office.commission.route)}>"Withdraw"</button>
+  if office.is_issued { <Papers number={office.commission.route}/> }
+}
+
+view Papers(number: Text) {
+  var shows_link = false
+
+  address = dealings.link_for(cabinet.entry(number)?.charter else return)
+
+  <div class="papers">
+    <div class="button-row">
+      <button
+        on.click={
+          @shows_link = true
+          dealings.copy_link(address)
+        }
+      >
+        "Copy link"
+      </button>
+      <button on.click={dealings.withdraw(number)}>"Withdraw"</button>
     </div>
-  }
+    if @shows_link { <input aria-label="The link" readonly value={address}/> }
+  </div>
 }
 
 view Riding() {

@@ -1,12 +1,17 @@
 // How commissions of the player's own come and go.
+import browser
+import router
 import widgets/dialog
 import widgets/toasts
 import ../rules/charter { Charter, Fault }
 import ../rules/draft
+import ../rules/link
 import ./cabinet
 import ./drafting
 import ./drawer
 import ./office
+
+var origin = window.origin
 
 pub action make_my_own() {
   skip if running
@@ -35,6 +40,36 @@ pub fn issue() {
   )
 
   admit(proposed) catch fault { refuse("It can't be issued. {fault.wording()}") }
+}
+
+pub fn link_for(sent: Charter) -> Text { "{@origin}/#{link.fragment_for(sent)}" }
+
+pub action copy_link(address: Text) {
+  skip if running
+
+  if await Clipboard.write(address) {
+    toasts.show("The link is copied. It holds the whole commission.", kind: :success)
+  } else {
+    refuse("This browser wouldn't copy the link. It's on the desk, to be copied by hand.")
+  }
+}
+
+task open_link {
+  restart on router.fragment()
+
+  fragment = router.fragment()
+  if not link.is_link(fragment) { return }
+
+  // Otherwise a reload would open it again, even after it had been withdrawn.
+  router.replace("/")
+  sent = link.charter_in(fragment) else return refuse(
+    "That link is unreadable, and is refused. It may have been cut short in the post."
+  )
+
+  admit(sent) catch fault {
+    charge = if fault is :breaks(_) { "breaks a limit" } else { "couldn't have been issued" }
+    refuse("That link's commission {charge}, and is refused. {fault.wording()}")
+  }
 }
 
 // Files a commission if it passes its trial, and shows it.

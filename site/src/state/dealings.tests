@@ -1,8 +1,11 @@
 import test_tabs { BrowserTab, css, open_tab }
 import ../helpers {
-  draw_for_kev, earn_plaque, enter, last_toast, make_short_draft, only_guide, routes,
-  run_to_the_end, stocks, touch, verdict,
+  drag, file_by_hand, strike_off, draw_for_kev, earn_plaque, enter, last_toast, make_short_draft,
+  only_guide, routes, run_to_the_end, stocks, touch, verdict,
 }
+import ../rules/charter { changed, kevs_way, short_way }
+import ../rules/plan { Plan }
+import ../rules/terms
 
 with test_tabs
 
@@ -127,4 +130,116 @@ test "a draft isn't issued where a blank plan would do" {
   tab.click("The journey")
   enter(tab, "Ladybird", "133")
   expect try_out(tab).starts_with("Spilled: The drop met the sill 1 mm out")
+}
+
+fn link_to(sent: Charter) -> Text { "/#{link.fragment_for(sent)}" }
+
+// Presses Copy link, and gives the link without its site.
+fn copied_link(tab: BrowserTab) -> Text {
+  tab.click("Copy link")
+  address = tab.copied() else panic("the link was copied")
+  expect address.starts_with("http") and address.contains("/#") and tab.value("The link") == address
+  "/#{address.cut('#').1 else ""}"
+}
+
+fn all_saved(tab: BrowserTab) -> List<(Text, Text?)> {
+  tab.stored_keys(:local).map(key => (key, tab.stored(:local, key)))
+    + [("route", tab.stored(:session, "route"))]
+}
+
+test "a friend opens my link, beats my plan, and has the commission just once" {
+  set_time_limit(120s)
+  mine = open_tab("/")
+  make_short_draft(mine)
+  run_to_the_end(mine)
+  mine.click("Issue")
+  first_link = copied_link(mine)
+
+  tab = open_tab(first_link, browser: "friend")
+  expect routes(tab) == "{seven} P1" and tab.texts(css("h2")) == ["The Short Way"]
+  expect stocks(tab) == ["1000 of 1000 mm left", "3 of 3 specks left"]
+  drag(tab, (85.0, 115.0), (430.0, 230.0))
+  tab.click("Dust")
+  touch(tab, (250.0, 170.0))
+  plaque = earn_plaque(tab)
+  expect plaque.starts_with("401 millimetres in one unbroken span")
+  expect plaque.contains("For saving 15 mm") and plaque.contains("Knight")
+
+  tab.click("N9")
+  tab.visit(first_link)
+  expect routes(tab) == "{seven} P1" and only_guide(tab) == "85 115 to 430 230"
+  expect tab.count(css(".finished")) == 1
+  tab.click("Wipe")
+  expect tab.is_visible("Restore my plan")
+
+  tab.visit(link_to(kevs_way))
+  expect routes(tab) == "{seven} P1 P2" and tab.is_visible("P2 to Corporation Baths")
+  tab.click("Borrow the Chief's plan")
+  tab.visit(first_link)
+  strike_off(tab, "P1")
+  if each(true, false) { tab.reload() }
+  expect routes(tab) == "{seven} P2"
+  tab.click("P2")
+  expect tab.count(css(".speck")) == 2 and tab.count(css(".graffiti path")) == 1
+
+  tab.visit(first_link)
+  expect routes(tab) == "{seven} P1 P2" and tab.is_visible("P1 to Corporation Baths")
+  expect tab.count(css(".guide, .speck, .finished")) == 0
+  expect not tab.is_visible("Restore my plan") and tab.is_disabled("Undo")
+}
+
+test "a forged link is refused with its reason, and nothing saved changes" {
+  honest = link_to(short_way)
+  idle = Charter { terms: terms.Terms { ..short_way.terms, ladybird_x: 100 }, chiefs_plan: Plan {} }
+  (forged, charge, reason) = each(
+    (
+      link_to(changed(short_way, it => it.terms.ladybird_x = 860)),
+      "couldn't have been issued",
+      "doesn't deliver",
+    ),
+    (link_to(idle), "couldn't have been issued", "A blank plan would do"),
+    (
+      link_to(changed(short_way, it => it.terms.scratch = 378)),
+      "couldn't have been issued",
+      "exceeds the allowance",
+    ),
+    (
+      link_to(changed(short_way, it => it.terms.passengers[0].radius = 301)),
+      "breaks a limit",
+      "40 to 300",
+    ),
+    (Text(honest[..honest.size / 2]), "unreadable", "cut short"),
+  )
+  tab = open_tab(link_to(kevs_way))
+  tab.click("Borrow the Chief's plan")
+  tab.click("N9")
+  tab.click("Borrow the Chief's plan")
+  before = all_saved(tab)
+  tab.visit(forged)
+  expect last_toast(tab).contains(charge) and last_toast(tab).contains(reason)
+  expect all_saved(tab) == before and tab.address() == "/"
+  expect tab.texts(css("h2")) == ["The Furnace Crossing"]
+}
+
+test "a title arrives just as it was typed" {
+  title = "Zoë & <b>50%</b> #1?"
+  mine = open_tab("/")
+  make_short_draft(mine)
+  mine.click("The journey")
+  enter(mine, "Title", title)
+  run_to_the_end(mine)
+  mine.click("Issue")
+  tab = open_tab(copied_link(mine), browser: "friend")
+  expect tab.texts(css("h2")) == [title] and tab.count(css("h2 b")) == 0
+}
+
+test "a twenty-first commission is refused, but a link to one of the twenty still opens" {
+  twenty = List.filled_by(20, i => changed(short_way, it => it.terms.title = "Work {i + 1}"))
+  tab = open_tab("/")
+  file_by_hand(tab, twenty)
+  before = all_saved(tab)
+  tab.visit(link_to(short_way))
+  expect last_toast(tab).contains("twenty") and all_saved(tab) == before
+  tab.visit(link_to(twenty[19]))
+  expect tab.texts(css("h2")) == ["Work 20"]
 }
