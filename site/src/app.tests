@@ -1,4 +1,6 @@
 import test_tabs { css, open_tab }
+import ./helpers { file_by_hand }
+import ./rules/charter { changed, kevs_way }
 import ./rules/commissions
 
 with test_tabs
@@ -37,6 +39,19 @@ test "every commission fits a phone, before and during the ride" {
     tab.type("Time of night", "200")
     expect not tab.overflows_horizontally(css("html"))
   }
+}
+
+test "twenty commissions with the longest titles fit a phone, and so does each part of a draft" {
+  set_time_limit(120s)
+  tab = open_tab("/")
+  tab.resize(360, 740)
+  file_by_hand(tab, List.filled(20, changed(kevs_way, it => it.terms.title = "W".repeat(40))))
+  for button in ["P20", "Copy link", "Make my own", "My plan", "Kev's marks", "P1", "Plaques"] {
+    tab.click(button)
+    expect not tab.overflows_horizontally(css("html"))
+  }
+
+  expect not tab.overflows_horizontally(css("dialog"))
 }
 
 test "the page survives a visitor who presses things at random" {

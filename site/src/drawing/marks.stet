@@ -1,6 +1,6 @@
 // Dust and scratches.
 import ../rules/frost { speck_reach }
-import ../rules/geometry { Spot, Vector, mm, pane_height }
+import ../rules/geometry { Spot, Vector, mm, pane_height, pane_width }
 import ../rules/gesture { Tool }
 import ../rules/plan { Guide, Plan }
 import ../rules/tracks { Track }
@@ -77,9 +77,16 @@ fn is_decoy(speck: Spot, laid: [Track]) -> Bool {
 
 view Graffiti(marks: Plan) {
   <g class="graffiti">
-    for i, guide in marks.guides key i {
-      <path d={paths.through(guide.points())}/>
-      <text x={guide.middle().x} y={guide.middle().y + 75}>"KEV WOZ ERE"</text>
+    for i, guide in marks.guides key i { <path d={paths.through(guide.points())}/> }
+
+    // He signs once, by his longest scratch.
+    if marks.in_standard_order().guides.max_by(it => it.length())?.middle() is some(middle) {
+      <text
+        x={middle.x.clamp(70, pane_width - 70)}
+        y={if middle.y + 75 < pane_height - 8 { middle.y + 75 } else { middle.y - 50 }}
+      >
+        "KEV WOZ ERE"
+      </text>
     }
     for i, grime in marks.specks key i { <circle cx={grime.x} cy={grime.y} r="6"/> }
   </g>

@@ -34,7 +34,7 @@ pub view Reflection(influence: Influence, minute: Int) {
       </g>
       :heater => <g class="shimmer">
         for left in x - 90..=x + 90 by 36 {
-          <path d="M{left} {pane_height - 30}q-12-18 0-36t0-36t0-36"/>
+          <path d="M{left} {min(y + 54, pane_height - 30)}q-12-18 0-36t0-36t0-36"/>
         }
       </g>
     }

@@ -17,6 +17,8 @@ text {
 .dimensions path { fill: none; stroke: var(--faint-ink); stroke-width: 0.8; }
 .dimensions .plumb { stroke: var(--rule); stroke-dasharray: 14 4 2 4; }
 .dimensions .goal { stroke: var(--amber); stroke-width: 1.5; }
+.bead-label { text-anchor: start; }
+.bead-label.leftward { text-anchor: end; }
 
 .zone circle {
   fill: currentColor;

@@ -6,6 +6,9 @@ import ../rules/siting { ladybird_y }
 
 const grid_spacing = 60
 
+// A phone's lettering is the widest, and takes this much for each character.
+const letter_width = 12
+
 // Arrows, each of which ends where it began.
 const sideways = "m-9 -5l-5 5l5 5m-5 -5h28m-5 -5l5 5l-5 5m-9 -5"
 const any_way = "{sideways}m-5 -9l5 -5l5 5m-5 -5v28m-5 -5l5 5l5 -5m-5 -9"
@@ -32,22 +35,34 @@ pub view Dimensions(journey: Journey) {
   run = (goal - source).abs()
   fall = pane_height - journey.bead.y
 
+  // The bead's label is on the ladybird's side of it, if there's room there.
+  is_leftward = if goal < source { source > 120 } else { source > pane_width - 120 }
+
   <g class="dimensions">
     <path d="M{source} -34v18m-4 -6l8 -8m-4 4H{goal}m0 -8v18m-4 -6l8 -8"/>
-    <text x={(source + goal) / 2} y="-31">"Total run {run} mm"</text>
+    <text x={((source + goal) / 2).clamp(60, pane_width - 60)} y="-31">"Total run {run} mm"</text>
     <path d="M-34 {journey.bead.y}h18m-10 0V{pane_height}m-8 0h10"/>
     <text transform="translate(-30 {pane_height / 2}) rotate(-90)">"Fall {fall} mm"</text>
     <path class="plumb" d="M{source} {journey.bead.y}V{pane_height}M{goal} 0V{pane_height}"/>
-    <text class="on-glass" x={source + (goal - source).sign() * 50} y={journey.bead.y + 8}>
+    <text
+      class="on-glass bead-label"
+      class.leftward={is_leftward}
+      x={source + if is_leftward { -16 } else { 16 }}
+      y={journey.bead.y + 8}
+    >
       "The bead"
     </text>
     <path class="goal" d="M{goal - ladybird_reach} {pane_height + 18}v7h{2 * ladybird_reach}v-7"/>
-    <text x={goal} y={pane_height + 40}>"Deliver here"</text>
+    <text class="goal-label" x={goal} y={pane_height + 40}>"Deliver here"</text>
   </g>
 }
 
-pub view Caption(stop: Stop?) {
-  <text class="caption" class.urgent={stop is not none} x={pane_width / 2} y={pane_height + 38}>
+// It shares a line with "Deliver here", and stands aside for that.
+pub view Caption(stop: Stop?, goal: Int) {
+  middle = pane_width / 2
+  x = if goal < middle { max(middle, goal + 260) } else { min(middle, goal - 260) }
+
+  <text class="caption" class.urgent={stop is not none} x={x} y={pane_height + 38}>
     if stop is some(open) { "Doors open · {open.name}" } else { "Nearside window · Elevation" }
   </text>
 }
@@ -65,10 +80,15 @@ pub view FirstStroke() {
 // The patch of glass that a passenger or the heater reaches.
 pub view Zone(influence: Influence, is_on: Bool) {
   (x, y) = (influence.center.x, influence.center.y)
+  half_name = influence.name.char_count() * letter_width / 2 + 8
 
   <g class="zone effect-{influence.effect.name}" class.on={is_on}>
     <circle cx={x} cy={y} r={influence.radius}/>
-    <text class="on-glass" x={x} y={min(y + influence.radius + 16, pane_height - 14)}>
+    <text
+      class="on-glass"
+      x={x.clamp(half_name, pane_width - half_name)}
+      y={min(y + influence.radius + 16, pane_height - 14)}
+    >
       {influence.name}
     </text>
   </g>

@@ -91,7 +91,7 @@ view Fittings() {
   for i, notice in @journey.notices key i { <sheet.Paper notice={notice}/> }
   <sheet.Frame/>
   <sheet.Dimensions journey={@journey}/>
-  <sheet.Caption stop={@journey.stop_at(ride.minute)}/>
+  <sheet.Caption stop={@journey.stop_at(ride.minute)} goal={@journey.ladybird_x}/>
 }
 
 view Delivery() {

@@ -1,5 +1,5 @@
 import test_tabs { css, open_tab }
-import ../helpers { drag, touch }
+import ../helpers { drag, enter, touch }
 
 with test_tabs
 
@@ -50,4 +50,36 @@ test "the mist that's drawn clears where the heater has dried the glass" {
 
   // Along the bottom row, the heater reaches from 112 to 688 mm.
   expect (tab.attribute(faintest, "d") else "").ends_with("M0 532H105M690 532H960")
+}
+
+test "the bead's label is clear of the bead, on a phone and on a desk" {
+  tab = open_tab("/")
+  (width, height) = each((360, 740), (1366, 768))
+  tab.resize(width, height)
+  for route in ["N1", "N9", "N55"] {
+    tab.click(route)
+    expect not tab.bounding_box(css(".bead-label")).overlaps(tab.bounding_box(css(".water")))
+  }
+}
+
+test "wherever a draft puts things, their labels are clear of each other and on a phone's screen" {
+  set_time_limit(120s)
+  tab = open_tab("/")
+  tab.resize(360, 740)
+  tab.click("Make my own")
+  enter(tab, "Breather 1: Name", "W".repeat(24))
+  enter(tab, "Breather 1: From", "03:20")
+  enter(tab, "Breather 1: Until", "03:30")
+  for (bead, ladybird) in [(20, 32), (40, 32), (480, 480), (920, 928), (940, 520)] {
+    for (field, x) in [("Bead", bead), ("Ladybird", ladybird), ("Breather 1: Across", bead)] {
+      enter(tab, field, "{x}")
+    }
+
+    expect not tab.bounding_box(css(".bead-label")).overlaps(tab.bounding_box(css(".water")))
+    expect not tab.bounding_box(css(".caption")).overlaps(tab.bounding_box(css(".goal-label")))
+    sheet = tab.bounding_box(css("#glass"))
+    expect tab.bounding_boxes(css(".dimensions text, .zone text, .riders li > span")).all(it => {
+      it.x >= sheet.x - 1.0 and it.x + it.width <= sheet.x + sheet.width + 1.0
+    })
+  }
 }

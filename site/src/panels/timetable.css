@@ -17,6 +17,9 @@ li { display: flex; margin-block: 0; white-space: pre; }
 /* The ends overhang by half the thumb's width, so that its center lines up with the bars. */
 input { position: relative; display: block; width: calc(100% + 1rem); max-width: none; margin: 0.2rem -0.5rem; }
 
+.riders { container-type: inline-size; }
+.riders li > span { flex: none; overflow: hidden; text-overflow: ellipsis; }
+
 .riders li {
   position: relative;
   margin-top: 2px;

@@ -30,14 +30,18 @@ pub view Timetable() {
 }
 
 view Bar(influence: Influence) {
+  // The label starts from whichever end of the bar leaves it more of the night to run into.
+  is_late = influence.start + influence.end > night_length
+  room = if is_late { influence.end } else { night_length - influence.start }
+
   <li
     class="effect-{influence.effect.name}"
     class.on={influence.is_on(ride.minute)}
-    class.late={influence.start + influence.end > night_length}
+    class.late={is_late}
     style.margin-left="{percent(influence.start)}%"
     style.width="{percent(influence.end - influence.start)}%"
   >
-    <span>
+    <span style.max-width="{percent(room)}cqw">
       "{influence.name} {verb(influence.effect)}"
       <span class="wide-only">", {clock(influence.start)}–{clock(influence.end)}"</span>
     </span>
