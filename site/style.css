@@ -110,7 +110,7 @@ button:is([aria-pressed="true"], [aria-selected="true"]):hover:enabled {
   text-transform: uppercase;
 }
 
-.masthead [role="tablist"] { flex-wrap: wrap; gap: 0.2rem; border: 0; box-shadow: none; }
+.masthead [role="tablist"] { flex: 1 1 20rem; flex-wrap: wrap; justify-content: end; gap: 0.2rem; border: 0; box-shadow: none; }
 .masthead [role="tab"] { gap: 0.15rem; min-height: 2.25rem; margin: 0; padding: 0 0.6rem; }
 
 .masthead .button-row button { flex: auto; white-space: nowrap; }
@@ -154,6 +154,7 @@ dialog { width: min(42rem, 100vw - 1rem); max-width: none; padding: 1rem; backgr
 
 @media (max-width: 40rem), (max-width: 60rem) and (orientation: portrait) {
   .office { grid-template: "masthead" "drawing" "timetable" "desk" / minmax(0, 1fr); padding: 0.5rem; }
+  .masthead [role="tablist"] { justify-content: start; }
   .masthead [role="tab"] { padding: 0 0.35rem; }
   .masthead .button-row button { min-height: 1.7rem; }
 }

@@ -2,7 +2,7 @@
 import ../rules/drop { ladybird_reach }
 import ../rules/geometry { pane_height, pane_width }
 import ../rules/journey { Influence, Journey, Notice, Stop }
-import ../rules/siting { ladybird_y }
+import ../rules/siting { arrow_distance, ladybird_y }
 
 const grid_spacing = 60
 
@@ -97,8 +97,8 @@ pub view Zone(influence: Influence, is_on: Bool) {
 // What can be dragged in a draft, and which ways.
 pub view Grips(journey: Journey) {
   <g class="grips">
-    <path d="M{journey.bead.x} {journey.bead.y + 22}{sideways}"/>
-    <path d="M{journey.ladybird_x} {ladybird_y - 32}{sideways}"/>
+    <path d="M{journey.bead.x} {journey.bead.y + arrow_distance}{sideways}"/>
+    <path d="M{journey.ladybird_x} {ladybird_y - arrow_distance}{sideways}"/>
     for i, it in journey.influences key i { <path d="M{it.center.x} {it.center.y}{any_way}"/> }
     for i, it in journey.notices key i {
       <rect x={it.corner.x - 4} y={it.corner.y - 4} width={it.width + 8} height={it.height + 8}/>

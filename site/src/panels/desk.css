@@ -1,10 +1,10 @@
 .clock { color: var(--amber); font: 2.6rem/1 var(--lettering); }
 
 .subjects { gap: 0.3rem; border: 0; box-shadow: none; }
-.subjects :global(button) { flex: auto; min-height: 2.1rem; margin: 0; padding: 0; }
+.subjects :global(button) { flex: auto; height: auto; min-height: 2.1rem; margin: 0; padding: 0; white-space: normal; }
 .subject { display: flex; flex: 1; flex-direction: column; gap: 0.75rem; margin: 0; padding: 0; }
 
-.departure button { flex: auto; height: auto; padding-inline: 0.5rem; }
+.departure button { flex: auto; height: auto; padding-inline: 0.5rem; white-space: normal; }
 
 .papers { display: grid; gap: 0.3rem; }
 .papers input { min-width: 0; background: var(--deep); font: 1rem var(--lettering); }

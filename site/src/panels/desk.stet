@@ -52,6 +52,14 @@ view DrawingUp() {
     } else {
       <Tools/>
     }
+    if drafting.subject == :plan {
+      <aside>
+        <h3 class="lettering">"The Board requires"</h3>
+        <p>
+          "Before it is issued, you must see your own plan Delivered. That plan becomes the Chief's."
+        </p>
+      </aside>
+    }
   </tabs.Panel>
   <div class="button-row departure">
     <button class="primary" on.click={ride.depart()}>"Run the night route"</button>

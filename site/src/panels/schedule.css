@@ -17,8 +17,9 @@
 .schedule h3 { margin-top: 0.3rem; padding-top: 0.5rem; border-top: 1px solid var(--rule); color: var(--amber); }
 
 .figures, header { display: flex; align-items: end; gap: 0.3rem; }
-label { flex: 1; gap: 0.1rem; min-width: 0; margin: 0; }
-label span { font-size: 0.62rem; letter-spacing: 0.04em; }
+.figures { flex-wrap: wrap; }
+label { flex: 1 1 2.4rem; gap: 0.1rem; min-width: 0; margin: 0; }
+label .lettering { font-size: 0.62rem; letter-spacing: 0; }
 
 input {
   width: 100%;
@@ -35,13 +36,12 @@ input {
 
 input[inputmode] { padding: 0; font: 0.85rem var(--lettering); text-align: center; }
 
-.item .figures label:nth-of-type(n + 4):not(.paper *) { flex: 1.25; }
+.hours { flex: 2 1 6.7rem; }
 .item { display: grid; gap: 0.25rem; padding-left: 0.45rem; border-left: 2px solid; }
-.item header span { color: inherit; }
-.item header label { color: inherit; }
+.item header :is(label, .lettering) { color: inherit; }
 .paper { color: #e9e2cc; }
 
-button { gap: 0.2rem; padding: 0; }
+button { gap: 0.15rem; padding: 0; font-size: 0.72rem; }
 .remove { flex: none; width: 1.9rem; height: 1.9rem; min-height: 0; }
 
 /* A phone would zoom in on any smaller lettering. */

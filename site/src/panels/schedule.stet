@@ -110,20 +110,22 @@ view Aboard(index: Int, passenger: Passenger) {
         figure={passenger.radius}
         on.enter={amend(it => it.passengers[index].radius = value)}
       />
-      <Figure
-        of={@who}
-        label="From"
-        limit={:hours}
-        figure={passenger.start}
-        on.enter={amend(it => it.passengers[index].start = value)}
-      />
-      <Figure
-        of={@who}
-        label="Until"
-        limit={:hours}
-        figure={passenger.end}
-        on.enter={amend(it => it.passengers[index].end = value)}
-      />
+      <div class="figures hours">
+        <Figure
+          of={@who}
+          label="From"
+          limit={:hours}
+          figure={passenger.start}
+          on.enter={amend(it => it.passengers[index].start = value)}
+        />
+        <Figure
+          of={@who}
+          label="Until"
+          limit={:hours}
+          figure={passenger.end}
+          on.enter={amend(it => it.passengers[index].end = value)}
+        />
+      </div>
     </div>
   </div>
 }

@@ -2,9 +2,11 @@
 import ./geometry { Spot, pane_height, pane_width }
 import ./terms { Terms, bead_margin, ladybird_margin }
 
-// The middle of the ladybird's shell is this far down, and she's this much bigger than a point.
+// The middle of the ladybird's shell is this far down.
 pub const ladybird_y = pane_height - 12
-const ladybird_size = 14
+
+// She and the bead each have an arrow drawn this far off, which can be taken hold of too.
+pub const arrow_distance = 28
 
 type Piece = bead | ladybird | ring(Int) | notice(Int)
 
@@ -23,8 +25,8 @@ pub fn take_hold(chosen: Terms, bead: Spot, spot: Spot, reach: Int) -> Siting? {
   claim if result is some(held) { held.terms == chosen }
 
   var points: List<(Piece, Spot, Int)> = [
-    (:bead, bead, reach),
-    (:ladybird, Spot(chosen.ladybird_x, ladybird_y), reach + ladybird_size),
+    (:bead, bead, reach + arrow_distance),
+    (:ladybird, Spot(chosen.ladybird_x, ladybird_y), reach + arrow_distance),
   ]
   var areas = List<(Piece, Spot, Int)>()
   for index, it in chosen.passengers {

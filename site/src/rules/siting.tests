@@ -34,6 +34,11 @@ test "a piece moves by as much as the pointer does, and nothing else moves" {
   expect dragged(grand_union, from, to) == expected
 }
 
+test "the bead and the ladybird can be taken by the tips of their arrows" {
+  expect dragged(grand_union, Spot(74, 40), Spot(84, 40))?.bead_x == 70
+  expect dragged(grand_union, Spot(836, 500), Spot(826, 500))?.ladybird_x == 840
+}
+
 test "bare glass has nothing to take hold of" {
   expect dragged(grand_union, Spot(800, 250), Spot(0, 0)) is none
 }

@@ -134,7 +134,7 @@ fn fits(text: Str, most: Int) -> Bool {
 
 // A newcomer is aboard all night, so that either end of their hours can be typed first.
 pub fn Terms.take_aboard(edit self, effect: Effect) {
-  x = 240 + 120 * @passengers.size
+  x = 120 + 180 * @passengers.size
   @passengers.push(Passenger {
     name: stock_name(effect),
     effect,
