@@ -39,11 +39,26 @@ pub view Handbook(on.close) {
       </li>
       <li>
         <b>"Your plan is kept on file. "</b>
-        "When Borrow or Wipe replaces a plan of your own, the latest is kept for each commission. “Restore my plan” puts it back, and keeps any plan of yours that it replaces."
+        "When Borrow or Wipe replaces a plan of your own, the latest is kept for each commission. “Restore my plan” puts it back, and keeps any plan of yours that it replaces. Undo takes back both."
+      </li>
+    </ol>
+    <h3>"Of Private Bills"</h3>
+    <ol start="9">
+      <li>
+        <b>"You may draw up a commission. "</b>
+        "“Make my own” copies the open journey and allowance into your one draft. Under “The journey”, drag the bead, the ladybird, rings and notices, or type their figures, which are millimetres from the pane's top left corner. Under “Kev's marks”, you hold his door key. A draft has no Chief to borrow from, and earns no plaque."
+      </li>
+      <li>
+        <b>"The Board issues nothing unproven. "</b>
+        "“Issue” works once you have seen your plan Delivered on the draft as it now stands, provided a blank plan wouldn't do. Your plan becomes the Chief's, and the commission is numbered from P1 to P20. It never changes, but “Withdraw” removes it, with its plans and plaque."
+      </li>
+      <li>
+        <b>"It travels by link. "</b>
+        "“Copy link” gives a link that holds the whole commission, and a friend who opens it has just what you have. The Board tries every link for itself, and refuses one that is unreadable, breaks a limit or couldn't have been issued."
       </li>
     </ol>
     <p>
-      "To draw by keyboard, Tab to the glass. The arrows move the sight, finely with Shift, and Enter begins and ends a stroke."
+      "To draw by keyboard, Tab to the glass. The arrows move the sight, finely with Shift, and Enter begins and ends a stroke or a drag."
     </p>
     <shortcuts.Sheet commands={commands.all}/>
   </Dialog>
