@@ -1,6 +1,7 @@
 import json
 import test_tabs { BrowserTab, css, wait }
 import ./rules/charter { Charter }
+import ./rules/link
 import ./rules/register { Entry }
 
 // These take millimetres on the pane.
@@ -101,3 +102,11 @@ pub fn strike_off(tab: BrowserTab, number: Str) {
   tab.click("Withdraw")
   tab.click("Withdraw it")
 }
+
+pub fn ice(tab: BrowserTab) -> List<Text?> {
+  List.filled_by(tab.count(css(".ice path")), index => {
+    tab.attribute(css(".ice path:nth-child({index + 1})"), "d")
+  })
+}
+
+pub fn link_to(sent: Charter) -> Text { "/#{link.fragment_for(sent)}" }

@@ -1,7 +1,13 @@
-import test_tabs { css, open_tab, wait }
-import ../helpers { earn_plaque, file_by_hand, last_toast, routes, scratch_on, stocks, strike_off }
+import json
+import random
+import test_tabs { BrowserTab, css, open_tab, wait }
+import ../helpers {
+  earn_plaque, file_by_hand, last_toast, link_to, routes, scratch_on, stocks, strike_off,
+}
 import ../rules/charter { changed, kevs_way, short_way }
+import ../rules/draft { Draft }
 import ../rules/plan { Plan }
+import ../rules/work { Work }
 
 with test_tabs
 
@@ -93,4 +99,106 @@ test "a draft can be made from an issued commission, and outlasts it" {
   tab.click("Draft")
   expect tab.value("Ladybird") == "520" and tab.count(css(".graffiti path")) == 1
   expect tab.count(css(".guide")) == 0
+}
+
+test "a tab that's at work on P1 can't mark the next P1, or N1, whether or not it hears of it" {
+  set_time_limit(120s)
+  tab = open_tab(link_to(short_way))
+  tab.set_frame_rate(4)
+  tab.click("Borrow the Chief's plan")
+  work = each("riding", "scratching", "undoing")
+  if work == "riding" { tab.type("Time of night", "360") }
+  if work == "scratching" {
+    tab.click("Wipe")
+    tab.focus(css("#glass"))
+    for key in ["enter", "down", "down", "down"] { tab.press(key) }
+  }
+
+  // The newcomer differs only in its title, so the old plan would win its plaque.
+  newcomer = Entry { charter: changed(short_way, it => it.terms.title = "Another Way") }
+  elsewhere = each("\{}", `{"P1":` + json.encode(newcomer) + "}")
+  tab.store(:local, "issued", elsewhere, is_heard: each(true, false))
+  if work == "scratching" { tab.press("enter") }
+  for _ in 0..2 { tab.press("ctrl+z") }
+
+  wait(15s)
+  expect json.decode<Map<Text, Entry>>(tab.stored(:local, "issued") else "")
+    == json.decode<Map<Text, Entry>>(elsewhere)
+  expect tab.stored(:local, "plans") is none and tab.stored(:local, "works") is none
+  expect not tab.is_visible("Delivered") and tab.count(css(".guide")) == 0
+}
+
+// All that's saved, by the name on its tab.
+fn holdings(tab: BrowserTab) -> Map<Text, Text> {
+  var held = Map<Text, Text>()
+  for key, plan in json.decode<Map<Text, Plan>>(tab.stored(:local, "plans") else "\{}") {
+    held.get_or_insert(key.cut(' ').0, "").add(json.encode(plan))
+  }
+
+  for route, work in json.decode<Map<Text, Work>>(tab.stored(:local, "works") else "\{}") {
+    held.get_or_insert(route, "").add(json.encode(work))
+  }
+
+  for number, filed in json.decode<Map<Text, Entry>>(tab.stored(:local, "issued") else "\{}") {
+    held[number] = json.encode(filed)
+  }
+
+  if tab.stored(:local, "draft") is some(saved) { held["Draft"] = saved }
+  held
+}
+
+type Business = scratch | wipe | undo | open_link | withdraw | make_draft | issue
+
+test "whatever two tabs do to one commission, every other is left just as it was" {
+  set_time_limit(120s)
+  var rng = random.new(u64(each(0..6)))
+  tabs = [open_tab(link_to(kevs_way)), open_tab("/")]
+  tabs[0].store(
+    :local,
+    "works",
+    `{"N1":{"spans":[760],"scratched":740,"specks":2,"honour":"sound"}}`,
+  )
+  var ready = Draft { terms: short_way.terms, witnessed: [short_way] }
+  ready.plans["Draft"] = short_way.chiefs_plan
+  tabs[0].store(:local, "draft", json.encode(ready))
+  for _ in 0..16 {
+    wait(100ms)
+    tab = tabs[rng.below(2)]
+    choices = ["N1"] + tab.texts(css(".masthead [role=tab]"))[7..]
+    var touched = copy choices[rng.below(choices.size)]
+    tab.click(touched)
+    before = holdings(tab)
+    match Business.all[rng.below(Business.all.size)] {
+      :scratch => scratch_on(tab)
+      :wipe if tab.is_visible("Wipe") and tab.is_enabled("Wipe") => tab.click("Wipe")
+      :undo => tab.press("ctrl+z")
+      :withdraw if touched.starts_with("P") => strike_off(tab, touched)
+      :open_link => {
+        tab.visit(link_to(changed(short_way, it => it.terms.specks = 1 + rng.below(3))))
+        touched = ""
+      }
+      :issue => {
+        tab.click("Draft")
+        tab.click("Issue")
+        touched = ""
+      }
+      :make_draft if touched != "Draft" => {
+        tab.click("Make my own")
+        tab.click("Replace it")
+        touched = "Draft"
+      }
+      else => continue
+    }
+
+    after = holdings(tab)
+    expect before.all((route, held) => route == touched or after.get(route) == held)
+
+    // A newcomer has nothing of whatever had its number before.
+    for route, held in after {
+      if route != touched and not before.has(route) {
+        filed = json.decode<Entry>(held)
+        expect filed == Entry { charter: filed.charter }
+      }
+    }
+  }
 }

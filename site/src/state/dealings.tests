@@ -1,11 +1,14 @@
+import json
 import test_tabs { BrowserTab, css, open_tab }
 import ../helpers {
-  drag, file_by_hand, strike_off, draw_for_kev, earn_plaque, enter, last_toast, make_short_draft,
-  only_guide, routes, run_to_the_end, stocks, touch, verdict,
+  drag, file_by_hand, ice, link_to, strike_off, draw_for_kev, earn_plaque, enter, last_toast,
+  make_short_draft, only_guide, routes, run_to_the_end, stocks, touch, verdict,
 }
 import ../rules/charter { changed, kevs_way, short_way }
+import ../rules/geometry { Spot }
 import ../rules/plan { Plan }
 import ../rules/terms
+import ../rules/commissions
 
 with test_tabs
 
@@ -132,8 +135,6 @@ test "a draft isn't issued where a blank plan would do" {
   expect try_out(tab).starts_with("Spilled: The drop met the sill 1 mm out")
 }
 
-fn link_to(sent: Charter) -> Text { "/#{link.fragment_for(sent)}" }
-
 // Presses Copy link, and gives the link without its site.
 fn copied_link(tab: BrowserTab) -> Text {
   tab.click("Copy link")
@@ -242,4 +243,55 @@ test "a twenty-first commission is refused, but a link to one of the twenty stil
   expect last_toast(tab).contains("twenty") and all_saved(tab) == before
   tab.visit(link_to(twenty[19]))
   expect tab.texts(css("h2")) == ["Work 20"]
+}
+
+// Runs the route, and gives the ice and the drop's path.
+fn night_seen(tab: BrowserTab) -> (List<Text?>, Text?) {
+  run_to_the_end(tab)
+  expect verdict(tab).starts_with("Delivered")
+  (ice(tab), tab.attribute(css(".trail"), "d"))
+}
+
+test "an unchanged copy of each of the seven has its ice and path, as a draft, issued and sent" {
+  set_time_limit(120s)
+  original = commissions.all[each(0..7)]
+  tab = open_tab("/")
+  tab.click(original.route)
+  tab.click("Borrow the Chief's plan")
+  expected = night_seen(tab)
+  tab.click("Make my own")
+  var mine = json.decode<draft.Draft>(tab.stored(:local, "draft") else "")
+  mine.plans[draft.route] = original.chiefs_plan
+  tab.store(:local, "draft", json.encode(mine))
+  expect night_seen(tab) == expected
+  tab.click("Issue")
+  for player in [tab, open_tab(copied_link(tab), browser: "friend")] {
+    player.click("Borrow the Chief's plan")
+    expect player.has_text(css(".desk"), "P1 to") and night_seen(player) == expected
+  }
+}
+
+fn in_millimetres(spot: Spot) -> (F64, F64) { (F64(spot.x), F64(spot.y)) }
+
+test "the Chief's plans for N22 and N99, drawn by hand on a draft, give a friend their spans" {
+  set_time_limit(120s)
+  (index, spans) = each((3, "156, 158 and 135"), (6, "339 and 409"))
+  original = commissions.all[index]
+  mine = open_tab("/")
+  mine.click(original.route)
+  mine.click("Make my own")
+  mine.click("My plan")
+  for guide in original.chiefs_plan.guides {
+    drag(mine, in_millimetres(guide.start), in_millimetres(guide.end))
+    drag(mine, in_millimetres(guide.start.halfway_to(guide.end)), in_millimetres(guide.middle()))
+  }
+
+  mine.click("Dust")
+  for speck in original.chiefs_plan.specks { touch(mine, in_millimetres(speck)) }
+
+  run_to_the_end(mine)
+  mine.click("Issue")
+  tab = open_tab(copied_link(mine), browser: "friend")
+  tab.click("Borrow the Chief's plan")
+  expect earn_plaque(tab).contains("in spans of {spans} millimetres")
 }

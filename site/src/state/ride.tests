@@ -1,15 +1,9 @@
 import test_tabs { BrowserTab, css, open_tab, wait }
-import ../helpers { drag, draw_maiden_viaduct, run_to_the_end, stocks, touch, verdict }
+import ../helpers { drag, draw_maiden_viaduct, ice, run_to_the_end, stocks, touch, verdict }
 
 with test_tabs
 
 fn time_shown(tab: BrowserTab) -> Text { tab.texts(css(".clock")).join("") }
-
-fn ice(tab: BrowserTab) -> List<Text?> {
-  List.filled_by(tab.count(css(".ice path")), index => {
-    tab.attribute(css(".ice path:nth-child({index + 1})"), "d")
-  })
-}
 
 test "the night runs at a quarter of an hour a second, and can be paused" {
   tab = open_tab("/")
