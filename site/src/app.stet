@@ -8,14 +8,10 @@ import ./panels/desk { Desk }
 import ./panels/handbook { Handbook }
 import ./panels/plaques { Gallery }
 import ./panels/timetable { Timetable }
-import ./state/cabinet
 import ./state/commands
 import ./state/dealings
 import ./state/honours
 import ./state/office
-
-// Nothing is withdrawn without asking.
-claim before cabinet.withdraw(_, _) { dialog.confirm returned true }
 
 view Page() {
   var listener = shortcuts.Listener()

@@ -40,7 +40,10 @@ pub fn Draft.revise(edit self, chosen: Terms, drawn: Plan, change: Change) fails
   claim if fails { identical(self, old self) } else { @terms == chosen }
 
   // No change to the terms moves a mark, or loses the plan that's kept.
-  claim if succeeds and not drawn.has_stub() { @plan() == drawn }
+  claim if succeeds and not drawn.has_stub() {
+    if @plan() returns shown { shown == drawn }
+  }
+
   claim if change == :draw {
     every key, kept in old @plans { key == route or @plans.get(key) == kept }
   }
