@@ -50,24 +50,19 @@ pub fn supersede(edit chest: Map<Text, Plan>, commission: Commission, next: Plan
   chest[commission.route] = next
 }
 
-// Takes back a Restore. The plan that it brought out is kept again, and `former` returns.
-pub fn unrestore(edit chest: Map<Text, Plan>, commission: Commission, former: Plan) {
-  claim chest.get(commission.route) == former
-  claim kept(chest, commission) == on_glass(old chest, commission)
-  claim every key, plan in old chest {
-    key == commission.route or key == kept_key(commission) or chest.get(key) == plan
-  }
-
-  chest[kept_key(commission)] = on_glass(chest, commission)
-  chest[commission.route] = former
-}
-
 // How a plan comes to be on the glass, which decides what's kept.
-pub type Change = draw | supersede | unrestore
+pub type Change = draw | supersede
 
 pub fn put(edit chest: Map<Text, Plan>, commission: Commission, next: Plan, change: Change) {
+  spec before = on_glass(old chest, commission)
   claim chest.get(commission.route) == next
-  claim if change == :draw { kept(chest, commission) == kept(old chest, commission) }
+  claim kept(chest, commission)
+    == if change == :supersede and is_own(before, commission) {
+      before
+    } else {
+      kept(old chest, commission)
+    }
+
   claim every key, plan in old chest {
     key == commission.route or key == kept_key(commission) or chest.get(key) == plan
   }
@@ -75,7 +70,6 @@ pub fn put(edit chest: Map<Text, Plan>, commission: Commission, next: Plan, chan
   match change {
     :draw => chest[commission.route] = next
     :supersede => supersede(edit chest, commission, next)
-    :unrestore => unrestore(edit chest, commission, next)
   }
 }
 

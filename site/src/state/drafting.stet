@@ -22,6 +22,11 @@ live plans = storage.slot("plans", Map<Text, Plan>(), on.outside_change: give_wa
 // What was on the board after a step, and whether that step was a Restore.
 type Version { plan: Plan, terms: Terms?, is_restored: Bool = false }
 
+// A Restore is undone or redone by another swap. Any other step leaves the kept plan alone.
+fn Version.change(self) -> Change {
+  if @is_restored { :supersede } else { :draw }
+}
+
 // What this tab last saved for a commission, and the steps that led to it.
 type Progress { latest: Version, history: undo.History<Version> }
 
@@ -165,16 +170,14 @@ fn adopt(next: Version, change: Change) {
 pub fn step_back() {
   cancel()
   var earlier = copy @version, steps = copy @history
-  change = if @version.is_restored { Change.unrestore } else { :draw }
+  change = @version.change()
   if steps.undo(edit earlier) { save(earlier, steps, change) }
 }
 
 pub fn step_forward() {
   cancel()
   var later = copy @version, steps = copy @history
-  if steps.redo(edit later) {
-    save(later, steps, if later.is_restored { :supersede } else { :draw })
-  }
+  if steps.redo(edit later) { save(later, steps, later.change()) }
 }
 
 fn save(next: Version, steps: undo.History<Version>, change: Change) {

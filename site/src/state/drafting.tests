@@ -337,6 +337,19 @@ test "Undo goes back through two Restores, and leaves the kept plan alone at a W
   }
 }
 
+test "undoing a Restore loses no plan, in a tab that hasn't heard of a Wipe in another" {
+  tab = open_tab("/")
+  scratch_on(tab)
+  tab.click("Wipe")
+  scratch_on(tab)
+  (wiped, second) = (saved_plan(tab, "N1 kept"), saved_plan(tab, "N1"))
+  tab.click(restore_label)
+  elsewhere = json.encode(Map.of_pairs([(Text("N1"), Plan {}), (Text("N1 kept"), wiped)]))
+  tab.store(:local, "plans", elsewhere, is_heard: false)
+  tab.click("Undo")
+  expect (saved_plan(tab, "N1"), saved_plan(tab, "N1 kept")) == (second, wiped)
+}
+
 test "a kept plan that's over the allowance isn't offered" {
   tab = open_tab("/")
   count = each(3, 4)
