@@ -51,7 +51,7 @@ view Masthead() {
       }
     </tabs.Tabs>
     <div class="button-row">
-      <button disabled={office.is_draft} on.click={dealings.make_my_own()}>"Make my own"</button>
+      <button on.click={dealings.make_my_own()}>"Make my own"</button>
       <button on.click={@shows_gallery = true}>"Plaques"</button>
       <button on.click={@shows_handbook = true}>"Handbook"</button>
     </div>

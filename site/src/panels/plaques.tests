@@ -62,3 +62,9 @@ test "a costly work is told what to beat, and the next commission is one that is
   tab.click("Next commission")
   expect tab.texts(css("h2")) == ["The Sleepers' Bypass"]
 }
+
+test "no knighthood is promised where the Chief used no scratch" {
+  sound = Work { spans: [], scratched: 0, specks: 1, honour: :sound }
+  expect citation(sound, 0).contains("no knighthood")
+    and citation(sound, 20).contains("under 20 mm")
+}

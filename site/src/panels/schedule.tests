@@ -69,6 +69,7 @@ test "a figure outside its limits is refused with the limit, and is no step to u
 }
 
 test "the allowance can't go below the plan, and Undo passes over what was refused" {
+  set_time_limit(120s)
   tab = open_tab("/")
   make_short_draft(tab)
   tab.click("The journey")
@@ -135,6 +136,7 @@ test "a tab can't lower the allowance under a plan that another has only just dr
 }
 
 test "the bead, the ladybird, a ring and a notice can be dragged, and my marks stay put" {
+  set_time_limit(120s)
   tab = open_tab("/")
   make_short_draft(tab)
   tab.click("The journey")

@@ -10,6 +10,7 @@ import ./cabinet
 import ./drafting
 import ./drawer
 import ./office
+import ./ride
 
 var origin = window.origin
 
@@ -28,6 +29,7 @@ pub action make_my_own() {
     if not is_sure { return }
   }
 
+  ride.abandon()
   drawer.begin(copied)
   show(draft.route)
   drafting.turn_to(:journey)

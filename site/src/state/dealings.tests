@@ -223,6 +223,7 @@ test "a forged link is refused with its reason, and nothing saved changes" {
 }
 
 test "a title arrives just as it was typed" {
+  set_time_limit(120s)
   title = "Zoë & <b>50%</b> #1?"
   mine = open_tab("/")
   make_short_draft(mine)

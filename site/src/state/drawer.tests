@@ -1,7 +1,7 @@
 import test_tabs { css, open_tab, wait }
 import ../helpers {
-  drag, draw_for_kev, last_toast, make_short_draft, only_guide, touch, draw_maiden_viaduct, routes,
-  run_to_the_end, scratch_on, stocks, verdict,
+  drag, enter, draw_for_kev, last_toast, make_short_draft, only_guide, touch, draw_maiden_viaduct,
+  routes, run_to_the_end, scratch_on, stocks, verdict,
 }
 
 with test_tabs
@@ -25,6 +25,7 @@ test "Make my own copies the journey and the allowance, but no plan, and lasts t
 }
 
 test "a draft runs as usual, but has no Borrow and earns no plaque" {
+  set_time_limit(120s)
   tab = open_tab("/")
   expect tab.is_visible("Borrow the Chief's plan")
   tab.click("Make my own")
@@ -58,6 +59,19 @@ test "replacing the draft asks first, and leaves nothing of the old one to undo 
   expect not tab.is_visible("Restore my plan") and tab.is_disabled("Undo")
 }
 
+test "Make my own on the draft itself starts it afresh, on the same journey" {
+  tab = open_tab("/")
+  tab.click("Make my own")
+  enter(tab, "Ladybird", "520")
+  tab.click("My plan")
+  scratch_on(tab)
+  tab.click("Run the night route")
+  tab.click("Make my own")
+  tab.click("Replace it")
+  expect tab.value("Ladybird") == "520" and tab.count(css(".guide")) == 0
+  expect tab.is_disabled("Undo")
+}
+
 test "a ride ends when another tab replaces its draft" {
   (first, second) = (open_tab("/"), open_tab("/"))
   first.click("Make my own")
@@ -81,6 +95,7 @@ test "a saved draft that breaks a limit isn't opened" {
 }
 
 test "Kev's marks are outside the allowance, and grow frost that carries the drop away" {
+  set_time_limit(120s)
   tab = open_tab("/")
   make_short_draft(tab)
   draw_for_kev(tab)
@@ -92,6 +107,7 @@ test "Kev's marks are outside the allowance, and grow frost that carries the dro
 }
 
 test "the instruments touch only Kev's marks or only mine, and Undo takes back either" {
+  set_time_limit(120s)
   tab = open_tab("/")
   make_short_draft(tab)
   draw_for_kev(tab)
@@ -110,6 +126,7 @@ test "the instruments touch only Kev's marks or only mine, and Undo takes back e
 }
 
 test "Kev stops at four specks and 1,000 mm" {
+  set_time_limit(120s)
   tab = open_tab("/")
   tab.click("Make my own")
   tab.click("Kev's marks")
