@@ -99,7 +99,7 @@ The compiler also checks that during the night, only the code for the passengers
 - Stems can grow through the bead, where a guide only passes through it, or where a saved plan already has an end there. The drop may come out on either side of them. If more ice leaves it no room there, even a bend in the same stem, it's frozen in, and Stranded.
 - The night waits while its tab is hidden, but the drop doesn't.
 - A span is a stretch that the drop really rolled. A hop of under 12 mm doesn't end one. The fall from the bead is no part of one, and a stretch of under 12 mm isn't counted.
-- Each commission has its own Undo, which lasts until the page is reloaded or another tab changes that plan. Undoing or redoing anything but a Restore doesn't change which plan is kept.
+- Each commission has its own Undo, which lasts until the page is reloaded or another tab changes that plan. Undoing or redoing a Borrow or a Wipe doesn't change which plan is kept, with one exception: after you've undone back past a Restore, redoing one keeps its plan again.
 - Two plans with the same marks count as the same, in whatever order and from whichever end they were drawn. That decides whether a plan is the Chief's, and whether Restore shows.
 - Every commission is open from the start. The gallery keeps the best plaque for each, and your own work ranks above a borrowed plan.
 

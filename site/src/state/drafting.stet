@@ -19,16 +19,20 @@ import ./office
 
 live plans = storage.slot("plans", Map<Text, Plan>(), on.outside_change: give_way())
 
-// What was on the board after a step, and whether that step was a Restore.
-type Version { plan: Plan, terms: Terms?, is_restored: Bool = false }
+type Step = draw | borrow_or_wipe | restore
 
-// A Restore is undone or redone by another swap. Any other step leaves the kept plan alone.
-fn Version.change(self) -> Change {
-  if @is_restored { :supersede } else { :draw }
-}
+// What was on the board after a step.
+type Version { plan: Plan, terms: Terms?, step: Step = :draw }
 
 // What this tab last saved for a commission, and the steps that led to it.
-type Progress { latest: Version, history: undo.History<Version> }
+type Progress {
+  latest: Version,
+  history: undo.History<Version>,
+
+  // Whether a Restore has been undone since the last new step. That displaces whatever a later
+  // Borrow or Wipe had kept, so redoing one of those has to keep it again.
+  is_rewound: Bool = false,
+}
 
 // What the hand is working on. Only a draft has anything but the plan.
 pub type Subject = plan | journey | graffiti
@@ -40,13 +44,8 @@ var sited: Siting? = none
 var before_gesture: (Commission, Plan)? = none
 var progress = Map<Text, Progress>()
 
-live history = @progress.get(office.commission.route)?.history else undo.History<Version>.new()
-
-live version = Version {
-  plan: @settled,
-  terms: office.terms_of(office.commission.route),
-  is_restored: @progress.get(office.commission.route)?.latest.is_restored else false,
-}
+live underway = @progress.get(office.commission.route)
+  else Progress { latest: with_plan(@settled), history: undo.History<Version>.new() }
 
 pub live subject = if office.is_draft { @draft_subject } else { Subject.plan }
 
@@ -78,8 +77,8 @@ pub live shown_journey = match @subject {
 }
 
 pub live is_holding = @held is not none or @sited is not none
-pub live can_undo = @history.can_undo()
-pub live can_redo = @history.can_redo()
+pub live can_undo = @underway.history.can_undo()
+pub live can_redo = @underway.history.can_redo()
 pub live restorable = chest.restorable(@open_chest, office.commission)
 
 pub live is_restore_waiting =
@@ -132,7 +131,7 @@ pub fn release() {
   if @subject == :graffiti {
     amend(it => it.graffiti = copy drawn)
   } else {
-    adopt(with_plan(drawn), :draw)
+    adopt(with_plan(drawn))
   }
 }
 
@@ -142,45 +141,53 @@ pub fn cancel() {
 }
 
 // Borrows or wipes, keeping the plan that's replaced if it's the engineer's own.
-pub fn supersede(next: Plan) { adopt(with_plan(next), :supersede) }
+pub fn supersede(next: Plan) { adopt(with_plan(next, step: :borrow_or_wipe)) }
 
 pub fn restore() {
   kept = @restorable else return
-  adopt(Version { ..with_plan(kept), is_restored: true }, :supersede)
+  adopt(with_plan(kept, step: :restore))
 }
 
-fn with_plan(take plan: Plan) -> Version { Version { plan, terms: @version.terms } }
+fn with_plan(take plan: Plan, step: Step = :draw) -> Version {
+  Version { plan, terms: office.terms_of(office.commission.route), step }
+}
 
 // Changes the draft's terms, or says why they can't be.
 pub fn amend(change: fn(edit Terms)) {
   var chosen = copy office.terms_in_hand
   change(edit chosen)
-  adopt(Version { plan: @settled, terms: chosen }, :draw)
+  adopt(Version { plan: @settled, terms: chosen })
 }
 
 // Replaces the plan or the terms, as one step that can be undone.
-fn adopt(next: Version, change: Change) {
+fn adopt(next: Version) {
   cancel()
-  if next.plan == @settled and next.terms == @version.terms { return }
-  var steps = copy @history
-  steps.record(@version)
-  save(next, steps, change)
+  present = copy @underway.latest
+  if next.plan == present.plan and next.terms == present.terms { return }
+  var history = copy @underway.history
+  history.record(present)
+  save(Progress { latest: next, history }, if next.step == :draw { :draw } else { :supersede })
 }
 
+// A Restore is undone by another swap. Undoing anything else leaves the kept plan alone.
 pub fn step_back() {
   cancel()
-  var earlier = copy @version, steps = copy @history
-  change = @version.change()
-  if steps.undo(edit earlier) { save(earlier, steps, change) }
+  var moved = copy @underway
+  is_restore = moved.latest.step == :restore
+  if not moved.history.undo(edit moved.latest) { return }
+  if is_restore { moved.is_rewound = true }
+  save(moved, if is_restore { :supersede } else { :draw })
 }
 
 pub fn step_forward() {
   cancel()
-  var later = copy @version, steps = copy @history
-  if steps.redo(edit later) { save(later, steps, later.change()) }
+  var moved = copy @underway
+  if not moved.history.redo(edit moved.latest) { return }
+  save(moved, if moved.is_rewound and moved.latest.step != :draw { :supersede } else { :draw })
 }
 
-fn save(next: Version, steps: undo.History<Version>, change: Change) {
+fn save(made: Progress, change: Change) {
+  next = made.latest
   commission = copy office.commission
   if next.terms is some(chosen) and office.is_draft {
     if not drawer.revise(chosen, next.plan, change) { return }
@@ -190,7 +197,7 @@ fn save(next: Version, steps: undo.History<Version>, change: Change) {
     @plans.change(it => chest.put(edit it, commission, next.plan, change))
   }
 
-  @progress[commission.route] = Progress { latest: next, history: steps }
+  @progress[commission.route] = made
 }
 
 // Where a plan or its commission has been changed from outside, an Undo or a gesture from before

@@ -282,8 +282,9 @@ test "whatever two tabs do, Restore brings back the last plan of one's own that 
   tabs = [open_tab("/"), open_tab("/")]
   var kept = Map<Text, Plan>()
 
-  // For each tab and route, the steps that are done and undone. A Restore has what was kept before.
-  var done = Map<(Int, Text), List<Plan?>>(), undone = Map<(Int, Text), List<Plan?>>()
+  // For each tab and route, the steps that are done and undone, each with the plan that it made.
+  var done = Map<(Int, Text), List<(Deed, Plan)>>(), undone = copy done
+  var has_undone_restore = Set<(Int, Text)>()
   for _ in 0..30 {
     who = rng.below(2)
     (tab, commission) = (tabs[who], commissions.all[rng.below(2)])
@@ -309,14 +310,20 @@ test "whatever two tabs do, Restore brings back the last plan of one's own that 
     edit forward = undone.get_or_insert((who, route), [])
     if deed == :click(:undo) {
       step = back.pop() else panic("there was a step to undo")
-      if step is some(as_it_was) { kept[route] = as_it_was }
+      if step.0 == :restore {
+        kept[route] = step.1
+        has_undone_restore.add((who, route))
+      }
+
       forward.push(step)
     } else if deed == :click(:redo) {
       step = forward.pop() else panic("there was a step to redo")
-      if step is not none and is_own { kept[route] = before }
+      is_replayed = step.0 == :restore or (step.0 != :draw and has_undone_restore.has((who, route)))
+      if is_replayed and is_own { kept[route] = before }
       back.push(step)
     } else if after != before {
-      back.push(if deed == :restore { some(after) } else { none })
+      back.push((deed, after))
+      _ = has_undone_restore.swap_remove((who, route))
     }
 
     if is_own and deed is :restore | :click(:borrow | :wipe) { kept[route] = before }
@@ -335,6 +342,19 @@ test "Undo goes back through two Restores, and leaves the kept plan alone at a W
     tab.click("Undo")
     expect (saved_plan(tab, "N1"), saved_plan(tab, "N1 kept")) == expected
   }
+}
+
+test "undoing and redoing a Restore and a Wipe ends with the wiped plan kept, as it was" {
+  tab = open_tab("/")
+  scratch_on(tab)
+  tab.click("Wipe")
+  scratch_on(tab)
+  tab.click(restore_label)
+  tab.click(each("Wipe", "Borrow the Chief's plan"))
+  before = tab.stored(:local, "plans")
+  for button in ["Undo", "Undo", "Redo", "Redo"] { tab.click(button) }
+
+  expect tab.stored(:local, "plans") == before
 }
 
 test "undoing a Restore loses no plan, in a tab that hasn't heard of a Wipe in another" {
