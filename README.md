@@ -1,6 +1,6 @@
 # Great Works of Frost
 
-A puzzle in a web page, made of HTML and SVG. Engineer an aqueduct of frost on a night bus window, watch it grow through the journey, and have it carry one drop of water to a ladybird at sunrise. There are seven commissions, and a brass plaque for each.
+A puzzle in a web page, made of HTML and SVG. Engineer an aqueduct of frost on a night bus window, watch it grow through the journey, and have it carry one drop of water to a ladybird at sunrise. There are seven commissions, and a brass plaque for each. After those, you can draw up your own and send it to a friend as a link, with no server.
 
 It's written in Stet, whose pages are experimental. It has been tried only in Chromium.
 
@@ -16,7 +16,7 @@ It's written in Stet, whose pages are experimental. It has been tried only in Ch
 3. **Run the night route.** Open doors hurry the frost, breath fattens it, and foreheads and the heater melt it. The slider winds the night either way.
 4. At sunrise the drop rolls down whatever stems are standing. If it misses, **amend the plan**, which now shows where the ice stood and where the drop went.
 
-The page's Handbook has the rest, including the keys. If you're stuck, borrow the Chief Engineer's plan. Use less scratch than that does, and you're knighted. Plans and plaques are kept in the browser.
+The page's Handbook has the rest, including the keys. If you're stuck, borrow the Chief Engineer's plan. Use less scratch than that does, and you're knighted. Plans, plaques and your own commissions are kept in the browser.
 
 Borrow and Wipe don't ask first. When either replaces a plan of your own, which is one that's neither blank nor the Chief's, that plan is kept: the latest for each commission, even through a reload. **Restore my plan** shows while you're drawing, if the kept plan differs from the one on the glass, and puts it back as one step that Undo can take back. It keeps the plan that it replaces by the same rule, so two of your own change places. Undoing a Restore puts the kept plan back as it was, and Redo swaps them again.
 
@@ -56,7 +56,7 @@ The compiler also checks that during the night, only the code for the passengers
 
 **The same plan on the same journey always grows the same ice.** The compiler checks that growth uses no clock and no random numbers, and it's all done in whole numbers. It's proved that on any journey, the night starts in the same state whatever order the marks were made in, and from whichever end a guide was drawn. It's only tested that the ice is the same after pauses, at a slow frame rate, and after skipping or winding back.
 
-**Every commission has a working solution within its allowance.** This is tested, by running the Chief's plan for all seven, in the rules and on the page. Tests also show that those plans survive being nudged by 4 mm, that a blank plan never works, and that the two plans with a decoy fail without it.
+**Every commission that you can play, however it got into your browser, is solved by its Chief's plan within its allowance, and never by a blank plan.** Drafts are exempt. For the seven this is tested, in the rules and on the page. Tests also show that their plans survive being nudged by 4 mm, and that the two with a decoy fail without it. For any other, the rule is checked on every call: the night is run with both plans when the commission is issued or its link is opened, and again whenever it's opened from storage. It's proved, in `rules/charter.stet`, that this check passes exactly those that keep the rule and the limits above. That the page makes the check each time is only tested.
 
 **The verdict says where the drop ended.** This is proved, in `rules/drop.stet`. The drop starts at the bead, and goes no further than the first step that ends on a notice or at the sill.
 - Blotted means that its center ended on a notice.
@@ -76,17 +76,22 @@ The compiler also checks that during the night, only the code for the passengers
 
 **The allowance can't be overspent.** It's proved that no gesture, saved plan or Restore gives a plan that's over the allowance, and that a work is certified exactly when the drop was delivered and the plan is within it. Measuring a guide is only tested.
 
-**No gesture puts a guide's end less than 20 mm from the bead's center.** This is proved, in `rules/gesture.stet`, for every moment of a drag. An end that a saved plan already has there may stay. That an end goes to the intake instead, and that a slope from there carries the drop, are only tested.
+**No gesture puts a guide's end less than 20 mm from the bead's center.** This is proved, in `rules/gesture.stet`, for every moment of a drag. An end that a saved plan already has there may stay, and so may one that a draft's bead is moved onto. That an end goes to the intake instead, and that a slope from there carries the drop, are only tested.
 
-**The last plan of your own that Borrow, Wipe or Restore replaced can be brought back exactly.** It's proved, in `rules/chest.stet`, that replacing your own plan keeps just that plan, that replacing any other leaves the kept one alone, and that Restore offers no plan but the kept one. Which plans count as your own, when Restore is offered, and that a kept plan outlasts reloads, Undo and work on other commissions or in other tabs are only tested.
+**The last plan of your own that Borrow, Wipe or Restore replaced can be brought back exactly.** It's proved, in `rules/chest.stet`, that replacing your own plan keeps just that plan, that replacing any other leaves the kept one alone, and that Restore offers no plan but the kept one. Which plans count as your own, when Restore is offered, that undoing a Restore swaps the plans back, and that a kept plan outlasts reloads, Undo and work on other commissions or in other tabs are only tested.
 
 **A plaque gives the true figures.** It's proved that a certified work has its plan's costs and its descent's spans, and that nobody is knighted without using less scratch than the Chief. Measuring the spans is only tested, on grown ice, against a plain model.
 
-**Every commission that you can play, however it got into your browser, is solved by its Chief's plan within its allowance, and never by a blank plan.** Drafts are exempt.
+**A draft stays within its limits, and changing its journey never moves your marks.** It's proved, in `rules/draft.stet`, that a change is taken exactly when it's within the limits and the allowance covers the plan, that one that's refused changes nothing, and that changing the terms leaves the plan as it was given and the kept one alone. It's also proved that no drag leaves the limits, and that a draft is offered for issue exactly when its plan and terms match a run that was recorded as Delivered. Recording those runs, Undo, the wording of a refusal, and that the journey has the passengers and notices that were typed are only tested.
 
-**A link gives your friend exactly your commission,** so the same plan grows the same ice and gets the same verdict.
+**A link gives your friend exactly your commission,** so the same plan grows the same ice and gets the same verdict. It's proved, in `rules/link.stet`, that the terms and the Chief's plan read back from a link just as they were written. All the rest of a commission is worked out from those. Copying and opening the link are only tested, with the ice and the path of a copy of each of the seven.
 
-**Drafting, issuing, withdrawing or opening a link never changes another commission's plans or plaque,** even with two tabs open.
+**Drafting, issuing, withdrawing or opening a link never changes another commission's plans or plaque,** even with two tabs open. The draft and the issued commissions are saved apart from the seven's plans and plaques, and from each other. It's proved, in `rules/register.stet`, that:
+- A new commission takes the lowest free number, with no plans and no plaque, and leaves the others alone. It isn't added if it's there already, or if twenty are.
+- Drawing on, earning a plaque for or withdrawing an issued commission leaves the others alone, and never changes its terms or its Chief's plan.
+- None of those does anything if its number has since gone to a different commission.
+
+That the page saves each thing in its own place, and that a tab drops a ride, a stroke or an Undo that another has overtaken, are only tested. A browser has no lock on its storage, so if two tabs save to the same place within a few milliseconds, one of the two changes can be lost.
 
 ## Choices that the brief left open
 
@@ -101,15 +106,21 @@ The compiler also checks that during the night, only the code for the passengers
 - A span is a stretch that the drop really rolled. A hop of under 12 mm doesn't end one. The fall from the bead is no part of one, and a stretch of under 12 mm isn't counted.
 - Each commission has its own Undo, which lasts until the page is reloaded or another tab changes that plan. Undoing or redoing a Borrow or a Wipe doesn't change which plan is kept, with one exception: after you've undone back past a Restore, redoing one keeps its plan again.
 - Two plans with the same marks count as the same, in whatever order and from whichever end they were drawn. That decides whether a plan is the Chief's, and whether Restore shows.
+- Any change to a draft calls for a new run before Issue, even a change of title. A run that you've seen Delivered still counts after a reload, or when Undo brings that draft back. Issuing a commission that you have already just opens it.
+- A new draft is called "An Untitled Work". A title or a name is one line, isn't all spaces, and is counted in Unicode code points. A draft keeps its last survey while its journey is changed.
+- The Board supplies the prose of a player's commission. A notice says as much as its width has room for, and a passenger from the seven keeps their hat for as long as they keep their name.
+- Wipe and Restore are for your own plan. Kev's marks are removed with Erase. A drag moves a ring or a notice, and its size is typed.
+- A link names the route whose stops it keeps, so the seven's stops mustn't change. One with a mark off the pane, or a field that isn't known, counts as unreadable.
+- An issued commission that has been tampered with in storage won't open, and its tab offers to withdraw it.
 - Every commission is open from the start. The gallery keeps the best plaque for each, and your own work ranks above a borrowed plan.
 
 ## The code
 
-In site/src, `rules/` has the simulation and the commissions, with no vars or views. `state/` has what the page remembers, `drawing/` has the window, and `panels/` has the HTML around it.
+In site/src, `rules/` has the simulation and the commissions, with no vars or views. There, *terms* are what a player chooses, a *charter* is terms with a Chief's plan, the *clerk* writes those out as a commission, and the *register* holds the ones that are issued. `state/` has what the page remembers, `drawing/` has the window, and `panels/` has the HTML around it.
 
 In `rules/`, rounding.stet and falling.stet hold only lemmas. samples.tests generates the plans for the tests on grown ice, and ruler.tests measures that ice.
 
 The page uses Stet's look, tabs, dialog, toasts, shortcuts, icons and extra/undo. It leaves out three parts that might have fitted:
 - extra/zoomable pans on a drag, and here a drag scratches the glass.
-- extra/data_table is for rows and columns, and the timetable is bars on a scale of time.
+- extra/data_table is for rows and columns, but the timetable is bars on a scale of time, and a draft's figures are a form.
 - Tooltips aren't needed, since every control has words, and the chosen instrument's hint is always on show.
