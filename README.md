@@ -70,7 +70,7 @@ The compiler also checks that during the night, only the code for the passengers
 
 **On an unbroken, unobstructed stem that falls 1 in 25 or more steeply, the drop always keeps rolling.** Flatter ice may hold it. This is only tested, on grown ice and on generated straight stems, from their tips and from a standstill too.
 
-**Every drop gets a verdict, and the same plan on the same journey always gets the same one.** The compiler checks that the descent uses no clock and no random numbers. It's proved that neither the night nor the descent can run for ever. For the descent, that's only because every call checks a limit of a million steps, where it would stop with an error and no verdict. That a verdict comes first is only tested: on grown ice, including long slopes that are nearly level, it takes under 40,000, and a low roof doesn't make it crawl.
+**Every drop gets a verdict, and the same plan on the same journey always gets the same one.** The compiler checks that the descent uses no clock and no random numbers. It's proved that neither the night nor the descent can run for ever. For the descent, that's only because every call checks a limit of a million steps, where it would stop with an error and no verdict. That a verdict comes first is only tested: on grown ice, including long slopes that are nearly level, it takes under 40,000 within the seven's allowances, and a low roof doesn't make it crawl. A player's commission has room for longer slopes, and one that was tried by hand with all 2,500 mm took 62,000.
 
 **Unless you pause, the verdict shows within 20 seconds of sunrise.** The thaw takes 2 seconds, and a roll of over 15 has its slowest parts shown faster. It's proved, in `rules/playback.stet`, that the steps chosen for showing fit in 15 seconds and end where the drop does. That the page works them out and plays them on time is only tested.
 

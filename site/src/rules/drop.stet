@@ -22,7 +22,7 @@ const helped_speed = 40
 // It's helped on ice that falls 1 in this many, since it can creep on about 1 in 50.
 const gentlest_slope = 55
 
-// The slowest descents that are known take under 40,000 steps. Only a fault in the physics could
+// The slowest descents that are known take under 70,000 steps. Only a fault in the physics could
 // keep a drop going for this many, and it's better to report that than to hang the tab.
 const most_steps = 1_000_000
 
