@@ -1,6 +1,6 @@
 # Great Works of Frost
 
-A puzzle in a web page, made of HTML and SVG. Engineer an aqueduct of frost on a night bus window, watch it grow through the journey, and have it carry one drop of water to a ladybird at sunrise. There are seven commissions, and a brass plaque for each. After those, you can draw up your own and send it to a friend as a link, with no server.
+A puzzle in a web page, made of HTML and SVG. Engineer an aqueduct of frost on a night bus window, watch it grow through the journey, and have it carry one drop of water to a ladybird at sunrise. There are seven commissions, and a brass plaque for each. After those, you can draw up your own and send it to a friend as a link, with no server, or dare a friend to match any plaque.
 
 It's written in Stet, whose pages are experimental. It has been tried only in Chromium.
 
@@ -40,6 +40,14 @@ A figure that's typed outside its limits is refused, with the limit, and a drag 
 **Issue** works once you've seen your plan Delivered on the draft as it now stands, provided that a blank plan isn't Delivered there. Your plan becomes the Chief's, and the draft remains. The commission takes the lowest free number from P1 to P20, opens with blank glass, never changes, and plays like the seven. **Withdraw** asks first, and then removes it with its plans and plaque.
 
 **Copy link** gives a link that holds the whole of an issued commission. Opening it adds that commission, or just opens it if you have it already. Any difference but the order and direction of marks makes it another commission. A reload doesn't open the link again. A link that's unreadable, breaks a limit or couldn't have been issued is refused with its reason, and nothing saved changes.
+
+## Dares
+
+Every plaque has **Dare a friend**, where it's unveiled and in the gallery. It copies a link to that commission, with the same title and journey, and with the allowance cut to the cost on that plaque, but to no less than 100 mm and 1 speck. The allowance and the link are shown under the plaque. Your friend opens it like any other link. Making a dare saves nothing, so it works when you have twenty commissions.
+
+A dare must be solved by its Chief's plan, like any commission. It keeps the Chief's plan if that fits the cut allowance. Otherwise your plan becomes the Chief's, and your friend can borrow it. So each plaque is now saved with the plan that earned it.
+
+A plaque from before dares has no plan. If the Chief's doesn't fit its cost, the plan on that commission's glass is tried, and then the kept one. If neither is Delivered for that cost, no link is made, and the page says why. Deliver the drop for that cost again, and the plaque has a plan from then on.
 
 ## The rules that it keeps
 
