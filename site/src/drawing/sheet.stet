@@ -78,17 +78,17 @@ pub view FirstStroke() {
 }
 
 // The patch of glass that a passenger or the heater reaches.
-pub view Zone(influence: Influence, is_on: Bool) {
+pub view Zone(influence: Influence, is_on: Bool, has_arrows: Bool) {
   (x, y) = (influence.center.x, influence.center.y)
   half_name = influence.name.char_count() * letter_width / 2 + 8
 
+  // The name is under the ring, unless the sill pushes it up into the arrows at the ring's center.
+  under = min(y + influence.radius + 16, pane_height - 14)
+  baseline = if has_arrows and under < y + 36 { y - 24 } else { under }
+
   <g class="zone effect-{influence.effect.name}" class.on={is_on}>
     <circle cx={x} cy={y} r={influence.radius}/>
-    <text
-      class="on-glass"
-      x={x.clamp(half_name, pane_width - half_name)}
-      y={min(y + influence.radius + 16, pane_height - 14)}
-    >
+    <text class="on-glass" x={x.clamp(half_name, pane_width - half_name)} y={baseline}>
       {influence.name}
     </text>
   </g>

@@ -17,6 +17,7 @@ import ./surface { Surface }
 import ./water
 
 live journey = drafting.shown_journey
+live shows_grips = ride.is_drafting and drafting.subject == :journey
 
 pub view BusWindow() {
   live is_at_stop = @journey.stop_at(ride.minute) is not none
@@ -34,7 +35,7 @@ pub view BusWindow() {
     <Layer><Fittings/></Layer>
     <Layer>
       <Delivery/>
-      if ride.is_drafting and drafting.subject == :journey { <sheet.Grips journey={@journey}/> }
+      if @shows_grips { <sheet.Grips journey={@journey}/> }
     </Layer>
     if ride.is_drafting { <Surface/> }
   </div>
@@ -64,7 +65,11 @@ view Site() {
   <OnGlass>
     <sheet.Grid/>
     for i, influence in @journey.influences key i {
-      <sheet.Zone influence={influence} is_on={influence.is_on(ride.minute)}/>
+      <sheet.Zone
+        influence={influence}
+        is_on={influence.is_on(ride.minute)}
+        has_arrows={@shows_grips}
+      />
     }
   </OnGlass>
   if ride.is_drafting and ride.survey is some(survey) {

@@ -1,4 +1,4 @@
-import test_tabs { css, open_tab }
+import test_tabs { BrowserTab, css, open_tab }
 import ../helpers { drag, enter, touch }
 
 with test_tabs
@@ -82,4 +82,27 @@ test "wherever a draft puts things, their labels are clear of each other and on 
       it.x >= sheet.x - 1.0 and it.x + it.width <= sheet.x + sheet.width + 1.0
     })
   }
+}
+
+fn are_names_clear_of_arrows(tab: BrowserTab) -> Bool {
+  arrows = tab.bounding_boxes(css(".grips path"))
+  tab.bounding_boxes(css(".zone text")).all(name => not arrows.any(it => it.overlaps(name)))
+}
+
+test "a ring's arrows don't cover its name, however near the sill it is" {
+  set_time_limit(120s)
+  tab = open_tab("/")
+  (width, height) = each((360, 740), (1366, 768))
+  tab.resize(width, height)
+  tab.click("N99")
+  tab.click("Make my own")
+  expect are_names_clear_of_arrows(tab)
+  for down in [490, 491, 500, 540] {
+    enter(tab, "Heater 3: Down", "{down}")
+    expect are_names_clear_of_arrows(tab)
+  }
+
+  // Where there are no arrows, the name stays by the sill.
+  tab.click("N99")
+  expect tab.attribute(css(".zone.effect-heater text"), "y") == "526"
 }
