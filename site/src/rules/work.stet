@@ -8,7 +8,16 @@ import ./plan { Plan }
 pub type Honour = borrowed | sound | frugal
 pub Honour is Json
 
-pub data Work { spans: List<Int>, scratched: Int, specks: Int, honour: Honour }
+pub data Work {
+  spans: List<Int>,
+  scratched: Int,
+  specks: Int,
+  honour: Honour,
+
+  // A plan that delivers the drop within this cost. A plaque from before dares may have none.
+  plan: Plan? = none,
+}
+
 pub Work is Json
 
 pub fn certify(commission: Commission, plan: Plan, descent: Descent) -> Work? {
@@ -16,6 +25,7 @@ pub fn certify(commission: Commission, plan: Plan, descent: Descent) -> Work? {
     == (descent.outcome == :delivered and commission.allowance.covers(plan))
   claim if result is some(work) {
     work.spans == descent.spans
+      and work.plan == plan
       and work.scratched == plan.scratched()
       and work.specks == plan.specks.size
       and work.scratched <= commission.allowance.scratch
@@ -33,6 +43,7 @@ pub fn certify(commission: Commission, plan: Plan, descent: Descent) -> Work? {
     scratched: plan.scratched(),
     specks: plan.specks.size,
     honour: honour_for(plan, commission.chiefs_plan),
+    plan,
   }
 }
 
@@ -46,8 +57,19 @@ pub fn Work.surpasses(self, earlier: Work) -> Bool {
   (Int(@honour), earlier.scratched) > (Int(earlier.honour), @scratched)
 }
 
+// A plaque that stays up keeps its words. If it has no plan, it takes one that's within its cost.
 pub fn Work.or_better(self, earlier: read Work?) -> Work {
-  if earlier is some(standing) and not @surpasses(standing) { standing } else { self }
+  claim if earlier is some(standing) and not @surpasses(standing) {
+    result == Work { ..standing, plan: result.plan }
+      and (standing.plan is none or result.plan == standing.plan)
+  } else {
+    result == self
+  }
+
+  standing = earlier else return self
+  if @surpasses(standing) { return self }
+  is_matched = @scratched <= standing.scratched and @specks <= standing.specks
+  if standing.plan is none and is_matched { Work { ..standing, plan: @plan } } else { standing }
 }
 
 pub fn Work.describe_spans(self) -> Text {

@@ -23,3 +23,17 @@ test "frugality means using less scratch than the Chief" {
   expect honour_for(Plan { guides: [Guide(Spot(0, 0), Spot(740, 0))] }, chiefs) == :sound
   expect honour_for(Plan { guides: [Guide(Spot(0, 0), Spot(739, 0))] }, chiefs) == :frugal
 }
+
+test "a plaque with no plan takes the first that's within its cost, and keeps its words" {
+  (first, second) = (Plan { specks: [Spot(1, 1)] }, Plan { specks: [Spot(2, 2)] })
+  dearer = each(Work { ..plain, scratched: 801 }, Work { ..plain, specks: 3 })
+  expect Work { ..dearer, plan: first }.or_better(plain) == plain
+  mended = Work { ..plain, spans: [70], plan: first }.or_better(plain)
+  expect mended == Work { ..plain, plan: first }
+  expect Work { ..plain, plan: second }.or_better(mended) == mended
+  expect Work { ..plain, scratched: 799, plan: second }.or_better(mended).plan == second
+}
+
+test "a plaque that was saved before dares still reads" {
+  expect json.decode<Work>(`{"spans":[],"scratched":800,"specks":2,"honour":"sound"}`) == plain
+}
