@@ -9,6 +9,8 @@ import ./plan { Allowance, Plan }
 
 pub const bead_margin = 20
 pub const ladybird_margin = 32
+pub const fewest_specks = 1
+pub const least_scratch = 100
 pub const kevs_allowance = Allowance { specks: 4, scratch: 1000 }
 
 // A breather, a sleeper or a heater.
@@ -102,8 +104,8 @@ pub fn Terms.breach(self) -> Limit? {
   if not (bead_margin <= @bead_x <= pane_width - bead_margin) { return :bead }
   if not (ladybird_margin <= @ladybird_x <= pane_width - ladybird_margin) { return :ladybird }
   if @mist is not 200..=1200 { return :mist }
-  if @specks is not 1..=6 { return :specks }
-  if @scratch is not 100..=1500 { return :scratch }
+  if not (fewest_specks <= @specks <= 6) { return :specks }
+  if not (least_scratch <= @scratch <= 1500) { return :scratch }
   if @passengers.size > 5 { return :passengers }
   for passenger in @passengers {
     if passenger.breach() is some(limit) { return limit }

@@ -1,0 +1,64 @@
+// A commission with its allowance cut to what a plaque cost. Like any other, it has to be solved by
+// its Chief's plan, and the Chief may have spent more than the plaque did.
+import ./charter { Charter, is_fair_puzzle }
+import ./clerk
+import ./plan { Plan }
+import ./terms { Terms, fewest_specks, least_scratch }
+import ./work { Work }
+
+// A trial needs a route, though a dare has no number until it's opened.
+const route = "Dare"
+
+// The terms of a dare, as the ticket gives them.
+spec fn is_cut(cut: Terms, original: Terms, plaque: Work) -> Bool {
+  cut == Terms { ..original, specks: cut.specks, scratch: cut.scratch }
+    and cut.specks == (if plaque.specks < 1 { 1 } else { plaque.specks })
+    and cut.scratch == (if plaque.scratched < 100 { 100 } else { plaque.scratched })
+}
+
+// Whether a friend's browser would take it.
+spec fn would_open(sent: Charter) -> Bool {
+  sent.terms.are_lawful() and is_fair_puzzle(clerk.write_out(route, sent.terms, sent.chiefs_plan))
+}
+
+pub fn cut_to(original: Terms, plaque: Work) -> Terms {
+  claim is_cut(result, original, plaque)
+  claim clerk.journey_of(result) == clerk.journey_of(original)
+
+  Terms {
+    ..original,
+    specks: max(plaque.specks, fewest_specks),
+    scratch: max(plaque.scratched, least_scratch),
+  }
+}
+
+// The Chief keeps their plan if it will do, so that yours isn't given away for nothing. `on_file`
+// has other plans to try, for a plaque that was saved without its own.
+pub fn draw_up(original: Charter, plaque: Work, on_file: [Plan]) -> Charter? {
+  spec cut = cut_to(original.terms, plaque)
+  claim if result is some(sent) { sent.terms == cut and would_open(sent) }
+  claim if would_open(Charter { ..original, terms: cut }) {
+    result == Charter { ..original, terms: cut }
+  }
+
+  // It's refused only if no plan will do.
+  claim if result is none {
+    (if plaque.plan is some(own) { not would_open(Charter { terms: cut, chiefs_plan: own }) })
+      and every other in on_file { not would_open(Charter { terms: cut, chiefs_plan: other }) }
+  }
+
+  chosen = cut_to(original.terms, plaque)
+  if tried(chosen, original.chiefs_plan) is some(sent) { return sent }
+  if plaque.plan is some(own) and tried(chosen, own) is some(sent) { return sent }
+  for other in on_file {
+    if tried(chosen, other) is some(sent) { return sent }
+  }
+
+  none
+}
+
+fn tried(chosen: Terms, chiefs_plan: Plan) -> Charter? {
+  proposed = Charter { terms: chosen, chiefs_plan }
+  _ = proposed.approve(route) catch _ { return none }
+  proposed
+}
