@@ -110,3 +110,8 @@ pub fn ice(tab: BrowserTab) -> List<Text?> {
 }
 
 pub fn link_to(sent: Charter) -> Text { "/#{link.fragment_for(sent)}" }
+
+pub fn all_saved(tab: BrowserTab) -> List<(Text, Text?)> {
+  tab.stored_keys(:local).map(key => (key, tab.stored(:local, key)))
+    + [("route", tab.stored(:session, "route"))]
+}

@@ -36,4 +36,9 @@ h3 { font-size: clamp(1.2rem, 4vw, 1.7rem); letter-spacing: 0.08em; text-transfo
   font-style: italic;
 }
 
+.dare { display: grid; margin: -0.4rem 0 1rem; scroll-margin-block: 1rem; }
+.dare p { margin: 0; text-align: center; }
+.dare p:not(:empty) { margin: 0.5rem 0; }
+.dare input { min-width: 0; background: var(--deep); font: 1rem var(--lettering); }
+
 .vacancy { margin: 0 0 0.6rem; padding: 1rem; border: 1px dashed var(--rule); text-align: center; overflow-wrap: anywhere; }

@@ -2,15 +2,19 @@
 import widgets/dialog { Dialog }
 import ../rules/commission { Commission }
 import ../rules/work { Work }
+import ../state/dares { Answer }
 import ../state/dealings
 import ../state/honours
 import ../state/office
 
 pub view Unveiling(finished: Work, on.close) {
+  var answer: Answer? = none
+
   <Dialog aria-label="The plaque" on.close={on.close()}>
     <Plaque commission={office.commission} finished={finished}/>
+    <Dare commission={office.commission} finished={finished} latest={edit @answer}/>
     <div class="button-row">
-      <button on.click={on.close()}>"Admire the Works"</button>
+      <button autofocus on.click={on.close()}>"Admire the Works"</button>
       if office.next_route is some(route) {
         <button class="primary" on.click={dealings.open(route)}>"Next commission"</button>
       }
@@ -19,6 +23,8 @@ pub view Unveiling(finished: Work, on.close) {
 }
 
 pub view Gallery(on.close) {
+  var answer: Answer? = none
+
   earned = office.listed.count(it => honours.best(it.route) is not none)
 
   <Dialog aria-label="Plaques" on.close={on.close()}>
@@ -29,6 +35,7 @@ pub view Gallery(on.close) {
     for commission in office.listed {
       if honours.best(commission.route) is some(finished) {
         <Plaque commission={commission} finished={finished}/>
+        <Dare commission={commission} finished={finished} latest={edit @answer}/>
       } else {
         <p class="vacancy lettering">"{commission.route} · Reserved for {commission.title}"</p>
       }
@@ -39,7 +46,7 @@ pub view Gallery(on.close) {
 view Plaque(commission: Commission, finished: Work) {
   <article class="plaque">
     <p class="small">"The Metropolitan Board of Frost"</p>
-    <h3>{commission.title}</h3>
+    <h3 id="plaque-{commission.route}">{commission.title}</h3>
     <p>"was raised in a single night aboard the {commission.route}, and bore One Drop of Water"</p>
     <p class="figure">"{finished.spans.sum().with_commas()} millimetres"</p>
     <p class="spans">"{finished.describe_spans()}, to the lasting refreshment of"</p>
@@ -52,6 +59,28 @@ view Plaque(commission: Commission, finished: Work) {
     <p class="honour">{citation(finished, commission.chiefs_plan.scratched())}</p>
     <p class="small">{commission.motto}</p>
   </article>
+}
+
+// The clipboard holds one link, so a dialog shows only its latest dare, while that plaque stands.
+view Dare(commission: Commission, finished: Work, edit latest: Answer?) {
+  live answer = match @latest {
+    some(it) if it.commission == commission and it.plaque == finished => it
+    else => none
+  }
+
+  action dare() {
+    skip if running
+
+    @latest = await dares.make(commission, office.terms_for(commission), finished)
+    await next_draw()
+    Window.scroll_into_view("dare-{commission.route}")
+  }
+
+  <div id="dare-{commission.route}" class="dare">
+    <button aria-describedby="plaque-{commission.route}" on.click={dare()}>"Dare a friend"</button>
+    <p role="status">{@answer?.words else ""}</p>
+    if @answer?.address is some(address) { <input aria-label="The link" readonly value={address}/> }
+  </div>
 }
 
 fn citation(finished: Work, chiefs_scratch: Int) -> Text {

@@ -1,7 +1,7 @@
 import json
 import test_tabs { BrowserTab, css, open_tab }
 import ../helpers {
-  drag, file_by_hand, ice, link_to, strike_off, draw_for_kev, earn_plaque, enter, last_toast,
+  all_saved, drag, file_by_hand, ice, link_to, strike_off, draw_for_kev, earn_plaque, enter, last_toast,
   make_short_draft, only_guide, routes, run_to_the_end, stocks, touch, verdict,
 }
 import ../rules/charter { changed, kevs_way, short_way }
@@ -141,11 +141,6 @@ fn copied_link(tab: BrowserTab) -> Text {
   address = tab.copied() else panic("the link was copied")
   expect address.starts_with("http") and address.contains("/#") and tab.value("The link") == address
   "/#{address.cut('#').1 else ""}"
-}
-
-fn all_saved(tab: BrowserTab) -> List<(Text, Text?)> {
-  tab.stored_keys(:local).map(key => (key, tab.stored(:local, key)))
-    + [("route", tab.stored(:session, "route"))]
 }
 
 test "a friend opens my link, beats my plan, and has the commission just once" {

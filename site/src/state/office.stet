@@ -44,7 +44,11 @@ pub live commission: Commission = match drawer.current {
 pub live is_first = @commission.route == commissions.routes[0]
 pub live is_draft = @commission.route == draft.route
 pub live is_issued = @approved is not none
-pub live terms_in_hand = terms_of(@commission.route) else terms.copied_from(@commission)
+pub live terms_in_hand = terms_for(@commission)
+
+pub fn terms_for(wanted: Commission) -> Terms {
+  terms_of(wanted.route) else terms.copied_from(wanted)
+}
 
 // This is none for the seven.
 pub fn terms_of(route: Str) -> Terms? {
