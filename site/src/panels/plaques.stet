@@ -4,6 +4,7 @@ import ../rules/commission { Commission }
 import ../rules/work { Work }
 import ../state/dares { Answer }
 import ../state/dealings
+import ../state/drafting
 import ../state/honours
 import ../state/office
 
@@ -71,7 +72,8 @@ view Dare(commission: Commission, finished: Work, edit latest: Answer?) {
   action dare() {
     skip if running
 
-    @latest = await dares.make(commission, office.terms_for(commission), finished)
+    on_file = drafting.plans_on_file(commission)
+    @latest = await dares.make(commission, office.terms_for(commission), finished, on_file)
     await next_draw()
     Window.scroll_into_view("dare-{commission.route}")
   }

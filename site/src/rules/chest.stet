@@ -20,6 +20,10 @@ fn kept(chest: Map<Text, Plan>, commission: Commission) -> Plan {
   commission.allowance.usable(chest.get(kept_key(commission)) else Plan {})
 }
 
+pub fn on_file(chest: Map<Text, Plan>, commission: Commission) -> List<Plan> {
+  [on_glass(chest, commission), kept(chest, commission)]
+}
+
 // The plan that Restore would put back, if it has anything to offer.
 pub fn restorable(chest: Map<Text, Plan>, commission: Commission) -> Plan? {
   claim if result is some(offered) {

@@ -10,13 +10,13 @@ import ./dealings
 // What came of daring from a plaque. There's no address if no dare could be made.
 pub data Answer { commission: Commission, plaque: Work, words: Text, address: Text? = none }
 
-// `chosen` is the commission's terms.
-pub fn make(commission: Commission, chosen: Terms, plaque: Work) -> Answer {
+// It's handed the commission's terms and plans, so that it has no way to reach what's saved.
+pub fn make(commission: Commission, chosen: Terms, plaque: Work, on_file: [Plan]) -> Answer {
   claim never uses Storage.set
 
   original = Charter { terms: chosen, chiefs_plan: commission.chiefs_plan }
   allowance = describe(dare.cut_to(chosen, plaque))
-  sent = dare.draw_up(original, plaque, List<Plan>())
+  sent = dare.draw_up(original, plaque, on_file)
     else return Answer { commission, plaque, words: refusal(allowance) }
 
   address = dealings.link_for(sent)

@@ -1,9 +1,14 @@
+import json
 import test_tabs { BrowserTab, css, open_tab }
 import ../helpers {
   all_saved, drag, earn_plaque, enter, file_by_hand, last_toast, routes, run_to_the_end, stocks,
   touch,
 }
 import ../rules/charter { changed, short_way }
+import ../rules/geometry { Spot }
+import ../rules/plan { Guide, Plan }
+import ../rules/register { Entry }
+import ../rules/work { Work }
 
 with test_tabs
 
@@ -158,4 +163,109 @@ test "I can dare with twenty commissions, though I can't open it" {
   tab.reload()
   tab.click("Plaques")
   expect tab.count(css(".vacancy")) == 26 and tab.count(css(".dare button")) == 1
+}
+
+// This does N1 in 718 mm, against the Chief's 740.
+const frugal = Plan {
+  specks: [Spot(245, 170), Spot(595, 290)],
+  guides: [Guide(Spot(91, 117), Spot(770, 350))],
+}
+
+fn put_on_glass(tab: BrowserTab, plan: Plan) {
+  tab.store(:local, "plans", json.fill(`{"N1": ?}`, plan))
+}
+
+// Opens a dare in a new browser, and checks that the Chief's plan there delivers at this cost.
+fn expect_solved(address: Str, cost: Str) {
+  tab = open_tab(address, browser: "solver")
+  borrow_and_unveil(tab)
+  expect tab.has_text(css(".cost"), cost)
+}
+
+test "a plaque that beat the Chief dares with its own plan, long after that has left the glass" {
+  set_time_limit(120s)
+  tab = open_tab("/")
+  put_on_glass(tab, frugal)
+  unveil(tab)
+  unveiled = dare_at(tab, "718 mm and 2 specks")
+  put_on_glass(tab, Plan {})
+  tab.reload()
+  tab.click("Plaques")
+  expect dare_at(tab, "718 mm and 2 specks") == unveiled
+  expect_solved(unveiled, "of 718 mm of scratch and 2 specks")
+}
+
+test "a friend who beats my dare can dare me back" {
+  set_time_limit(120s)
+  mine = open_tab("/")
+  borrow_and_unveil(mine)
+  tab = open_tab(dare_at(mine, "740 mm and 2 specks"), browser: "friend")
+  drag(tab, (91.0, 117.0), (770.0, 350.0))
+  tab.click("Dust")
+  for speck in [(245.0, 170.0), (595.0, 290.0)] { touch(tab, speck) }
+
+  unveil(tab)
+  back_to_the_board(tab)
+  tab.click("Erase")
+  touch(tab, (245.0, 170.0))
+  tab.click("N9")
+  tab.click("Plaques")
+  mine.visit(dare_at(tab, "718 mm and 2 specks"))
+  expect routes(mine) == "{seven} P1" and stocks(mine)[0] == "718 of 718 mm left"
+}
+
+// Puts up N1's plaque as the page saved it before there were dares.
+fn put_up_old_plaque(tab: BrowserTab, scratched: Int, honour: Str) {
+  saved = json.fill(`{"N1":{"spans":[760],"scratched":?,"specks":2,"honour":?}}`, scratched, honour)
+  tab.store(:local, "works", saved)
+}
+
+test "an old plaque needs no plan of its own if the Chief's fits" {
+  tab = open_tab("/")
+  put_up_old_plaque(tab, 840, "sound")
+  tab.click("Plaques")
+  expect_solved(dare_at(tab, "840 mm and 2 specks"), "of 740 mm")
+}
+
+test "an old plaque that beat the Chief dares with the plan on its glass, or the kept one" {
+  set_time_limit(120s)
+  tab = open_tab("/")
+  put_up_old_plaque(tab, 718, "frugal")
+  put_on_glass(tab, frugal)
+  if each(false, true) { tab.click("Borrow the Chief's plan") }
+  tab.click("N9")
+  tab.click("Plaques")
+  expect_solved(dare_at(tab, "718 mm and 2 specks"), "of 718 mm")
+}
+
+test "an old plaque on an issued commission looks among that commission's plans" {
+  var filed = Entry { charter: short_way }
+  filed.plaque = Work { spans: [401], scratched: 364, specks: 1, honour: :frugal }
+  filed.plans["P1"] = Plan {
+    ..short_way.chiefs_plan,
+    guides: [Guide(Spot(85, 115), Spot(430, 230))],
+  }
+
+  tab = open_tab("/")
+  tab.store(:local, "issued", json.fill(`{"P1": ?}`, filed))
+  tab.click("Plaques")
+  expect_solved(dare_at(tab, "364 mm and 1 speck"), "of 364 mm")
+}
+
+test "an old plaque whose plan is lost makes no dare, until it has been matched" {
+  set_time_limit(120s)
+  tab = open_tab("/")
+  put_up_old_plaque(tab, 718, "frugal")
+  put_on_glass(tab, Plan { ..frugal, specks: [Spot(245, 170)] })
+  tab.click("Plaques")
+  before = all_saved(tab)
+  tab.click("Dare a friend")
+  expect told(tab).starts_with("Nothing is copied") and told(tab).contains("718 mm and 2 specks")
+  expect tab.copied() is none and not tab.is_visible("The link") and all_saved(tab) == before
+  tab.click("Close")
+  put_on_glass(tab, frugal)
+  run_to_the_end(tab)
+  put_on_glass(tab, Plan {})
+  tab.click("Plaques")
+  expect_solved(dare_at(tab, "718 mm and 2 specks"), "of 718 mm")
 }

@@ -84,6 +84,10 @@ pub live restorable = chest.restorable(@open_chest, office.commission)
 pub live is_restore_waiting =
   office.is_draft and chest.is_kept_waiting(@open_chest, office.commission)
 
+pub fn plans_on_file(commission: Commission) -> List<Plan> {
+  chest.on_file(chest_of(commission.route), commission)
+}
+
 fn chest_of(route: Str) -> Map<Text, Plan> {
   if commissions.routes.has(route) { return @plans.value }
   found = if route == draft.route { drawer.current?.plans } else { cabinet.entry(route)?.plans }
