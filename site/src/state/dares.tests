@@ -1,5 +1,5 @@
 import json
-import test_tabs { BrowserTab, css, open_tab }
+import test_tabs { BrowserTab, css, open_blank_tab, open_tab, wait }
 import ../helpers {
   all_saved, drag, earn_plaque, enter, file_by_hand, last_toast, routes, run_to_the_end, stocks,
   touch,
@@ -268,4 +268,82 @@ test "an old plaque whose plan is lost makes no dare, until it has been matched"
   put_on_glass(tab, Plan {})
   tab.click("Plaques")
   expect_solved(dare_at(tab, "718 mm and 2 specks"), "of 718 mm")
+}
+
+test "a dare is made by keyboard, and Enter still closes a plaque that has just been unveiled" {
+  tab = open_tab("/")
+  borrow_and_unveil(tab)
+  expect tab.is_focused("Admire the Works")
+  tab.press("shift+tab")
+  tab.press(each("enter", "space"))
+  _ = copied_dare(tab, "740 mm and 2 specks")
+  expect tab.is_focused("Dare a friend")
+  tab.press("tab")
+  expect tab.is_focused("The link")
+  tab.press("escape")
+  tab.click("Unveil the plaque")
+  expect told(tab) == "" and not tab.is_visible("The link")
+  tab.press("enter")
+  expect tab.count(css(".plaque")) == 0
+}
+
+// Without a pause, a tap in the same place as the last is ignored as a double press.
+fn tap_in_turn(tab: BrowserTab, buttons: [Str]) {
+  for button in buttons {
+    wait(1s)
+    tab.tap(button)
+  }
+}
+
+fn expect_dare_on_screen(tab: BrowserTab) {
+  frame = tab.bounding_box(css("dialog"))
+  for part in [css(".dare p", showing: "allows"), "The link"] {
+    box = tab.bounding_box(part)
+    expect frame.y <= box.y and box.y + box.height <= frame.y + frame.height
+  }
+
+  expect not tab.overflows_horizontally(css("dialog"))
+}
+
+test "on a phone, the allowance and the link come into view under the plaque" {
+  set_time_limit(120s)
+  tab = open_blank_tab()
+  tab.add_touch_screen()
+  (width, height) = each((360, 560), (740, 360))
+  tab.resize(width, height)
+  tab.visit("/")
+  borrow_and_unveil(tab)
+  tap_in_turn(tab, ["Dare a friend"])
+  expect_dare_on_screen(tab)
+  tap_in_turn(tab, ["Admire the Works", "Plaques", "Dare a friend"])
+  expect_dare_on_screen(tab)
+  _ = copied_dare(tab, "740 mm and 2 specks")
+}
+
+test "the gallery shows only the latest dare, and drops it when another tab betters that plaque" {
+  set_time_limit(120s)
+  (tab, other) = (open_tab("/"), open_tab("/"))
+  for route in ["N1", "N99"] {
+    other.click(route)
+    other.click("Borrow the Chief's plan")
+    run_to_the_end(other)
+  }
+
+  tab.click("Plaques")
+  tab.click(css("#dare-N99 button"))
+  _ = copied_dare(tab, "694 mm and 3 specks")
+  tab.click(css("#dare-N1 button"))
+  _ = copied_dare(tab, "740 mm and 2 specks")
+  put_on_glass(tab, frugal)
+  other.click("N1")
+  run_to_the_end(other)
+  expect told(tab) == "" and not tab.is_visible("The link")
+  tab.click(css("#dare-N1 button"))
+  _ = copied_dare(tab, "718 mm and 2 specks")
+}
+
+// The test browser's clipboard can't be made to refuse, so this checks only the words.
+test "the allowance is told even if the browser won't copy the link" {
+  words = report("740 mm and 2 specks", false)
+  expect words.contains("wouldn't copy") and words.contains("allows 740 mm and 2 specks")
 }
