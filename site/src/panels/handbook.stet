@@ -56,6 +56,10 @@ pub view Handbook(on.close) {
         <b>"It travels by link. "</b>
         "“Copy link” gives a link that holds the whole commission, and a friend who opens it has just what you have. The Board tries every link for itself, and refuses one that is unreadable, breaks a limit or couldn't have been issued."
       </li>
+      <li>
+        <b>"A plaque is a challenge. "</b>
+        "“Dare a friend”, under any plaque, copies a link to that commission with its allowance cut to the plaque's cost, but to no less than 100 mm and 1 speck. If the Chief's plan costs more, yours takes its place, and your friend may borrow it. A dare adds nothing to your own commissions."
+      </li>
     </ol>
     <p>
       "To draw by keyboard, Tab to the glass. The arrows move the sight, finely with Shift, and Enter begins and ends a stroke or a drag."
