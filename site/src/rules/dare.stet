@@ -2,6 +2,8 @@
 // its Chief's plan, and the Chief may have spent more than the plaque did.
 import ./charter { Charter, is_fair_puzzle }
 import ./clerk
+import ./drop
+import ./frost
 import ./plan { Plan }
 import ./terms { Terms, fewest_specks, least_scratch }
 import ./work { Work }
@@ -61,4 +63,17 @@ fn tried(chosen: Terms, chiefs_plan: Plan) -> Charter? {
   proposed = Charter { terms: chosen, chiefs_plan }
   _ = proposed.approve(route) catch _ { return none }
   proposed
+}
+
+// Whoever has earned a plaque can dare with it, and their plan is Delivered within that dare.
+pub proof fn can_be_matched(original: Charter, own: Plan, plaque: Work) {
+  spec night = clerk.journey_of(original.terms)
+  spec commission = clerk.write_out(route, original.terms, original.chiefs_plan)
+  spec descent = drop.descend(night, frost.at_sunrise(night, own).glass.crystals)
+
+  require would_open(original) and not own.has_stub()
+  require work.certify(commission, own, descent) == plaque
+
+  claim would_open(Charter { terms: cut_to(original.terms, plaque), chiefs_plan: own })
+  claim if draw_up(original, plaque, []) returns sent { sent is not none }
 }

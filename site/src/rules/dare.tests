@@ -1,7 +1,5 @@
 import ./charter { changed, short_way }
 import ./commissions
-import ./drop
-import ./frost
 import ./geometry { Spot }
 import ./journey { Influence, Journey }
 import ./plan { Guide }

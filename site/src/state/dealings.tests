@@ -1,8 +1,8 @@
 import json
 import test_tabs { BrowserTab, css, open_tab }
 import ../helpers {
-  all_saved, drag, file_by_hand, ice, link_to, strike_off, draw_for_kev, earn_plaque, enter, last_toast,
-  make_short_draft, only_guide, routes, run_to_the_end, stocks, touch, verdict,
+  all_saved, drag, file_by_hand, ice, link_to, strike_off, draw_for_kev, earn_plaque, enter,
+  last_toast, make_short_draft, only_guide, routes, run_to_the_end, stocks, touch, verdict,
 }
 import ../rules/charter { changed, kevs_way, short_way }
 import ../rules/geometry { Spot }
