@@ -88,11 +88,20 @@ The compiler also checks that during the night, only the code for the passengers
 
 **The last plan of your own that Borrow, Wipe or Restore replaced can be brought back exactly.** It's proved, in `rules/chest.stet`, that replacing your own plan keeps just that plan, that replacing any other leaves the kept one alone, and that Restore offers no plan but the kept one. Which plans count as your own, when Restore is offered, that undoing a Restore swaps the plans back, and that a kept plan outlasts reloads, Undo and work on other commissions or in other tabs are only tested.
 
-**A plaque gives the true figures.** It's proved that a certified work has its plan's costs and its descent's spans, and that nobody is knighted without using less scratch than the Chief. Measuring the spans is only tested, on grown ice, against a plain model.
+**A plaque gives the true figures.** It's proved that a certified work has its plan, that plan's costs and its descent's spans, and that nobody is knighted without using less scratch than the Chief. Measuring the spans is only tested, on grown ice, against a plain model.
 
 **A draft stays within its limits, and changing its journey never moves your marks.** It's proved, in `rules/draft.stet`, that a change is taken exactly when it's within the limits and the allowance covers the plan, that one that's refused changes nothing, and that changing the terms leaves the plan as it was given and the kept one alone. It's also proved that no drag leaves the limits, and that a draft is offered for issue exactly when its plan and terms match a run that was recorded as Delivered. Recording those runs, Undo, the wording of a refusal, and that the journey has the passengers and notices that were typed are only tested.
 
 **A link gives your friend exactly your commission,** so the same plan grows the same ice and gets the same verdict. It's proved, in `rules/link.stet`, that the terms and the Chief's plan read back from a link just as they were written. All the rest of a commission is worked out from those. Copying and opening the link are only tested, with the ice and the path of a copy of each of the seven.
+
+**A dare has exactly its commission's journey,** so the same plan grows the same ice and gets the same verdict. It's proved, in `rules/dare.stet`, that:
+- A dare's terms differ from the commission's only in the allowance, which is the plaque's cost or the smallest allowance, and they give the same journey.
+- The Chief keeps their plan whenever it will do. No dare is refused while the plaque's plan, or another that's offered, would do.
+- A plaque that's certified with its plan, on a commission that passes its check, always gives a dare, and that plan is Delivered within the dare's allowance.
+
+That a dare will open is checked on every call, by the check that a link gets. That the terms copied from one of the seven give its journey, that the gallery keeps each plaque's plan, and that the page finds the right terms and plans are only tested.
+
+**Making a dare changes nothing that's saved.** The compiler checks that the code that makes and copies one can't write to storage. That its button does nothing else, and that plaques from before dares still open, are only tested.
 
 **Drafting, issuing, withdrawing or opening a link never changes another commission's plans or plaque,** even with two tabs open. The draft and the issued commissions are saved apart from the seven's plans and plaques, and from each other. It's proved, in `rules/register.stet`, that:
 - A new commission takes the lowest free number, with no plans and no plaque, and leaves the others alone. It isn't added if it's there already, or if twenty are.
@@ -119,16 +128,17 @@ That the page saves each thing in its own place, and that a tab drops a ride, a 
 - The Board supplies the prose of a player's commission. A notice says as much as its width has room for, and a passenger from the seven keeps their hat for as long as they keep their name.
 - Wipe and Restore are for your own plan. Kev's marks are removed with Erase. A drag moves a ring or a notice, and its size is typed.
 - A link names the route whose stops it keeps, so the seven's stops mustn't change. One with a mark off the pane, or a field that isn't known, counts as unreadable.
+- Only the latest dare is shown, until its dialog closes or another tab changes that plaque. Two dares at the same cost are different commissions if each needed a different plan for its Chief.
 - An issued commission that has been tampered with in storage won't open, and its tab offers to withdraw it.
 - Every commission is open from the start. The gallery keeps the best plaque for each, and your own work ranks above a borrowed plan.
 
 ## The code
 
-In site/src, `rules/` has the simulation and the commissions, with no vars or views. There, *terms* are what a player chooses, a *charter* is terms with a Chief's plan, the *clerk* writes those out as a commission, and the *register* holds the ones that are issued. `state/` has what the page remembers, `drawing/` has the window, and `panels/` has the HTML around it.
+In site/src, `rules/` has the simulation and the commissions, with no vars or views. There, *terms* are what a player chooses, a *charter* is terms with a Chief's plan, the *clerk* writes those out as a commission, and the *register* holds the ones that are issued. A *dare* is a charter that's cut to a plaque's cost. `state/` has what the page remembers, `drawing/` has the window, and `panels/` has the HTML around it.
 
 In `rules/`, rounding.stet and falling.stet hold only lemmas. samples.tests generates the plans for the tests on grown ice, and ruler.tests measures that ice.
 
-The page uses Stet's look, tabs, dialog, toasts, shortcuts, icons and extra/undo. It leaves out three parts that might have fitted:
+The page uses Stet's look, tabs, dialog, toasts, shortcuts, icons and extra/undo. A dare's allowance is told beside its link and not in a toast, which would go away, and could cover the link on a phone. The page leaves out three parts that might have fitted:
 - extra/zoomable pans on a drag, and here a drag scratches the glass.
 - extra/data_table is for rows and columns, but the timetable is bars on a scale of time, and a draft's figures are a form.
 - Tooltips aren't needed, since every control has words, and the chosen instrument's hint is always on show.
