@@ -51,12 +51,12 @@ A plaque from before dares has no plan. If the Chief's doesn't fit its cost, the
 
 ## The rules that it keeps
 
-The proofs are about the files in `rules/`, and cover calls that return. Overflows and indexes are checked at run time. That the page gives those rules the right values, and all that it shows, are only tested. *Grown ice* below means ice that a whole night has grown from a generated plan, with curves and joints.
+The proofs are about the files in `rules/`, and cover calls that return. Overflows and indexes are checked at run time. Three things that many of the rules rest on are only tested: that the page gives them the right values, that it shows and saves their answers, and that a guide's length is measured rightly. *Grown ice* below means ice that a whole night has grown from a generated plan, with curves and joints.
 
 **Frost spreads only by using nearby moisture.** This is proved, in `rules/glass.stet`, which is the only file that can change the ice. Each distance here holds both across and down.
 - A new crystal has some mass, and that's exactly the mist that was taken for it.
 - Growing, fattening or melting a crystal changes only the cells of mist whose centers are within 22.5 mm of its tip.
-- A crystal's tip is within 7 mm of its start. That's within 12 mm of a speck of the plan or the journey, or else within 7 mm of the tip of an older crystal, which has to be standing whenever this one freezes or refreezes.
+- A crystal's tip is within 7 mm of its start. Its start is within 12 mm of a speck, yours or Kev's, or else within 7 mm of the tip of an older crystal, which has to be standing whenever this one freezes or refreezes.
 - Fattening or melting a crystal changes nothing about it but its mass, and leaves every other crystal alone.
 - No cell is overdrawn, and the mist and the ice always add up to the water that the air has left on the glass.
 
@@ -72,43 +72,45 @@ The compiler also checks that during the night, only the code for the passengers
 - Spilled means that it ended at the sill further off than that, by the figure that's given.
 - Stranded means that it ended on no notice, and above the sill.
 
-**A drop is never called Stranded while it's still on its way.** It's proved that a stranded drop would only repeat places and speeds that it has already had, however long it were left, and that there's a stem right beside it at some step of that round. It's also proved that only a stem beside it can check a drop's fall, and that being pushed off a stem leaves its speed along that stem as it was, but for rounding. The rest of a step on ice is only tested, so it's the tests that would catch a drop that froze there. They check a step down a slope against a sum done by hand, and that on grown ice, a stranded drop is held on both sides or is frozen in at the bead.
+**A drop is never called Stranded while it's still on its way.** It's proved that a stranded drop would only repeat the same movements for ever, and that it comes right beside a stem as it does so. It's also proved that only a stem beside it can break a drop's fall, and that being pushed off a stem doesn't change its speed along that stem, but for rounding. That a drop never sticks where it ought to roll is only tested. On grown ice, the tests check that a stranded drop is held on both sides, or is frozen in at the bead.
 
 **The drop never passes through a stem.** It's proved that once it has left the bead, no step ends with it more than half a millimetre into a stem, or at all into either side of the frame. Which crystals are standing stems, and finding a stem's nearest point, are only tested. That it never jumps a stem between two steps is tested on grown ice, apart from its first move out of ice that grew through the bead.
 
 **On an unbroken, unobstructed stem that falls 1 in 25 or more steeply, the drop always keeps rolling.** Flatter ice may hold it. This is only tested, on grown ice and on generated straight stems, from their tips and from a standstill too.
 
-**Every drop gets a verdict, and the same plan on the same journey always gets the same one.** The compiler checks that the descent uses no clock and no random numbers. It's proved that neither the night nor the descent can run for ever. For the descent, that's only because every call checks a limit of a million steps, where it would stop with an error and no verdict. That a verdict comes first is only tested: on grown ice, including long slopes that are nearly level, it takes under 40,000 within the seven's allowances, and a low roof doesn't make it crawl. A player's commission has room for longer slopes, and one that was tried by hand with all 2,500 mm took 62,000.
+**Every drop gets a verdict, and the same plan on the same journey always gets the same one.** The compiler checks that the descent uses no clock and no random numbers. It's proved that neither the night nor the descent can run for ever. For the descent, that's only because every call checks a limit of a million steps, where it would stop with an error and no verdict. That a verdict comes before that limit is only tested. Within the seven's allowances, the slowest descents in the tests take under 40,000 steps. A player's commission has room for longer slopes, and one that was tried by hand took 62,000.
 
-**Unless you pause, the verdict shows within 20 seconds of sunrise.** The thaw takes 2 seconds, and a roll of over 15 has its slowest parts shown faster. It's proved, in `rules/playback.stet`, that the steps chosen for showing fit in 15 seconds and end where the drop does. That the page works them out and plays them on time is only tested.
+**Unless you pause, the verdict shows within 20 seconds of sunrise.** The thaw takes 2 seconds, and a roll of over 15 seconds has its slowest parts shown faster. It's proved, in `rules/playback.stet`, that the steps chosen for showing fit in 15 seconds and end where the drop does. That the page works them out and plays them on time is only tested.
 
-**The allowance can't be overspent.** It's proved that no gesture, saved plan or Restore gives a plan that's over the allowance, and that a work is certified exactly when the drop was delivered and the plan is within it. Measuring a guide is only tested.
+**The allowance can't be overspent.** It's proved that no gesture, saved plan or Restore gives a plan that's over the allowance, and that a run earns a plaque exactly when the drop was delivered and the plan is within the allowance. Drafts earn no plaque, which is only tested.
 
 **No gesture puts a guide's end less than 20 mm from the bead's center.** This is proved, in `rules/gesture.stet`, for every moment of a drag. An end that a saved plan already has there may stay, and so may one that a draft's bead is moved onto. That an end goes to the intake instead, and that a slope from there carries the drop, are only tested.
 
-**The last plan of your own that Borrow, Wipe or Restore replaced can be brought back exactly.** It's proved, in `rules/chest.stet`, that replacing your own plan keeps just that plan, that replacing any other leaves the kept one alone, and that Restore offers no plan but the kept one. Which plans count as your own, when Restore is offered, that undoing a Restore swaps the plans back, and that a kept plan outlasts reloads, Undo and work on other commissions or in other tabs are only tested.
+**The last plan of your own that Borrow, Wipe or Restore replaced can be brought back exactly.** But Redo of a Borrow or a Wipe doesn't keep the plan that it replaces, unless you've undone back past a Restore. It's proved, in `rules/chest.stet`, that replacing your own plan keeps just that plan, that replacing any other leaves the kept one alone, and that Restore offers no plan but the kept one. Which plans count as your own, when Restore is offered, that undoing a Restore swaps the plans back, and that a kept plan outlasts reloads, Undo and work on other commissions or in other tabs are only tested.
 
-**A plaque gives the true figures.** It's proved that a certified work has its plan, that plan's costs and its descent's spans, and that nobody is knighted without using less scratch than the Chief. Measuring the spans is only tested, on grown ice, against a plain model.
+**A plaque gives the true figures.** It's proved that a new plaque has the plan that earned it, that plan's costs and that run's spans, and that nobody is knighted without using less scratch than the Chief. Measuring the spans, that less scratch does earn a knighthood, and which plaque the gallery ranks best are only tested.
 
-**A draft stays within its limits, and changing its journey never moves your marks.** It's proved, in `rules/draft.stet`, that a change is taken exactly when it's within the limits and the allowance covers the plan, that one that's refused changes nothing, and that changing the terms leaves the plan as it was given and the kept one alone. It's also proved that no drag leaves the limits, and that a draft is offered for issue exactly when its plan and terms match a run that was recorded as Delivered. Recording those runs, Undo, the wording of a refusal, and that the journey has the passengers and notices that were typed are only tested.
+**A draft stays within its limits, and changing its journey never moves your marks.** It's proved, in `rules/draft.stet`, that a change is taken exactly when it's within the limits and the allowance covers the plan, that one that's refused changes nothing, and that changing the journey or the allowance leaves the kept plan alone. The page hands your plan back with each such change, and it's proved that the draft stores that plan unaltered. It's also proved that no drag leaves the limits, and that a draft goes forward for issue exactly when it matches a run that was recorded as Delivered. Recording those runs, Undo, the wording of a refusal, and that the journey has what you typed are only tested. **Known bug:** a figure is lost if you go straight from typing it to the timetable's slider (REVIEWS.md, bug 2).
 
-**A link gives your friend exactly your commission,** so the same plan grows the same ice and gets the same verdict. It's proved, in `rules/link.stet`, that the terms and the Chief's plan read back from a link just as they were written. All the rest of a commission is worked out from those. Copying and opening the link are only tested, with the ice and the path of a copy of each of the seven.
+**A link gives your friend exactly your commission,** so the same plan grows the same ice and gets the same verdict. It's proved, in `rules/link.stet`, that a commission's *terms*, which are all that you chose in its draft, and its Chief's plan read back from a link just as they were written. All the rest of a commission is worked out from those. Copying and opening the link are only tested, with the ice and the path of a copy of each of the seven.
 
 **A dare has exactly its commission's journey,** so the same plan grows the same ice and gets the same verdict. It's proved, in `rules/dare.stet`, that:
 - A dare's terms differ from the commission's only in the allowance, which is the plaque's cost or the smallest allowance, and they give the same journey.
-- The Chief keeps their plan whenever it will do. No dare is refused while the plaque's plan, or another that's offered, would do.
-- A plaque that's certified with its plan, on a commission that passes its check, always gives a dare, and that plan is Delivered within the dare's allowance.
+- The Chief keeps their plan whenever it solves the dare. A dare is refused only if none of the plans that are tried solves it.
+- A new plaque always gives a dare, provided that its commission would itself open as a link. The plan that earned the plaque is Delivered within that dare's allowance.
 
 That a dare will open is checked on every call, by the check that a link gets. That the terms copied from one of the seven give its journey, that the gallery keeps each plaque's plan, and that the page finds the right terms and plans are only tested.
 
 **Making a dare changes nothing that's saved.** The compiler checks that the code that makes and copies one can't write to storage. That its button does nothing else, and that plaques from before dares still open, are only tested.
 
-**Drafting, issuing, withdrawing or opening a link never changes another commission's plans or plaque,** even with two tabs open. The draft and the issued commissions are saved apart from the seven's plans and plaques, and from each other. It's proved, in `rules/register.stet`, that:
+**Drafting, issuing, withdrawing or opening a link never changes another commission's plans or plaque,** even with two tabs open. It's proved, in `rules/register.stet`, for one change at a time, that:
 - A new commission takes the lowest free number, with no plans and no plaque, and leaves the others alone. It isn't added if it's there already, or if twenty are.
 - Drawing on, earning a plaque for or withdrawing an issued commission leaves the others alone, and never changes its terms or its Chief's plan.
 - None of those does anything if its number has since gone to a different commission.
 
-That the page saves each thing in its own place, and that a tab drops a ride, a stroke or an Undo that another has overtaken, are only tested. A browser has no lock on its storage, so if two tabs save to the same place within a few milliseconds, one of the two changes can be lost.
+Nothing is proved about two tabs saving at once. It's only tested that the draft and the seven are each saved apart from P1 to P20, and that a tab drops a ride, a stroke or an Undo that another has overtaken. A browser has no lock on its storage, so if two tabs save within a few milliseconds, one of the two changes can be lost.
+
+**Known bug:** P1 to P20 are all saved together, and while one tab is opening a link, whatever another saves to any of them can be lost without warning. That lasts about a third of a second for a dare on one of the seven, and seconds for a heavy commission (REVIEWS.md, bug 1).
 
 ## Choices that the brief left open
 
