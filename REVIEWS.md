@@ -48,3 +48,43 @@ README.md gives the first four of these, and each did as it says.
 3. **May a plaque from before dares have no dare?** One for 718 mm on N1, whose plan is no longer on file, gives "Nothing is copied". The ticket asks for a dare from every plaque.
 4. **Is it fair to lose the drop to a stem that grows through the bead?** On N1, a guide from (75, 8) to (400, 60), dusted at (245, 35), is Spilled by 729 mm, since the drop comes out underneath. An earlier ticket accepted this, but a draft's bead can now be dragged onto a guide.
 5. **Should fewer specks make a better plaque, now that dares count them?** Earn the plaque in the ticket's first case, erase the speck at (420, 230), and deliver again. The plaque that's unveiled says 777 mm and 2 specks. The gallery's still says 3, and so does its dare.
+
+## 2027-01-08, a second review, of 9addebd
+
+One small bug was found, and one more way into bug 1. The code is the same as in the review above, so its bugs and questions stand, and the numbers go on from there.
+
+### What was tried
+
+In the built page in Chromium:
+
+- Three random sessions of seven minutes, two by mouse and one by touch, of drawing, typing, dragging and running. Nothing panicked, the fields always matched the saved draft, and neither a reload nor Undo followed by Redo changed the drawing.
+- Plans, plaques, a draft, a commission and a link that were made in the build from before dares, and then opened in this one.
+- A tab that was frozen, or left and returned to by Back, while another tab drew. Blocked storage, and copying a dare over plain HTTP.
+- Links with a query, percent escapes, control characters, half a surrogate pair or a repeated field, and links opened behind a dialog.
+- Shortcuts inside dialogs, Ctrl+Z inside fields, double clicks, and a stroke that ends off the glass.
+- Winding N99 back and forth, which drew the same ice. A slope of 1 in 25 with the processor slowed six times, whose verdict took 15 seconds. Twenty commissions on a screen 320 pixels wide.
+
+Through the rules alone, 60,000 generated journeys, with the bead anywhere, any mist, and up to three breathers, sleepers or heaters. No drop jumped a stem. The first 1,000 gave the same ice and path in JavaScript as in native code.
+
+### Bug 1 again: Issue erases another tab's save too
+
+**Input.** In one tab, have P1 open with blank glass. In another, make a draft from N99, draw the Chief's plan for N99, and run it. Press Issue, and 50 to 150 ms later finish a scratch from (70, 110) to (430, 230) on P1.
+
+**The right answer.** P1 keeps its guide. README.md says that issuing never changes another commission's plans, and its note on bug 1 tells only of opening a link.
+
+**What it did.** The guide showed, and then vanished without a warning as P2 was entered, in 3 tries of 3. One hand is hardly that quick, so this matters mostly for checking that a cure for bug 1 covers Issue.
+
+### Bug 3: a drop can stay balanced on a stem's tip, with nothing on one side of it
+
+**Input.** Make a draft from N1, with the ladybird at 60. Scratch (100, 100) to (100, 180), and (107, 60) to (107, 120). Dust (100, 165) and (107, 70), and run.
+
+**The right answer.** The drop topples off to the left, where no stem is in its way, and is Delivered. README.md says that help "topples it off the tip of a stem". The mirror image does so: with 93 in place of 107, and the ladybird at 140, it's Delivered.
+
+**What it did.** Stranded at (100, 93), on the very tip of the upright stem. The same marks are Stranded there on N1 itself.
+
+It's rare, since it takes a tip straight under the bead and more ice close by on one side. About 40 of the 60,000 generated plans ended like this, some on slanting stems, and those plans were made to put tips there.
+
+### For the owner to decide
+
+6. **Should a decimal comma be refused?** In a draft, "62,5" for the Mist is taken as 625, without a word. The field does then show 625.
+7. **Should a decoy's ring show how far it stops a stem?** The ring is drawn at 56 mm, and README.md says that a decoy "stops any stem that comes later". Through the rules alone, with N1's mist and nobody aboard, a decoy 45 mm from a guide stopped its stem in 30 places of 30. At 50 mm it did in 3, and at 55 mm in none.
