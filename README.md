@@ -7,6 +7,8 @@ It's written in Stet, whose pages are experimental. It has been tried only in Ch
     stet run --watch    # serves the page, and needs Node 22.15 or later
     stet prove          # proves the claims
     stet test           # runs the tests, some of them in Chromium
+    stet test --scripts # also runs test/busy_tab.mjs, which drives two real tabs
+    slow/two_tabs.mjs   # races two tabs over a range of gaps, after `stet build`
     stet release        # writes the site to site/dist
 
 ## How to play
@@ -108,9 +110,12 @@ That a dare will open is checked on every call, by the check that a link gets. T
 - Drawing on, earning a plaque for or withdrawing an issued commission leaves the others alone, and never changes its terms or its Chief's plan.
 - None of those does anything if its number has since gone to a different commission.
 
-Nothing is proved about two tabs saving at once. It's only tested that the draft and the seven are each saved apart from P1 to P20, and that a tab drops a ride, a stroke or an Undo that another has overtaken. A browser has no lock on its storage, so if two tabs save within a few milliseconds, one of the two changes can be lost.
+It's only tested that the draft and the seven are each saved apart from P1 to P20, and that a tab drops a ride, a stroke or an Undo that another has overtaken.
 
-**Known bug:** P1 to P20 are all saved together, and while one tab is opening a link, whatever another saves to any of them can be lost without warning. That lasts about a third of a second for a dare on one of the seven, and seconds for a heavy commission (REVIEWS.md, bug 1).
+**No tab erases what another has saved,** however long it has been busy. If both have drawn on the same commission, or changed the draft, the change that was saved first stands. A browser has no lock on its storage, so if two tabs save within a few milliseconds, one of the two changes can be lost.
+- The compiler checks that plans, plaques, commissions and the draft are saved only by `state/shelf.stet`.
+- It's proved, in `rules/merge.stet`, that putting a tab's change together with newer saves keeps every plan, plaque and issued commission that another tab has changed, and takes all the rest of that change.
+- That the shelf first waits to hear of other tabs' saves, and that it saves at once if the page is left, are only tested, with two tabs in Chromium on the real clock.
 
 ## Choices that the brief left open
 
@@ -136,7 +141,7 @@ Nothing is proved about two tabs saving at once. It's only tested that the draft
 
 ## The code
 
-In site/src, `rules/` has the simulation and the commissions, with no vars or views. There, *terms* are what a player chooses, a *charter* is terms with a Chief's plan, the *clerk* writes those out as a commission, and the *register* holds the ones that are issued. A *dare* is a charter that's cut to a plaque's cost. `state/` has what the page remembers, `drawing/` has the window, and `panels/` has the HTML around it.
+In site/src, `rules/` has the simulation and the commissions, with no vars or views. There, *terms* are what a player chooses, a *charter* is terms with a Chief's plan, the *clerk* writes those out as a commission, and the *register* holds the ones that are issued. A *dare* is a charter that's cut to a plaque's cost. `state/` has what the page remembers, which it saves through the *shelf*, `drawing/` has the window, and `panels/` has the HTML around it.
 
 In `rules/`, rounding.stet and falling.stet hold only lemmas. samples.tests generates the plans for the tests on grown ice, and ruler.tests measures that ice.
 

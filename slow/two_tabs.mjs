@@ -13,7 +13,7 @@ async function judge(first, second, verify) {
   const apart = Math.abs(await first.savedAt() - await second.savedAt())
   if (apart <= fewMilliseconds) return `(not judged, with saves ${apart} ms apart)`
   await verify()
-  return `(saves ${apart} ms apart)`
+  return isNaN(apart) ? "(one save)" : `(saves ${apart} ms apart)`
 }
 
 const issued = async tab => (await tab.texts(".masthead [role=tab]")).filter(it => it[0] == "P")

@@ -64,7 +64,9 @@ function race(title, route, begin, isDone, changes = news) {
     await sleep(200)
     const after = await saved(other)
     for (const [key, name, value] of changes.filter(it => it[2])) {
-      const isKept = isDeepStrictEqual(plain(after[key][name] ?? "lost"), value)
+      const isKept = Object.keys(value).every(field => {
+        return isDeepStrictEqual(plain(after[key][name]?.[field] ?? "lost"), value[field])
+      })
       assert.ok(isKept, `the other tab's change to ${name} is lost from "${key}"`)
     }
 
@@ -116,13 +118,30 @@ await race("withdrawing", "P1", async (tab, meanwhile) => {
 await race("scratching on N1", "N1", scratchingTwice, it => it.plans.N1?.guides.length == 2)
 await race("scratching on P1", "P1", scratchingTwice, it => it.issued.P1.plans.P1?.guides.length == 2)
 await race("earning N1's plaque", "N1", delivering, it => it.works.N1)
-await race("earning P1's plaque", "P1", delivering, it => it.issued.P1.plaque)
 
-// Where both tabs change the same thing, the change that was saved stands, and the busy tab shows it.
+// The other tab also takes the dust off P1 itself, and the plaque has to go beside that plan.
+await race("earning P1's plaque", "P1", delivering, it => it.issued.P1.plaque, [
+  ...news,
+  ["issued", "P1", entry(shortWay, { P1: { ...plan, specks: [] } })],
+])
+
+// Where both tabs draw on the same glass, the plan that was saved stands, and the busy tab shows it.
 const showsThePlan = async (_, tab) => (await tab.texts(".marks .length")).join() == "379 mm"
 await race("scratching on the same glass", "N9", scratchingTwice, showsThePlan)
 await race("wiping the same draft", "Draft", pressing("Wipe"), showsThePlan, [
   ["draft", "plans", { Draft: plan }],
 ])
+
+await check("a scratch is saved even if the page is reloaded at once", async tab => {
+  await tab.visit("/")
+  await tab.until("#glass")
+  for (let down = 40; down <= 400; down += 40) {
+    await tab.drag(await tab.onGlass(500, down), await tab.onGlass(550, down))
+    await tab.reload()
+    await tab.until("#glass")
+  }
+
+  assert.equal((await tab.texts(".marks .length")).length, 10)
+})
 
 await finish()

@@ -12,6 +12,10 @@ import ./state/commands
 import ./state/dealings
 import ./state/honours
 import ./state/office
+import ./state/shelf
+
+// All that's saved goes through the shelf, but for the tab's own choice of commission.
+claim never uses Storage.set except [shelf.write, office.open, office.give_way]
 
 view Page() {
   var listener = shortcuts.Listener()

@@ -51,7 +51,7 @@ const noteSaves = `{
   window.saves = []
   Storage.prototype.setItem = function (key, text) {
     setItem.call(this, key, text)
-    if (this == localStorage) saves.push(Date.now())
+    if (key == "issued") saves.push(Date.now())
   }
 }`
 
@@ -87,7 +87,7 @@ class Tab {
     throw new Error(`no ${selector} says "${words}"`)
   }
 
-  // When this tab last saved.
+  // When this tab last saved the register, if it has.
   async savedAt() { return (await this.run(() => saves)).at(-1) }
 
   // These two give a point on the screen, which can be pressed while the tab is too busy to ask.

@@ -1,10 +1,14 @@
 // Where the register of issued commissions is kept.
 import storage
 import ../rules/charter { Charter }
+import ../rules/merge
 import ../rules/register { Deed, Entry, Receipt }
+import ../rules/work { Work }
 import ./office
+import ./shelf
 
-live slot = storage.slot("issued", Map<Text, Entry>(), on.outside_change: office.give_way())
+live stored = storage.slot("issued", Map<Text, Entry>(), on.outside_change: office.give_way())
+live slot = shelf.shared(@stored, merge.by_key)
 
 pub live numbers = register.numbers.filter(it => @slot.value.has(it))
 
@@ -12,7 +16,9 @@ pub fn entry(number: Str) -> Entry? {
   if register.numbers.has(number) { @slot.value.get(number) } else { none }
 }
 
-pub fn enter(approved: Charter) -> Receipt { @slot.change(it => register.enter(edit it, approved)) }
+pub fn enter(approved: Charter) -> Receipt {
+  await @slot.change_newest(it => register.enter(edit it, approved))
+}
 
 // Returns false if the commission that this tab has under that number is gone.
 pub fn apply(number: Str, deed: Deed) -> Bool {
@@ -20,6 +26,11 @@ pub fn apply(number: Str, deed: Deed) -> Bool {
   @slot.change(it => register.apply(edit it, number, meant, deed))
 }
 
+pub fn record(number: Str, finished: Work) {
+  meant = copy entry(number)?.charter else return
+  _ = await @slot.change_newest(it => register.apply(edit it, number, meant, :record(finished)))
+}
+
 pub fn withdraw(number: Str, meant: Charter) -> Bool {
-  @slot.change(it => register.apply(edit it, number, meant, :withdraw))
+  await @slot.change_newest(it => register.apply(edit it, number, meant, :withdraw))
 }

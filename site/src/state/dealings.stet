@@ -35,13 +35,15 @@ pub action make_my_own() {
   drafting.turn_to(:journey)
 }
 
-pub fn issue() {
+pub action issue() {
+  skip if running
+
   mine = drawer.current else return
   proposed = mine.proposal() else return refuse(
     "It must be run first. The Board issues nothing until you've seen your plan Delivered on the draft as it now stands."
   )
 
-  admit(proposed) catch fault { refuse("It can't be issued. {fault.wording()}") }
+  await admit(proposed) catch fault { refuse("It can't be issued. {fault.wording()}") }
 }
 
 pub fn link_for(sent: Charter) -> Text { "{@origin}/#{link.fragment_for(sent)}" }
@@ -64,11 +66,18 @@ task open_link {
 
   // Otherwise a reload would open it again, even after it had been withdrawn.
   router.replace("/")
+  receive(fragment)
+}
+
+// It's no part of the task, which the change of address would stop while it waits to be saved.
+action receive(fragment: Text) {
+  queue if running
+
   sent = link.charter_in(fragment) else return refuse(
     "That link is unreadable, and is refused. It may have been cut short in the post."
   )
 
-  admit(sent) catch fault {
+  await admit(sent) catch fault {
     charge = if fault is :breaks(_) { "breaks a limit" } else { "couldn't have been issued" }
     refuse("That link's commission {charge}, and is refused. {fault.wording()}")
   }
@@ -77,7 +86,7 @@ task open_link {
 // Files a commission if it passes its trial, and shows it.
 fn admit(proposed: Charter) fails Fault {
   _ = proposed.approve(draft.route)
-  match cabinet.enter(proposed) {
+  match await cabinet.enter(proposed) {
     :added(number) => {
       show(number)
       toasts.show("Entered in the Board's register as {number}.", kind: :success)
@@ -102,7 +111,7 @@ pub action withdraw(number: Text, why: Text = "") {
     is_destructive: true,
   )
   if not is_sure { return }
-  if not cabinet.withdraw(number, meant) { refuse("Another tab has withdrawn it already.") }
+  if not await cabinet.withdraw(number, meant) { refuse("Another tab has withdrawn it already.") }
   office.give_way()
 }
 

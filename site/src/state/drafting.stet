@@ -10,14 +10,17 @@ import ../rules/draft
 import ../rules/geometry { Spot }
 import ../rules/gesture { Gesture, Refusal, Tool }
 import ../rules/journey { Journey }
+import ../rules/merge
 import ../rules/plan { Plan }
 import ../rules/siting { Siting }
 import ../rules/terms { Terms, kevs_allowance }
 import ./cabinet
 import ./drawer
 import ./office
+import ./shelf
 
-live plans = storage.slot("plans", Map<Text, Plan>(), on.outside_change: give_way())
+live stored = storage.slot("plans", Map<Text, Plan>(), on.outside_change: give_way())
+live plans = shelf.shared(@stored, merge.by_key)
 
 type Step = draw | borrow_or_wipe | restore
 

@@ -4,11 +4,14 @@ import widgets/toasts
 import ../rules/charter { Charter }
 import ../rules/chest { Change }
 import ../rules/draft { Draft }
+import ../rules/merge
 import ../rules/plan { Plan }
 import ../rules/terms { Terms }
 import ./office
+import ./shelf
 
-live slot = storage.slot<Draft?>("draft", none, on.outside_change: office.give_way())
+live stored = storage.slot<Draft?>("draft", none, on.outside_change: office.give_way())
+live slot = shelf.shared(@stored, merge.whole)
 
 // Saved text may have been edited by hand, which mustn't be a way round the limits.
 pub live current: Draft? = match @slot.value {
@@ -18,11 +21,11 @@ pub live current: Draft? = match @slot.value {
 
 // This looks again, since another tab may only just have made one.
 pub fn has_draft() -> Bool {
-  @slot.read_again()
+  @stored.read_again()
   @current is not none
 }
 
-pub fn begin(copied: Terms) { @slot.set(Draft(copied)) }
+pub fn begin(copied: Terms) { @slot.change(it => it = Draft(copied)) }
 
 pub fn witness(delivered: Plan) {
   run = Charter { terms: @current?.terms else return, chiefs_plan: delivered }
