@@ -1,4 +1,5 @@
 import test_tabs { css, open_tab, wait }
+import ../helpers { last_toast, make_short_draft, verdict }
 
 with test_tabs
 
@@ -55,4 +56,33 @@ test "passengers show while they're aboard, and the caption names the stop" {
   }
 
   expect tab.texts(css(".caption")) == ["Doors open · The Bandstand"]
+}
+
+test "a figure that's left for the slider is taken or refused before the night runs" {
+  set_time_limit(120s)
+  (typed, ladybird, finding) =
+    each(("900", "900", "Spilled: The drop met the sill 333 mm out"), ("929", "520", "Delivered"))
+  tab = open_tab("/")
+  tab.set_frame_rate(4)
+  make_short_draft(tab)
+  tab.click("The journey")
+  tab.type("Ladybird", typed)
+  slider = tab.bounding_box("Time of night")
+  (far_end, middle) = (slider.width - 2.0, slider.height / 2.0)
+  if each("mouse", "finger") == "mouse" {
+    tab.point_at("Time of night", far_end, middle)
+    tab.pointer_down()
+    tab.pointer_up()
+  } else {
+    tab.finger_down("Time of night", 8.0, middle)
+    tab.finger_move("Time of night", far_end, middle)
+    tab.finger_up()
+  }
+
+  expect last_toast(tab).contains("32 to 928") == (typed == "929")
+  wait(15s)
+  expect verdict(tab).starts_with(finding)
+  tab.reload()
+  tab.click("The journey")
+  expect tab.value("Ladybird") == ladybird
 }
