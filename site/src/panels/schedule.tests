@@ -1,4 +1,4 @@
-import test_tabs { BrowserTab, css, open_tab, wait }
+import test_tabs { BoundingBox, BrowserTab, css, open_tab, wait }
 import ../helpers { drag, enter, last_toast, make_short_draft, only_guide, scratch_on, stocks }
 
 with test_tabs
@@ -173,4 +173,71 @@ test "the keyboard drags too, whichever instrument was last in hand, and Escape 
   tab.press(key)
   tab.reload()
   expect attributes(tab, ".bead", ["transform"]) == "translate({bead} 12)"
+}
+
+// Starts again from a saved draft, and types 900 for the Ladybird without leaving the field.
+fn start_typing(tab: BrowserTab, draft: Str) {
+  tab.store(:local, "draft", draft)
+  tab.store(:session, "route", `"Draft"`)
+  tab.reload()
+  tab.click("The journey")
+  tab.type("Ladybird", "900")
+}
+
+type Press = click | tap | swipe
+
+fn press_on(tab: BrowserTab, control: BoundingBox, way: Press) {
+  (x, y) = (control.x + control.width / 2.0, control.y + control.height / 2.0)
+  if way == :click {
+    tab.point_at(css("html"), x, y)
+    tab.pointer_down()
+    tab.pointer_up()
+  } else {
+    tab.finger_down(css("html"), x, y)
+    if way == :swipe { tab.finger_move(css("html"), x + 40.0, y) }
+    tab.finger_up()
+  }
+}
+
+fn all_told(tab: BrowserTab) -> (Text?, List<Text>) {
+  (tab.stored(:local, "draft"), tab.texts(css("h2, .toast, .dimensions text, .zone, .clock")))
+}
+
+// The controls are found on the page, so one that's added later is tried too.
+test "leaving a field for any control, by mouse or finger, is like pressing Enter first" {
+  set_time_limit(240s)
+  way = each(Press.click, Press.tap, Press.swipe)
+  tab = open_draft()
+  tab.resize(1400, 1200)
+  tab.set_frame_rate(1)
+  draft = tab.stored(:local, "draft") else panic("the draft was saved")
+  controls = tab.bounding_boxes(css("button, input, a, [tabindex='0']"))
+  expect controls.size > 30
+  var careless = List<Int>()
+  for index, control in controls {
+    start_typing(tab, draft)
+    before = all_told(tab)
+    press_on(tab, control, way)
+
+    // A press that does nothing, such as a swipe over a button, needn't leave the field.
+    told = all_told(tab)
+    if told == before and tab.is_focused("Ladybird") and tab.value("Ladybird") == "900" { continue }
+    start_typing(tab, draft)
+    tab.press("enter")
+    press_on(tab, control, way)
+    if told != all_told(tab) { careless.push(index) }
+  }
+
+  expect careless.is_empty()
+}
+
+test "leaving a field by keyboard takes the figure" {
+  tab = open_draft()
+  tab.type("Ladybird", "900")
+  match each("tab", "shift+tab", "Time of night") {
+    "Time of night" => tab.press_in("Time of night", "right")
+    key => tab.press(key)
+  }
+
+  expect tab.is_visible("Total run 800 mm")
 }
