@@ -37,7 +37,7 @@ Borrow and Wipe don't ask first. When either replaces a plan of your own, which 
 | Notices | Three, each at least 40 mm both ways, and wholly on the pane |
 | Kev's marks | 4 specks and 1,000 mm, outside your allowance |
 
-A figure that's typed outside its limits is refused, with the limit, and a drag stops there. A draft has no Borrow and earns no plaque. Undo steps back through changes to the draft and its plan alike. Changing the journey never moves your marks, and Restore waits while the kept plan exceeds the allowance.
+What you type is taken at Enter, or when you leave the field for any other control, before that control acts. Commas in a figure are ignored, so "1,200" is 1200 and "62,5" is 625. A figure that's typed outside its limits is refused, with the limit, and a drag stops there. A draft has no Borrow and earns no plaque. Undo steps back through changes to the draft and its plan alike. Changing the journey never moves your marks, and Restore waits while the kept plan exceeds the allowance.
 
 **Issue** works once you've seen your plan Delivered on the draft as it now stands, provided that a blank plan isn't Delivered there. Your plan becomes the Chief's, and the draft remains. The commission takes the lowest free number from P1 to P20, opens with blank glass, never changes, and plays like the seven. **Withdraw** asks first, and then removes it with its plans and plaque.
 
@@ -92,7 +92,7 @@ The compiler also checks that during the night, only the code for the passengers
 
 **A plaque gives the true figures.** It's proved that a new plaque has the plan that earned it, that plan's costs and that run's spans, and that nobody is knighted without using less scratch than the Chief. Measuring the spans, that less scratch does earn a knighthood, and which plaque the gallery ranks best are only tested.
 
-**A draft stays within its limits, and changing its journey never moves your marks.** It's proved, in `rules/draft.stet`, that a change is taken exactly when it's within the limits and the allowance covers the plan, that one that's refused changes nothing, and that changing the journey or the allowance leaves the kept plan alone. The page hands your plan back with each such change, and it's proved that the draft stores that plan unaltered. It's also proved that no drag leaves the limits, and that a draft goes forward for issue exactly when it matches a run that was recorded as Delivered. Recording those runs, Undo, the wording of a refusal, and that the journey has what you typed are only tested. **Known bug:** a figure is lost if you go straight from typing it to the timetable's slider (REVIEWS.md, bug 2).
+**A draft stays within its limits, and changing its journey never moves your marks.** It's proved, in `rules/draft.stet`, that a change is taken exactly when it's within the limits and the allowance covers the plan, that one that's refused changes nothing, and that changing the journey or the allowance leaves the kept plan alone. The page hands your plan back with each such change, and it's proved that the draft stores that plan unaltered. It's also proved that no drag leaves the limits, and that a draft goes forward for issue exactly when it matches a run that was recorded as Delivered. Recording those runs, Undo, the wording of a refusal, and that the journey has what you typed, whichever control you leave the field for, are only tested.
 
 **A link gives your friend exactly your commission,** so the same plan grows the same ice and gets the same verdict. It's proved, in `rules/link.stet`, that a commission's *terms*, which are all that you chose in its draft, and its Chief's plan read back from a link just as they were written. All the rest of a commission is worked out from those. Copying and opening the link are only tested, with the ice and the path of a copy of each of the seven.
 

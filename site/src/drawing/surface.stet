@@ -1,4 +1,5 @@
 // The clear top layer, which takes the engineer's hand while the plan is being drawn.
+import ../panels/fields
 import ../rules/geometry { Spot }
 import ../state/drafting
 import ./layers { Layer, scale_of, spot_of }
@@ -18,6 +19,7 @@ pub view Surface() {
   fn press(event: PointerEvent) {
     if event.button != 0 or (@pointer is not none and drafting.is_holding) { return }
     @pointer = event.id
+    await fields.leave()
     reach = (reach_in_pixels * scale_of(event)).to_int_clamped(least_reach, most_reach)
     drafting.press(spot_of(event), reach)
   }
@@ -44,7 +46,7 @@ pub view Surface() {
     role="application"
     aria-label="The glass. The arrow keys move the sight, and Enter uses the instrument."
     tabindex="0"
-    on.pointerdown={press(event)}
+    on.pointerdown={await press(event)}
     on.pointermove={if @pointer == event.id { drafting.drag_to(spot_of(event)) }}
     on.pointerup={
       if @pointer != event.id { return }

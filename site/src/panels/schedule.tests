@@ -68,6 +68,12 @@ test "a figure outside its limits is refused with the limit, and is no step to u
   expect tab.count(css(".notice")) == 3 and last_toast(tab).contains("three notices")
 }
 
+test "commas in a figure are ignored" {
+  tab = open_draft()
+  enter(tab, "Mist", "62,5")
+  expect tab.value("Mist") == "625"
+}
+
 test "the allowance can't go below the plan, and Undo passes over what was refused" {
   set_time_limit(120s)
   tab = open_tab("/")

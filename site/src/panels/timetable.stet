@@ -2,6 +2,7 @@
 import ../rules/journey { Effect, Influence, clock, minutes_at_stop, night_length }
 import ../state/office
 import ../state/ride
+import ./fields
 
 pub view Timetable() {
   route = office.commission.journey
@@ -21,6 +22,7 @@ pub view Timetable() {
       min="0"
       max={night_length}
       value={ride.minute}
+      on.pointerdown={await fields.leave()}
       on.input={ride.wind_to(value)}
     />
     <ul class="riders">
