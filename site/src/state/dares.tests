@@ -5,9 +5,11 @@ import ../helpers {
   touch,
 }
 import ../rules/charter { changed, short_way }
+import ../rules/commissions
 import ../rules/geometry { Spot }
 import ../rules/plan { Guide, Plan }
 import ../rules/register { Entry }
+import ../rules/terms
 import ../rules/work { Work }
 
 with test_tabs
@@ -91,6 +93,45 @@ test "the plaque that's unveiled and the gallery's each dare at their own cost" 
   tab.click("P1")
   draw_777(tab)
   expect last_toast(tab).contains("The dust is all spent") and tab.count(css(".speck")) == 2
+}
+
+fn gallery_plaque(tab: BrowserTab) -> Text {
+  tab.click("Plaques")
+  words = tab.texts(css(".figure, .cost")).join(" ")
+  tab.click("Close")
+  words
+}
+
+test "doing it with fewer specks betters the gallery's plaque and its dare" {
+  set_time_limit(120s)
+  tab = open_tab("/")
+  if each("N1", "P1") == "P1" {
+    copied = terms.copied_from(commissions.all[0])
+    file_by_hand(tab, [Charter { terms: copied, chiefs_plan: commissions.all[0].chiefs_plan }])
+    tab.click("P1")
+  }
+
+  draw_777(tab)
+  run_to_the_end(tab)
+  tab.click("Amend the plan")
+  tab.click("Erase")
+  touch(tab, (420.0, 230.0))
+  run_to_the_end(tab)
+  best = "761 millimetres At a cost to the Nation of 777 mm of scratch and 2 specks of dust."
+  expect gallery_plaque(tab) == best
+  tab.click("Plaques")
+  _ = dare_at(tab, "777 mm and 2 specks")
+  tab.click("Close")
+  tab.click("Amend the plan")
+  tab.click("Undo")
+  run_to_the_end(tab)
+  expect gallery_plaque(tab) == best
+  tab.click("Amend the plan")
+  tab.click("Borrow the Chief's plan")
+  tab.click("Dust")
+  touch(tab, (420.0, 230.0))
+  run_to_the_end(tab)
+  expect gallery_plaque(tab).contains("of 740 mm of scratch and 3 specks")
 }
 
 fn scenery(tab: BrowserTab) -> (Text?, Text?, List<Text>) {
