@@ -60,6 +60,10 @@ pub fn apply(edit register: Map<Text, Entry>, number: Str, meant: Charter, deed:
   claim every other, entry in old register { other == number or register.get(other) == entry }
   claim if result { register.has(number) == (deed != :withdraw) }
 
+  claim if result and deed is :record(finished) {
+    register[number].plaque == finished.or_better((old register)[number].plaque)
+  }
+
   // An issued commission never changes.
   claim every other, entry in register { (old register).get(other)?.charter == entry.charter }
 

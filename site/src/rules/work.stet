@@ -57,13 +57,28 @@ pub fn Work.surpasses(self, earlier: Work) -> Bool {
   (Int(@honour), earlier.scratched) > (Int(earlier.honour), @scratched)
 }
 
+// The first of these counts on which two works differ decides between them.
+spec fn Work.is_better_than(self, other: Work) -> Bool {
+  if @honour != other.honour { return @honour == :frugal or other.honour == :borrowed }
+  if @scratched != other.scratched { return @scratched < other.scratched }
+  @specks < other.specks
+}
+
 // A plaque that stays up keeps its words. If it has no plan, it takes one that's within its cost.
 pub fn Work.or_better(self, earlier: read Work?) -> Work {
-  claim if earlier is some(standing) and not @surpasses(standing) {
+  claim if earlier is some(standing) and not @is_better_than(standing) {
     result == Work { ..standing, plan: result.plan }
       and (standing.plan is none or result.plan == standing.plan)
   } else {
     result == self
+  }
+
+  // Whoever matches a plaque or beats it on every count sees their own figures in the gallery.
+  claim if earlier is some(standing)
+      and Int(@honour) >= Int(standing.honour)
+      and @scratched <= standing.scratched
+      and @specks <= standing.specks {
+    (result.honour, result.scratched, result.specks) == (@honour, @scratched, @specks)
   }
 
   standing = earlier else return self
