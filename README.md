@@ -90,7 +90,9 @@ The compiler also checks that during the night, only the code for the passengers
 
 **The last plan of your own that Borrow, Wipe or Restore replaced can be brought back exactly.** But Redo of a Borrow or a Wipe doesn't keep the plan that it replaces, unless you've undone back past a Restore. It's proved, in `rules/chest.stet`, that replacing your own plan keeps just that plan, that replacing any other leaves the kept one alone, and that Restore offers no plan but the kept one. Which plans count as your own, when Restore is offered, that undoing a Restore swaps the plans back, and that a kept plan outlasts reloads, Undo and work on other commissions or in other tabs are only tested.
 
-**A plaque gives the true figures.** It's proved that a new plaque has the plan that earned it, that plan's costs and that run's spans, and that nobody is knighted without using less scratch than the Chief. Measuring the spans, that less scratch does earn a knighthood, and which plaque the gallery ranks best are only tested.
+**A plaque gives the true figures.** It's proved that a new plaque has the plan that earned it, that plan's costs and that run's spans, and that nobody is knighted without using less scratch than the Chief. Measuring the spans, and that less scratch does earn a knighthood, are only tested.
+
+**The gallery's plaque is never replaced by a worse one or an equal, and always gives way to a better.** The best has the higher honour, then less scratch, then fewer specks. A knighthood, which goes by scratch alone, ranks above a vote of thanks, and that above a borrowed plan. It's proved, in `rules/work.stet`, that the choice between a new plaque and the standing one keeps this rule, and in `rules/register.stet` that P1 to P20 make that choice. That the seven make it too, and that the page puts every new plaque forward, are only tested.
 
 **A draft stays within its limits, and changing its journey never moves your marks.** It's proved, in `rules/draft.stet`, that a change is taken exactly when it's within the limits and the allowance covers the plan, that one that's refused changes nothing, and that changing the journey or the allowance leaves the kept plan alone. The page hands your plan back with each such change, and it's proved that the draft stores that plan unaltered. It's also proved that no drag leaves the limits, and that a draft goes forward for issue exactly when it matches a run that was recorded as Delivered. Recording those runs, Undo, the wording of a refusal, and that the journey has what you typed, whichever control you leave the field for, are only tested.
 
@@ -137,7 +139,7 @@ It's only tested that the draft and the seven are each saved apart from P1 to P2
 - A link names the route whose stops it keeps, so the seven's stops mustn't change. One with a mark off the pane, or a field that isn't known, counts as unreadable.
 - Only the latest dare is shown, until its dialog closes or another tab changes that plaque. Two dares at the same cost are different commissions if each needed a different plan for its Chief.
 - An issued commission that has been tampered with in storage won't open, and its tab offers to withdraw it.
-- Every commission is open from the start. The gallery keeps the best plaque for each, and your own work ranks above a borrowed plan.
+- Every commission is open from the start.
 
 ## The code
 

@@ -52,9 +52,9 @@ fn honour_for(plan: Plan, chiefs_plan: Plan) -> Honour {
   if plan.scratched() < chiefs_plan.scratched() { :frugal } else { :sound }
 }
 
-// A plaque comes down only for a higher honour, or for the same honour with less scratch.
+// A plaque comes down only for a higher honour, then for less scratch, and then for fewer specks.
 pub fn Work.surpasses(self, earlier: Work) -> Bool {
-  (Int(@honour), earlier.scratched) > (Int(earlier.honour), @scratched)
+  (Int(@honour), earlier.scratched, earlier.specks) > (Int(earlier.honour), @scratched, @specks)
 }
 
 // The first of these counts on which two works differ decides between them.

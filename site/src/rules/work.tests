@@ -13,6 +13,9 @@ expect Work { ..plain, spans: [70, 20, 50] }.describe_spans()
 test "only a better work takes a plaque's place" {
   expect Work { ..plain, scratched: 799 }.surpasses(plain)
   expect not plain.surpasses(plain) and not Work { ..plain, scratched: 801 }.surpasses(plain)
+  expect Work { ..plain, specks: 1 }.surpasses(plain)
+  expect Work { ..plain, scratched: 799, specks: 3 }.surpasses(plain)
+  expect not Work { ..plain, scratched: 801, specks: 1 }.surpasses(plain)
   borrowed = Work { ..plain, scratched: 740, honour: :borrowed }
   expect plain.surpasses(borrowed) and not borrowed.surpasses(plain)
 }
