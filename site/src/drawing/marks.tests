@@ -1,6 +1,6 @@
 import random
 import test_tabs { css, open_tab }
-import ../helpers { drag }
+import ../helpers { drag, run_to_the_end, verdict }
 import ../rules/samples { near }
 
 test "a bent guide gives its flattest gradient, or says that it's level in part" with test_tabs {
@@ -94,4 +94,21 @@ test "a part that runs down the pane's edge counts as upright" {
 
 test "a curve that the top of the pane turns into the corner is level in part" {
   expect label_through(Spot(53, 119), Spot(0, 0), Spot(0, 0)) == "level in part"
+}
+
+test "a decoy's ring crosses Kev's dome where the decoy works, and not where it fails"
+    with test_tabs {
+  set_time_limit(120s)
+  (down, finding) = each((400, "Spilled: The drop met the sill 155 mm out"), (388, "Delivered"))
+  tab = open_tab("/")
+  tab.click("N38")
+  tab.click("Borrow the Chief's plan")
+  tab.click("Move")
+  drag(tab, (740.0, 375.0), (740.0, F64(down)))
+  expect tab.attribute(css(".speck:has(.thirst)"), "transform") == "translate(740 {down})"
+
+  // The dome's top is 350 mm down.
+  expect tab.attribute(css(".thirst"), "r") == "40"
+  run_to_the_end(tab)
+  expect verdict(tab).starts_with(finding)
 }
