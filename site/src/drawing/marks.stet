@@ -6,6 +6,9 @@ import ../rules/plan { Guide, Plan }
 import ../rules/tracks { Track }
 import ./paths
 
+// The radius of a decoy's ring.
+const decoy_reach = 56
+
 const arch_width = 85
 const arch_height = 55
 const arch_lift = Vector(0, 60 * mm)
@@ -110,7 +113,7 @@ view Speck(at: Spot, is_noted_as_decoy: Bool) {
     <circle r="4"/>
     <path d="M-12 0h5M7 0h5M0 -12v5M0 7v5"/>
     if is_noted_as_decoy {
-      <circle class="thirst" r="56"/>
+      <circle class="thirst" r={decoy_reach}/>
       <text y="28">"Decoy"</text>
     }
   </g>

@@ -1,6 +1,7 @@
 import random
 import test_tabs { css, open_tab }
 import ../helpers { drag, run_to_the_end, verdict }
+import ../rules/journey { Journey }
 import ../rules/samples { near }
 
 test "a bent guide gives its flattest gradient, or says that it's level in part" with test_tabs {
@@ -111,4 +112,26 @@ test "a decoy's ring crosses Kev's dome where the decoy works, and not where it 
   expect tab.attribute(css(".thirst"), "r") == "40"
   run_to_the_end(tab)
   expect verdict(tab).starts_with(finding)
+}
+
+// Whether a stem in N1's mist stops level with a decoy's ring, where that just touches its guide.
+fn is_stopped_by_ring(touch: Spot, side: Int) -> Bool {
+  guide = Guide(Spot(100, touch.y), Spot(500, touch.y))
+  plan = Plan {
+    specks: [guide.start, Spot(touch.x, touch.y + side * decoy_reach)],
+    guides: [guide],
+  }
+
+  grown = frost.at_sunrise(Journey { mist: 1000, bead: Spot(0, 0), ladybird_x: 0 }, plan)
+  furthest = grown.glass.crystals.filter(it => it.rank == :stem).map(it => it.to.spot().x).max()
+  furthest is some(x) and (x - touch.x).abs() <= decoy_reach
+}
+
+test "even the edge of a decoy's ring usually stops a stem that comes well after it" {
+  set_time_limit(120s)
+
+  // The mist lies in cells of 15 mm, and these places are all over one.
+  places = List.filled_by(15, i => Spot(300 + i % 3 * 5, 200 + i / 3 * 3))
+  stopped = [-1, 1].sum(side => places.count(touch => is_stopped_by_ring(touch, side)))
+  expect stopped >= 20
 }
