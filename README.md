@@ -14,7 +14,7 @@ It's written in Stet, whose pages are experimental. It has been tried only in Ch
 ## How to play
 
 1. **Scratch** a guide by dragging across the glass, and bend it by its diamond. If Scratch or Move would put an end less than 20 mm from the bead's center, it goes to the *intake*, 20 mm straight below, even if another guide's end is nearer.
-2. **Dust** it. A stem of frost grows along the guide from each speck. A speck on bare glass grows a decoy, which drinks its patch dry and stops any stem that comes later.
+2. **Dust** it. A stem of frost grows along the guide from each speck. A speck on bare glass grows a decoy, which drinks its patch dry. Its ring, of radius 40 mm, is a guide and no promise: a stem that comes well after the decoy usually stops inside it, and thick mist may carry one through.
 3. **Run the night route.** Open doors hurry the frost, breath fattens it, and foreheads and the heater melt it. The slider winds the night either way.
 4. At sunrise the drop rolls down whatever stems are standing. If it misses, **amend the plan**, which now shows where the ice stood and where the drop went.
 

@@ -25,6 +25,7 @@ test "the handbook opens and closes" {
   expect tab.is_visible("The Young Engineer's Handbook")
   expect tab.has_text(css("dialog"), "A fall of 1 in 25 is enough.")
   expect tab.has_text(css("dialog"), "it goes to the intake, 20 mm straight below")
+  expect tab.has_text(css("dialog"), "Its ring is a guide and no promise")
   expect tab.has_text(css("dialog"), "“Restore my plan” puts it back")
   for name in ["Make my own", "Issue", "Withdraw", "Copy link", "Dare a friend"] {
     expect tab.has_text(css("dialog"), "“{name}”")

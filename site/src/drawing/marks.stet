@@ -6,8 +6,8 @@ import ../rules/plan { Guide, Plan }
 import ../rules/tracks { Track }
 import ./paths
 
-// The radius of a decoy's ring.
-const decoy_reach = 56
+// The radius of a decoy's ring. It's only a guide, and the frost doesn't go by it.
+const decoy_reach = 40
 
 const arch_width = 85
 const arch_height = 55

@@ -27,7 +27,7 @@ pub view Handbook(on.close) {
       </li>
       <li>
         <b>"Ice is made of the mist beside it. "</b>
-        "A speck on bare glass grows a decoy, which drinks its patch dry. A stem that arrives later will stop there."
+        "A speck on bare glass grows a decoy, which drinks its patch dry. Its ring is a guide and no promise: a stem that comes well after the decoy usually stops inside it, and thick mist may carry one through."
       </li>
       <li>
         <b>"The Public interferes. "</b>
