@@ -120,6 +120,28 @@ test "a drop is stranded where it lands on the level, or where it meets the fram
   expect stranded_at(Guide(Spot(200, 50), Spot(0, 300)), [Spot(100, 175)]) == Spot(7, 280)
 }
 
+// An upright stem whose tip is under the N1's bead, and another beside it.
+fn pinnacle_beside(wall: Int) -> Plan {
+  Plan {
+    specks: [Spot(100, 165), Spot(wall, 70)],
+    guides: [Guide(Spot(100, 100), Spot(100, 180)), Guide(Spot(wall, 60), Spot(wall, 120))],
+  }
+}
+
+test "a drop topples off a tip to whichever side is clear" {
+  (wall, ladybird_x) = each((107, 60), (93, 140))
+  journey = Journey { ..maiden_viaduct.journey, ladybird_x }
+  expect delivers(Commission { ..maiden_viaduct, journey }, pinnacle_beside(wall))
+}
+
+test "a drop that's hemmed in on both sides stays on the tip" {
+  var plan = pinnacle_beside(107)
+  plan.guides.push(Guide(Spot(93, 40), Spot(93, 140)))
+  plan.specks.push(Spot(93, 50))
+  descent = trial(maiden_viaduct, plan)
+  expect descent.outcome == :stranded and descent.path.last()?.spot() == Spot(100, 93)
+}
+
 test "a steep stem that closes in on the frame holds the drop, where the gap is as wide as it is" {
   chute = curve(Spot(40, 160), Spot(16, 290), Spot(8, 420))
   plan = Plan {
