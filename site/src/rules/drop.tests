@@ -282,6 +282,68 @@ test "on grown ice, it's stranded only where something holds it on both sides" (
   }
 }
 
+// Whether a drop is poised over ice that's too steep to lie on, which it can only be at a tip.
+fn is_on_tip(place: Vector, stems: [Crystal]) -> Bool {
+  stems.any(stem => {
+    (right, down) = ruler.offset(stem, place)
+    is_steep = (stem.to.y - stem.from.y).abs() * 25 >= (stem.to.x - stem.from.x).abs()
+    is_steep and ruler.is_closer(stem, place, 7010) and down < -6990.0 and right.abs() < 250.0
+  })
+}
+
+// Whether a drop could go a millimetre and a half to one side, and meet neither ice nor the frame.
+fn is_open(place: Vector, side: Int, stems: [Crystal]) -> Bool {
+  [300, 600, 900, 1200, 1500].all(far => {
+    moved = place.plus(Vector(side * far, 0))
+    moved.x is 7000..=953_000 and not stems.any(it => ruler.is_closer(it, moved, 6998))
+  })
+}
+
+fn expect_not_left_on_a_tip(descent: Descent, stems: [Crystal]) {
+  end = descent.path[descent.path.size - 1]
+  if descent.outcome == :stranded and is_on_tip(end, stems) {
+    expect not is_open(end, -1, stems) and not is_open(end, 1, stems)
+  }
+}
+
+// A stem of any slant with its tip just under a bead, and one or two more that nearly touch a drop
+// on that tip, from any side.
+fn crowded_tip(edit rng: random.Rng, bead: Spot) -> List<Crystal> {
+  tip = Spot(bead.x, 100)
+  foot = Spot.nearest(tip.x + [0, 5, 40][rng.below(3)] * (rng.below(3) - 1), 102 + rng.below(40))
+  var ice = if rng.below(2) == 0 { stem(tip, foot) } else { stem(foot, tip) }
+  ice = shifted(ice, (rng.below(601) - 300) * rng.below(2))
+  for _ in 0..=rng.below(2) {
+    outward = Vector([-1000, 1000][rng.below(2)], (rng.below(2001) - 1000) * rng.below(2))
+    gap = 6800 + rng.below([400, 1500][rng.below(2)])
+    nearest = Vector(tip.x * mm, 93 * mm).plus(outward.with_length(gap))
+    along = Vector(-outward.y, outward.x).with_length(4 * mm)
+    for i in -rng.below(3)..=rng.below(3) {
+      (from, to) = (nearest.plus(along.scaled(i, 1)), nearest.plus(along.scaled(i + 1, 1)))
+      ice.push(Crystal { from, to, rank: :stem, parent: none, mass: 300 })
+    }
+  }
+
+  ice
+}
+
+test "it's left on a tip only if neither side is clear" (seed: u64) {
+  set_time_limit(120s)
+  var rng = random.new(seed)
+  for across in [7, 480, 480, 480, 480, 953] {
+    bead = Spot(across, 12)
+    ice = crowded_tip(edit rng, bead)
+    expect_not_left_on_a_tip(descend(Journey { ..bare, bead }, ice), ice)
+  }
+}
+
+test "on grown ice, it's left on a tip only if neither side is clear" (seed: u64) {
+  set_time_limit(120s)
+  (journey, plan) = samples.pinnacle(seed)
+  stems = grown_stems(journey, plan)
+  expect_not_left_on_a_tip(descend(journey, stems), stems)
+}
+
 test "on grown ice, it's borne at just the steps where it touches a stem" (seed: u64) {
   set_time_limit(120s)
   (journey, plan) = samples.attempt(seed)

@@ -73,6 +73,20 @@ pub fn chute(seed: u64) -> (Journey, Plan) {
   (journey, Plan { specks: [guide.middle()], guides: [guide] })
 }
 
+// An upright or slanting guide whose top is straight under the bead, and another close beside it.
+pub fn pinnacle(seed: u64) -> (Journey, Plan) {
+  var rng = random.new(seed)
+  tip = Spot(480, 60 + rng.below(40))
+  wall = Spot(tip.x + [-8, -7, 7, 8][rng.below(4)], tip.y - 40)
+  guides: List<Guide> = [
+    Guide(tip, near(edit rng, Spot(tip.x, tip.y + 80), [0, 100][rng.below(2)], 0)),
+    Guide(wall, near(edit rng, Spot(wall.x, wall.y + 60), rng.below(2), 0)),
+  ]
+
+  journey = Journey { mist: 1000, bead: Spot(tip.x, 12), ladybird_x: 480 }
+  (journey, Plan { specks: [guides[0].end, wall], guides })
+}
+
 // It falls between 1 in 30 and 1 in 70 overall, and may be slightly bent.
 fn gentle_slope(edit rng: Rng, start: Spot, run: Int) -> Guide {
   end = Spot.nearest(start.x + run, start.y + run.abs() / (30 + rng.below(41)))
