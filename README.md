@@ -11,6 +11,11 @@ It's written in Stet, whose pages are experimental. It has been tried only in Ch
     slow/two_tabs.mjs   # races two tabs over a range of gaps, after `stet build`
     stet release        # writes the site to site/dist
 
+## Open questions
+
+- **Should a saved commission still open if a blank plan now solves it?** That can happen only where the drop used to stay balanced on a tip of Kev's, and now topples to the ladybird. It doesn't open, since no commission may be solved by a blank plan. Its plans stay saved, and its plaque stays in the gallery.
+- **Should a drop topple off the very end of a level stem?** It stays there, since flat ice may hold a drop.
+
 ## How to play
 
 1. **Scratch** a guide by dragging across the glass, and bend it by its diamond. If Scratch or Move would put an end less than 20 mm from the bead's center, it goes to the *intake*, 20 mm straight below, even if another guide's end is nearer.
@@ -74,7 +79,7 @@ The compiler also checks that during the night, only the code for the passengers
 - Spilled means that it ended at the sill further off than that, by the figure that's given.
 - Stranded means that it ended on no notice, and above the sill.
 
-**A drop is never called Stranded while it's still on its way.** It's proved that a stranded drop would only repeat the same movements for ever, and that it comes right beside a stem as it does so. It's also proved that only a stem beside it can break a drop's fall, and that being pushed off a stem doesn't change its speed along that stem, but for rounding. That a drop never sticks where it ought to roll is only tested. On grown ice, the tests check that a stranded drop is held on both sides, or is frozen in at the bead.
+**A drop is never called Stranded while it's still on its way.** It's proved that a stranded drop would only repeat the same movements for ever, and that it comes right beside a stem as it does so. It's proved that toppling is tried before that verdict, and never before the drop has begun to repeat itself, so it can't change the way of a drop that would get down without it. It's also proved that only a stem beside it can break a drop's fall, and that being pushed off a stem doesn't change its speed along that stem, but for rounding. That a drop never sticks where it ought to roll is only tested. On grown ice, the tests check that a stranded drop is held on both sides, or is frozen in at the bead. On grown and generated tips, they check that it's left there only if neither side is clear.
 
 **The drop never passes through a stem.** It's proved that once it has left the bead, no step ends with it more than half a millimetre into a stem, or at all into either side of the frame. Which crystals are standing stems, and finding a stem's nearest point, are only tested. That it never jumps a stem between two steps is tested on grown ice, apart from its first move out of ice that grew through the bead.
 
@@ -126,7 +131,8 @@ It's only tested that the draft and the seven are each saved apart from P1 to P2
 - A straight guide is labelled with its gradient, as in "1 in 2.9". A bent one gives that of its flattest part, as in "flattest 1 in 4.4", or says "level in part" if it has a crest, a hollow or a level end. A guide whose diamond has only been slid along its line is still straight.
 - A speck within 2 mm of a guide rides with it when it's reshaped, and keeps its place along it, but for rounding to the millimetre at each drag.
 - The ladybird reaches 32 mm either way. A drop is lost if it stops on the ice, or if a step ends with its center on a paper notice. Its edge may brush one.
-- A drop that takes 1.6 seconds to get 4 mm lower is helped along at 6 mm a second, where the ice falls at least 1 in 55 and nothing is in its way. A stem that only brushes its top isn't in its way. Help also topples it off the tip of a stem.
+- A drop that takes 1.6 seconds to get 4 mm lower is helped along at 6 mm a second, where the ice falls at least 1 in 55 and nothing is in its way. A stem that only brushes its top isn't in its way.
+- A drop that has settled within half a millimetre of a stem's tip topples to whichever side is clear, and is Stranded there only if neither is. One that topples and then wedges may stay Stranded. The end of ice that falls less than 1 in 55 doesn't count as a tip.
 - Stems can grow through the bead, where a guide only passes through it, or where a saved plan already has an end there. The drop may come out on either side of them. If more ice leaves it no room there, even a bend in the same stem, it's frozen in, and Stranded.
 - The night waits while its tab is hidden, but the drop doesn't.
 - A span is a stretch that the drop really rolled. A hop of under 12 mm doesn't end one. The fall from the bead is no part of one, and a stretch of under 12 mm isn't counted.
@@ -138,7 +144,7 @@ It's only tested that the draft and the seven are each saved apart from P1 to P2
 - Wipe and Restore are for your own plan. Kev's marks are removed with Erase. A drag moves a ring or a notice, and its size is typed.
 - A link names the route whose stops it keeps, so the seven's stops mustn't change. One with a mark off the pane, or a field that isn't known, counts as unreadable.
 - Only the latest dare is shown, until its dialog closes or another tab changes that plaque. Two dares at the same cost are different commissions if each needed a different plan for its Chief.
-- An issued commission that has been tampered with in storage won't open, and its tab offers to withdraw it.
+- An issued commission that has been tampered with in storage, or that fails its trial for any other reason, won't open, and its tab offers to withdraw it.
 - Every commission is open from the start.
 
 ## The code

@@ -75,10 +75,18 @@ spec fn is_fair(outcome: Outcome, journey: Journey, end: Vector) -> Bool {
   }
 }
 
-// Whether these steps hold all that the drop would ever do, however long it were left.
+// Whether a step may come after these. A drop is toppled only once it has begun to repeat itself,
+// so that never changes the way of one that would have got down without it.
+spec fn may_follow(step: Drop, steps: [Drop], stems: [Crystal]) -> Bool {
+  last = steps[steps.size - 1]
+  step == last.next(stems) or (steps[..steps.size - 1].has(last) and last.topples(stems).has(step))
+}
+
+// Whether these steps hold all that the drop would ever do, however long it were left, and every
+// way of toppling it from where it ends.
 spec fn is_whole_future(steps: [Drop], stems: [Crystal]) -> Bool {
-  (every i in 1..steps.size { steps[i] == steps[i - 1].next(stems) })
-    and every step in steps { steps.has(step.next(stems)) }
+  (every step in steps { steps.has(step.next(stems)) })
+    and every step in steps[steps.size - 1].topples(stems) { steps.has(step) }
 }
 
 // Whether the round that these steps end in is one in which the drop meets ice.
@@ -141,6 +149,9 @@ pub fn descend(journey: Journey, crystals: [Crystal]) -> Descent {
   claim if result.outcome == :stranded {
     any future: List<Drop> {
       future.first() == Drop(journey.bead)
+        and (every i in 1..future.size {
+          may_follow(future[i], future[..i], crystals.filter(bears_drop))
+        })
         and is_whole_future(future, crystals.filter(bears_drop))
         and ends_on_ice(future, crystals.filter(bears_drop))
         and result.path == future.map(step => step.at)
@@ -156,19 +167,20 @@ fn follow(journey: Journey, stems: [Crystal]) -> (List<Drop>, Outcome) {
   claim 2 <= result.0.size <= most_steps + 1 and result.0[0] == Drop(journey.bead)
   claim is_fair(result.1, journey, result.0[result.0.size - 1].at)
   claim every i in 1..result.0.size - 1 { is_on_clear_glass(journey, result.0[i].at) }
-  claim every i in 1..result.0.size { result.0[i] == result.0[i - 1].next(stems) }
+  claim every i in 1..result.0.size { may_follow(result.0[i], result.0[..i], stems) }
   claim every step in result.0 { step.at == journey.bead.vector() or has_room(step.at, stems) }
 
   claim if result.1 == :stranded {
     is_whole_future(result.0, stems) and ends_on_ice(result.0, stems)
   }
 
-  var drop = Drop(journey.bead)
-  var steps: List<Drop> = [drop]
+  var steps: List<Drop> = [Drop(journey.bead)]
+  var upcoming = steps[0].next(stems)
   var seen = Set.of(steps)
   while steps.size <= most_steps {
-    invariant steps.size > 0 and drop == steps[steps.size - 1]
-    invariant every i in 1..steps.size { steps[i] == steps[i - 1].next(stems) }
+    invariant steps.size > 0 and may_follow(upcoming, steps, stems)
+    invariant every i in 1..steps.size { may_follow(steps[i], steps[..i], stems) }
+    invariant every step in steps { steps.has(step.next(stems)) or step.next(stems) == upcoming }
     invariant steps[0] == Drop(journey.bead)
     invariant every i in 1..steps.size { is_on_clear_glass(journey, steps[i].at) }
     invariant every i in 1..steps.size {
@@ -179,17 +191,22 @@ fn follow(journey: Journey, stems: [Crystal]) -> (List<Drop>, Outcome) {
 
     invariant every step in seen { steps.has(step) }
 
-    drop = drop.next(stems)
+    drop = upcoming
     steps.push(drop)
     if outcome_at(journey, drop.at) is some(outcome) { return (steps, outcome) }
 
     // There are only so many places and speeds, so a drop that stays on the ice has to repeat one.
-    if seen.has(drop) {
+    if not seen.has(drop) {
+      seen.add(drop)
+      upcoming = drop.next(stems)
+    } else if drop.topples(stems).first_where(it => not seen.has(it)) is some(untried) {
+      upcoming = untried
+    } else {
+      prove every tried in drop.topples(stems) { seen.has(tried) }
+      prove every tried in drop.topples(stems) { steps.has(tried) }
       proof only_ice_makes_it_repeat(steps, stems)
       return (steps, :stranded)
     }
-
-    seen.add(drop)
   }
 
   // No verdict would be true of a drop that's still on its way.
@@ -233,13 +250,33 @@ fn Drop.help_downhill(edit self, stems: [Crystal]) {
     if not is_near(stem, sunk) { continue }
     line = stem.to.minus(stem.from)
     side = if line.x * line.y < 0 { -1 } else { 1 }
-    is_on_slope = line.y.abs() * gentlest_slope >= line.x.abs()
-      and sunk.closest_on(stem.from, stem.to).is_within(radius, sunk)
+    is_on_slope = is_sloping(stem) and sunk.closest_on(stem.from, stem.to).is_within(radius, sunk)
     if is_on_slope and 0 <= @velocity.x * side < helped_speed and @has_way_down(side, stems) {
       @velocity.x = side * helped_speed
       return
     }
   }
+}
+
+// Help only pushes the way that a stem slopes, but a drop on its tip could fall either way. This
+// gives the drop as it sets off to each side that's clear.
+fn Drop.topples(self, stems: [Crystal]) -> List<Drop> {
+  claim every toppled in result { toppled.at == @at and @is_about_to_meet(stems) }
+
+  if not @next(stems).is_borne or not stems.any(stem => @is_on_tip_of(stem)) { return [] }
+  [-1, 1]
+    .filter(side => @has_way_down(side, stems))
+    .map(side => Drop { ..self, velocity: Vector(side * helped_speed, 0) })
+}
+
+// The end of flatter ice holds a drop as the rest of that ice does.
+fn Drop.is_on_tip_of(self, stem: Crystal) -> Bool {
+  tip = if stem.from.y < stem.to.y { stem.from } else { stem.to }
+  is_sloping(stem) and tip.is_within(mm / 2, @at.plus(Vector(0, radius)))
+}
+
+fn is_sloping(stem: Crystal) -> Bool {
+  (stem.to.y - stem.from.y).abs() * gentlest_slope >= (stem.to.x - stem.from.x).abs()
 }
 
 // Whether nothing would hold it back 1 mm to that side, and a shade lower. A low roof doesn't, and

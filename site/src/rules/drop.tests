@@ -299,11 +299,12 @@ fn is_open(place: Vector, side: Int, stems: [Crystal]) -> Bool {
   })
 }
 
-fn expect_not_left_on_a_tip(descent: Descent, stems: [Crystal]) {
+fn is_left_balanced(journey: Journey, stems: [Crystal]) -> Bool {
+  descent = descend(journey, stems)
   end = descent.path[descent.path.size - 1]
-  if descent.outcome == :stranded and is_on_tip(end, stems) {
-    expect not is_open(end, -1, stems) and not is_open(end, 1, stems)
-  }
+  descent.outcome == :stranded
+    and is_on_tip(end, stems)
+    and (is_open(end, -1, stems) or is_open(end, 1, stems))
 }
 
 // A stem of any slant with its tip just under a bead, and one or two more that nearly touch a drop
@@ -332,16 +333,22 @@ test "it's left on a tip only if neither side is clear" (seed: u64) {
   var rng = random.new(seed)
   for across in [7, 480, 480, 480, 480, 953] {
     bead = Spot(across, 12)
-    ice = crowded_tip(edit rng, bead)
-    expect_not_left_on_a_tip(descend(Journey { ..bare, bead }, ice), ice)
+    expect not is_left_balanced(Journey { ..bare, bead }, crowded_tip(edit rng, bead))
   }
+}
+
+// These are rare. On the first it rocks over the tip, and on the second it trembles by a
+// micrometre.
+test "it topples even where it never quite comes to rest on the tip" {
+  var rng = random.new(each(21_652, 51_933))
+  bead = Spot(480, 12)
+  expect not is_left_balanced(Journey { ..bare, bead }, crowded_tip(edit rng, bead))
 }
 
 test "on grown ice, it's left on a tip only if neither side is clear" (seed: u64) {
   set_time_limit(120s)
   (journey, plan) = samples.pinnacle(seed)
-  stems = grown_stems(journey, plan)
-  expect_not_left_on_a_tip(descend(journey, stems), stems)
+  expect not is_left_balanced(journey, grown_stems(journey, plan))
 }
 
 test "on grown ice, it's borne at just the steps where it touches a stem" (seed: u64) {

@@ -6,7 +6,9 @@ import ../helpers {
 }
 import ../rules/charter { changed, kevs_way, short_way }
 import ../rules/draft { Draft }
-import ../rules/plan { Plan }
+import ../rules/geometry { Spot }
+import ../rules/plan { Guide, Plan }
+import ../rules/terms { Terms }
 import ../rules/work { Work }
 
 with test_tabs
@@ -77,6 +79,26 @@ test "a commission that was tampered with in storage can't be played, but can be
   expect tab.has_text(css("dialog"), "tampered with")
   tab.click("Withdraw it")
   expect routes(tab) == "{seven} P2"
+}
+
+test "a commission that a blank plan solves by toppling off Kev's tip keeps its plaque, but is shut" {
+  graffiti = Plan {
+    specks: [Spot(100, 165), Spot(107, 70)],
+    guides: [Guide(Spot(100, 100), Spot(100, 180)), Guide(Spot(107, 60), Spot(107, 120))],
+  }
+
+  // The Chief leads the drop round Kev's marks, where a blank plan used to be Stranded.
+  bypass = Plan { specks: [Spot(100, 30)], guides: [Guide(Spot(110, 26), Spot(90, 34))] }
+  terms = Terms { ..short_way.terms, ladybird_x: 60, graffiti }
+  plaque = Work { spans: [], scratched: 21, specks: 1, honour: :borrowed }
+  filed = json.fill(`{"P1": ?}`, Entry { charter: Charter { terms, chiefs_plan: bypass }, plaque })
+  tab = open_tab("/")
+  tab.store(:local, "issued", filed)
+  tab.click("P1")
+  expect tab.has_text(css("dialog"), "no longer pass the Board's trial")
+  tab.click("Keep it")
+  tab.click("Plaques")
+  expect tab.is_visible("1 of 8 Great Works") and tab.stored(:local, "issued") == filed
 }
 
 test "a yes to withdrawing P1 doesn't withdraw the one that has taken its number meanwhile" {

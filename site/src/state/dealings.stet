@@ -115,11 +115,11 @@ pub action withdraw(number: Text, why: Text = "") {
   office.give_way()
 }
 
-// One that has been tampered with in the browser's storage won't open, and can only be withdrawn.
+// One that fails its trial won't open, and can only be withdrawn.
 pub fn open(route: Str) {
   office.open(route)
   if office.commission.route != route {
-    withdraw(route, why: "Its papers have been tampered with, and it can't be played. ")
+    withdraw(route, why: "Its papers have been tampered with, or no longer pass the Board's trial, and it can't be played. ")
   }
 }
 
