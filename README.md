@@ -119,9 +119,9 @@ That a dare will open is checked on every call, by the check that a link gets. T
 
 It's only tested that the draft and the seven are each saved apart from P1 to P20, and that a tab drops a ride, a stroke or an Undo that another has overtaken.
 
-**No tab erases what another has saved,** however long it has been busy. If both have drawn on the same commission, or changed the draft, the change that was saved first stands. A browser has no lock on its storage, so if two tabs save within a few milliseconds, one of the two changes can be lost.
+**No tab erases what another has saved,** however long it has been busy. If you draw or type in a tab that's busy, and another has changed that same commission or the draft meanwhile, the change that was saved stands and yours is dropped. A browser has no lock on its storage, so if two tabs save within a few milliseconds, one of the two changes can be lost.
 - The compiler checks that plans, plaques, commissions and the draft are saved only by `state/shelf.stet`.
-- It's proved, in `rules/merge.stet`, that putting a tab's change together with newer saves keeps every plan, plaque and issued commission that another tab has changed, and takes all the rest of that change.
+- It's proved, in `rules/merge.stet`, that putting a tab's change together with newer saves keeps every plan, plaque and issued commission that another tab has changed, and takes all the rest of that change. For the draft that's only tested.
 - That the shelf first waits to hear of other tabs' saves, and that it saves at once if the page is left, are only tested, with two tabs in Chromium on the real clock.
 
 ## Choices that the brief left open
