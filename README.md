@@ -79,7 +79,7 @@ The compiler also checks that during the night, only the code for the passengers
 - Spilled means that it ended at the sill further off than that, by the figure that's given.
 - Stranded means that it ended on no notice, and above the sill.
 
-**A drop is never called Stranded while it's still on its way.** It's proved that a stranded drop would only repeat the same movements for ever, and that it comes right beside a stem as it does so. It's proved that toppling is tried before that verdict, and never before the drop has begun to repeat itself, so it can't change the way of a drop that would get down without it. It's also proved that only a stem beside it can break a drop's fall, and that being pushed off a stem doesn't change its speed along that stem, but for rounding. That a drop never sticks where it ought to roll is only tested. On grown ice, the tests check that a stranded drop is held on both sides, or is frozen in at the bead. On grown and generated tips, they check that it's left there only if neither side is clear.
+**A drop is never called Stranded while it's still on its way.** It's proved that a stranded drop would only repeat the same movements for ever, and that it comes right beside a stem as it does so. It's proved that toppling is tried before that verdict, and never before the drop has begun to repeat itself, so it can't change the way of a drop that would get down without it. Which drops count as balanced, and which sides as clear, are only tested. It's also proved that only a stem beside it can break a drop's fall, and that being pushed off a stem doesn't change its speed along that stem, but for rounding. That a drop never sticks where it ought to roll is only tested. On grown ice, the tests check that a stranded drop is held on both sides, or is frozen in at the bead. On grown and generated tips, they check that it's left there only if neither side is clear.
 
 **The drop never passes through a stem.** It's proved that once it has left the bead, no step ends with it more than half a millimetre into a stem, or at all into either side of the frame. Which crystals are standing stems, and finding a stem's nearest point, are only tested. That it never jumps a stem between two steps is tested on grown ice, apart from its first move out of ice that grew through the bead.
 
@@ -120,7 +120,7 @@ That a dare will open is checked on every call, by the check that a link gets. T
 It's only tested that the draft and the seven are each saved apart from P1 to P20, and that a tab drops a ride, a stroke or an Undo that another has overtaken.
 
 **No tab erases what another has saved,** however long it has been busy. If you draw or type in a tab that's busy, and another has changed that same commission or the draft meanwhile, the change that was saved stands and yours is dropped. A browser has no lock on its storage, so if two tabs save within a few milliseconds, one of the two changes can be lost.
-- The compiler checks that plans, plaques, commissions and the draft are saved only by `state/shelf.stet`.
+- The compiler checks that nothing is saved except by `state/shelf.stet`, and by the two functions that note which commission a tab has open.
 - It's proved, in `rules/merge.stet`, that putting a tab's change together with newer saves keeps every plan, plaque and issued commission that another tab has changed, and takes all the rest of that change. For the draft that's only tested.
 - That the shelf first waits to hear of other tabs' saves, and that it saves at once if the page is left, are only tested, with two tabs in Chromium on the real clock.
 
@@ -132,7 +132,7 @@ It's only tested that the draft and the seven are each saved apart from P1 to P2
 - A speck within 2 mm of a guide rides with it when it's reshaped, and keeps its place along it, but for rounding to the millimetre at each drag.
 - The ladybird reaches 32 mm either way. A drop is lost if it stops on the ice, or if a step ends with its center on a paper notice. Its edge may brush one.
 - A drop that takes 1.6 seconds to get 4 mm lower is helped along at 6 mm a second, where the ice falls at least 1 in 55 and nothing is in its way. A stem that only brushes its top isn't in its way.
-- A drop that has settled within half a millimetre of a stem's tip topples to whichever side is clear, and is Stranded there only if neither is. One that topples and then wedges may stay Stranded. The end of ice that falls less than 1 in 55 doesn't count as a tip.
+- A drop that's balanced on a stem's tip topples to whichever side is clear, and is Stranded there only if neither is. One that topples and then wedges may stay Stranded. The end of ice that falls less than 1 in 55 doesn't count as a tip.
 - Stems can grow through the bead, where a guide only passes through it, or where a saved plan already has an end there. The drop may come out on either side of them. If more ice leaves it no room there, even a bend in the same stem, it's frozen in, and Stranded.
 - The night waits while its tab is hidden, but the drop doesn't.
 - A span is a stretch that the drop really rolled. A hop of under 12 mm doesn't end one. The fall from the bead is no part of one, and a stretch of under 12 mm isn't counted.

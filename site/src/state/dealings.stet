@@ -119,7 +119,10 @@ pub action withdraw(number: Text, why: Text = "") {
 pub fn open(route: Str) {
   office.open(route)
   if office.commission.route != route {
-    withdraw(route, why: "Its papers have been tampered with, or no longer pass the Board's trial, and it can't be played. ")
+    withdraw(
+      route,
+      why: "Its papers have been tampered with, or no longer pass the Board's trial, and it can't be played. ",
+    )
   }
 }
 
