@@ -11,11 +11,6 @@ It's written in Stet, whose pages are experimental. It has been tried only in Ch
     slow/two_tabs.mjs   # races two tabs over a range of gaps, after `stet build`
     stet release        # writes the site to site/dist
 
-## Open questions
-
-- **Should a saved commission still open if a blank plan now solves it?** That can happen only where the drop used to stay balanced on a tip of Kev's, and now topples to the ladybird. It doesn't open, since no commission may be solved by a blank plan. Its plans stay saved, and its plaque stays in the gallery.
-- **Should a drop topple off the very end of a level stem?** It stays there, since flat ice may hold a drop.
-
 ## How to play
 
 1. **Scratch** a guide by dragging across the glass, and bend it by its diamond. If Scratch or Move would put an end less than 20 mm from the bead's center, it goes to the *intake*, 20 mm straight below, even if another guide's end is nearer.
@@ -132,7 +127,7 @@ It's only tested that the draft and the seven are each saved apart from P1 to P2
 - A speck within 2 mm of a guide rides with it when it's reshaped, and keeps its place along it, but for rounding to the millimetre at each drag.
 - The ladybird reaches 32 mm either way. A drop is lost if it stops on the ice, or if a step ends with its center on a paper notice. Its edge may brush one.
 - A drop that takes 1.6 seconds to get 4 mm lower is helped along at 6 mm a second, where the ice falls at least 1 in 55 and nothing is in its way. A stem that only brushes its top isn't in its way.
-- A drop that's balanced on a stem's tip topples to whichever side is clear, and is Stranded there only if neither is. One that topples and then wedges may stay Stranded. The end of ice that falls less than 1 in 55 doesn't count as a tip.
+- A drop that's balanced on a stem's tip topples to whichever side is clear, and is Stranded there only if neither is. One that topples and then wedges may stay Stranded. The end of ice that falls less than 1 in 55 doesn't count as a tip, so a drop may stay on the very end of a level stem.
 - Stems can grow through the bead, where a guide only passes through it, or where a saved plan already has an end there. The drop may come out on either side of them. If more ice leaves it no room there, even a bend in the same stem, it's frozen in, and Stranded.
 - The night waits while its tab is hidden, but the drop doesn't.
 - A span is a stretch that the drop really rolled. A hop of under 12 mm doesn't end one. The fall from the bead is no part of one, and a stretch of under 12 mm isn't counted.
@@ -144,7 +139,7 @@ It's only tested that the draft and the seven are each saved apart from P1 to P2
 - Wipe and Restore are for your own plan. Kev's marks are removed with Erase. A drag moves a ring or a notice, and its size is typed.
 - A link names the route whose stops it keeps, so the seven's stops mustn't change. One with a mark off the pane, or a field that isn't known, counts as unreadable.
 - Only the latest dare is shown, until its dialog closes or another tab changes that plaque. Two dares at the same cost are different commissions if each needed a different plan for its Chief.
-- An issued commission that has been tampered with in storage, or that fails its trial for any other reason, won't open, and its tab offers to withdraw it.
+- An issued commission that has been tampered with in storage, or that fails its trial for any other reason, won't open, and its tab offers to withdraw it. That includes one that a blank plan now solves, which keeps its plans and its plaque.
 - Every commission is open from the start.
 
 ## The code
