@@ -68,6 +68,25 @@ test "a figure outside its limits is refused with the limit, and is no step to u
   expect tab.count(css(".notice")) == 3 and last_toast(tab).contains("three notices")
 }
 
+test "a new heater and a new notice have their places, and only a time can be typed as one" {
+  tab = open_draft()
+  tab.click("Add a heater")
+  tab.click("Add a notice")
+  expect ["Name", "Across", "Down", "Radius", "From", "Until"]
+      .map(field => tab.value("Heater 2: {field}"))
+      .join(" ")
+    == "The heater 300 400 80 00:30 06:30"
+  expect ["Left", "Top", "Width", "Height"].map(field => tab.value("Notice 1: {field}")).join(" ")
+    == "600 60 120 50"
+  expect tab.texts(css(".notice text")) == ["KEEP", "DRY"]
+  expect tab.is_visible("Aboard · 2 of 5") and tab.is_visible("Notices · 1 of 3")
+  enter(tab, "Heater 2: From", "3.00")
+  enter(tab, "Heater 2: Radius", "3.00")
+  expect last_toast(tab).contains("A radius must be 40 to 300 mm.")
+  enter(tab, "Heater 2: Until", "430")
+  expect tab.texts(css(".riders li")).last() == "The heater is on, 03:00–04:30"
+}
+
 test "commas in a figure are ignored" {
   tab = open_draft()
   enter(tab, "Mist", "62,5")

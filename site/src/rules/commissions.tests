@@ -120,6 +120,10 @@ test "a drop is stranded where it lands on the level, or where it meets the fram
   expect stranded_at(Guide(Spot(200, 50), Spot(0, 300)), [Spot(100, 175)]) == Spot(7, 280)
 }
 
+test "a drop may stay on the very end of a level stem" {
+  expect stranded_at(Guide(Spot(100, 100), Spot(200, 100)), [Spot(150, 100)]) == Spot(100, 93)
+}
+
 // An upright stem whose tip is under the N1's bead, and another beside it.
 fn pinnacle_beside(wall: Int) -> Plan {
   Plan {
