@@ -146,7 +146,7 @@ It's only tested that the draft and the seven are each saved apart from P1 to P2
 
 In site/src, `rules/` has the simulation and the commissions, with no vars or views. There, *terms* are what a player chooses, a *charter* is terms with a Chief's plan, the *clerk* writes those out as a commission, and the *register* holds the ones that are issued. A *dare* is a charter that's cut to a plaque's cost. `state/` has what the page remembers, which it saves through the *shelf*, `drawing/` has the window, and `panels/` has the HTML around it.
 
-In `rules/`, rounding.stet and falling.stet hold only lemmas. samples.tests generates the plans for the tests on grown ice, and ruler.tests measures that ice.
+In `rules/`, rounding.stet and falling.stet hold only lemmas. ruler.tests measures grown ice for the tests, whose shared commissions and plans are in site/src/fixtures.tests.
 
 The page uses Stet's look, tabs, dialog, toasts, shortcuts, icons and extra/undo. A dare's allowance is told beside its link and not in a toast, which would go away, and could cover the link on a phone. The page leaves out three parts that might have fitted:
 - extra/zoomable pans on a drag, and here a drag scratches the glass.

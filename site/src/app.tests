@@ -1,6 +1,6 @@
 import test_tabs { css, open_tab }
+import ./fixtures { changed, kevs_way }
 import ./helpers { file_by_hand }
-import ./rules/charter { changed, kevs_way }
 import ./rules/commissions
 
 with test_tabs

@@ -2,7 +2,7 @@ import random
 import test_tabs { css, open_tab }
 import ../helpers { drag, run_to_the_end, verdict }
 import ../rules/journey { Journey }
-import ../rules/samples { near }
+import ../fixtures { near }
 
 test "a bent guide gives its flattest gradient, or says that it's level in part" with test_tabs {
   tab = open_tab("/")

@@ -1,31 +1,11 @@
+import ../fixtures { backward, changed, descent_on, kevs_way, short_way }
 import ./commissions
 import ./drop { Descent }
 import ./geometry { Spot }
 import ./plan { Guide }
-import ./terms { Passenger, Patch }
-
-pub const short_way = Charter {
-  terms: Terms { ..terms.copied_from(commissions.all[0]), title: "The Short Way", ladybird_x: 520 },
-  chiefs_plan: Plan { specks: [Spot(250, 170)], guides: [Guide(Spot(70, 110), Spot(430, 230))] },
-}
-
-// The ticket's third case, where the drop goes on down Kev's scratch unless a decoy starves it.
-pub const kevs_way = Charter {
-  terms: Terms {
-    ..short_way.terms,
-    graffiti: Plan { specks: [Spot(700, 380)], guides: [Guide(Spot(700, 380), Spot(420, 480))] },
-  },
-  chiefs_plan: Plan { ..short_way.chiefs_plan, specks: [Spot(250, 170), Spot(520, 470)] },
-}
-
-pub fn changed(take charter: Charter, change: fn(edit Charter)) -> Charter {
-  change(edit charter)
-  charter
-}
 
 fn trial(charter: Charter) -> Descent {
-  night = clerk.journey_of(charter.terms)
-  drop.descend(night, frost.at_sunrise(night, charter.chiefs_plan).glass.crystals)
+  descent_on(clerk.journey_of(charter.terms), charter.chiefs_plan)
 }
 
 test "the Short Way is approved, with or without Kev, and so is a copy of each of the seven" {
@@ -56,13 +36,6 @@ test "a blank plan mustn't do, even if it's Kev's ice that carries the drop" {
   expect idle.approve("P1") fails Fault.needs_no_plan
   expect changed(short_way, it => it.terms.graffiti = short_way.chiefs_plan)
     .approve("P1") fails Fault.needs_no_plan
-}
-
-pub fn backward(plan: Plan) -> Plan {
-  Plan {
-    specks: plan.specks.reversed(),
-    guides: plan.guides.reversed().map(it => Guide { ..it, start: it.end, end: it.start }),
-  }
 }
 
 test "the order and direction of marks make no difference, to the commission or to its ice" {

@@ -1,3 +1,4 @@
+import ../fixtures { backward }
 import ./commissions
 import ./geometry { Spot }
 import ./plan { Guide }
@@ -7,13 +8,6 @@ const maiden = commissions.all[0]
 const mine = Plan {
   specks: [Spot(9, 9), Spot(5, 5)],
   guides: [Guide(Spot(300, 90), Spot(100, 13))],
-}
-
-fn backward(plan: Plan) -> Plan {
-  Plan {
-    specks: plan.specks.reversed(),
-    guides: plan.guides.map(it => Guide { ..it, start: it.end, end: it.start }),
-  }
 }
 
 // Wipes each of these off the glass in turn.

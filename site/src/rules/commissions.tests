@@ -1,19 +1,14 @@
-import ./drop { Descent }
-import ./frost
+import ../fixtures { descent_on }
 import ./gesture
 
-fn trial(commission: Commission, plan: Plan) -> Descent {
-  drop.descend(commission.journey, frost.at_sunrise(commission.journey, plan).glass.crystals)
-}
-
 fn delivers(commission: Commission, plan: Plan) -> Bool {
-  trial(commission, plan).outcome == :delivered
+  descent_on(commission.journey, plan).outcome == :delivered
 }
 
 test "every commission has a working solution within its allowance" {
   commission = all[each(0..all.size)]
   expect commission.allowance.covers(commission.chiefs_plan)
-  expect trial(commission, commission.chiefs_plan).outcome == :delivered
+  expect descent_on(commission.journey, commission.chiefs_plan).outcome == :delivered
 }
 
 test "no commission is met by doing nothing" {
@@ -51,7 +46,7 @@ test "a slope through Mr Bunce would work, but for Mr Bunce" {
 }
 
 test "the Chief's plans have the spans that their plaques record" {
-  expect all.map(it => trial(it, it.chiefs_plan).spans)
+  expect all.map(it => descent_on(it.journey, it.chiefs_plan).spans)
     == [[760], [758], [731], [156, 158, 135], [577], [195, 558], [339, 409]]
 }
 
@@ -76,8 +71,8 @@ test "a slope that's scratched from any bead carries the drop to its far end" {
   end = Spot(bead.x + side * run, bead.y + 20 + fall)
   stroke.drag_to(end)
   guides = stroke.release().guides
-  misty = Commission { ..commission, journey: Journey { ..commission.journey, mist: 1000 } }
-  path = trial(misty, Plan { specks: [guides[0].middle()], guides }).path
+  misty = Journey { ..commission.journey, mist: 1000 }
+  path = descent_on(misty, Plan { specks: [guides[0].middle()], guides }).path
   expect path.any(it => it.spot().distance_to(end) <= 8)
 }
 
@@ -90,7 +85,7 @@ test "a drop that dawdles before a spillway goes on to the second span" {
     ],
   }
 
-  descent = trial(bylaw_cascade, plan)
+  descent = descent_on(bylaw_cascade.journey, plan)
   expect descent.outcome == :delivered and descent.spans.size == 2
 }
 
@@ -101,12 +96,12 @@ test "a drop doesn't crawl down a gentle slope that has a stem close above it" {
     guides: [Guide(Spot(95, 19), Spot(591, 29)), Guide(Spot(195, 7), Spot(591, 15))],
   }
 
-  expect trial(maiden_viaduct, plan).path.size < 40_000
+  expect descent_on(maiden_viaduct.journey, plan).path.size < 40_000
 }
 
 // Where the drop is stranded on the N1, if it is.
 fn stranded_at(guide: Guide, take specks: List<Spot>) -> Spot? {
-  descent = trial(maiden_viaduct, Plan { specks, guides: [guide] })
+  descent = descent_on(maiden_viaduct.journey, Plan { specks, guides: [guide] })
   if descent.outcome == :stranded { descent.path[descent.path.size - 1].spot() } else { none }
 }
 
@@ -142,7 +137,7 @@ test "a drop that's hemmed in on both sides stays on the tip" {
   var plan = pinnacle_beside(107)
   plan.guides.push(Guide(Spot(93, 40), Spot(93, 140)))
   plan.specks.push(Spot(93, 50))
-  descent = trial(maiden_viaduct, plan)
+  descent = descent_on(maiden_viaduct.journey, plan)
   expect descent.outcome == :stranded and descent.path.last()?.spot() == Spot(100, 93)
 }
 
@@ -153,7 +148,7 @@ test "a steep stem that closes in on the frame holds the drop, where the gap is 
     guides: [Guide(Spot(130, 40), Spot(60, 85)), chute],
   }
 
-  descent = trial(maiden_viaduct, plan)
+  descent = descent_on(maiden_viaduct.journey, plan)
   expect descent.outcome == :stranded
 
   // The gap is 14 mm at 307 down, and 13.5 mm at 312.

@@ -1,4 +1,4 @@
-import ./charter { changed, short_way }
+import ../fixtures { changed, descent_on, short_way }
 import ./commissions
 import ./geometry { Spot }
 import ./journey { Influence, Journey }
@@ -9,8 +9,7 @@ const shorter = Plan { specks: [Spot(250, 170)], guides: [Guide(Spot(85, 115), S
 
 fn plaque_for(original: Charter, plan: Plan) -> Work {
   commission = clerk.write_out("P1", original.terms, original.chiefs_plan)
-  night = commission.journey
-  descent = drop.descend(night, frost.at_sunrise(night, plan).glass.crystals)
+  descent = descent_on(commission.journey, plan)
   work.certify(commission, plan, descent) else panic("the plan delivers")
 }
 

@@ -1,11 +1,11 @@
 import random
+import ../fixtures
 import ./frost
 import ./geometry { Spot }
 import ./journey { Notice, Stop }
 import ./plan { Plan }
 import ./playback
 import ./ruler
-import ./samples
 
 const bare = Journey { mist: 0, bead: Spot(100, 10), ladybird_x: 100 }
 
@@ -196,7 +196,7 @@ fn grown_stems(journey: Journey, plan: Plan) -> List<Crystal> {
 
 test "on grown ice, it never passes through a stem or sinks into one" (seed: u64) {
   set_time_limit(240s)
-  (journey, plan) = each(samples.attempt(seed), samples.chute(seed))
+  (journey, plan) = each(fixtures.attempt(seed), fixtures.chute(seed))
   stems = grown_stems(journey, plan)
   path = descend(journey, stems).path
 
@@ -222,7 +222,7 @@ const draughty = Journey {
 test "it rolls to the end of grown curves and joints that fall 1 in 25 or more" (seed: u64) {
   set_time_limit(120s)
   side = each(1, -1)
-  plan = samples.viaduct(seed, draughty.bead, side)
+  plan = fixtures.viaduct(seed, draughty.bead, side)
   stems = grown_stems(draughty, plan)
   descent = descend(draughty, stems)
   expect descent.outcome is :spilled(_)
@@ -268,7 +268,7 @@ test "it stays at the bead if it's frozen in between two stems, and not if there
 
 test "on grown ice, it's stranded only where something holds it on both sides" (seed: u64) {
   set_time_limit(240s)
-  (journey, plan) = each(samples.attempt(seed), samples.chute(seed))
+  (journey, plan) = each(fixtures.attempt(seed), fixtures.chute(seed))
   stems = grown_stems(journey, plan)
   (steps, outcome) = follow(journey, stems)
   if outcome != :stranded { return }
@@ -347,13 +347,13 @@ test "it topples even where it never quite comes to rest on the tip" {
 
 test "on grown ice, it's left on a tip only if neither side is clear" (seed: u64) {
   set_time_limit(120s)
-  (journey, plan) = samples.pinnacle(seed)
+  (journey, plan) = fixtures.pinnacle(seed)
   expect not is_left_balanced(journey, grown_stems(journey, plan))
 }
 
 test "on grown ice, it's borne at just the steps where it touches a stem" (seed: u64) {
   set_time_limit(120s)
-  (journey, plan) = samples.attempt(seed)
+  (journey, plan) = fixtures.attempt(seed)
   stems = grown_stems(journey, plan)
   steps = follow(journey, stems).0
   for i in 1..steps.size {
@@ -388,7 +388,7 @@ fn plain_spans(steps: [Drop]) -> List<Int> {
 
 test "on grown ice, its spans are the stretches that it rolled" (seed: u64) {
   set_time_limit(120s)
-  (journey, plan) = samples.attempt(seed)
+  (journey, plan) = fixtures.attempt(seed)
   stems = grown_stems(journey, plan)
   expect descend(journey, stems).spans == plain_spans(follow(journey, stems).0)
 }
@@ -403,7 +403,7 @@ test "on grown ice, a verdict comes long before the limit on steps, and can be s
   set_time_limit(240s)
   from_the_corner = Journey { ..draughty, bead: Spot(20, 12) }
   (journey, plan) =
-    each(samples.attempt(seed), (from_the_corner, samples.dawdle(seed, from_the_corner.bead)))
+    each(fixtures.attempt(seed), (from_the_corner, fixtures.dawdle(seed, from_the_corner.bead)))
   descent = descend(journey, grown_stems(journey, plan))
   expect descent.path.size < 40_000
   expect playback.shown(descent).size <= 15 * 150

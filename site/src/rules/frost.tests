@@ -1,8 +1,8 @@
 import random
+import ../fixtures { turned_round }
 import ./geometry { Spot }
 import ./journey { Effect, Influence, Notice, Stop }
 import ./plan { Guide }
-import ./samples
 
 const quiet = Journey { mist: 1000, bead: Spot(0, 0), ladybird_x: 0 }
 const level = Plan { specks: [Spot(100, 200)], guides: [Guide(Spot(100, 200), Spot(900, 200))] }
@@ -84,11 +84,7 @@ test "a plan grows the same ice in any order and with any pauses" (
   set_time_limit(120s)
   (one, other) = guides
   plan = Plan { specks: [specks.0, specks.1, one.middle()], guides: [one, other] }
-  redrawn = Plan {
-    specks: plan.specks.reversed(),
-    guides: [other, Guide { ..one, start: one.end, end: one.start }],
-  }
-
+  redrawn = Plan { specks: plan.specks.reversed(), guides: [other, turned_round(one)] }
   journey = Journey { ..quiet, influences: [patch(:breath, 20, 90), patch(:heater, 200, 250)] }
   var paused = Frost(journey, redrawn)
   paused.advance_to(pause)
@@ -99,7 +95,7 @@ test "a plan grows the same ice in any order and with any pauses" (
 test "on the real routes, a shuffled plan has the same ice at every pause" (seed: u64) {
   set_time_limit(120s)
   var rng = random.new(seed)
-  (journey, drawn) = samples.attempt(seed)
+  (journey, drawn) = fixtures.attempt(seed)
 
   // Some marks lie on top of Kev's, and two guides differ only in their bends.
   twin = Guide { ..drawn.guides[0], bend_y: 5 }
@@ -112,9 +108,7 @@ test "on the real routes, a shuffled plan has the same ice at every pause" (seed
   rng.shuffle(edit redrawn.specks)
   rng.shuffle(edit redrawn.guides)
   for edit guide in redrawn.guides {
-    if rng.below(2) == 0 {
-      guide = Guide { ..guide, start: guide.end, end: guide.start }
-    }
+    if rng.below(2) == 0 { guide = turned_round(guide) }
   }
 
   var watched = Frost(journey, redrawn), wound = Frost(journey, plan)
@@ -129,7 +123,7 @@ test "on the real routes, a shuffled plan has the same ice at every pause" (seed
 
 test "on the real routes, stems keep to the guides and no tip is on a notice" (seed: u64) {
   set_time_limit(120s)
-  (journey, plan) = samples.attempt(seed)
+  (journey, plan) = fixtures.attempt(seed)
   scratches = (plan.guides + journey.old_marks.guides).map(guide => guide.points())
   for crystal in at_sunrise(journey, plan).glass.crystals {
     expect not journey.is_papered(crystal.to)

@@ -1,6 +1,6 @@
 import random
+import ../fixtures { near }
 import ./geometry { Vector }
-import ./samples { near }
 
 const budget = Allowance { specks: 2, scratch: 500 }
 const ample = Allowance { specks: 9999, scratch: 999_999 }

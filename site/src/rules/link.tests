@@ -1,4 +1,4 @@
-import ./charter { changed, kevs_way }
+import ../fixtures { changed, kevs_way }
 
 test "any charter reads back from its link, which needs no escaping" (sent: Charter) {
   fragment = fragment_for(sent)

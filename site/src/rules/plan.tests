@@ -1,3 +1,5 @@
+import ../fixtures { backward }
+
 const slope = Guide(Spot(0, 0), Spot(300, 400))
 const arch = Guide(Spot(100, 300), Spot(300, 300)).bent_through(Spot(200, 200))
 
@@ -21,13 +23,8 @@ test "an allowance covers a plan up to its last speck and millimetre" {
 }
 
 test "a plan has one standard order, whichever way it was drawn" (plan: Plan) {
-  backward = Plan {
-    specks: plan.specks.reversed(),
-    guides: plan.guides.reversed().map(it => Guide { ..it, start: it.end, end: it.start }),
-  }
-
-  expect backward.in_standard_order() == plan.in_standard_order()
-  expect backward.in_standard_order().scratched() == plan.scratched()
+  expect backward(plan).in_standard_order() == plan.in_standard_order()
+  expect backward(plan).in_standard_order().scratched() == plan.scratched()
 }
 
 test "a saved plan is ignored if it has a guide of under 20 mm" {

@@ -1,4 +1,4 @@
-import ./charter { backward, changed, short_way }
+import ../fixtures { backward, changed, short_way }
 import ./clerk
 
 fn titled(number: Int) -> Charter { changed(short_way, it => it.terms.title = "Work {number}") }

@@ -1,3 +1,4 @@
+import ../fixtures { turned_round }
 import ./geometry { Spot }
 
 const slope = Guide(Spot(100, 100), Spot(420, 340))
@@ -34,6 +35,6 @@ test "any guides give tracks that stay on the pane" (guides: List<Guide>) {
 test "a guide has the same track, whichever end it was drawn from and whenever" (
   guides: List<Guide>,
 ) {
-  redrawn = guides.reversed().map(it => Guide { ..it, start: it.end, end: it.start })
+  redrawn = guides.reversed().map(turned_round)
   expect lay(redrawn).reversed() == lay(guides)
 }

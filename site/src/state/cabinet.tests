@@ -1,10 +1,10 @@
 import json
 import random
 import test_tabs { BrowserTab, css, open_tab, wait }
+import ../fixtures { changed, kevs_way, seven, short_way }
 import ../helpers {
   earn_plaque, file_by_hand, last_toast, link_to, routes, scratch_on, stocks, strike_off,
 }
-import ../rules/charter { changed, kevs_way, short_way }
 import ../rules/draft { Draft }
 import ../rules/geometry { Spot }
 import ../rules/plan { Guide, Plan }
@@ -12,8 +12,6 @@ import ../rules/terms { Terms }
 import ../rules/work { Work }
 
 with test_tabs
-
-const seven = "N1 N9 N14 N22 N38 N55 N99"
 
 test "an issued commission has Borrow, Restore and Undo, and lasts through a reload" {
   tab = open_tab("/")

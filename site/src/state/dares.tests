@@ -1,10 +1,10 @@
 import json
 import test_tabs { BrowserTab, css, open_blank_tab, open_tab, wait }
+import ../fixtures { changed, seven, short_way }
 import ../helpers {
   all_saved, drag, earn_plaque, enter, file_by_hand, last_toast, routes, run_to_the_end, stocks,
   touch,
 }
-import ../rules/charter { changed, short_way }
 import ../rules/commissions
 import ../rules/geometry { Spot }
 import ../rules/plan { Guide, Plan }
@@ -13,8 +13,6 @@ import ../rules/terms
 import ../rules/work { Work }
 
 with test_tabs
-
-const seven = "N1 N9 N14 N22 N38 N55 N99"
 
 fn told(tab: BrowserTab) -> Text { tab.texts(css(".dare [role=status]")).join("") }
 

@@ -1,18 +1,16 @@
 import json
 import test_tabs { BrowserTab, css, open_tab }
+import ../fixtures { changed, kevs_way, seven, short_way }
 import ../helpers {
   all_saved, drag, file_by_hand, ice, link_to, strike_off, draw_for_kev, earn_plaque, enter,
   last_toast, make_short_draft, only_guide, routes, run_to_the_end, stocks, touch, verdict,
 }
-import ../rules/charter { changed, kevs_way, short_way }
 import ../rules/geometry { Spot }
 import ../rules/plan { Plan }
 import ../rules/terms
 import ../rules/commissions
 
 with test_tabs
-
-const seven = "N1 N9 N14 N22 N38 N55 N99"
 
 // Runs the draft, and goes back to the drawing board.
 fn try_out(tab: BrowserTab) -> Text {

@@ -1,4 +1,5 @@
 import test_tabs { css, open_tab, wait }
+import ../fixtures { seven }
 import ../helpers {
   drag, enter, draw_for_kev, last_toast, make_short_draft, only_guide, touch, draw_maiden_viaduct,
   routes, run_to_the_end, scratch_on, stocks, verdict,
@@ -15,7 +16,7 @@ test "Make my own copies the journey and the allowance, but no plan, and lasts t
   expect stocks(tab) == ["720 of 720 mm left", "4 of 4 specks left"]
   scratch_on(tab)
   tab.reload()
-  expect routes(tab) == "N1 N9 N14 N22 N38 N55 N99 Draft"
+  expect routes(tab) == "{seven} Draft"
   expect tab.texts(css("h2")) == ["An Untitled Work"] and tab.is_visible("Total run 790 mm")
   expect tab.texts(css(".zone text")) == ["The Poet Laureate", "Mr Bunce", "The heater"]
   expect tab.count(css(".notice")) == 1 and tab.count(css(".graffiti circle")) == 2
@@ -90,7 +91,7 @@ test "a saved draft that breaks a limit isn't opened" {
   saved = tab.stored(:local, "draft") else panic("the draft was saved")
   tab.store(:local, "draft", saved.replace(`"bead_x":100`, `"bead_x":1000`))
   tab.reload()
-  expect routes(tab) == "N1 N9 N14 N22 N38 N55 N99"
+  expect routes(tab) == seven
   expect tab.texts(css("h2")) == ["The Maiden Viaduct"]
 }
 

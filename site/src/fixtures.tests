@@ -1,11 +1,50 @@
-// Plans that an engineer could really draw, for the tests that need grown ice.
+// The commissions and plans that tests share. Their shared steps on the page are in helpers.tests.
 import random { Rng }
-import ./commissions
-import ./drop
-import ./frost
-import ./geometry { Spot }
-import ./journey { Journey }
-import ./plan { Guide, Plan }
+import ./rules/charter { Charter }
+import ./rules/commissions
+import ./rules/drop { Descent }
+import ./rules/frost
+import ./rules/geometry { Spot }
+import ./rules/journey { Journey }
+import ./rules/plan { Guide, Plan }
+import ./rules/terms { Terms }
+
+// The tabs of a browser that has no commissions of its own.
+pub const seven = "N1 N9 N14 N22 N38 N55 N99"
+
+// N1 with the ladybird brought nearer, which a plan of 379 mm and one speck solves.
+pub const short_way = Charter {
+  terms: Terms { ..terms.copied_from(commissions.all[0]), title: "The Short Way", ladybird_x: 520 },
+  chiefs_plan: Plan { specks: [Spot(250, 170)], guides: [Guide(Spot(70, 110), Spot(430, 230))] },
+}
+
+// Here the drop goes on down Kev's scratch, unless a decoy starves it.
+pub const kevs_way = Charter {
+  terms: Terms {
+    ..short_way.terms,
+    graffiti: Plan { specks: [Spot(700, 380)], guides: [Guide(Spot(700, 380), Spot(420, 480))] },
+  },
+  chiefs_plan: Plan { ..short_way.chiefs_plan, specks: [Spot(250, 170), Spot(520, 470)] },
+}
+
+pub fn changed(take charter: Charter, change: fn(edit Charter)) -> Charter {
+  change(edit charter)
+  charter
+}
+
+// The same marks, made in the opposite order and from their other ends.
+pub fn backward(plan: Plan) -> Plan {
+  Plan { specks: plan.specks.reversed(), guides: plan.guides.reversed().map(turned_round) }
+}
+
+pub fn turned_round(guide: Guide) -> Guide { Guide { ..guide, start: guide.end, end: guide.start } }
+
+// Grows the night's ice, and lets the drop go.
+pub fn descent_on(journey: Journey, plan: Plan) -> Descent {
+  drop.descend(journey, frost.at_sunrise(journey, plan).glass.crystals)
+}
+
+// The rest are generated, for the tests that need grown ice. An engineer could really draw them.
 
 // One of the seven journeys, and a plan that's within its allowance.
 pub fn attempt(seed: u64) -> (Journey, Plan) {
@@ -141,10 +180,7 @@ test "the attempts cover every route and every verdict" {
   set_time_limit(120s)
   attempts = List.filled_by(60, seed => attempt(u64(seed)))
   expect commissions.all.all(commission => attempts.any(it => it.0 == commission.journey))
-  outcomes = attempts.map(((journey, plan)) => {
-    drop.descend(journey, frost.at_sunrise(journey, plan).glass.crystals).outcome
-  })
-
+  outcomes = attempts.map(((journey, plan)) => descent_on(journey, plan).outcome)
   expect outcomes.has(:delivered) and outcomes.has(:stranded) and outcomes.has(:blotted)
   expect outcomes.any(it => it is :spilled(_))
 }
