@@ -1,3 +1,4 @@
+// The steps on the page that tests share. Their shared commissions and plans are in fixtures.tests.
 import json
 import test_tabs { BrowserTab, css, wait }
 import ./rules/charter { Charter }
@@ -58,7 +59,7 @@ pub fn enter(tab: BrowserTab, field: Str, text: Str) {
 // The newest is at the top.
 pub fn last_toast(tab: BrowserTab) -> Text { tab.texts(css(".toast")).first() else "" }
 
-// The ticket's Short Draft, in a browser that has no draft yet.
+// Draws up `fixtures.short_way` by hand, in a browser that has no draft yet.
 pub fn make_short_draft(tab: BrowserTab) {
   tab.click("N1")
   tab.click("Make my own")
@@ -71,7 +72,7 @@ pub fn make_short_draft(tab: BrowserTab) {
   touch(tab, (250.0, 170.0))
 }
 
-// Adds the scratch and the grime of the ticket's third case to the draft.
+// Adds the scratch and the grime that Kev has in `fixtures.kevs_way` to the draft.
 pub fn draw_for_kev(tab: BrowserTab) {
   tab.click("Kev's marks")
   tab.click("Scratch")
@@ -80,10 +81,16 @@ pub fn draw_for_kev(tab: BrowserTab) {
   touch(tab, (700.0, 380.0))
 }
 
-// Runs the open commission, and gives its plaque's spans and its citation.
-pub fn earn_plaque(tab: BrowserTab) -> Text {
+// Runs the open commission, which has to be Delivered, and leaves its plaque on show.
+pub fn unveil(tab: BrowserTab) {
   run_to_the_end(tab)
+  expect tab.texts(css(".verdict h3")) == ["Delivered"]
   tab.click("Unveil the plaque")
+}
+
+// Gives the spans and the citation on the open commission's plaque, and puts that away again.
+pub fn earn_plaque(tab: BrowserTab) -> Text {
+  unveil(tab)
   words = tab.texts(css(".figure, .spans, .honour")).join(" ")
   tab.click("Admire the Works")
   words
@@ -110,6 +117,13 @@ pub fn ice(tab: BrowserTab) -> List<Text?> {
 }
 
 pub fn link_to(sent: Charter) -> Text { "/#{link.fragment_for(sent)}" }
+
+// Checks that the link on show is the one on the clipboard, and gives it without its site.
+pub fn copied_link(tab: BrowserTab) -> Text {
+  address = tab.copied() else panic("the link was copied")
+  expect address.starts_with("http") and address.contains("/#") and tab.value("The link") == address
+  "/#{address.cut('#').1 else panic("a link has a fragment")}"
+}
 
 pub fn all_saved(tab: BrowserTab) -> List<(Text, Text?)> {
   tab.stored_keys(:local).map(key => (key, tab.stored(:local, key)))

@@ -1,6 +1,6 @@
 // Whole sittings at the page, which cross between the seven, the draft and an issued commission.
 import test_tabs { BrowserTab, css, open_tab }
-import ./helpers { drag, enter, last_toast, make_short_draft, run_to_the_end, touch }
+import ./helpers { drag, enter, last_toast, make_short_draft, run_to_the_end, touch, unveil }
 
 with test_tabs
 
@@ -15,8 +15,7 @@ test "Next commission goes on from the seven to P1, and then passes over the dra
   tab.click("N99")
   for next in ["P1", "N1"] {
     tab.click("Borrow the Chief's plan")
-    run_to_the_end(tab)
-    tab.click("Unveil the plaque")
+    unveil(tab)
     tab.click("Next commission")
     expect tab.is_visible("{next} to Corporation Baths")
   }

@@ -1,5 +1,5 @@
 import test_tabs { css, open_tab }
-import ../helpers { drag, run_to_the_end, touch }
+import ../helpers { drag, run_to_the_end, touch, unveil }
 
 with test_tabs
 
@@ -15,8 +15,7 @@ test "a plaque gives the spans and the cost, and leads on to the next commission
   tab = open_tab("/")
   tab.click("N55")
   tab.click("Borrow the Chief's plan")
-  run_to_the_end(tab)
-  tab.click("Unveil the plaque")
+  unveil(tab)
 
   // The guides are 177 and 536 mm. Each gains a spillway, and the drop lands some 25 mm along it.
   expect tab.has_text(css(".spans"), "in spans of 195 and 558 millimetres")
@@ -56,8 +55,7 @@ test "a costly work is told what to beat, and the next commission is one that is
   tab.click("N1")
   tab.click("Borrow the Chief's plan")
   drag(tab, (100.0, 500.0), (200.0, 500.0))
-  run_to_the_end(tab)
-  tab.click("Unveil the plaque")
+  unveil(tab)
   expect tab.has_text(css(".cost"), "of 840 mm") and tab.has_text(css(".honour"), "under 740 mm")
   tab.click("Next commission")
   expect tab.texts(css("h2")) == ["The Sleepers' Bypass"]

@@ -2,8 +2,8 @@ import json
 import test_tabs { BrowserTab, css, open_blank_tab, open_tab, wait }
 import ../fixtures { changed, seven, short_way }
 import ../helpers {
-  all_saved, drag, earn_plaque, enter, file_by_hand, last_toast, routes, run_to_the_end, stocks,
-  touch,
+  all_saved, copied_link, drag, earn_plaque, enter, file_by_hand, last_toast, routes,
+  run_to_the_end, stocks, touch, unveil,
 }
 import ../rules/commissions
 import ../rules/geometry { Spot }
@@ -16,12 +16,11 @@ with test_tabs
 
 fn told(tab: BrowserTab) -> Text { tab.texts(css(".dare [role=status]")).join("") }
 
-// Checks that a dare has been copied and shown, and gives its link without the site.
-fn copied_dare(tab: BrowserTab, allowance: Str) -> Text {
+// Checks that the dialog tells of a dare for this allowance, and gives its link.
+fn dare_on_show(tab: BrowserTab, allowance: Str) -> Text {
   expect told(tab) == "The dare is copied. It allows {allowance}."
-  address = tab.copied() else panic("the link was copied")
-  expect address.starts_with("http") and tab.value(css("dialog input")) == address
-  "/#{address.cut('#').1 else panic("a link has a fragment")}"
+  expect tab.value(css("dialog input")) == tab.copied()
+  copied_link(tab)
 }
 
 // Dares from the only plaque on show, which mustn't change anything that's saved.
@@ -29,12 +28,7 @@ fn dare_at(tab: BrowserTab, allowance: Str) -> Text {
   before = all_saved(tab)
   tab.click("Dare a friend")
   expect all_saved(tab) == before and tab.count(css(".plaque")) == 1
-  copied_dare(tab, allowance)
-}
-
-fn unveil(tab: BrowserTab) {
-  run_to_the_end(tab)
-  tab.click("Unveil the plaque")
+  dare_on_show(tab, allowance)
 }
 
 fn borrow_and_unveil(tab: BrowserTab) {
@@ -315,7 +309,7 @@ test "a dare is made by keyboard, and Enter still closes a plaque that has just 
   expect tab.is_focused("Admire the Works")
   tab.press("shift+tab")
   tab.press(each("enter", "space"))
-  _ = copied_dare(tab, "740 mm and 2 specks")
+  _ = dare_on_show(tab, "740 mm and 2 specks")
   expect tab.is_focused("Dare a friend")
   tab.press("tab")
   expect tab.is_focused("The link")
@@ -356,7 +350,7 @@ test "on a phone, the allowance and the link come into view under the plaque" {
   expect_dare_on_screen(tab)
   tap_in_turn(tab, ["Admire the Works", "Plaques", "Dare a friend"])
   expect_dare_on_screen(tab)
-  _ = copied_dare(tab, "740 mm and 2 specks")
+  _ = dare_on_show(tab, "740 mm and 2 specks")
 }
 
 test "the gallery shows only the latest dare, and drops it when another tab betters that plaque" {
@@ -370,15 +364,15 @@ test "the gallery shows only the latest dare, and drops it when another tab bett
 
   tab.click("Plaques")
   tab.click(css("#dare-N99 button"))
-  _ = copied_dare(tab, "694 mm and 3 specks")
+  _ = dare_on_show(tab, "694 mm and 3 specks")
   tab.click(css("#dare-N1 button"))
-  _ = copied_dare(tab, "740 mm and 2 specks")
+  _ = dare_on_show(tab, "740 mm and 2 specks")
   put_on_glass(tab, frugal)
   other.click("N1")
   run_to_the_end(other)
   expect told(tab) == "" and not tab.is_visible("The link")
   tab.click(css("#dare-N1 button"))
-  _ = copied_dare(tab, "718 mm and 2 specks")
+  _ = dare_on_show(tab, "718 mm and 2 specks")
 }
 
 // The test browser's clipboard can't be made to refuse, so this checks only the words.

@@ -2,8 +2,8 @@ import json
 import test_tabs { BrowserTab, css, open_tab }
 import ../fixtures { changed, kevs_way, seven, short_way }
 import ../helpers {
-  all_saved, drag, file_by_hand, ice, link_to, strike_off, draw_for_kev, earn_plaque, enter,
-  last_toast, make_short_draft, only_guide, routes, run_to_the_end, stocks, touch, verdict,
+  all_saved, copied_link, drag, file_by_hand, ice, link_to, strike_off, draw_for_kev, earn_plaque,
+  enter, last_toast, make_short_draft, only_guide, routes, run_to_the_end, stocks, touch, verdict,
 }
 import ../rules/geometry { Spot }
 import ../rules/plan { Plan }
@@ -133,12 +133,9 @@ test "a draft isn't issued where a blank plan would do" {
   expect try_out(tab).starts_with("Spilled: The drop met the sill 1 mm out")
 }
 
-// Presses Copy link, and gives the link without its site.
-fn copied_link(tab: BrowserTab) -> Text {
+fn share(tab: BrowserTab) -> Text {
   tab.click("Copy link")
-  address = tab.copied() else panic("the link was copied")
-  expect address.starts_with("http") and address.contains("/#") and tab.value("The link") == address
-  "/#{address.cut('#').1 else ""}"
+  copied_link(tab)
 }
 
 test "a friend opens my link, beats my plan, and has the commission just once" {
@@ -147,7 +144,7 @@ test "a friend opens my link, beats my plan, and has the commission just once" {
   make_short_draft(mine)
   run_to_the_end(mine)
   mine.click("Issue")
-  first_link = copied_link(mine)
+  first_link = share(mine)
 
   tab = open_tab(first_link, browser: "friend")
   expect routes(tab) == "{seven} P1" and tab.texts(css("h2")) == ["The Short Way"]
@@ -224,7 +221,7 @@ test "a title arrives just as it was typed" {
   enter(mine, "Title", title)
   run_to_the_end(mine)
   mine.click("Issue")
-  tab = open_tab(copied_link(mine), browser: "friend")
+  tab = open_tab(share(mine), browser: "friend")
   expect tab.texts(css("h2")) == [title] and tab.count(css("h2 b")) == 0
 }
 
@@ -259,7 +256,7 @@ test "an unchanged copy of each of the seven has its ice and path, as a draft, i
   tab.store(:local, "draft", json.encode(mine))
   expect night_seen(tab) == expected
   tab.click("Issue")
-  for player in [tab, open_tab(copied_link(tab), browser: "friend")] {
+  for player in [tab, open_tab(share(tab), browser: "friend")] {
     player.click("Borrow the Chief's plan")
     expect player.has_text(css(".desk"), "P1 to") and night_seen(player) == expected
   }
@@ -285,7 +282,7 @@ test "the Chief's plans for N22 and N99, drawn by hand on a draft, give a friend
 
   run_to_the_end(mine)
   mine.click("Issue")
-  tab = open_tab(copied_link(mine), browser: "friend")
+  tab = open_tab(share(mine), browser: "friend")
   tab.click("Borrow the Chief's plan")
   expect earn_plaque(tab).contains("in spans of {spans} millimetres")
 }

@@ -1,9 +1,7 @@
 import json
 import random
 import test_tabs { BrowserTab, css, open_tab, wait }
-import ../helpers {
-  drag, draw_maiden_viaduct, only_guide, run_to_the_end, scratch_on, stocks, touch,
-}
+import ../helpers { drag, draw_maiden_viaduct, earn_plaque, only_guide, scratch_on, stocks, touch }
 import ../rules/commissions
 
 with test_tabs
@@ -161,15 +159,6 @@ test "a second finger doesn't disturb a stroke" {
   expect tab.texts(css(".length")) == ["300 mm"]
 }
 
-// Runs the route, and gives the length of the only span on its plaque.
-fn delivered_span(tab: BrowserTab) -> List<Text> {
-  run_to_the_end(tab)
-  expect tab.texts(css(".verdict h3")) == ["Delivered"]
-  tab.click("Unveil the plaque")
-  expect tab.has_text(css(".spans"), "in one unbroken span")
-  tab.texts(css(".figure"))
-}
-
 test "a viaduct that's scratched from the bead starts at the intake, and delivers" {
   tab = open_tab("/")
   drag(tab, (100.0, 12.0), (770.0, 350.0))
@@ -177,7 +166,7 @@ test "a viaduct that's scratched from the bead starts at the intake, and deliver
   tab.click("Dust")
   touch(tab, (268.0, 112.0))
   touch(tab, (602.0, 270.0))
-  expect delivered_span(tab) == ["787 millimetres"]
+  expect earn_plaque(tab).starts_with("787 millimetres in one unbroken span")
   expect ends == "100 32 to 770 350" and lengths == ["742 mm"]
 }
 
@@ -189,7 +178,7 @@ test "a viaduct that's scratched up to the bead ends at the intake, and delivers
   tab.click("Dust")
   touch(tab, (690.0, 74.0))
   touch(tab, (350.0, 158.0))
-  expect delivered_span(tab) == ["754 millimetres"]
+  expect earn_plaque(tab).starts_with("754 millimetres in one unbroken span")
 }
 
 test "an end shows at the intake for just as long as a finger is on the bead" {
@@ -208,7 +197,7 @@ test "a saved plan with an end on the bead opens as it was, and has the same spa
   tab.store(:local, "plans", `{"N1":{"specks":` + specks + `,"guides":[` + guide + `]}}`)
   tab.reload()
   expect only_guide(tab) == "100 13 to 770 350"
-  expect delivered_span(tab) == ["778 millimetres"]
+  expect earn_plaque(tab).starts_with("778 millimetres in one unbroken span")
 }
 
 const restore_label = "Restore my plan"
