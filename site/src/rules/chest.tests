@@ -11,34 +11,36 @@ const mine = Plan {
 }
 
 // Wipes each of these off the glass in turn.
-fn wiped(plans: [Plan]) -> Map<Text, Plan> {
-  var chest = Map<Text, Plan>()
+fn wiped(plans: [Plan]) -> Chest {
+  var chest = Chest.empty()
   for plan in plans {
-    chest["N1"] = plan
-    supersede(edit chest, maiden, Plan {})
+    chest.put(maiden, plan, :draw)
+    chest.put(maiden, Plan {}, :supersede)
   }
 
   chest
 }
 
+fn offered(chest: Chest) -> Plan? { chest.plans_of("N1").restorable(maiden) }
+
 test "a blank plan isn't kept, and nor is the Chief's, however it was drawn" {
   other = each(Plan {}, maiden.chiefs_plan, backward(maiden.chiefs_plan))
-  expect restorable(wiped([other]), maiden) is none
-  expect restorable(wiped([mine, other]), maiden) == mine
+  expect offered(wiped([other])) is none
+  expect offered(wiped([mine, other])) == mine
 }
 
 test "a lone speck is a plan of one's own, and so is the Chief's with a change" {
   latest = each(Plan { specks: [Spot(5, 5)] }, Plan { ..maiden.chiefs_plan, specks: [] })
-  expect restorable(wiped([mine, latest]), maiden) == latest
+  expect offered(wiped([mine, latest])) == latest
 }
 
 test "a kept plan isn't offered while its marks are on the glass" {
   var chest = wiped([mine])
-  chest["N1"] = each(mine, backward(mine))
-  expect restorable(chest, maiden) is none
+  chest.put(maiden, each(mine, backward(mine)), :draw)
+  expect offered(chest) is none
 }
 
 test "no two plans share a place in the chest" {
-  keys = commissions.routes + commissions.all.map(kept_key)
+  keys = commissions.routes + commissions.routes.map(route => kept_key(route))
   expect Set.of(keys).size == 2 * commissions.all.size
 }

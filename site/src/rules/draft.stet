@@ -2,7 +2,7 @@
 // that was saved without its plan could be too small for it.
 import json { Json }
 import ./charter { Charter }
-import ./chest { Change }
+import ./chest { Change, Chest }
 import ./clerk
 import ./commission { Commission }
 import ./plan { Plan }
@@ -12,9 +12,7 @@ pub const route = "Draft"
 
 pub data Draft {
   terms: Terms,
-
-  // This is a plan chest of its own.
-  plans: Map<Text, Plan> = Map(),
+  plans: Chest = Chest.empty(),
 
   // The terms and the plan of each run that has been seen to end in Delivered.
   witnessed: List<Charter> = [],
@@ -31,7 +29,7 @@ pub fn Draft.new(copied: Terms) -> Draft {
 // It has no Chief's plan until it's issued.
 pub fn Draft.commission(self) -> Commission { clerk.write_out(route, @terms, Plan {}) }
 
-pub fn Draft.plan(self) -> Plan { chest.on_glass(@plans, @commission()) }
+pub fn Draft.plan(self) -> Plan { @plans.plans_of(route).on_glass(@commission()) }
 
 // Every change to the terms or to the plan comes through here.
 pub fn Draft.revise(edit self, chosen: Terms, drawn: Plan, change: Change) fails Objection {
@@ -45,7 +43,7 @@ pub fn Draft.revise(edit self, chosen: Terms, drawn: Plan, change: Change) fails
   }
 
   claim if change == :draw {
-    every key, kept in old @plans { key == route or @plans.get(key) == kept }
+    @plans.plans_of(route).kept == (old @plans).plans_of(route).kept
   }
 
   if chosen.breach() is some(limit) { fail Objection.breaks(limit) }
@@ -53,7 +51,7 @@ pub fn Draft.revise(edit self, chosen: Terms, drawn: Plan, change: Change) fails
   if drawn.specks.size > chosen.specks { fail Objection.dust_in_use(drawn.specks.size) }
   @terms = chosen
   commission = @commission()
-  chest.put(edit @plans, commission, drawn, change)
+  @plans.put(commission, drawn, change)
 }
 
 pub fn Draft.has_witnessed(self, run: Charter) -> Bool { @witnessed.any(it => it.is_same_as(run)) }

@@ -2,15 +2,14 @@
 // they go when it does, and can't pass to the next commission that takes its number.
 import json { Json }
 import ./charter { Charter }
-import ./chest { Change }
+import ./chest { Change, Chest }
 import ./commission { Commission }
 import ./plan { Plan }
 import ./work { Work }
 
 pub const numbers: List<Text> = List.filled_by(20, i => "P{i + 1}")
 
-// `plans` is a plan chest of its own.
-pub data Entry { charter: Charter, plans: Map<Text, Plan> = Map(), plaque: Work? = none }
+pub data Entry { charter: Charter, plans: Chest = Chest.empty(), plaque: Work? = none }
 pub Entry is Json
 
 pub type Receipt = added(Text) | known(Text) | full
@@ -69,8 +68,7 @@ pub fn apply(edit register: Map<Text, Entry>, number: Str, meant: Charter, deed:
 
   if register.get(number)?.charter != meant { return false }
   match deed {
-    :put(commission, plan, change) =>
-      chest.put(edit register[number].plans, commission, plan, change)
+    :put(commission, plan, change) => register[number].plans.put(commission, plan, change)
     :record(finished) => register[number].plaque = finished.or_better(register[number].plaque)
     :withdraw => _ = register.swap_remove(number)
   }

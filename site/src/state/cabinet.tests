@@ -179,7 +179,7 @@ test "whatever two tabs do to one commission, every other is left just as it was
     `{"N1":{"spans":[760],"scratched":740,"specks":2,"honour":"sound"}}`,
   )
   var ready = Draft { terms: short_way.terms, witnessed: [short_way] }
-  ready.plans["Draft"] = short_way.chiefs_plan
+  ready.plans.put(ready.commission(), short_way.chiefs_plan, :draw)
   tabs[0].store(:local, "draft", json.encode(ready))
   for _ in 0..16 {
     wait(100ms)

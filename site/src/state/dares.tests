@@ -5,6 +5,7 @@ import ../helpers {
   all_saved, copied_link, drag, earn_plaque, enter, file_by_hand, last_toast, routes,
   run_to_the_end, stocks, touch, unveil,
 }
+import ../rules/clerk
 import ../rules/commissions
 import ../rules/geometry { Spot }
 import ../rules/plan { Guide, Plan }
@@ -274,11 +275,8 @@ test "an old plaque that beat the Chief dares with the plan on its glass, or the
 test "an old plaque on an issued commission looks among that commission's plans" {
   var filed = Entry { charter: short_way }
   filed.plaque = Work { spans: [401], scratched: 364, specks: 1, honour: :frugal }
-  filed.plans["P1"] = Plan {
-    ..short_way.chiefs_plan,
-    guides: [Guide(Spot(85, 115), Spot(430, 230))],
-  }
-
+  shorter = Plan { ..short_way.chiefs_plan, guides: [Guide(Spot(85, 115), Spot(430, 230))] }
+  filed.plans.put(clerk.write_out("P1", short_way.terms, short_way.chiefs_plan), shorter, :draw)
   tab = open_tab("/")
   tab.store(:local, "issued", json.fill(`{"P1": ?}`, filed))
   tab.click("Plaques")

@@ -252,7 +252,7 @@ test "an unchanged copy of each of the seven has its ice and path, as a draft, i
   expected = night_seen(tab)
   tab.click("Make my own")
   var mine = json.decode<draft.Draft>(tab.stored(:local, "draft") else "")
-  mine.plans[draft.route] = original.chiefs_plan
+  mine.plans.put(mine.commission(), original.chiefs_plan, :draw)
   tab.store(:local, "draft", json.encode(mine))
   expect night_seen(tab) == expected
   tab.click("Issue")

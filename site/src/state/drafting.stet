@@ -2,7 +2,7 @@
 import storage
 import extra/undo
 import widgets/toasts
-import ../rules/chest { Change }
+import ../rules/chest { Change, Chest, Plans }
 import ../rules/clerk
 import ../rules/commission { Commission }
 import ../rules/commissions
@@ -10,7 +10,6 @@ import ../rules/draft
 import ../rules/geometry { Spot }
 import ../rules/gesture { Gesture, Refusal, Tool }
 import ../rules/journey { Journey }
-import ../rules/merge
 import ../rules/plan { Plan }
 import ../rules/siting { Siting }
 import ../rules/terms { Terms, kevs_allowance }
@@ -19,8 +18,8 @@ import ./drawer
 import ./office
 import ./shelf
 
-live stored = storage.slot("plans", Map<Text, Plan>(), on.outside_change: give_way())
-live plans = shelf.shared(@stored, merge.by_key)
+live stored = storage.slot("plans", Chest.empty(), on.outside_change: give_way())
+live plans = shelf.shared(@stored, chest.merged)
 
 type Step = draw | borrow_or_wipe | restore
 
@@ -52,10 +51,10 @@ live underway = @progress.get(office.commission.route)
 
 pub live subject = if office.is_draft { @draft_subject } else { Subject.plan }
 
-live open_chest = chest_of(office.commission.route)
+live open_plans = plans_of(office.commission.route)
 
 // The plan as it was when the last gesture ended.
-pub live settled = chest.on_glass(@open_chest, office.commission)
+pub live settled = @open_plans.on_glass(office.commission)
 
 // The marks that the instruments work on, which are the engineer's or Kev's, and what pays for
 // them.
@@ -82,19 +81,18 @@ pub live shown_journey = match @subject {
 pub live is_holding = @held is not none or @sited is not none
 pub live can_undo = @underway.history.can_undo()
 pub live can_redo = @underway.history.can_redo()
-pub live restorable = chest.restorable(@open_chest, office.commission)
+pub live restorable = @open_plans.restorable(office.commission)
 
-pub live is_restore_waiting =
-  office.is_draft and chest.is_kept_waiting(@open_chest, office.commission)
+pub live is_restore_waiting = office.is_draft and @open_plans.is_kept_waiting(office.commission)
 
 pub fn plans_on_file(commission: Commission) -> List<Plan> {
-  chest.on_file(chest_of(commission.route), commission)
+  plans_of(commission.route).on_file(commission)
 }
 
-fn chest_of(route: Str) -> Map<Text, Plan> {
-  if commissions.routes.has(route) { return @plans.value }
+fn plans_of(route: Str) -> Plans {
+  if commissions.routes.has(route) { return @plans.value.plans_of(route) }
   found = if route == draft.route { drawer.current?.plans } else { cabinet.entry(route)?.plans }
-  found else Map()
+  (found else Chest.empty()).plans_of(route)
 }
 
 pub fn choose(chosen: Tool) {
@@ -201,7 +199,7 @@ fn save(made: Progress, change: Change) {
   } else if office.is_issued {
     if not cabinet.apply(commission.route, :put(commission, next.plan, change)) { return }
   } else {
-    @plans.change(it => chest.put(edit it, commission, next.plan, change))
+    @plans.change(it => it.put(commission, next.plan, change))
   }
 
   @progress[commission.route] = made
@@ -211,7 +209,7 @@ fn save(made: Progress, change: Change) {
 // that would overwrite it.
 pub fn give_way() {
   @progress.retain((route, mine) => {
-    chest_of(route).get(route) == mine.latest.plan and office.terms_of(route) == mine.latest.terms
+    plans_of(route).latest == mine.latest.plan and office.terms_of(route) == mine.latest.terms
   })
 
   if @before_gesture != (office.commission, @settled) { cancel() }
