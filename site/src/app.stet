@@ -10,7 +10,7 @@ import ./panels/plaques { Gallery }
 import ./panels/timetable { Timetable }
 import ./state/commands
 import ./state/dealings
-import ./state/honours
+import ./state/filing
 import ./state/office
 import ./state/shelf
 
@@ -51,7 +51,7 @@ view Masthead() {
     >
       view label(route) {
         {route}
-        if honours.best(route) is not none { <Icon class="finished" name={icons.droplet}/> }
+        if filing.plaque_of(route) is not none { <Icon class="finished" name={icons.droplet}/> }
       }
     </tabs.Tabs>
     <div class="button-row">

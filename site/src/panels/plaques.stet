@@ -4,8 +4,7 @@ import ../rules/commission { Commission }
 import ../rules/work { Work }
 import ../state/dares { Answer }
 import ../state/dealings
-import ../state/drafting
-import ../state/honours
+import ../state/filing
 import ../state/office
 
 pub view Unveiling(finished: Work, on.close) {
@@ -26,7 +25,7 @@ pub view Unveiling(finished: Work, on.close) {
 pub view Gallery(on.close) {
   var answer: Answer? = none
 
-  earned = office.listed.count(it => honours.best(it.route) is not none)
+  earned = office.listed.count(it => filing.plaque_of(it.route) is not none)
 
   <Dialog aria-label="Plaques" on.close={on.close()}>
     <header class="dialog-heading">
@@ -34,7 +33,7 @@ pub view Gallery(on.close) {
       <button on.click={on.close()}>"Close"</button>
     </header>
     for commission in office.listed {
-      if honours.best(commission.route) is some(finished) {
+      if filing.plaque_of(commission.route) is some(finished) {
         <Plaque commission={commission} finished={finished}/>
         <Dare commission={commission} finished={finished} latest={edit @answer}/>
       } else {
@@ -72,7 +71,7 @@ view Dare(commission: Commission, finished: Work, edit latest: Answer?) {
   action dare() {
     skip if running
 
-    on_file = drafting.plans_on_file(commission)
+    on_file = filing.plans_of(commission.route).on_file(commission)
     @latest = await dares.make(commission, office.terms_for(commission), finished, on_file)
     await next_draw()
     Window.scroll_into_view("dare-{commission.route}")

@@ -50,6 +50,10 @@ pub spec fn is_fair_puzzle(puzzle: Commission) -> Bool {
     and drop.descend(night, frost.at_sunrise(night, Plan {}).glass.crystals).outcome != :delivered
 }
 
+// A trial goes the same way under any route, which only labels the commission that comes of it.
+// This one is for a charter that has no number yet.
+pub const unnumbered = "Unnumbered"
+
 // Runs the night twice, so it's too slow to call for more than the commission in hand.
 pub fn Charter.approve(self, route: Str) -> Commission fails Fault {
   claim succeeds

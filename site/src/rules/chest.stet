@@ -7,10 +7,10 @@ import ./plan { Plan }
 // These are as they were saved, so either may be missing, or more than the allowance now covers.
 pub data Plans {
   // The last plan that was put on the glass.
-  latest: Plan?,
+  latest: Plan? = none,
 
   // The last of the engineer's own that Borrow, Wipe or Restore replaced.
-  kept: Plan?,
+  kept: Plan? = none,
 }
 
 pub fn Plans.on_glass(self, commission: Commission) -> Plan {

@@ -1,15 +1,12 @@
 // A commission with its allowance cut to what a plaque cost. Like any other, it has to be solved by
 // its Chief's plan, and the Chief may have spent more than the plaque did.
-import ./charter { Charter, is_fair_puzzle }
+import ./charter { Charter, is_fair_puzzle, unnumbered }
 import ./clerk
 import ./drop
 import ./frost
 import ./plan { Plan }
 import ./terms { Terms, fewest_specks, least_scratch }
 import ./work { Work }
-
-// A trial needs a route, though a dare has no number until it's opened.
-const route = "Dare"
 
 // The terms of a dare, as the ticket gives them.
 spec fn is_cut(cut: Terms, original: Terms, plaque: Work) -> Bool {
@@ -20,7 +17,8 @@ spec fn is_cut(cut: Terms, original: Terms, plaque: Work) -> Bool {
 
 // Whether a friend's browser would take it.
 spec fn would_open(sent: Charter) -> Bool {
-  sent.terms.are_lawful() and is_fair_puzzle(clerk.write_out(route, sent.terms, sent.chiefs_plan))
+  sent.terms.are_lawful()
+    and is_fair_puzzle(clerk.write_out(unnumbered, sent.terms, sent.chiefs_plan))
 }
 
 pub fn cut_to(original: Terms, plaque: Work) -> Terms {
@@ -61,14 +59,14 @@ pub fn draw_up(original: Charter, plaque: Work, on_file: [Plan]) -> Charter? {
 
 fn tried(chosen: Terms, chiefs_plan: Plan) -> Charter? {
   proposed = Charter { terms: chosen, chiefs_plan }
-  _ = proposed.approve(route) catch _ { return none }
+  _ = proposed.approve(unnumbered) catch _ { return none }
   proposed
 }
 
 // Whoever has earned a plaque can dare with it, and their plan is Delivered within that dare.
 pub proof fn can_be_matched(original: Charter, own: Plan, plaque: Work) {
   spec night = clerk.journey_of(original.terms)
-  spec commission = clerk.write_out(route, original.terms, original.chiefs_plan)
+  spec commission = clerk.write_out(unnumbered, original.terms, original.chiefs_plan)
   spec descent = drop.descend(night, frost.at_sunrise(night, own).glass.crystals)
 
   require would_open(original) and not own.has_stub()

@@ -1,8 +1,11 @@
 // Where the register of issued commissions is kept.
 import storage
 import ../rules/charter { Charter }
+import ../rules/chest { Change }
+import ../rules/commission { Commission }
 import ../rules/merge
-import ../rules/register { Deed, Entry, Receipt }
+import ../rules/plan { Plan }
+import ../rules/register { Entry, Receipt }
 import ../rules/work { Work }
 import ./office
 import ./shelf
@@ -20,12 +23,16 @@ pub fn enter(approved: Charter) -> Receipt {
   await @slot.change_newest(it => register.enter(edit it, approved))
 }
 
-// Returns false if the commission that this tab has under that number is gone.
-pub fn apply(number: Str, deed: Deed) -> Bool {
+// A stroke has to show at once, so this doesn't wait for other tabs, and gives way if one of them
+// has changed that entry meanwhile. Returns false if the commission that this tab has is gone.
+pub fn put(commission: Commission, next: Plan, change: Change) -> Bool {
+  number = commission.route
   meant = entry(number)?.charter else return false
-  @slot.change(it => register.apply(edit it, number, meant, deed))
+  @slot.change(it => register.apply(edit it, number, meant, :put(commission, next, change)))
 }
 
+// A plaque or a withdrawal mustn't be lost to another tab's stroke on the same commission. So these
+// two wait, and change the newest entry.
 pub fn record(number: Str, finished: Work) {
   meant = copy entry(number)?.charter else return
   _ = await @slot.change_newest(it => register.apply(edit it, number, meant, :record(finished)))

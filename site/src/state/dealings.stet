@@ -85,7 +85,7 @@ action receive(fragment: Text) {
 
 // Files a commission if it passes its trial, and shows it.
 fn admit(proposed: Charter) fails Fault {
-  _ = proposed.approve(draft.route)
+  _ = proposed.approve(charter.unnumbered)
   match await cabinet.enter(proposed) {
     :added(number) => {
       show(number)

@@ -1,25 +1,17 @@
 // The plan on the drawing board, and the hand that's changing it.
-import storage
 import extra/undo
 import widgets/toasts
-import ../rules/chest { Change, Chest, Plans }
+import ../rules/chest { Change }
 import ../rules/clerk
 import ../rules/commission { Commission }
-import ../rules/commissions
-import ../rules/draft
 import ../rules/geometry { Spot }
 import ../rules/gesture { Gesture, Refusal, Tool }
 import ../rules/journey { Journey }
 import ../rules/plan { Plan }
 import ../rules/siting { Siting }
 import ../rules/terms { Terms, kevs_allowance }
-import ./cabinet
-import ./drawer
+import ./filing
 import ./office
-import ./shelf
-
-live stored = storage.slot("plans", Chest.empty(), on.outside_change: give_way())
-live plans = shelf.shared(@stored, chest.merged)
 
 type Step = draw | borrow_or_wipe | restore
 
@@ -51,7 +43,7 @@ live underway = @progress.get(office.commission.route)
 
 pub live subject = if office.is_draft { @draft_subject } else { Subject.plan }
 
-live open_plans = plans_of(office.commission.route)
+live open_plans = filing.plans_of(office.commission.route)
 
 // The plan as it was when the last gesture ended.
 pub live settled = @open_plans.on_glass(office.commission)
@@ -84,16 +76,6 @@ pub live can_redo = @underway.history.can_redo()
 pub live restorable = @open_plans.restorable(office.commission)
 
 pub live is_restore_waiting = office.is_draft and @open_plans.is_kept_waiting(office.commission)
-
-pub fn plans_on_file(commission: Commission) -> List<Plan> {
-  plans_of(commission.route).on_file(commission)
-}
-
-fn plans_of(route: Str) -> Plans {
-  if commissions.routes.has(route) { return @plans.value.plans_of(route) }
-  found = if route == draft.route { drawer.current?.plans } else { cabinet.entry(route)?.plans }
-  (found else Chest.empty()).plans_of(route)
-}
 
 pub fn choose(chosen: Tool) {
   cancel()
@@ -154,7 +136,7 @@ pub fn restore() {
 }
 
 fn with_plan(take plan: Plan, step: Step = :draw) -> Version {
-  Version { plan, terms: office.terms_of(office.commission.route), step }
+  Version { plan, terms: filing.terms_of(office.commission.route), step }
 }
 
 // Changes the draft's terms, or says why they can't be.
@@ -192,24 +174,18 @@ pub fn step_forward() {
 }
 
 fn save(made: Progress, change: Change) {
-  next = made.latest
   commission = copy office.commission
-  if next.terms is some(chosen) and office.is_draft {
-    if not drawer.revise(chosen, next.plan, change) { return }
-  } else if office.is_issued {
-    if not cabinet.apply(commission.route, :put(commission, next.plan, change)) { return }
-  } else {
-    @plans.change(it => it.put(commission, next.plan, change))
+  if filing.put(commission, made.latest.terms, made.latest.plan, change) {
+    @progress[commission.route] = made
   }
-
-  @progress[commission.route] = made
 }
 
 // Where a plan or its commission has been changed from outside, an Undo or a gesture from before
 // that would overwrite it.
 pub fn give_way() {
   @progress.retain((route, mine) => {
-    plans_of(route).latest == mine.latest.plan and office.terms_of(route) == mine.latest.terms
+    filing.plans_of(route).latest == mine.latest.plan
+      and filing.terms_of(route) == mine.latest.terms
   })
 
   if @before_gesture != (office.commission, @settled) { cancel() }

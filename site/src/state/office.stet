@@ -8,7 +8,7 @@ import ../rules/terms { Terms }
 import ./cabinet
 import ./drafting
 import ./drawer
-import ./honours
+import ./filing
 import ./ride
 
 // Each tab has its own.
@@ -34,25 +34,26 @@ fn approve(number: Str) -> Commission? {
   filed.approve(number) catch _ { return none }
 }
 
-pub live commission: Commission = match drawer.current {
-  some(mine) if @chosen.value == draft.route => mine.commission()
-  else => @approved
-    else commissions.all.first_where(it => it.route == @chosen.value)
-    else commissions.all[0]
+// The first of the seven stands in for one that's gone, or that fails its trial.
+pub live commission: Commission = find_chosen() else commissions.all[0]
+
+fn find_chosen() -> Commission? {
+  match filing.kind_of(@chosen.value) {
+    :one_of_seven => commissions.all.first_where(it => it.route == @chosen.value)
+    :draft => drawer.current?.commission()
+    :issued => @approved
+  }
 }
 
+live kind = filing.kind_of(@commission.route)
+
 pub live is_first = @commission.route == commissions.routes[0]
-pub live is_draft = @commission.route == draft.route
-pub live is_issued = @approved is not none
+pub live is_draft = @kind == :draft
+pub live is_issued = @kind == :issued
 pub live terms_in_hand = terms_for(@commission)
 
 pub fn terms_for(wanted: Commission) -> Terms {
-  terms_of(wanted.route) else terms.copied_from(wanted)
-}
-
-// This is none for the seven.
-pub fn terms_of(route: Str) -> Terms? {
-  if route == draft.route { drawer.current?.terms } else { cabinet.entry(route)?.charter.terms }
+  filing.terms_of(wanted.route) else terms.copied_from(wanted)
 }
 
 // The first unfinished commission after this one, going round to the start if need be.
@@ -61,7 +62,7 @@ pub live next_route = unfinished_after(@commission.route)
 fn unfinished_after(route: Str) -> Text? {
   order = @listed.map(it => it.route)
   at = try order.find_where(it => it == route)
-  (order[at + 1..] + order[..at]).first_where(it => honours.best(it) is none)
+  (order[at + 1..] + order[..at]).first_where(it => filing.plaque_of(it) is none)
 }
 
 pub fn open(route: Str) {

@@ -9,7 +9,7 @@ import ../rules/playback
 import ../rules/work { Work }
 import ./drafting
 import ./drawer
-import ./honours
+import ./filing
 import ./office
 
 const minutes_per_second = 15.0
@@ -126,7 +126,7 @@ task roll_the_drop {
   // Every gap counts in full, so that scarce frames can't make the verdict late.
   await keep_time(F64(playback.steps_per_second), none, steps => {
     @steps_since_sunrise += steps
-    if @finished is some(done) { honours.record(office.commission.route, done) }
+    if @finished is some(done) { filing.record(office.commission.route, done) }
     if office.is_draft and @outcome == :delivered and @current is some(ride) {
       drawer.witness(ride.plan)
     }
