@@ -12,6 +12,10 @@ import ./rules/terms { Terms }
 // The tabs of a browser that has no commissions of its own.
 pub const seven = "N1 N9 N14 N22 N38 N55 N99"
 
+// What N1 has left of its allowance at first, and after `helpers.draw_maiden_viaduct`.
+pub const untouched: List<Text> = ["1000 of 1000 mm left", "3 of 3 specks left"]
+pub const with_viaduct: List<Text> = ["260 of 1000 mm left", "1 of 3 specks left"]
+
 // N1 with the ladybird brought nearer, which a plan of 379 mm and one speck solves.
 pub const short_way = Charter {
   terms: Terms { ..terms.copied_from(commissions.all[0]), title: "The Short Way", ladybird_x: 520 },

@@ -2,7 +2,7 @@
 // only the view outside or the drop has moved.
 import ../rules/gesture { Tool }
 import ../rules/glass { cell_count }
-import ../state/drafting
+import ../state/hand
 import ../state/office
 import ../state/ride
 import ./ice { Ice }
@@ -16,8 +16,8 @@ import ./sheet
 import ./surface { Surface }
 import ./water
 
-live journey = drafting.shown_journey
-live shows_grips = ride.is_drafting and drafting.subject == :journey
+live journey = hand.shown_journey
+live shows_grips = ride.is_drafting and hand.subject == :journey
 
 pub view BusWindow() {
   live is_at_stop = @journey.stop_at(ride.minute) is not none
@@ -60,7 +60,7 @@ view Moisture() {
 }
 
 view Site() {
-  live plan = if ride.current is some(current) { current.plan } else { drafting.shown }
+  live plan = if ride.current is some(current) { current.plan } else { hand.shown_plan }
 
   <OnGlass>
     <sheet.Grid/>
@@ -84,8 +84,8 @@ view Site() {
   />
 }
 
-fn tool_for(subject: drafting.Subject) -> Tool? {
-  if ride.is_drafting and drafting.subject == subject { drafting.tool } else { none }
+fn tool_for(subject: hand.Subject) -> Tool? {
+  if ride.is_drafting and hand.subject == subject { hand.tool } else { none }
 }
 
 view Works() {

@@ -5,7 +5,8 @@ import ../rules/journey { clock, night_length }
 import ../rules/work { Work }
 import ../state/cabinet
 import ../state/dealings
-import ../state/drafting { Subject }
+import ../state/edits
+import ../state/hand { Subject }
 import ../state/office
 import ../state/ride
 import ./plaques { Unveiling }
@@ -40,19 +41,19 @@ view DrawingUp() {
     class="subjects"
     aria-label="Parts of the draft"
     items={Subject.all}
-    selected={drafting.subject}
-    on.select={drafting.turn_to(value)}
+    selected={hand.subject}
+    on.select={hand.turn_to(value)}
   >
     view label(subject) { {name_of(subject)} }
   </tabs.Tabs>
   <tabs.Panel id="subjects" class="subject">
-    if drafting.subject == :journey {
+    if hand.subject == :journey {
       <Revisions/>
       <Schedule/>
     } else {
       <Tools/>
     }
-    if drafting.subject == :plan {
+    if hand.subject == :plan {
       <aside>
         <h3 class="lettering">"The Board requires"</h3>
         <p>
@@ -74,9 +75,7 @@ view Drafting() {
   <aside>
     <h3 class="lettering">"The Chief Engineer advises"</h3>
     <p>{office.commission.advice}</p>
-    <button on.click={drafting.supersede(office.commission.chiefs_plan)}>
-      "Borrow the Chief's plan"
-    </button>
+    <button on.click={edits.borrow()}>"Borrow the Chief's plan"</button>
   </aside>
   if office.is_issued { <Papers number={office.commission.route}/> }
 }

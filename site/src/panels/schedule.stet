@@ -3,7 +3,8 @@ import icons { Icon }
 import widgets/toasts
 import ../rules/journey { Effect, clock, minute_at }
 import ../rules/terms { Limit, Passenger, Patch }
-import ../state/drafting { amend }
+import ../state/edits { change_terms }
+import ../state/hand
 
 table noun_for(effect: Effect) -> Str {
   :breath   => "Breather"
@@ -12,31 +13,31 @@ table noun_for(effect: Effect) -> Str {
 }
 
 pub view Schedule() {
-  live chosen = drafting.shown_terms
+  live chosen = hand.shown_terms
 
   <div class="schedule">
     <p class="hint">
       "Drag the bead, the ladybird, a ring or a notice, or type its figures in millimetres."
     </p>
-    <Entry label="Title" text={@chosen.title} on.enter={amend(it => it.title = copy value)}/>
+    <Entry label="Title" text={@chosen.title} on.enter={change_terms(it => it.title = copy value)}/>
     <div class="figures">
       <Figure
         label="Bead"
         limit={:bead}
         figure={@chosen.bead_x}
-        on.enter={amend(it => it.bead_x = value)}
+        on.enter={change_terms(it => it.bead_x = value)}
       />
       <Figure
         label="Ladybird"
         limit={:ladybird}
         figure={@chosen.ladybird_x}
-        on.enter={amend(it => it.ladybird_x = value)}
+        on.enter={change_terms(it => it.ladybird_x = value)}
       />
       <Figure
         label="Mist"
         limit={:mist}
         figure={@chosen.mist}
-        on.enter={amend(it => it.mist = value)}
+        on.enter={change_terms(it => it.mist = value)}
       />
     </div>
     <h3 class="lettering">"The allowance"</h3>
@@ -45,13 +46,13 @@ pub view Schedule() {
         label="Scratch, mm"
         limit={:scratch}
         figure={@chosen.scratch}
-        on.enter={amend(it => it.scratch = value)}
+        on.enter={change_terms(it => it.scratch = value)}
       />
       <Figure
         label="Specks"
         limit={:specks}
         figure={@chosen.specks}
-        on.enter={amend(it => it.specks = value)}
+        on.enter={change_terms(it => it.specks = value)}
       />
     </div>
     <h3 class="lettering">"Aboard · {@chosen.passengers.size} of 5"</h3>
@@ -61,7 +62,7 @@ pub view Schedule() {
         <button
           class="effect-{effect.name}"
           aria-label="Add a {noun_for(effect).lower_ascii()}"
-          on.click={amend(it => it.take_aboard(effect))}
+          on.click={change_terms(it => it.take_aboard(effect))}
         >
           <Icon name={icons.plus}/>{noun_for(effect)}
         </button>
@@ -69,7 +70,7 @@ pub view Schedule() {
     </div>
     <h3 class="lettering">"Notices · {@chosen.notices.size} of 3"</h3>
     for i, patch in @chosen.notices key i { <Pasted index={i} patch={patch}/> }
-    <button aria-label="Add a notice" on.click={amend(it => it.paste_notice())}>
+    <button aria-label="Add a notice" on.click={change_terms(it => it.paste_notice())}>
       <Icon name={icons.plus}/>"Notice"
     </button>
   </div>
@@ -84,9 +85,9 @@ view Aboard(index: Int, passenger: Passenger) {
         label={@who}
         aria-label="{@who}: Name"
         text={passenger.name}
-        on.enter={amend(it => it.passengers[index].name = copy value)}
+        on.enter={change_terms(it => it.passengers[index].name = copy value)}
       />
-      <Remove what={@who} on.click={amend(it => _ = it.passengers.remove(index))}/>
+      <Remove what={@who} on.click={change_terms(it => _ = it.passengers.remove(index))}/>
     </header>
     <div class="figures">
       <Figure
@@ -94,21 +95,21 @@ view Aboard(index: Int, passenger: Passenger) {
         label="Across"
         limit={:center}
         figure={passenger.x}
-        on.enter={amend(it => it.passengers[index].x = value)}
+        on.enter={change_terms(it => it.passengers[index].x = value)}
       />
       <Figure
         of={@who}
         label="Down"
         limit={:center}
         figure={passenger.y}
-        on.enter={amend(it => it.passengers[index].y = value)}
+        on.enter={change_terms(it => it.passengers[index].y = value)}
       />
       <Figure
         of={@who}
         label="Radius"
         limit={:radius}
         figure={passenger.radius}
-        on.enter={amend(it => it.passengers[index].radius = value)}
+        on.enter={change_terms(it => it.passengers[index].radius = value)}
       />
       <div class="figures hours">
         <Figure
@@ -116,14 +117,14 @@ view Aboard(index: Int, passenger: Passenger) {
           label="From"
           limit={:hours}
           figure={passenger.start}
-          on.enter={amend(it => it.passengers[index].start = value)}
+          on.enter={change_terms(it => it.passengers[index].start = value)}
         />
         <Figure
           of={@who}
           label="Until"
           limit={:hours}
           figure={passenger.end}
-          on.enter={amend(it => it.passengers[index].end = value)}
+          on.enter={change_terms(it => it.passengers[index].end = value)}
         />
       </div>
     </div>
@@ -140,30 +141,30 @@ view Pasted(index: Int, patch: Patch) {
         label="Left"
         limit={:patch}
         figure={patch.x}
-        on.enter={amend(it => it.notices[index].x = value)}
+        on.enter={change_terms(it => it.notices[index].x = value)}
       />
       <Figure
         of={@which}
         label="Top"
         limit={:patch}
         figure={patch.y}
-        on.enter={amend(it => it.notices[index].y = value)}
+        on.enter={change_terms(it => it.notices[index].y = value)}
       />
       <Figure
         of={@which}
         label="Width"
         limit={:patch}
         figure={patch.width}
-        on.enter={amend(it => it.notices[index].width = value)}
+        on.enter={change_terms(it => it.notices[index].width = value)}
       />
       <Figure
         of={@which}
         label="Height"
         limit={:patch}
         figure={patch.height}
-        on.enter={amend(it => it.notices[index].height = value)}
+        on.enter={change_terms(it => it.notices[index].height = value)}
       />
-      <Remove what={@which} on.click={amend(it => _ = it.notices.remove(index))}/>
+      <Remove what={@which} on.click={change_terms(it => _ = it.notices.remove(index))}/>
     </div>
   </div>
 }

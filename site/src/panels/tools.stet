@@ -1,8 +1,9 @@
 // The instruments, and how much of the allowance they have left.
 import icons { Icon }
 import ../rules/gesture { Tool }
-import ../rules/plan { Plan }
-import ../state/drafting
+import ../state/edits
+import ../state/hand
+import ../state/office
 
 pub table name_of(tool: Tool) -> Str {
   :scratch => "Scratch"
@@ -26,14 +27,14 @@ table hint_for(tool: Tool) -> Str {
 }
 
 pub view Tools() {
-  allowance = drafting.allowance
-  drawn = drafting.marks
-  is_kevs = drafting.subject == :graffiti
-  needs_dust = drafting.tool == :scratch and drawn.specks.is_empty() and not drawn.is_blank()
+  allowance = hand.allowance
+  drawn = hand.marks
+  is_kevs = hand.subject == :graffiti
+  needs_dust = hand.tool == :scratch and drawn.specks.is_empty() and not drawn.is_blank()
 
   <div class="tools" role="group" aria-label="Instruments">
     for tool in Tool.all {
-      <button aria-pressed={drafting.tool == tool} on.click={drafting.choose(tool)}>
+      <button aria-pressed={hand.tool == tool} on.click={hand.choose(tool)}>
         <Icon name={icon_of(tool)}/>{name_of(tool)}
       </button>
     }
@@ -42,18 +43,18 @@ pub view Tools() {
     if needs_dust {
       "Nothing will grow until it's dusted. Choose Dust, and click your guide."
     } else {
-      {hint_for(drafting.tool)}
+      {hint_for(hand.tool)}
     }
   </p>
   <Stock
     name={if is_kevs { "Kev's key" } else { "Scratch" }}
-    used={drafting.shown_marks.scratched()}
+    used={hand.shown_marks.scratched()}
     allowed={allowance.scratch}
     unit="mm"
   />
   <Stock
     name={if is_kevs { "Kev's grime" } else { "Dust" }}
-    used={drafting.shown_marks.specks.size}
+    used={hand.shown_marks.specks.size}
     allowed={allowance.specks}
     unit="specks"
   />
@@ -62,9 +63,9 @@ pub view Tools() {
     <p class="hint">
       "Kev's marks grow frost as yours do. They cost you nothing, and whoever takes the commission can't shift them."
     </p>
-  } else if drafting.restorable is not none {
-    <button on.click={drafting.restore()}>"Restore my plan"</button>
-  } else if drafting.is_restore_waiting {
+  } else if office.restorable is not none {
+    <button on.click={edits.restore()}>"Restore my plan"</button>
+  } else if office.is_restore_waiting {
     <button disabled>"Restore my plan"</button>
     <p class="hint">"The plan on file exceeds this allowance, and waits for a larger one."</p>
   }
@@ -72,12 +73,10 @@ pub view Tools() {
 
 pub view Revisions() {
   <div class="button-row">
-    <button disabled={not drafting.can_undo} on.click={drafting.step_back()}>"Undo"</button>
-    <button disabled={not drafting.can_redo} on.click={drafting.step_forward()}>"Redo"</button>
-    if drafting.subject == :plan {
-      <button disabled={drafting.settled.is_blank()} on.click={drafting.supersede(Plan {})}>
-        "Wipe"
-      </button>
+    <button disabled={not edits.can_undo} on.click={edits.step_back()}>"Undo"</button>
+    <button disabled={not edits.can_redo} on.click={edits.step_forward()}>"Redo"</button>
+    if hand.subject == :plan {
+      <button disabled={office.plan.is_blank()} on.click={edits.wipe()}>"Wipe"</button>
     }
   </div>
 }

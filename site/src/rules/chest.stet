@@ -60,15 +60,16 @@ pub fn Chest.plans_of(self, route: Str) -> Plans {
   Plans { latest: @value.get(route), kept: @value.get(kept_key(route)) }
 }
 
-// How a plan comes to be on the glass, which decides what's kept.
-pub type Change = draw | supersede
+// How a plan comes to be on the glass. All but drawing keep the plan that they replace, if that's
+// the engineer's own.
+pub type Change = draw | borrow_or_wipe | restore
 
 pub fn Chest.put(edit self, commission: Commission, next: Plan, change: Change) {
   spec route = commission.route
   spec before = (old self).plans_of(route)
   claim @plans_of(route).latest == next
   claim @plans_of(route).in_reserve(commission)
-    == if change == :supersede and is_own(before.on_glass(commission), commission) {
+    == if change != :draw and is_own(before.on_glass(commission), commission) {
       before.on_glass(commission)
     } else {
       before.in_reserve(commission)
@@ -78,7 +79,7 @@ pub fn Chest.put(edit self, commission: Commission, next: Plan, change: Change) 
     key == route or key == kept_key(route) or @value.get(key) == plan
   }
 
-  if change == :supersede {
+  if change != :draw {
     replaced = @plans_of(commission.route).on_glass(commission)
     if is_own(replaced, commission) { @value[kept_key(commission.route)] = replaced }
   }

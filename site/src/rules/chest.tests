@@ -15,7 +15,7 @@ fn wiped(plans: [Plan]) -> Chest {
   var chest = Chest.empty()
   for plan in plans {
     chest.put(maiden, plan, :draw)
-    chest.put(maiden, Plan {}, :supersede)
+    chest.put(maiden, Plan {}, :borrow_or_wipe)
   }
 
   chest

@@ -9,6 +9,25 @@ const intake_distance = 20
 pub type Tool = scratch | dust | move | erase
 pub type Refusal = no_dust_left | no_scratch_left | nothing_there | too_short
 
+pub fn Refusal.wording(self) -> Text {
+  match self {
+    :no_dust_left => "The dust is all spent. Drag a speck somewhere else, or erase one."
+    :no_scratch_left => "The scratch is all spent. Shorten a guide, or erase one."
+    :nothing_there => "The instrument finds nothing of yours there."
+    :too_short => "Drag to scratch a guide. The Board recognises none under 20 mm."
+  }
+}
+
+// For a gesture on Kev's marks, in a draft.
+pub fn Refusal.wording_for_kev(self) -> Text {
+  match self {
+    :no_dust_left => "Kev may have 4 specks of grime. Drag one somewhere else, or erase one."
+    :no_scratch_left => "Kev may have 1,000 mm. Shorten one of his scratches, or erase one."
+    :nothing_there => "The instrument finds nothing of Kev's there."
+    :too_short => @wording()
+  }
+}
+
 // The part of the plan that follows the pointer, by its index.
 type Grip = speck(Int) | start(Int) | end(Int) | middle(Int)
 

@@ -1,7 +1,8 @@
 // The keyboard's shortcuts.
 import widgets/shortcuts { Command }
 import ../rules/gesture { Tool }
-import ./drafting
+import ./edits
+import ./hand
 import ./ride
 
 pub type Order = pick_up(Tool) | undo | redo | let_go | run_or_amend
@@ -25,10 +26,10 @@ pub fn obey(order: Order) {
   }
 
   match order {
-    :pick_up(tool) => drafting.choose(tool)
-    :undo => drafting.step_back()
-    :redo => drafting.step_forward()
-    :let_go => drafting.cancel()
+    :pick_up(tool) => hand.choose(tool)
+    :undo => edits.step_back()
+    :redo => edits.step_forward()
+    :let_go => hand.cancel()
     :run_or_amend => ride.depart()
   }
 }

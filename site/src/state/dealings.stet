@@ -7,8 +7,8 @@ import ../rules/charter { Charter, Fault }
 import ../rules/draft
 import ../rules/link
 import ./cabinet
-import ./drafting
 import ./drawer
+import ./hand
 import ./office
 import ./ride
 
@@ -32,7 +32,7 @@ pub action make_my_own() {
   ride.abandon()
   drawer.begin(copied)
   show(draft.route)
-  drafting.turn_to(:journey)
+  hand.turn_to(:journey)
 }
 
 pub action issue() {

@@ -1,4 +1,4 @@
-// Which commission is on the drawing board.
+// Which commission is on the drawing board, and the terms and plans that it has on file.
 import storage
 import ../rules/clerk
 import ../rules/commission { Commission }
@@ -6,9 +6,10 @@ import ../rules/commissions
 import ../rules/draft
 import ../rules/terms { Terms }
 import ./cabinet
-import ./drafting
 import ./drawer
+import ./edits
 import ./filing
+import ./hand
 import ./ride
 
 // Each tab has its own.
@@ -56,6 +57,13 @@ pub fn terms_for(wanted: Commission) -> Terms {
   filing.terms_of(wanted.route) else terms.copied_from(wanted)
 }
 
+live plans = filing.plans_of(@commission.route)
+
+// The plan as it was when the last gesture ended.
+pub live plan = @plans.on_glass(@commission)
+pub live restorable = @plans.restorable(@commission)
+pub live is_restore_waiting = @is_draft and @plans.is_kept_waiting(@commission)
+
 // The first unfinished commission after this one, going round to the start if need be.
 pub live next_route = unfinished_after(@commission.route)
 
@@ -68,7 +76,7 @@ fn unfinished_after(route: Str) -> Text? {
 pub fn open(route: Str) {
   if route == @commission.route { return }
   ride.abandon()
-  drafting.cancel()
+  hand.cancel()
   @chosen.set(route)
 }
 
@@ -76,5 +84,11 @@ pub fn open(route: Str) {
 pub fn give_way() {
   if @chosen.value != @commission.route { @chosen.set(@commission.route) }
   ride.give_way()
-  drafting.give_way()
+  give_way_on_the_glass()
+}
+
+// A ride has its own copy of the plan, so this is all that's needed if only plans have changed.
+pub fn give_way_on_the_glass() {
+  edits.give_way()
+  hand.give_way()
 }

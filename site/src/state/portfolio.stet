@@ -5,10 +5,12 @@ import ../rules/commission { Commission }
 import ../rules/merge
 import ../rules/plan { Plan }
 import ../rules/work { Work }
-import ./drafting
+import ./office
 import ./shelf
 
-live stored_plans = storage.slot("plans", Chest.empty(), on.outside_change: drafting.give_way())
+live stored_plans =
+  storage.slot("plans", Chest.empty(), on.outside_change: office.give_way_on_the_glass())
+
 live plans = shelf.shared(@stored_plans, chest.merged)
 
 live stored_plaques = storage.slot("works", Map<Text, Work>())

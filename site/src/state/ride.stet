@@ -7,9 +7,9 @@ import ../rules/journey { night_length }
 import ../rules/plan { Plan }
 import ../rules/playback
 import ../rules/work { Work }
-import ./drafting
 import ./drawer
 import ./filing
+import ./hand
 import ./office
 
 const minutes_per_second = 15.0
@@ -67,10 +67,10 @@ fn certified_work() -> Work? {
 }
 
 pub fn depart() {
-  drafting.cancel()
-  frost = Frost(office.commission.journey, drafting.settled)
+  hand.cancel()
+  frost = Frost(office.commission.journey, office.plan)
   @ridden = office.commission
-  @current = Ride { plan: drafting.settled, frost }
+  @current = Ride { plan: office.plan, frost }
   @is_playing = true
 }
 
