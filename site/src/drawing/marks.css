@@ -1,5 +1,5 @@
 .marks { opacity: 0.55; }
-.marks.drafting { opacity: 1; }
+.marks.editable { opacity: 1; }
 
 path { fill: none; stroke: var(--ink); stroke-linecap: round; }
 text { fill: var(--ink); font: 13px var(--lettering); text-anchor: middle; }
@@ -7,7 +7,7 @@ text { fill: var(--ink); font: 13px var(--lettering); text-anchor: middle; }
 /* A bent guide's label is long enough for the guide to run through its figure. */
 .gradient { paint-order: stroke; stroke: var(--paper); stroke-linejoin: round; stroke-width: 0.4em; }
 
-.drafting .guide { stroke-width: 2; }
+.editable .guide { stroke-width: 2; }
 .proposal { stroke: #a9c8ec55; }
 .spillway { stroke-dasharray: 1 5; stroke-width: 1.6; }
 .handle { fill: var(--paper); stroke: var(--ink); stroke-width: 1.5; }
@@ -25,5 +25,5 @@ text { fill: var(--ink); font: 13px var(--lettering); text-anchor: middle; }
 
 @media (max-width: 40rem) {
   text { font-size: 22px; }
-  .drafting .guide, .handle, .speck path { stroke-width: 4; }
+  .editable .guide, .handle, .speck path { stroke-width: 4; }
 }

@@ -18,7 +18,7 @@ const arch_lift = Vector(0, 60 * mm)
 pub view Marks(own: Plan, old_marks: Plan, tool: Tool?, kevs_tool: Tool?) {
   live laid = tracks.lay(own.guides + old_marks.guides)
 
-  <g class="marks" class.drafting={tool is not none or kevs_tool is not none}>
+  <g class="marks" class.editable={tool is not none or kevs_tool is not none}>
     for i, track in @laid key i {
       <path
         class="spillway"

@@ -17,14 +17,14 @@ import ./surface { Surface }
 import ./water
 
 live journey = hand.shown_journey
-live shows_grips = ride.is_drafting and hand.subject == :journey
+live shows_grips = not ride.is_under_way and hand.subject == :journey
 
 pub view BusWindow() {
   live is_at_stop = @journey.stop_at(ride.minute) is not none
 
   <div
     class="drawing"
-    class.under-way={not ride.is_drafting}
+    class.under-way={ride.is_under_way}
     class.doors-open={@is_at_stop}
     class.sunlit={ride.is_morning}
   >
@@ -37,7 +37,7 @@ pub view BusWindow() {
       <Delivery/>
       if @shows_grips { <sheet.Grips journey={@journey}/> }
     </Layer>
-    if ride.is_drafting { <Surface/> }
+    if not ride.is_under_way { <Surface/> }
   </div>
 }
 
@@ -72,10 +72,10 @@ view Site() {
       />
     }
   </OnGlass>
-  if ride.is_drafting and ride.survey is some(survey) {
+  if not ride.is_under_way and ride.survey is some(survey) {
     <water.AsBuilt stems={survey.stems} path={survey.path}/>
   }
-  if ride.is_drafting and @plan.is_blank() and office.is_first { <sheet.FirstStroke/> }
+  if not ride.is_under_way and @plan.is_blank() and office.is_first { <sheet.FirstStroke/> }
   <Marks
     own={@plan}
     old_marks={@journey.old_marks}
@@ -85,7 +85,7 @@ view Site() {
 }
 
 fn tool_for(subject: hand.Subject) -> Tool? {
-  if ride.is_drafting and hand.subject == subject { hand.tool } else { none }
+  if not ride.is_under_way and hand.subject == subject { hand.tool } else { none }
 }
 
 view Works() {

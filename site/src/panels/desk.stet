@@ -20,12 +20,12 @@ pub view Desk() {
     <p class="lettering">"{office.commission.route} to {office.commission.terminus}"</p>
     <h2>{office.commission.title}</h2>
   </hgroup>
-  if not ride.is_drafting {
-    <Riding/>
+  if ride.is_under_way {
+    <RideDesk/>
   } else if office.is_draft {
-    <DrawingUp/>
+    <DraftDesk/>
   } else {
-    <Drafting key={office.commission.route}/>
+    <CommissionDesk key={office.commission.route}/>
   }
 }
 
@@ -35,7 +35,7 @@ table name_of(subject: Subject) -> Str {
   :graffiti => "Kev's marks"
 }
 
-view DrawingUp() {
+view DraftDesk() {
   <tabs.Tabs
     id="subjects"
     class="subjects"
@@ -68,7 +68,8 @@ view DrawingUp() {
   </div>
 }
 
-view Drafting() {
+// The desk for one of the seven, or for a commission that has been issued.
+view CommissionDesk() {
   <p class="brief">{office.commission.brief}</p>
   <Tools/>
   <button class="primary" on.click={ride.depart()}>"Run the night route"</button>
@@ -101,7 +102,7 @@ view Papers(number: Text) {
   </div>
 }
 
-view Riding() {
+view RideDesk() {
   <p class="clock">{clock(ride.minute)}</p>
   <div role="status">
     if ride.outcome is some(outcome) { <Verdict outcome={outcome}/> }
@@ -122,7 +123,7 @@ view Riding() {
   }
   <button
     class.primary={ride.outcome is not none and ride.outcome != :delivered}
-    on.click={ride.amend()}
+    on.click={ride.end()}
   >
     "Amend the plan"
   </button>

@@ -20,8 +20,8 @@ pub const all: List<Command<Order>> = [
 
 pub fn obey(order: Order) {
   // The plan can't be changed once the bus has left.
-  if not ride.is_drafting {
-    if order == :run_or_amend { ride.amend() }
+  if ride.is_under_way {
+    if order == :run_or_amend { ride.end() }
     return
   }
 

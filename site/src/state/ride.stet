@@ -35,7 +35,7 @@ var steps_since_sunrise = 0
 var ridden: Commission? = none
 
 pub live minute = @current?.frost.minute else 0
-pub live is_drafting = @current is none
+pub live is_under_way = @current is not none
 pub live is_morning = @minute == night_length
 
 live descent: Descent? = match @current {
@@ -74,13 +74,14 @@ pub fn depart() {
   @is_playing = true
 }
 
-pub fn amend() {
+// Goes back to the drawing board, which keeps the survey.
+pub fn end() {
   @current = none
   @is_playing = false
 }
 
 pub fn abandon() {
-  amend()
+  end()
   @survey = none
 }
 
@@ -93,7 +94,7 @@ pub fn pause_or_play() { @is_playing = not @is_playing }
 
 // The ride waits at any minute of the night, but at sunrise it goes on, so that the drop rolls.
 pub fn wind_to(wanted: Int) {
-  if @is_drafting { depart() }
+  if not @is_under_way { depart() }
   show_minute(wanted)
   @is_playing = @is_morning
 }
