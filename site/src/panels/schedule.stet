@@ -2,7 +2,8 @@
 import icons { Icon }
 import widgets/toasts
 import ../rules/journey { Effect, clock, minute_at }
-import ../rules/terms { Limit, Passenger, Patch }
+import ../rules/limits { Limit, most_notices, most_passengers }
+import ../rules/terms { Passenger, Patch }
 import ../state/edits { change_terms }
 import ../state/hand
 
@@ -55,7 +56,7 @@ pub view Schedule() {
         on.enter={change_terms(it => it.specks = value)}
       />
     </div>
-    <h3 class="lettering">"Aboard · {@chosen.passengers.size} of 5"</h3>
+    <h3 class="lettering">"Aboard · {@chosen.passengers.size} of {most_passengers}"</h3>
     for i, passenger in @chosen.passengers key i { <Aboard index={i} passenger={passenger}/> }
     <div class="button-row">
       for effect in Effect.all {
@@ -68,7 +69,7 @@ pub view Schedule() {
         </button>
       }
     </div>
-    <h3 class="lettering">"Notices · {@chosen.notices.size} of 3"</h3>
+    <h3 class="lettering">"Notices · {@chosen.notices.size} of {most_notices}"</h3>
     for i, patch in @chosen.notices key i { <Pasted index={i} patch={patch}/> }
     <button aria-label="Add a notice" on.click={change_terms(it => it.paste_notice())}>
       <Icon name={icons.plus}/>"Notice"
@@ -112,18 +113,16 @@ view Aboard(index: Int, passenger: Passenger) {
         on.enter={change_terms(it => it.passengers[index].radius = value)}
       />
       <div class="figures hours">
-        <Figure
+        <Time
           of={@who}
           label="From"
-          limit={:hours}
-          figure={passenger.start}
+          minute={passenger.start}
           on.enter={change_terms(it => it.passengers[index].start = value)}
         />
-        <Figure
+        <Time
           of={@who}
           label="Until"
-          limit={:hours}
-          figure={passenger.end}
+          minute={passenger.end}
           on.enter={change_terms(it => it.passengers[index].end = value)}
         />
       </div>
@@ -173,23 +172,34 @@ view Remove(what: Str, ...button) {
   <button class="remove" aria-label="Remove {what}" ...><Icon name={icons.x}/></button>
 }
 
-// A whole number, or a time of night if its limit is the hours. Anything else is refused too.
+// A whole number. Anything else is refused with the limit, just as a number outside it is.
 view Figure(label: Str, limit: Limit, figure: Int, on.enter: Int, of: Str = "") {
   fn read(typed: Str) {
-    entered = if limit == :hours {
-      minute_at(typed)
-    } else {
-      typed.trim().replace(",", "").to_int()
-    }
-
-    if entered is some(number) { on.enter(number) } else { toasts.show(limit.wording) }
+    number = typed.trim().replace(",", "").to_int() else return toasts.show(limit.wording)
+    on.enter(number)
   }
 
   <Entry
     label={label}
     aria-label={if of.is_empty() { none } else { some("{of}: {label}") }}
     inputmode="numeric"
-    text={if limit == :hours { clock(figure) } else { "{figure}" }}
+    text="{figure}"
+    on.enter={read(value)}
+  />
+}
+
+// A minute of the night, which is shown and typed as the clock has it.
+view Time(of: Str, label: Str, minute: Int, on.enter: Int) {
+  fn read(typed: Str) {
+    entered = minute_at(typed) else return toasts.show(Limit.hours.wording)
+    on.enter(entered)
+  }
+
+  <Entry
+    label={label}
+    aria-label="{of}: {label}"
+    inputmode="numeric"
+    text={clock(minute)}
     on.enter={read(value)}
   />
 }

@@ -56,6 +56,7 @@ test "a figure outside its limits is refused with the limit, and is no step to u
     ("Breather 1: Radius", "301", "40 to 300"),
     ("Breather 1: From", "04:25", "before its end"),
     ("Breather 1: Until", "06:31", "to 06:30"),
+    ("Breather 1: Until", "dawn", "to 06:30"),
   ] {
     before = tab.value(field)
     enter(tab, field, text)

@@ -5,8 +5,9 @@ import ./commission { Commission }
 import ./drop
 import ./frost
 import ./journey { Journey }
+import ./limits { Limit }
 import ./plan { Plan }
-import ./terms { Limit, Terms }
+import ./terms { Terms }
 
 pub data Charter { terms: Terms, chiefs_plan: Plan }
 pub Charter is Json

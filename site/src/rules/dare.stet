@@ -4,11 +4,12 @@ import ./charter { Charter, is_fair_puzzle, unnumbered }
 import ./clerk
 import ./drop
 import ./frost
+import ./limits
 import ./plan { Plan }
-import ./terms { Terms, fewest_specks, least_scratch }
+import ./terms { Terms }
 import ./work { Work }
 
-// The terms of a dare, as the ticket gives them.
+// The terms of a dare as README.md gives them, with their own figures for the smallest allowance.
 spec fn is_cut(cut: Terms, original: Terms, plaque: Work) -> Bool {
   cut == Terms { ..original, specks: cut.specks, scratch: cut.scratch }
     and cut.specks == (if plaque.specks < 1 { 1 } else { plaque.specks })
@@ -27,8 +28,8 @@ pub fn cut_to(original: Terms, plaque: Work) -> Terms {
 
   Terms {
     ..original,
-    specks: max(plaque.specks, fewest_specks),
-    scratch: max(plaque.scratched, least_scratch),
+    specks: max(plaque.specks, limits.specks.least),
+    scratch: max(plaque.scratched, limits.scratch.least),
   }
 }
 

@@ -5,8 +5,9 @@ import ./charter { Charter }
 import ./chest { Change, Chest }
 import ./clerk
 import ./commission { Commission }
+import ./limits { Limit }
 import ./plan { Plan }
-import ./terms { Limit, Terms }
+import ./terms { Terms }
 
 pub const route = "Draft"
 

@@ -1,6 +1,7 @@
 // One press, drag and release on the drawing. It works on its own copy of the plan, so a gesture
 // that's interrupted can simply be forgotten.
 import ./geometry { Spot, Vector, mm, passes_within }
+import ./limits { kevs_allowance }
 import ./plan { Allowance, Guide, Plan, shortest_guide }
 
 // The intake is this many millimetres below the bead's center, and no guide may end any nearer.
@@ -14,15 +15,16 @@ pub fn Refusal.wording(self) -> Text {
     :no_dust_left => "The dust is all spent. Drag a speck somewhere else, or erase one."
     :no_scratch_left => "The scratch is all spent. Shorten a guide, or erase one."
     :nothing_there => "The instrument finds nothing of yours there."
-    :too_short => "Drag to scratch a guide. The Board recognises none under 20 mm."
+    :too_short => "Drag to scratch a guide. The Board recognises none under {shortest_guide} mm."
   }
 }
 
 // For a gesture on Kev's marks, in a draft.
 pub fn Refusal.wording_for_kev(self) -> Text {
   match self {
-    :no_dust_left => "Kev may have 4 specks of grime. Drag one somewhere else, or erase one."
-    :no_scratch_left => "Kev may have 1,000 mm. Shorten one of his scratches, or erase one."
+    :no_dust_left =>
+      "Kev may have {kevs_allowance.specks} specks of grime. Drag one somewhere else, or erase one."
+    :no_scratch_left => "Kev may have {kevs_allowance.scratch.with_commas()} mm. Shorten one of his scratches, or erase one."
     :nothing_there => "The instrument finds nothing of Kev's there."
     :too_short => @wording()
   }

@@ -216,3 +216,9 @@ test "dust stays put when a drag ends where it began, or a new guide starts besi
   expect moved_freely(plan, handle, handle) == plan
   expect stroke(plan, :scratch, level.end, Spot(400, 200)).specks == plan.specks
 }
+
+test "Kev's refusals give his allowance, and a slip of the hand is told the shortest guide" {
+  expect Refusal.no_dust_left.wording_for_kev().starts_with("Kev may have 4 specks of grime.")
+  expect Refusal.no_scratch_left.wording_for_kev().starts_with("Kev may have 1,000 mm.")
+  expect Refusal.too_short.wording_for_kev().ends_with("The Board recognises none under 20 mm.")
+}

@@ -1,6 +1,7 @@
 // One drag of the bead, the ladybird, a ring or a notice. Like a gesture, it works on its own copy.
 import ./geometry { Spot, pane_height, pane_width }
-import ./terms { Terms, bead_margin, ladybird_margin }
+import ./limits
+import ./terms { Terms }
 
 // The middle of the ladybird's shell is this far down.
 pub const ladybird_y = pane_height - 12
@@ -55,11 +56,11 @@ pub fn Siting.drag_to(edit self, spot: Spot) {
 
   (x, y) = (spot.x - @grip_x, spot.y - @grip_y)
   match @piece {
-    :bead => @terms.bead_x = x.clamp(bead_margin, pane_width - bead_margin)
-    :ladybird => @terms.ladybird_x = x.clamp(ladybird_margin, pane_width - ladybird_margin)
+    :bead => @terms.bead_x = limits.bead.nearest(x)
+    :ladybird => @terms.ladybird_x = limits.ladybird.nearest(x)
     :ring(index) => {
       edit ring = @terms.passengers[index]
-      (ring.x, ring.y) = (x.clamp(0, pane_width), y.clamp(0, pane_height))
+      (ring.x, ring.y) = (limits.across.nearest(x), limits.down.nearest(y))
     }
     :notice(index) => {
       edit patch = @terms.notices[index]

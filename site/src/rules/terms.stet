@@ -3,15 +3,10 @@
 import json { Json }
 import ./commission { Commission }
 import ./commissions
-import ./geometry { pane_height, pane_width }
+import ./geometry { Spot, pane_height, pane_width }
 import ./journey { Effect, night_length }
-import ./plan { Allowance, Plan }
-
-pub const bead_margin = 20
-pub const ladybird_margin = 32
-pub const fewest_specks = 1
-pub const least_scratch = 100
-pub const kevs_allowance = Allowance { specks: 4, scratch: 1000 }
+import ./limits { Limit }
+import ./plan { Plan }
 
 // A breather, a sleeper or a heater.
 pub data Passenger { name: Text, effect: Effect, x: Int, y: Int, radius: Int, start: Int, end: Int }
@@ -38,25 +33,7 @@ pub data Terms {
 
 pub Terms is Json
 
-pub table Limit | wording: Str {
-  title         | "A title must have 1 to 40 characters."
-  line          | "The bus must keep to the stops of one of the seven routes."
-  bead          | "The bead must be 20 to 940 mm across."
-  ladybird      | "The ladybird must be 32 to 928 mm across."
-  mist          | "The mist must be from 200 to 1,200."
-  specks        | "The allowance must be 1 to 6 specks."
-  scratch       | "The allowance must be 100 to 1,500 mm."
-  passengers    | "The bus is licensed for five breathers, sleepers or heaters in all."
-  naming        | "A name must have 1 to 24 characters."
-  center        | "A centre must be on the pane, 0 to 960 mm across and 0 to 540 mm down."
-  radius        | "A radius must be 40 to 300 mm."
-  hours         | "A start must come before its end, from 00:30 to 06:30."
-  notices       | "The Company permits three notices at most."
-  patch         | "A notice must be at least 40 mm each way, and wholly on the pane, which is 960 by 540 mm."
-  graffiti      | "Kev may have up to 4 specks and 1,000 mm, in scratches of at least 20 mm."
-}
-
-// The limits, as the ticket gives them.
+// The limits as README.md gives them. It has its own figures, so that it can check limits.stet.
 pub spec fn Terms.are_lawful(self) -> Bool {
   is_name(@title, 40)
     and commissions.routes.has(@line)
@@ -99,34 +76,36 @@ spec fn is_name(text: Str, most: Int) -> Bool {
 pub fn Terms.breach(self) -> Limit? {
   claim (result is none) == @are_lawful()
 
-  if not fits(@title, 40) { return :title }
+  if not fits(@title, limits.longest_title) { return :title }
   if not commissions.routes.has(@line) { return :line }
-  if not (bead_margin <= @bead_x <= pane_width - bead_margin) { return :bead }
-  if not (ladybird_margin <= @ladybird_x <= pane_width - ladybird_margin) { return :ladybird }
-  if @mist is not 200..=1200 { return :mist }
-  if not (fewest_specks <= @specks <= 6) { return :specks }
-  if not (least_scratch <= @scratch <= 1500) { return :scratch }
-  if @passengers.size > 5 { return :passengers }
+  if not limits.bead.has(@bead_x) { return :bead }
+  if not limits.ladybird.has(@ladybird_x) { return :ladybird }
+  if not limits.mist.has(@mist) { return :mist }
+  if not limits.specks.has(@specks) { return :specks }
+  if not limits.scratch.has(@scratch) { return :scratch }
+  if @passengers.size > limits.most_passengers { return :passengers }
   for passenger in @passengers {
     if passenger.breach() is some(limit) { return limit }
   }
 
-  if @notices.size > 3 { return :notices }
+  if @notices.size > limits.most_notices { return :notices }
   if not @notices.all(it => it.fits_pane()) { return :patch }
-  if not kevs_allowance.covers(@graffiti) or @graffiti.has_stub() { return :graffiti }
+  if not limits.kevs_allowance.covers(@graffiti) or @graffiti.has_stub() { return :graffiti }
   none
 }
 
 fn Passenger.breach(self) -> Limit? {
-  if not fits(@name, 24) { return :naming }
-  if not (0 <= @x <= pane_width and 0 <= @y <= pane_height) { return :center }
-  if @radius is not 40..=300 { return :radius }
+  if not fits(@name, limits.longest_name) { return :naming }
+  if not (limits.across.has(@x) and limits.down.has(@y)) { return :center }
+  if not limits.radius.has(@radius) { return :radius }
   if not (0 <= @start < @end <= night_length) { return :hours }
   none
 }
 
 fn Patch.fits_pane(self) -> Bool {
-  min(@width, @height) >= 40 and 0 <= @x <= pane_width - @width and 0 <= @y <= pane_height - @height
+  min(@width, @height) >= limits.shortest_notice_side
+    and 0 <= @x <= pane_width - @width
+    and 0 <= @y <= pane_height - @height
 }
 
 // Whether it's something to read, on one line, of no more than this many characters.
@@ -134,15 +113,21 @@ fn fits(text: Str, most: Int) -> Bool {
   not text.is_blank() and not text.has('\n') and text.char_count() <= most
 }
 
+// Each new ring goes one place further along a row, low on the pane. The places are more than a
+// ring apart, so that they don't overlap, and the row has room for all that are allowed.
+const first_ring = Spot(120, 400)
+const ring_spacing = 180
+const new_radius = 80
+
 // A newcomer is aboard all night, so that either end of their hours can be typed first.
 pub fn Terms.take_aboard(edit self, effect: Effect) {
-  x = 120 + 180 * @passengers.size
+  x = first_ring.x + ring_spacing * @passengers.size
   @passengers.push(Passenger {
     name: stock_name(effect),
     effect,
     x,
-    y: 400,
-    radius: 80,
+    y: first_ring.y,
+    radius: new_radius,
     start: 0,
     end: night_length,
   })
@@ -154,8 +139,12 @@ table stock_name(effect: Effect) -> Str {
   :heater   => "The heater"
 }
 
+// Each new notice goes one place further down a column, which is clear of the row of rings.
+const first_notice = Patch { x: 600, y: 60, width: 120, height: 50 }
+const notice_spacing = 70
+
 pub fn Terms.paste_notice(edit self) {
-  @notices.push(Patch { x: 600, y: 60 + 70 * @notices.size, width: 120, height: 50 })
+  @notices.push(Patch { ..first_notice, y: first_notice.y + notice_spacing * @notices.size })
 }
 
 // The journey and the allowance of one of the seven.

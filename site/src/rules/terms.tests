@@ -1,4 +1,3 @@
-import ./geometry { Spot }
 import ./plan { Guide }
 
 const maiden = copied_from(commissions.all[0])

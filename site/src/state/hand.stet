@@ -6,9 +6,9 @@ import ../rules/commission { Commission }
 import ../rules/geometry { Spot }
 import ../rules/gesture { Gesture, Refusal, Tool }
 import ../rules/journey { Journey }
+import ../rules/limits { kevs_allowance }
 import ../rules/plan { Plan }
 import ../rules/siting { Siting }
-import ../rules/terms { kevs_allowance }
 import ./edits
 import ./office
 
