@@ -1,6 +1,9 @@
 // Whole sittings at the page, which cross between the seven, the draft and an issued commission.
 import test_tabs { BrowserTab, css, open_tab }
-import ./helpers { drag, enter, last_toast, make_short_draft, run_to_the_end, touch, unveil }
+import ./helpers {
+  drag, draw_maiden_viaduct, earn_plaque, enter, last_toast, make_short_draft, run_to_the_end,
+  touch, unveil,
+}
 
 with test_tabs
 
@@ -101,4 +104,18 @@ test "a draft keeps its survey while it's open, and its run counts again after a
   tab.click("Undo")
   tab.click("Issue")
   expect last_toast(tab).contains("Entered in the Board's register as P1.")
+}
+
+test "README.md's first drop runs as it's shown, borrowed and then drawn by hand" {
+  set_time_limit(120s)
+  tab = open_tab("/")
+  expect tab.texts(css("h2")) == ["The Maiden Viaduct"]
+  tab.click("Borrow the Chief's plan")
+  expect lengths(tab) == ["740 mm"] and tab.count(css(".speck")) == 2
+  expect earn_plaque(tab).starts_with("760 millimetres in one unbroken span")
+  tab.click("Amend the plan")
+  tab.click("Wipe")
+  expect tab.is_visible("Drag to scratch a slope")
+  draw_maiden_viaduct(tab)
+  expect earn_plaque(tab).starts_with("760 millimetres in one unbroken span")
 }
