@@ -150,7 +150,7 @@ The compiler checks that the code that makes a dare can't write to storage, and 
 
 ### Saving, and two tabs
 
-**Work on one commission never changes another's plans or plaque, and no tab erases what another has saved,** however long it has been busy. If you draw or type in one tab after another has changed that same commission, but before yours has heard of it, the saved change stands and yours is dropped. A tab also drops a stroke or its Undo when another changes that plan, and a ride when another changes or withdraws that commission. A browser has no lock on its storage, so if two tabs save within a few milliseconds, one change can be lost.
+**Work on one commission never changes another's plans or plaque, and no tab erases what another has saved,** however long it has been busy. If you draw or type in one tab after another has changed that same commission, but before yours has heard of it, the saved change stands and yours is dropped. A tab also drops a stroke or its Undo when another changes that plan, and a ride when another changes or withdraws that commission. A browser has no lock on its storage, so if two tabs save within a few milliseconds, one change can be lost. On a busy machine, that has happened with saves 25 ms apart.
 
 The compiler checks that all saving goes through the shelf, but for a tab's note of which commission it has open. It's proved that putting a tab's change together with newer saves keeps every plan, plaque and issued commission that another tab has changed, and takes the rest of that change. It's proved that adding, drawing on, earning a plaque for or withdrawing an issued commission leaves the other issued ones alone, and changes nobody's terms or Chief's plan. The last three do nothing if its number has since gone to another. It's only tested that the draft is merged as safely, and that a tab waits to hear of other tabs' saves, unless its page is being left.
 
